@@ -1,0 +1,52 @@
+// Machines for tests, and a plain model of which prize pays.
+import random
+import ./machine { Machine, Pattern, Prize, Strip }
+
+const symbols: List<Text> = ["a", "b", "c", "d", "e"]
+
+// Makes a small machine whose prizes overlap and tie. Some have several mask words of prizes.
+pub fn random_machine(seed: Int) -> Machine {
+  var rng = random.new(seed)
+  strips: List<Strip> = List.filled_by(rng.between(1, 4), _ => random_symbols(edit rng, 7))
+  prize_count = if rng.chance(0.5) { rng.below(8) } else { rng.between(60, 140) }
+  prizes = List.filled_by(prize_count, _ => Prize {
+    tokens: rng.between(1, 9),
+    patterns: strips.map(_ => random_pattern(edit rng)),
+  })
+
+  Machine { strips, prizes }
+}
+
+fn random_symbols(edit rng: random.Rng, most: Int) -> List<Text> {
+  List.filled_by(rng.between(1, most), _ => copy symbols[rng.below(symbols.size)])
+}
+
+fn random_pattern(edit rng: random.Rng) -> Pattern {
+  if rng.chance(0.1) { :anything } else { :one_of(random_symbols(edit rng, 2)) }
+}
+
+// Lists every way that the reels can stop.
+pub fn every_line(machine: Machine) -> List<List<Int>> {
+  var lines: List<List<Int>> = [[]]
+  for strip in machine.strips {
+    lines = lines.flat_map(line => List.filled_by(strip.size, stop => line + [stop]))
+  }
+
+  lines
+}
+
+// Compares the symbols' names, with no masks and no sorting.
+pub fn plain_winner(machine: Machine, stops: [Int]) -> Prize? {
+  var best: Prize? = none
+  for prize in machine.prizes {
+    var is_match = true
+    for reel, pattern in prize.patterns {
+      shown = machine.strips[reel][stops[reel]]
+      if pattern is :one_of(wanted) and not wanted.has(shown) { is_match = false }
+    }
+
+    if is_match and prize.tokens > (best?.tokens else 0) { best = prize }
+  }
+
+  best
+}

@@ -1,4 +1,4 @@
 # Token Reel Machine
 
 A play-money reel cabinet, which calculates its exact odds and checks that each reel lands where
-intended. So far it reads a machine, such as machines/orchard.reels.
+intended. So far it prints the odds of a machine, such as machines/orchard.reels.

@@ -3,8 +3,11 @@ import cli
 import io
 import system
 import ./machine_file
+import ./odds
+import ./odds_report
+import ./paytable { Paytable }
 
-// Reads a token reel machine.
+// Prints a token reel machine's exact odds.
 data Options { machine: cli.File }
 
 Options is cli.Cli { machine as "MACHINE" }
@@ -21,7 +24,8 @@ fn main() -> u8 {
     return report_mistake(options.machine, mistake)
   }
 
-  Console.print("{machine.strips.size.with_noun("reel")}")
+  table = Paytable(machine)
+  Console.print(odds_report.text(table.prizes, odds.count(table)))
   0
 }
 

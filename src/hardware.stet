@@ -1,0 +1,14 @@
+// What the controller and the simulated mechanism both know about the cabinet.
+
+// Simulated time, in microseconds since the power came on.
+pub type Micros = Int
+
+pub const second: Micros = 1_000_000
+
+pub const steps_per_symbol = 4
+
+// A reel's two optical sensors.
+pub data Sensors {
+  at_symbol: Bool,  // Some symbol is exactly on the pay line, and not a step either side of it.
+  at_index: Bool,   // That symbol is the first of the strip.
+}

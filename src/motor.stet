@@ -1,0 +1,65 @@
+// A simulated stepper motor, with a reel and its sensors on the shaft.
+import ./hardware { Micros, Sensors, second, steps_per_symbol }
+import ./misses { Misses }
+
+// The motor can start from rest at up to 60 steps a second, and run at up to 250.
+const starting_gap: Micros = second / 60
+const shortest_gap: Micros = second / 250
+
+// In steps a second, per second.
+const max_acceleration = 1000
+
+// The time between two steps. A slower motor than `starting_gap` is as good as at rest.
+type Gap = Int where shortest_gap <= it <= starting_gap
+
+pub type Motor {
+  pub readonly steps_per_turn: Int,
+  pub readonly position: Int,  // steps past the index
+  pub readonly pulses: Int = 0,
+  pub readonly missed_steps: Int = 0,
+  pub readonly last_pulse: Micros = 0,
+  last_gap: Gap = starting_gap,
+  misses: Misses,
+  next_miss: Int?,
+}
+  claim 0 <= @position < @steps_per_turn
+
+pub fn Motor.new(stop_count: Size, position: Int, take misses: Misses) -> Motor {
+  require 0 <= position < stop_count * steps_per_symbol
+
+  next_miss = misses.next_after(0)
+  Motor { steps_per_turn: stop_count * steps_per_symbol, position, misses, next_miss }
+}
+
+// Returns the steps that the reel has ever turned.
+pub fn Motor.travel(self) -> Int { @pulses - @missed_steps }
+
+pub fn Motor.sensors(self) -> Sensors {
+  Sensors { at_symbol: @position % steps_per_symbol == 0, at_index: @position == 0 }
+}
+
+// Turns the reel one step, unless the step is missed by chance or comes too soon to follow.
+pub inline fn Motor.pulse(edit self, now: Micros) {
+  gap = min(now - @last_pulse, starting_gap)
+  is_stalled = gap < @last_gap and not can_speed_up(@last_gap, gap)
+  @last_gap = if is_stalled { starting_gap } else { gap }
+  @last_pulse = now
+  @pulses += 1
+
+  is_unlucky = @next_miss == @pulses
+  if is_unlucky { @next_miss = @misses.next_after(@pulses) }
+  if is_stalled or is_unlucky {
+    @missed_steps += 1
+  } else {
+    @position = if @position + 1 == @steps_per_turn { 0 } else { @position + 1 }
+  }
+}
+
+// Going from speed u to v in one step takes an acceleration of (v² - u²) / 2. This tests that
+// against the limit, with the speeds written as gaps and the divisions multiplied out.
+fn can_speed_up(from: Gap, to: Micros) -> Bool {
+  require to < from
+
+  if to < shortest_gap { return false }
+  (from * from - to * to) * (second * second / (2 * max_acceleration)) <= from * from * to * to
+}

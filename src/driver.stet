@@ -1,0 +1,61 @@
+// The controller's side of one reel. It times the motor's pulses, counts them to know where the
+// reel should be, and compares that with the sensors after each one. It can't see the motor.
+import ./hardware { Micros, Sensors, steps_per_symbol }
+import ./ramp
+
+// The time of the next pulse, for a reel that's at rest.
+pub const not_due: Micros = Int.max_value()
+
+// The first reading in a move that disagreed with the count.
+pub data Slip { at: Micros, position: Int, expected: Sensors, seen: Sensors }
+
+pub type State = tracking | slipped(Slip)
+
+pub type Driver {
+  pub readonly stop_count: Size,
+  pub readonly state: State = :tracking,
+  pub readonly position: Int = 0,  // steps past the index, if none were missed
+  pub readonly steps_left: Int = 0,
+  pub readonly due: Micros = not_due,
+  level: ramp.Level = 0,
+}
+
+pub fn Driver.new(stop_count: Size) -> Driver {
+  require stop_count >= 1
+
+  Driver { stop_count }
+}
+
+pub fn Driver.stop(self) -> Int { @position / steps_per_symbol }
+
+// The position check: the reel is at rest, and every reading on its way there was as expected.
+pub fn Driver.has_passed(self) -> Bool { @steps_left == 0 and @state is :tracking }
+
+// Starts to turn the reel on by some symbols.
+pub fn Driver.start(edit self, now: Micros, symbols: Int) {
+  require @has_passed(), symbols >= 1
+
+  @steps_left = symbols * steps_per_symbol
+  @level = 0
+  @due = now + ramp.gap(0)
+}
+
+// Takes the sensors' reading after the pulse that was due, and schedules the next. A reel that has
+// slipped still finishes its move, so that it slows down gently.
+pub inline fn Driver.after_pulse(edit self, seen: Sensors) {
+  require @steps_left > 0
+
+  @position = if @position + 1 == @stop_count * steps_per_symbol { 0 } else { @position + 1 }
+  expected = Sensors { at_symbol: @position % steps_per_symbol == 0, at_index: @position == 0 }
+  if seen != expected and @state is :tracking {
+    @state = :slipped(Slip { at: @due, position: @position, expected, seen })
+  }
+
+  @steps_left -= 1
+  if @steps_left == 0 {
+    @due = not_due
+  } else {
+    @level = ramp.next_level(@level, @steps_left)
+    @due += ramp.gap(@level)
+  }
+}

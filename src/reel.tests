@@ -1,0 +1,82 @@
+import ./hardware { Sensors }
+
+fn reel_missing(pulses: List<Int>) -> Reel { Reel(5, :at_pulses(pulses)) }
+
+// Turns one reel, and returns the time between each pulse and the one before.
+fn Reel.turn(edit self, symbols: Int) -> List<Micros> {
+  var gaps = List<Micros>()
+  @start(@motor.last_pulse, symbols)
+  while @driver.due != not_due {
+    gaps.push(@driver.due - @motor.last_pulse)
+    @pulse()
+  }
+
+  gaps
+}
+
+test "the motor follows a move of any length, and lands where intended" {
+  var reel = reel_missing([])
+  symbols = each(1..60)
+  for moves in 1..=2 {
+    _ = reel.turn(symbols)
+    expect reel.driver.has_passed() and reel.motor.missed_steps == 0
+    expect reel.motor.position == (moves * symbols) % 5 * 4
+  }
+}
+
+test "a reel speeds up, cruises, and slows down the same way" {
+  var reel = reel_missing([])
+  gaps = reel.turn(20)
+  expect gaps.size == 80 and gaps == gaps.reversed()
+  expect gaps[..4] == [20_000, 15_617, 13_245, 11_704]
+  expect gaps[24..56].all(gap => gap == 4944)
+}
+
+test "every pattern of missed steps in a move is detected" {
+  pattern = each(1..1 << 8)
+  var reel = reel_missing(List.filled_by(8, n => n + 1).filter(n => (pattern >> (n - 1)) & 1 == 1))
+  _ = reel.turn(2)
+  expect reel.driver.state is :slipped(_) and not reel.driver.has_passed()
+}
+
+test "losing a whole symbol or a whole turn is detected, though the reel ends up aligned" {
+  lost = each(4, 20)
+  first = each(1..9)
+  var reel = reel_missing(List.filled_by(lost, n => first + n))
+  _ = reel.turn(10)
+  expect reel.motor.sensors().at_symbol and not reel.driver.has_passed()
+}
+
+test "a slip records the first reading that was wrong" {
+  var reel = reel_missing([6])
+  gaps = reel.turn(4)
+  expect reel.driver.state == :slipped(driver.Slip {
+    at: gaps[..8].sum(),
+    position: 8,
+    expected: Sensors { at_symbol: true, at_index: false },
+    seen: Sensors { at_symbol: false, at_index: false },
+  })
+}
+
+// The plain version of `run`, whose clock ticks through every microsecond.
+fn run_by_ticks(edit reels: [Reel], edit now: Micros) {
+  while reels.any(reel => reel.driver.steps_left > 0) {
+    now += 1
+    for edit reel in reels {
+      if reel.driver.due == now { reel.pulse() }
+    }
+  }
+}
+
+test "jumping between pulses gives the same as ticking" {
+  var jumped = [reel_missing([]), reel_missing([each(1, 30)]), reel_missing([]), reel_missing([])]
+  for index, symbols in [1, 14, each(2, 14)] { jumped[index].start(100 * index, symbols) }
+  var ticked = copy jumped, jumped_time = 0, ticked_time = 0
+  run(edit jumped, edit jumped_time)
+  run_by_ticks(edit ticked, edit ticked_time)
+  expect jumped_time == ticked_time and jumped.map(state_of) == ticked.map(state_of)
+}
+
+fn state_of(reel: Reel) -> (Int, Int, Int, driver.State) {
+  (reel.motor.position, reel.motor.pulses, reel.motor.last_pulse, reel.driver.state)
+}

@@ -9,11 +9,17 @@ pub const not_due: Micros = Int.max_value()
 // The first reading in a move that disagreed with the count.
 pub data Slip { at: Micros, position: Int, expected: Sensors, seen: Sensors }
 
-pub type State = tracking | slipped(Slip)
+// A reel that hasn't reached its index after this many turns' worth of pulses is jammed.
+const max_homing_turns = 3
+
+pub type State =
+  | unhomed   // The index hasn't been seen yet, so the count means nothing.
+  | tracking  // Every reading since the index has agreed with the count.
+  | slipped(Slip)
 
 pub type Driver {
   pub readonly stop_count: Size,
-  pub readonly state: State = :tracking,
+  pub readonly state: State = :unhomed,
   pub readonly position: Int = 0,  // steps past the index, if none were missed
   pub readonly steps_left: Int = 0,
   pub readonly due: Micros = not_due,
@@ -40,10 +46,38 @@ pub fn Driver.start(edit self, now: Micros, symbols: Int) {
   @due = now + ramp.gap(0)
 }
 
-// Takes the sensors' reading after the pulse that was due, and schedules the next. A reel that has
-// slipped still finishes its move, so that it slows down gently.
+// Starts to look for the index. It goes at the lowest speed, so that it can stop there at once.
+pub fn Driver.start_homing(edit self, now: Micros) {
+  @state = :unhomed
+  @steps_left = max_homing_turns * @stop_count * steps_per_symbol
+  @level = 0
+  @due = now + ramp.gap(0)
+}
+
+// Takes the sensors' reading after the pulse that was due, and schedules the next.
 pub inline fn Driver.after_pulse(edit self, seen: Sensors) {
   require @steps_left > 0
+
+  if @state is :unhomed { @after_homing_pulse(seen) } else { @after_counted_pulse(seen) }
+}
+
+fn Driver.after_homing_pulse(edit self, seen: Sensors) {
+  require @state is :unhomed, @steps_left > 0
+
+  if seen.at_index {
+    @state = :tracking
+    @position = 0
+    @steps_left = 0
+  } else {
+    @steps_left -= 1
+  }
+
+  @due = if @steps_left == 0 { not_due } else { @due + ramp.gap(0) }
+}
+
+// A reel that has slipped still finishes its move, so that it slows down gently.
+inline fn Driver.after_counted_pulse(edit self, seen: Sensors) {
+  require @state is not :unhomed, @steps_left > 0
 
   @position = if @position + 1 == @stop_count * steps_per_symbol { 0 } else { @position + 1 }
   expected = Sensors { at_symbol: @position % steps_per_symbol == 0, at_index: @position == 0 }

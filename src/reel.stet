@@ -6,11 +6,14 @@ import ./motor { Motor }
 
 pub type Reel { pub readonly driver: Driver, pub readonly motor: Motor }
 
-pub fn Reel.new(stop_count: Size, take misses: Misses) -> Reel {
-  Reel { driver: Driver(stop_count), motor: Motor(stop_count, 0, misses) }
+// The driver isn't told the position that the reel was left in.
+pub fn Reel.new(stop_count: Size, position: Int, take misses: Misses) -> Reel {
+  Reel { driver: Driver(stop_count), motor: Motor(stop_count, position, misses) }
 }
 
 pub fn Reel.start(edit self, now: Micros, symbols: Int) { @driver.start(now, symbols) }
+
+pub fn Reel.start_homing(edit self, now: Micros) { @driver.start_homing(now) }
 
 inline fn Reel.pulse(edit self) {
   @motor.pulse(@driver.due)

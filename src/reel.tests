@@ -1,11 +1,26 @@
+import random
 import ./hardware { Sensors }
 
-fn reel_missing(pulses: List<Int>) -> Reel { Reel(5, :at_pulses(pulses)) }
+// Makes a reel of five symbols that's at its index, and that misses these pulses from now on.
+fn reel_missing(pulses: List<Int>) -> Reel {
+  var reel = Reel(5, 19, :at_pulses(pulses.map(pulse => pulse + 1)))
+  _ = reel.home()
+  reel
+}
 
-// Turns one reel, and returns the time between each pulse and the one before.
+fn Reel.home(edit self) -> List<Micros> {
+  @start_homing(@motor.last_pulse)
+  @finish()
+}
+
 fn Reel.turn(edit self, symbols: Int) -> List<Micros> {
-  var gaps = List<Micros>()
   @start(@motor.last_pulse, symbols)
+  @finish()
+}
+
+// Returns the time between each pulse and the one before.
+fn Reel.finish(edit self) -> List<Micros> {
+  var gaps = List<Micros>()
   while @driver.due != not_due {
     gaps.push(@driver.due - @motor.last_pulse)
     @pulse()
@@ -49,13 +64,34 @@ test "losing a whole symbol or a whole turn is detected, though the reel ends up
 
 test "a slip records the first reading that was wrong" {
   var reel = reel_missing([6])
+  start = reel.motor.last_pulse
   gaps = reel.turn(4)
   expect reel.driver.state == :slipped(driver.Slip {
-    at: gaps[..8].sum(),
+    at: start + gaps[..8].sum(),
     position: 8,
     expected: Sensors { at_symbol: true, at_index: false },
     seen: Sensors { at_symbol: false, at_index: false },
   })
+}
+
+test "homing finds the index from anywhere, despite missed steps" {
+  var reel = Reel(5, each(0..20), :at_pulses([1, 3, 4]))
+  expect not reel.driver.has_passed()
+  expect reel.home().all(gap => gap == 20_000)
+  expect reel.driver.has_passed() and reel.driver.stop() == 0 and reel.motor.position == 0
+}
+
+test "homing mends a slip" {
+  var reel = reel_missing([each(1..=12)])
+  _ = reel.turn(3)
+  _ = reel.home()
+  _ = reel.turn(2)
+  expect reel.driver.has_passed() and reel.motor.position == 8
+}
+
+test "homing gives up on a reel that doesn't turn" {
+  var reel = Reel(5, 7, :at_random(1, random.new(0)))
+  expect reel.home().size == 60 and not reel.driver.has_passed()
 }
 
 // The plain version of `run`, whose clock ticks through every microsecond.
@@ -70,7 +106,7 @@ fn run_by_ticks(edit reels: [Reel], edit now: Micros) {
 
 test "jumping between pulses gives the same as ticking" {
   var jumped = [reel_missing([]), reel_missing([each(1, 30)]), reel_missing([]), reel_missing([])]
-  for index, symbols in [1, 14, each(2, 14)] { jumped[index].start(100 * index, symbols) }
+  for index, symbols in [1, 14, each(2, 14)] { jumped[index].start(50_000 + 100 * index, symbols) }
   var ticked = copy jumped, jumped_time = 0, ticked_time = 0
   run(edit jumped, edit jumped_time)
   run_by_ticks(edit ticked, edit ticked_time)

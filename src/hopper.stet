@@ -1,0 +1,42 @@
+// A simulated payout hopper: a bowl of tokens, a disc that a motor turns by one pocket for each
+// pulse, and a sensor at the exit. Tokens that are played fill the bowl, and then the cash box.
+import ./hardware { Micros }
+import ./machine { Positive }
+
+pub type Hopper {
+  pub readonly capacity: Positive,
+  pub readonly level: Int,
+  pub readonly in_cash_box: Int = 0,
+  pub readonly taken_in: Int = 0,
+  pub readonly paid_out: Int = 0,
+  pub readonly refills: Int = 0,
+  pub readonly last_pulse: Micros = 0,
+}
+  claim 0 <= @level <= @capacity
+
+  // No token is made or lost.
+  claim @level + @in_cash_box + @paid_out == @capacity * (1 + @refills) + @taken_in
+
+pub fn Hopper.new(capacity: Positive) -> Hopper { Hopper { capacity, level: capacity } }
+
+pub fn Hopper.take_token(edit self) {
+  @taken_in += 1
+  if @level < @capacity { @level += 1 } else { @in_cash_box += 1 }
+}
+
+// Turns the disc, and returns whether the exit sensor saw a token.
+pub fn Hopper.pulse(edit self, now: Micros) -> Bool {
+  @last_pulse = now
+  if @level == 0 { return false }
+  @level -= 1
+  @paid_out += 1
+  true
+}
+
+// An attendant fills the empty bowl.
+pub fn Hopper.refill(edit self) {
+  require @level == 0
+
+  @level = @capacity
+  @refills += 1
+}

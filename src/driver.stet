@@ -37,6 +37,13 @@ pub fn Driver.stop(self) -> Int { @position / steps_per_symbol }
 // The position check: the reel is at rest, and every reading on its way there was as expected.
 pub fn Driver.has_passed(self) -> Bool { @steps_left == 0 and @state is :tracking }
 
+// Returns the shortest move that ends on the stop, of those that pass enough symbols.
+pub fn Driver.symbols_to(self, stop: Int, fewest_symbols: Int) -> Int {
+  require 0 <= stop < @stop_count
+
+  fewest_symbols + (stop - @stop() - fewest_symbols).floor_mod(@stop_count)
+}
+
 // Starts to turn the reel on by some symbols.
 pub fn Driver.start(edit self, now: Micros, symbols: Int) {
   require @has_passed(), symbols >= 1

@@ -1,0 +1,126 @@
+// The controller, with the reels and the hopper that it runs. A game is a call of `spin`, and then
+// one of `settle`. Each call returns once everything has stopped moving.
+import ./driver { Slip }
+import ./fault_log { Entry, Event, FaultLog }
+import ./hardware { Micros }
+import ./hopper { Hopper }
+import ./machine { Machine }
+import ./payout
+import ./paytable { Paytable, Rank }
+import ./reel { Reel }
+
+// The first reel passes at least this many symbols, and each later one passes at least a few more
+// than the one before, so that they stop from left to right.
+const shortest_spin = 20
+const stagger = 4
+
+pub type Phase = ready | in_play | out_of_service
+
+// All the luck of one game, which is drawn before the reels start.
+pub data Draw { stops: List<Int> }
+
+pub type Outcome = won(Rank) | lost | void
+
+pub type Cabinet {
+  pub readonly table: Paytable,
+  pub readonly reels: List<Reel>,
+  pub readonly hopper: Hopper,
+  pub readonly log: FaultLog,
+  pub readonly now: Micros = 0,
+  pub readonly phase: Phase = :out_of_service,
+  pub readonly spins: Int = 0,
+  pub readonly void_spins: Int = 0,
+  pub readonly tokens_won: Int = 0,
+}
+
+// Turns the cabinet on, which homes its reels.
+pub fn Cabinet.new(machine: Machine, take reels: List<Reel>, take log: FaultLog) -> Cabinet {
+  hopper = Hopper(machine.hopper_capacity)
+  var cabinet = Cabinet { table: Paytable(machine), reels, hopper, log }
+  cabinet.home_reels()
+  cabinet
+}
+
+// Returns the stop that the controller believes each reel shows.
+pub fn Cabinet.stops(self) -> List<Int> { @reels.map(each => each.driver.stop()) }
+
+pub fn Cabinet.has_passed_checks(self) -> Bool { @reels.all(each => each.driver.has_passed()) }
+
+// Takes a token, and spins the reels to the stops that were drawn.
+pub fn Cabinet.spin(edit self, draw: Draw) {
+  require @phase is :ready, draw.stops.size == @reels.size
+
+  @phase = :in_play
+  @spins += 1
+  @hopper.take_token()
+  start_reels(edit @reels, draw.stops, @now)
+  reel.run(edit @reels, edit @now)
+}
+
+fn start_reels(edit reels: [Reel], stops: [Int], now: Micros) {
+  var fewest_symbols = shortest_spin
+  for index, stop in stops {
+    symbols = reels[index].driver.symbols_to(stop, fewest_symbols)
+    reels[index].start(now, symbols)
+    fewest_symbols = symbols + stagger
+  }
+}
+
+// Ends the game. This is the only place where the hopper pays.
+pub fn Cabinet.settle(edit self) -> Outcome {
+  require @phase is :in_play
+
+  if not @has_passed_checks() {
+    @void_spin()
+    return :void
+  }
+
+  @phase = :ready
+  rank = @table.winner(@stops()) else return :lost
+  tokens = @table.prizes[rank].tokens
+  payout.pay(edit @hopper, tokens, edit @now, edit @log, @spins)
+  @tokens_won += tokens
+  :won(rank)
+}
+
+// The token comes back after the reels are homed, and does so even if one of them is jammed.
+fn Cabinet.void_spin(edit self) {
+  slips = find_slips(@reels)
+  for (index, slip) in slips {
+    @log.add(Entry { at: slip.at, spin: @spins, event: :slipped(index, slip) })
+  }
+
+  @home_reels()
+  for (index, _) in slips {
+    if @reels[index].driver.has_passed() { @record(:homed(index)) }
+  }
+
+  payout.pay(edit @hopper, 1, edit @now, edit @log, @spins)
+  @void_spins += 1
+  @record(:refunded)
+}
+
+// Lists the reels that slipped, in the order that they did.
+fn find_slips(reels: [Reel]) -> List<(Int, Slip)> {
+  var slips = List<(Int, Slip)>()
+  for index, each in reels {
+    if each.driver.state is :slipped(slip) { slips.push((index, slip)) }
+  }
+
+  slips.sorted_by(((_, slip)) => slip.at)
+}
+
+// Homes the reels whose positions aren't known, and leaves the others alone.
+fn Cabinet.home_reels(edit self) {
+  for edit each in @reels {
+    if not each.driver.has_passed() { each.start_homing(@now) }
+  }
+
+  reel.run(edit @reels, edit @now)
+  @phase = if @has_passed_checks() { :ready } else { :out_of_service }
+  for index in 0..@reels.size {
+    if not @reels[index].driver.has_passed() { @record(:jammed(index)) }
+  }
+}
+
+fn Cabinet.record(edit self, event: Event) { @log.add(Entry { at: @now, spin: @spins, event }) }

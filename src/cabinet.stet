@@ -1,10 +1,11 @@
-// The controller, with the reels and the hopper that it runs. A game is a call of `spin`, and then
-// one of `settle`. Each call returns once everything has stopped moving.
+// The controller, with the reels and the hopper that it runs. A game is any calls of `hold`, one of
+// `spin`, any of `nudge`, and one of `settle`. Each call returns once everything has stopped
+// moving.
 import ./driver { Slip }
 import ./fault_log { Entry, Event, FaultLog }
 import ./hardware { Micros }
 import ./hopper { Hopper }
-import ./machine { Machine }
+import ./machine { Feature, Machine }
 import ./payout
 import ./paytable { Paytable, Rank }
 import ./reel { Reel }
@@ -17,17 +18,27 @@ const stagger = 4
 pub type Phase = ready | in_play | out_of_service
 
 // All the luck of one game, which is drawn before the reels start.
-pub data Draw { stops: List<Int> }
+pub data Draw {
+  stops: List<Int>,
+  gives_nudges: Bool = false,  // if the reels land on a loss
+  gives_holds: Bool = false,   // for the next game, if this one is lost
+}
 
 pub type Outcome = won(Rank) | lost | void
 
 pub type Cabinet {
   pub readonly table: Paytable,
+  pub readonly holds: Feature,
+  pub readonly nudges: Feature,
   pub readonly reels: List<Reel>,
   pub readonly hopper: Hopper,
   pub readonly log: FaultLog,
   pub readonly now: Micros = 0,
   pub readonly phase: Phase = :out_of_service,
+  pub readonly held: List<Bool>,
+  pub readonly holds_left: Int = 0,
+  pub readonly nudges_left: Int = 0,
+  loss_gives_holds: Bool = false,
   pub readonly spins: Int = 0,
   pub readonly void_spins: Int = 0,
   pub readonly tokens_won: Int = 0,
@@ -35,8 +46,16 @@ pub type Cabinet {
 
 // Turns the cabinet on, which homes its reels.
 pub fn Cabinet.new(machine: Machine, take reels: List<Reel>, take log: FaultLog) -> Cabinet {
-  hopper = Hopper(machine.hopper_capacity)
-  var cabinet = Cabinet { table: Paytable(machine), reels, hopper, log }
+  var cabinet = Cabinet {
+    table: Paytable(machine),
+    holds: machine.holds,
+    nudges: machine.nudges,
+    held: List.filled(reels.size, false),
+    reels,
+    hopper: Hopper(machine.hopper_capacity),
+    log,
+  }
+
   cabinet.home_reels()
   cabinet
 }
@@ -46,37 +65,71 @@ pub fn Cabinet.stops(self) -> List<Int> { @reels.map(each => each.driver.stop())
 
 pub fn Cabinet.has_passed_checks(self) -> Bool { @reels.all(each => each.driver.has_passed()) }
 
-// Takes a token, and spins the reels to the stops that were drawn.
+// Holds a reel for the next game. Returns false, and does nothing, if that isn't on offer.
+pub fn Cabinet.hold(edit self, index: Int) -> Bool {
+  require 0 <= index < @reels.size
+
+  if @phase is not :ready or @holds_left == 0 or @held[index] { return false }
+  @held[index] = true
+  @holds_left -= 1
+  true
+}
+
+// Takes a token, and spins the reels that aren't held to the stops that were drawn.
 pub fn Cabinet.spin(edit self, draw: Draw) {
   require @phase is :ready, draw.stops.size == @reels.size
 
   @phase = :in_play
   @spins += 1
   @hopper.take_token()
-  start_reels(edit @reels, draw.stops, @now)
+  @holds_left = 0
+  @loss_gives_holds = draw.gives_holds
+  start_reels(edit @reels, @held, draw.stops, @now)
   reel.run(edit @reels, edit @now)
+  if draw.gives_nudges and @has_passed_checks() and @table.winner(@stops()) is none {
+    @nudges_left = @nudges.most
+  }
 }
 
-fn start_reels(edit reels: [Reel], stops: [Int], now: Micros) {
+fn start_reels(edit reels: [Reel], held: [Bool], stops: [Int], now: Micros) {
   var fewest_symbols = shortest_spin
   for index, stop in stops {
+    if held[index] { continue }
     symbols = reels[index].driver.symbols_to(stop, fewest_symbols)
     reels[index].start(now, symbols)
     fewest_symbols = symbols + stagger
   }
 }
 
+// Moves a reel on by one symbol. Returns false, and does nothing, if the reel is held, there are no
+// nudges left, or any reel has slipped.
+pub fn Cabinet.nudge(edit self, index: Int) -> Bool {
+  require 0 <= index < @reels.size
+
+  if @nudges_left == 0 or @held[index] or not @has_passed_checks() { return false }
+  @nudges_left -= 1
+  @reels[index].start(@now, 1)
+  reel.run(edit @reels, edit @now)
+  true
+}
+
 // Ends the game. This is the only place where the hopper pays.
 pub fn Cabinet.settle(edit self) -> Outcome {
   require @phase is :in_play
 
+  @nudges_left = 0
+  @held.fill(false)
   if not @has_passed_checks() {
     @void_spin()
     return :void
   }
 
   @phase = :ready
-  rank = @table.winner(@stops()) else return :lost
+  rank = @table.winner(@stops()) else {
+    if @loss_gives_holds { @holds_left = @holds.most }
+    return :lost
+  }
+
   tokens = @table.prizes[rank].tokens
   payout.pay(edit @hopper, tokens, edit @now, edit @log, @spins)
   @tokens_won += tokens

@@ -6,6 +6,8 @@ const design = """
   reel a b c d e
   prize 10 a a a
   prize 2 b * *
+  hold 50% 2
+  nudge 50% 3
   hopper 6
   """
 
@@ -83,4 +85,84 @@ test "a jammed reel puts the cabinet out of service, and the token still comes b
   expect cabinet.play([0, 0, 0]) == :void and cabinet.hopper.paid_out == 1
   expect cabinet.phase is :out_of_service
   expect cabinet.events() == ["slipped 1", "jammed 1", "refunded"]
+}
+
+// Loses a game with a, a and c showing, which earns holds. The reels take 80, 100 and 128 pulses.
+fn Cabinet.earn_holds(edit self) {
+  @spin(Draw { stops: [0, 0, 2], gives_holds: true })
+  expect @settle() == :lost
+}
+
+fn Cabinet.pulses(self) -> List<Int> { @reels.map(each => each.motor.pulses) }
+
+test "held reels get no pulses, and count toward the prize" {
+  var cabinet = cabinet_missing()
+  cabinet.earn_holds()
+  before = cabinet.pulses()
+  expect cabinet.hold(0) and cabinet.hold(1)
+  expect cabinet.play([3, 3, 0]) == :won(0)
+  expect cabinet.pulses()[..2] == before[..2]
+
+  // A hold lasts for one game.
+  expect cabinet.play([3, 3, 0]) == :lost and cabinet.stops() == [3, 3, 0]
+}
+
+test "a held reel stays put while a slipped one is homed" {
+  var cabinet = cabinet_missing(third: [140])
+  cabinet.earn_holds()
+  before = cabinet.pulses()
+  expect cabinet.hold(1)
+  expect cabinet.play([0, 3, 0]) == :void
+  expect cabinet.pulses()[1] == before[1]
+}
+
+test "no more reels can be held than were offered" {
+  var cabinet = cabinet_missing()
+  expect not cabinet.hold(0)
+  cabinet.earn_holds()
+  expect cabinet.hold(0) and not cabinet.hold(0) and cabinet.hold(2) and not cabinet.hold(1)
+}
+
+test "holds that aren't used lapse" {
+  var cabinet = cabinet_missing()
+  cabinet.earn_holds()
+  cabinet.spin(Draw { stops: [2, 2, 2] })
+  expect not cabinet.hold(0)
+  expect cabinet.settle() == :lost and not cabinet.hold(0)
+}
+
+test "a win or a void spin gives no holds or nudges" {
+  var cabinet = cabinet_missing(first: [each(5, 999)])
+  cabinet.spin(Draw { stops: [0, 0, 0], gives_nudges: true, gives_holds: true })
+  expect not cabinet.nudge(1)
+  expect cabinet.settle() != :lost and not cabinet.hold(1)
+}
+
+test "each nudge moves one reel by one symbol, and the last line is what pays" {
+  var cabinet = cabinet_missing()
+  cabinet.spin(Draw { stops: [4, 0, 3], gives_nudges: true })
+  before = cabinet.pulses()
+  expect cabinet.nudge(0) and cabinet.positions() == [0, 0, 12]
+  expect cabinet.nudge(2) and cabinet.positions() == [0, 0, 16]
+  expect cabinet.nudge(2) and cabinet.positions() == [0, 0, 0]
+  expect not cabinet.nudge(1)
+  expect cabinet.pulses() == [before[0] + 4, before[1], before[2] + 8]
+  expect cabinet.hopper.paid_out == 0 and cabinet.settle() == :won(0)
+}
+
+test "a held reel can't be nudged, and nudges lapse when the game ends" {
+  var cabinet = cabinet_missing()
+  cabinet.earn_holds()
+  expect cabinet.hold(0)
+  cabinet.spin(Draw { stops: [2, 2, 2], gives_nudges: true })
+  expect not cabinet.nudge(0) and cabinet.nudges_left == 3
+  expect cabinet.settle() == :lost and not cabinet.nudge(0)
+}
+
+// The first reel takes 96 pulses to land.
+test "a slip during a nudge voids the spin" {
+  var cabinet = cabinet_missing(first: [each(97..=100)])
+  cabinet.spin(Draw { stops: [4, 0, 0], gives_nudges: true })
+  expect cabinet.nudge(0) and not cabinet.nudge(1)
+  expect cabinet.settle() == :void and cabinet.hopper.paid_out == 1
 }

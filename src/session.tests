@@ -1,0 +1,90 @@
+import ./helpers { plain_winner, random_machine }
+import ./machine { Feature }
+import ./machine_file
+import ./odds
+
+table Wear | miss_one_in: Positive? {
+  new      | none
+  worn     | 2000
+  bad      | 200
+  broken   | 3
+}
+
+// `run` panics if the inspector finds a broken rule, so this tries those as well.
+test "the tokens add up on any machine, however worn" (seed: Int, wear: Wear, capacity: u8) {
+  plain = random_machine(seed)
+  machine = Machine {
+    ..plain,
+    holds: Feature { chance: 70, most: plain.strips.size - 1 },
+    nudges: Feature { chance: 50, most: 3 },
+    hopper_capacity: 1 + Int(capacity),
+  }
+
+  session = run(machine, Plan { spins: 40, seed, miss_one_in: wear.miss_one_in, samples: 40 })
+  var owed = 0
+  for played in session.samples {
+    owed += if played.outcome is :void { 1 } else { plain_prize(machine, played) }
+  }
+
+  expect session.cabinet.hopper.paid_out == owed
+  expect session.cabinet.hopper.taken_in == session.samples.size
+  expect session.samples.size == 40 or session.cabinet.phase is :out_of_service
+  if wear is :new {
+    expect session.cabinet.void_spins == 0 and session.samples.size == 40
+  }
+}
+
+fn plain_prize(machine: Machine, played: Game) -> Int {
+  var stops = copy played.landing else panic("a spin that isn't void has landed")
+  for index in played.nudges {
+    stops[index] = (stops[index] + 1) % machine.strips[index].size
+  }
+
+  plain_winner(machine, stops)?.tokens else 0
+}
+
+const design = """
+  reel a b b c
+  reel a a b c c
+  prize 5 a a
+  prize 2 b b
+  prize 1 c *
+  hold 30% 1
+  nudge 50% 1
+  """
+
+test "base spins win as often as the exact odds say" {
+  session = run(machine_file.parse(design), Plan { spins: 5000, seed: 1 })
+  exact = odds.count(session.cabinet.table)
+  expect session.base_spins + session.held_spins == 5000
+  expect session.held_spins > 0 and session.nudges > 0
+  for rank, seen in session.base_wins {
+    chance = exact.ways[rank].divide_to_float(exact.outcomes) else panic("no outcomes")
+    expected = chance * F64(session.base_spins)
+    expect (F64(seen) - expected).abs() < 3.0 * expected.sqrt()
+  }
+}
+
+test "holds and nudges are offered as often as the file says" {
+  for chance in [0, 30, 100] {
+    text = "reel a\nreel a\nhold {chance}% 1\nnudge {100 - chance}% 1"
+    games = run(machine_file.parse(text), Plan { spins: 1000, seed: 1, samples: 1000 }).samples
+    margin = if chance == 30 { 45 } else { 0 }  // three standard errors
+    expect (games.count(played => played.draw.gives_holds) - 10 * chance).abs() <= margin
+    expect (games.count(played => not played.draw.gives_nudges) - 10 * chance).abs() <= margin
+  }
+}
+
+fn draws(seed: Int, miss_one_in: Positive?) -> List<cabinet.Draw> {
+  plan = Plan { spins: 30, seed, miss_one_in, samples: 30 }
+  run(machine_file.parse(design), plan).samples.map(played => played.draw)
+}
+
+test "a seed gives the same draws with and without missed steps" {
+  expect draws(1, none) == draws(1, 300) and draws(1, none) != draws(2, none)
+}
+
+test "a cabinet that can't home its reels takes no token" {
+  session = run(machine_file.parse(design), Plan { spins: 9, seed: 1, miss_one_in: 1 })
+  expect session.cabinet.phase is :out_of_service and session.cabinet.hopper.taken_in == 0
+}

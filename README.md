@@ -1,4 +1,40 @@
 # Token Reel Machine
 
-A play-money reel cabinet, which calculates its exact odds and checks that each reel lands where
-intended. So far it prints the odds of a machine, such as machines/orchard.reels.
+A play-money reel cabinet. Give it symbol strips, prizes and hold rules, and it counts the exact odds.
+Then it plays a million spins on a simulated mechanism, with a controller, accelerating stepper motors,
+position sensors and a payout hopper, and checks that each reel lands where intended.
+
+    stet build
+    tmp/main machines/orchard.reels                # the odds, and a million spins
+    tmp/main machines/orchard.reels --miss 20000   # with motors that miss one step in 20,000
+    tmp/main machines/orchard.reels --spins 0      # just the odds
+
+It prints the odds, sample spins, a fault log, the prizes seen beside those expected, and totals.
+`--seed` chooses another run, and `--samples` and `--faults` say how many spins and log entries to show.
+It exits with 1 if a reel jams, 2 for a mistake in the file or the options, and 3 if output was lost.
+
+## A machine's file
+
+    reel  seven cherry bar lemon    # one line for each reel, in the order that symbols come up
+    reel  seven bar cherry lemon
+    reel  seven lemon cherry bar
+
+    prize 20  seven seven seven     # the tokens that it pays, and what each reel has to show
+    prize  2  bar|seven bar|seven bar|seven
+    prize  1  cherry * *            # * is any symbol
+
+    hold  20% 2                     # after 20% of losses, up to 2 reels may be held for the next spin
+    nudge  5% 3                     # 5% of spins that land on a loss get up to 3 nudges
+    hopper 250                      # the tokens that the hopper takes, or 500 without this line
+
+Only `reel` is required. A spin costs one token, and pays only the largest prize that fits.
+
+## The mechanism
+
+A symbol is four motor steps wide. Each reel has one sensor that sees when a symbol is exactly on the pay
+line, and one that sees the first symbol, or *index*. The controller knows nothing else about the motor.
+It counts its pulses, and compares the count with the sensors after each one. If they disagree, the reel
+has slipped: it's driven back to its index, the spin is void, and the token is returned.
+
+The simulated clock jumps from one pulse to the next. A million spins of the Orchard are about 470 million
+pulses, or two weeks of play, and take about three seconds.

@@ -1,18 +1,30 @@
-// reels MACHINE
+// reels MACHINE [OPTIONS]
 import cli
 import io
 import system
+import ./machine { Count, Machine, Positive }
 import ./machine_file
 import ./odds
 import ./odds_report
 import ./paytable { Paytable }
+import ./session { Plan }
+import ./session_report
 
-// Prints a token reel machine's exact odds.
-data Options { machine: cli.File }
+// Prints a token reel machine's exact odds, and then plays it on a simulated cabinet.
+data Options {
+  machine: cli.File,         // the strips, prizes and hold rules
+  spins: Count = 1_000_000,  // how many spins to play, or 0 for just the odds
+  seed: Int = 1,             // the same seed repeats a run
+  miss: Positive?,           // have the reel motors miss one step in N, at random
+  samples: Count = 12,       // how many spins to show
+  faults: Count = 12,        // how many entries of the fault log to show
+}
 
 Options is cli.Cli { machine as "MACHINE" }
 
+const exit_jammed: u8 = 1
 const exit_bad_input: u8 = 2
+const exit_output_lost: u8 = 3
 
 fn main() -> u8 {
   options = cli.read<Options>("reels") catch e { return cli.report(e) }
@@ -24,8 +36,30 @@ fn main() -> u8 {
     return report_mistake(options.machine, mistake)
   }
 
+  print_reports(machine, options) catch e {
+    io.report(exit_output_lost, "reels: the output is incomplete: {e}")
+  }
+}
+
+fn print_reports(machine: Machine, options: Options) -> u8 {
   table = Paytable(machine)
-  Console.print(odds_report.text(table.prizes, odds.count(table)))
+  exact = odds.count(table)
+  io.write_stdout(odds_report.text(table.prizes, exact))
+  if options.spins == 0 { return 0 }
+
+  played = session.run(machine, Plan {
+    spins: options.spins,
+    seed: options.seed,
+    miss_one_in: options.miss,
+    samples: options.samples,
+    log_limit: options.faults,
+  })
+
+  for section in session_report.sections(machine, exact, played) { io.write_stdout("\n{section}") }
+  if played.cabinet.phase is :out_of_service {
+    return io.report(exit_jammed, "reels: a reel jammed, so the cabinet is out of service")
+  }
+
   0
 }
 

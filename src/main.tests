@@ -49,8 +49,83 @@ test "prints the exact odds" with scenarios {
     Equally likely outcomes: 12
     Tokens paid per token played: 15 / 12
 
+    """
+
+  expect run(small_machine, "m --spins 0") == CommandResult { stdout }
+}
+
+const feature_lines = "\nhold 100% 1\nnudge 30% 1\nhopper 3"
+
+// This run has a hold, a nudge, a slip and an empty hopper.
+test "prints sample spins, the fault log and the totals" with scenarios {
+  report = """
+    SAMPLE SPINS, with [held] reels and > nudges
+    Spin   Took  Reel 1  Reel 2  Result
+       1   0.7s  b       b       loses
+       2  61.4s  b > a   a       wins 4
+       3   0.7s  b       b       loses
+       4   0.7s  b       b       loses
+       5   1.1s  -       -       void, token returned
+       6   0.7s  b       a       loses
+       7   0.6s  b       [a]     loses
+       8  61.3s  b > a   [a]     wins 4
+
+    FAULT LOG
+           Time  Spin  Event
+    0:00:02.118     2  the hopper needs a refill, with 1 token still to pay
+    0:01:03.946     5  reel 2 slipped at step 8: expected a symbol, saw a gap
+    0:01:04.583     5  reel 2 is back on its index
+    0:01:04.708     5  the spin is void, and its token was returned
+    0:01:07.181     8  the hopper needs a refill, with 1 token still to pay
+
+    ODDS CHECK, on 5 landings with no reel held, before nudges
+    Prize      Expected  Seen  Standard errors
+    c c             0.0     0                -
+    a a             0.8     0             -1.0
+    a|b c           1.3     0             -1.3
+    a *             0.4     0             -0.7
+    Any prize       2.5     0             -2.2
+
+    TOTALS
+    Tokens played                            8
+    Spins that landed as intended            7
+    Void spins, each refunded                1
+    Spins with a hold                        2
+    Nudges                                   2
+    Tokens won                               8
+    Return, with holds and nudges    114.2857%
+    Tokens out of the hopper                 9
+    Hopper refills                           2
+    Reel motor pulses                    1,364
+    Missed steps                             1
+    Time on the cabinet's clock    0:02:07.306
 
     """
 
-  expect run(small_machine, "m") == CommandResult { stdout }
+  result = run(small_machine + feature_lines, "m --spins 8 --miss 800")
+  expect result.exit_code == 0 and result.stdout.cut_text("\n\n").1 == report
+}
+
+test "the samples and the log can be cut short" with scenarios {
+  stdout =
+    run(small_machine + feature_lines, "m --spins 8 --miss 800 --samples 0 --faults 1").stdout
+  expect not stdout.contains("SAMPLE")
+  expect stdout.contains("still to pay\n4 entries not shown\n")
+}
+
+test "a run without missed steps has no faults" with scenarios {
+  expect run(small_machine, "m --spins 50").stdout.contains("FAULT LOG\nNo faults\n")
+}
+
+test "a jam is logged, and ends the run with exit code 1" with scenarios {
+  result = run(small_machine, "m --miss 1")
+  expect result.exit_code == 1
+  expect result.stdout.contains(
+    "-  reel 2 can't reach its index, so the cabinet is out of service\n"
+  )
+  expect result.stderr == "reels: a reel jammed, so the cabinet is out of service\n"
+}
+
+test "a miss rate of 0 is refused" with scenarios {
+  expect run(small_machine, "m --miss 0") == refusal("--miss must be at least 1 (see --help)")
 }

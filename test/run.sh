@@ -23,3 +23,18 @@ expect_text err 'no such file or folder'
 
 expect_exit 0 "$PROGRAM" --help
 expect_text out usage
+
+printf 'reel a b\nprize 1 a\n' > coin.reels
+expect_exit 1 "$PROGRAM" coin.reels --miss 1
+expect_text err 'a reel jammed'
+
+expect_exit 0 "$PROGRAM" coin.reels --spins 100 --seed 5 --miss 500
+mv out first
+expect_exit 0 "$PROGRAM" coin.reels --spins 100 --seed 5 --miss 500
+diff first out
+
+if [ -w /dev/full ]; then
+  code=0
+  "$PROGRAM" coin.reels > /dev/full 2> err || code=$?
+  [ "$code" = 3 ] || { echo "expected exit code 3 for lost output, but got $code"; exit 1; }
+fi

@@ -1,0 +1,50 @@
+#!/bin/sh
+# Runs the built program, $PROGRAM, at full size. It runs in an empty folder.
+set -eu
+
+# Prints the number at the end of the line of the file out that begins with these words.
+total() { grep "^$1" out | awk '{ gsub(",", "", $NF); print $NF }'; }
+
+expect_equal() { [ "$2" = "$3" ] || { echo "$1: expected $3, but got $2"; exit 1; }; }
+
+expect_odds_to_agree() {
+  sed -n '/^ODDS CHECK/,/^$/p' out | tail -n +3 | awk '
+    NF > 0 { rows += 1; if ($NF > 4 || $NF < -4) { print "far from the odds: " $0; exit 1 } }
+    END { if (rows == 0) { print "no odds were checked"; exit 1 } }'
+}
+
+orchard="$(dirname "$0")/../machines/orchard.reels"
+
+# A million spins with good motors.
+"$PROGRAM" "$orchard" > out
+expect_equal 'odds' "$(grep '^Tokens paid' out)" 'Tokens paid per token played: 5,021 / 8,000'
+expect_equal 'landings' "$(total 'Spins that landed')" 1000000
+expect_equal 'missed steps' "$(total 'Missed steps')" 0
+expect_equal 'paid out' "$(total 'Tokens out')" "$(total 'Tokens won')"
+expect_odds_to_agree
+
+# A million with worn ones, and the whole fault log.
+"$PROGRAM" "$orchard" --miss 20000 --faults 1000000 > out
+void=$(total 'Void spins')
+[ "$void" -gt 20000 ] || { echo "only $void spins were void"; exit 1; }
+expect_equal 'spins' $(($(total 'Spins that landed') + void)) 1000000
+expect_equal 'refunds in the log' "$(grep -c 'its token was returned' out)" "$void"
+expect_equal 'paid out' "$(total 'Tokens out')" $(($(total 'Tokens won') + void))
+expect_odds_to_agree
+
+# Ten reels of 100 symbols, and 900 prizes for runs of 2 to 10 from the left. A run of two or more
+# comes up in 1 of 100 outcomes.
+awk 'BEGIN {
+  for (reel = 0; reel < 10; reel++) {
+    line = "reel"; for (s = 0; s < 100; s++) line = line " s" s; print line
+  }
+  for (s = 0; s < 100; s++) for (run = 2; run <= 10; run++) {
+    line = "prize " run
+    for (reel = 0; reel < 10; reel++) line = line (reel < run ? " s" s : " *")
+    print line
+  }
+  print "hold 50% 9"; print "nudge 50% 20"
+}' > wide.reels
+"$PROGRAM" wide.reels --spins 2000 > out
+expect_equal 'wins' "$(grep -m 1 '^Any prize' out | awk '{ print $3 }')" 1,000,000,000,000,000,000
+expect_equal 'landings' "$(total 'Spins that landed')" 2000

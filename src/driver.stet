@@ -1,10 +1,7 @@
 // The controller's side of one reel. It times the motor's pulses, counts them to know where the
 // reel should be, and compares that with the sensors after each one. It can't see the motor.
-import ./hardware { Micros, Sensors, steps_per_symbol }
+import ./hardware { Micros, Sensors, end_of_time, steps_per_symbol }
 import ./ramp
-
-// The time of the next pulse, for a reel that's at rest.
-pub const not_due: Micros = Int.max_value()
 
 // The first reading in a move that disagreed with the count.
 pub data Slip { at: Micros, position: Int, expected: Sensors, seen: Sensors }
@@ -22,9 +19,14 @@ pub type Driver {
   pub readonly state: State = :unhomed,
   pub readonly position: Int = 0,  // steps past the index, if none were missed
   pub readonly steps_left: Int = 0,
-  pub readonly due: Micros = not_due,
+  pub readonly due: Int = end_of_time,
   level: ramp.Level = 0,
 }
+  claim 0 <= @position < @stop_count * steps_per_symbol
+  claim @steps_left >= 0 and (@steps_left == 0) == (@due == end_of_time)
+
+  // Every move ends with a symbol on the pay line.
+  claim @state is :unhomed or (@position + @steps_left) % steps_per_symbol == 0
 
 pub fn Driver.new(stop_count: Size) -> Driver {
   require stop_count >= 1
@@ -39,7 +41,8 @@ pub fn Driver.has_passed(self) -> Bool { @steps_left == 0 and @state is :trackin
 
 // Returns the shortest move that ends on the stop, of those that pass enough symbols.
 pub fn Driver.symbols_to(self, stop: Int, fewest_symbols: Int) -> Int {
-  require 0 <= stop < @stop_count
+  require 0 <= stop < @stop_count, fewest_symbols >= 1
+  claim result >= fewest_symbols and (@stop() + result) % @stop_count == stop
 
   fewest_symbols + (stop - @stop() - fewest_symbols).floor_mod(@stop_count)
 }
@@ -50,7 +53,7 @@ pub fn Driver.start(edit self, now: Micros, symbols: Int) {
 
   @steps_left = symbols * steps_per_symbol
   @level = 0
-  @due = now + ramp.gap(0)
+  @due = pulse_after(now, 0)
 }
 
 // Starts to look for the index. It goes at the lowest speed, so that it can stop there at once.
@@ -58,7 +61,7 @@ pub fn Driver.start_homing(edit self, now: Micros) {
   @state = :unhomed
   @steps_left = max_homing_turns * @stop_count * steps_per_symbol
   @level = 0
-  @due = now + ramp.gap(0)
+  @due = pulse_after(now, 0)
 }
 
 // Takes the sensors' reading after the pulse that was due, and schedules the next.
@@ -79,7 +82,7 @@ fn Driver.after_homing_pulse(edit self, seen: Sensors) {
     @steps_left -= 1
   }
 
-  @due = if @steps_left == 0 { not_due } else { @due + ramp.gap(0) }
+  @due = if @steps_left == 0 { end_of_time } else { pulse_after(@due, 0) }
 }
 
 // A reel that has slipped still finishes its move, so that it slows down gently.
@@ -94,9 +97,11 @@ inline fn Driver.after_counted_pulse(edit self, seen: Sensors) {
 
   @steps_left -= 1
   if @steps_left == 0 {
-    @due = not_due
+    @due = end_of_time
   } else {
     @level = ramp.next_level(@level, @steps_left)
-    @due += ramp.gap(@level)
+    @due = pulse_after(@due, @level)
   }
 }
+
+fn pulse_after(time: Micros, level: ramp.Level) -> Micros { time + ramp.gap(level) }

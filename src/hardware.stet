@@ -1,7 +1,10 @@
 // What the controller and the simulated mechanism both know about the cabinet.
 
 // Simulated time, in microseconds since the power came on.
-pub type Micros = Int
+pub type Micros = Int where it < end_of_time
+
+// The clock never gets here, so it's when the next pulse is due for a reel that's at rest.
+pub const end_of_time = Int.max_value()
 
 pub const second: Micros = 1_000_000
 

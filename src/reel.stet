@@ -1,10 +1,48 @@
 // A driver wired to its motor, and the clock that runs all the reels together.
-import ./driver { Driver, not_due }
-import ./hardware { Micros }
+import ./driver { Driver }
+import ./hardware { Micros, end_of_time, steps_per_symbol }
 import ./misses { Misses }
 import ./motor { Motor }
 
 pub type Reel { pub readonly driver: Driver, pub readonly motor: Motor }
+  claim @motor.steps_per_turn == @driver.stop_count * steps_per_symbol
+
+  // Why no missed step gets by. While the sensors agree with the count, the reel has left the same
+  // symbol as the count has, and can only be behind on its way to the next. If it is, the symbol
+  // sensor will be dark when the count gets there.
+  claim if @driver.state is :tracking {
+    symbol = @driver.stop() * steps_per_symbol
+    if @driver.position == symbol {
+      @motor.position == symbol
+    } else {
+      symbol < @motor.position <= @driver.position
+    }
+  }
+
+  // A reel that passes its check is at rest just where the controller believes.
+  claim if @driver.has_passed() { @motor.position == @driver.stop() * steps_per_symbol }
+
+// The stop that the reel's move ends on.
+pub spec fn Reel.goal(self) -> Int {
+  (@driver.position + @driver.steps_left) / steps_per_symbol % @driver.stop_count
+}
+
+// The steps that the motor will ever have turned, if its move ends well.
+pub spec fn Reel.final_travel(self) -> Int {
+  @motor.pulses - @motor.missed_steps + (@driver.position - @motor.position) + @driver.steps_left
+}
+
+// All that pulses can do to a reel. One at rest gets none. One that's moving keeps to its move or
+// slips, and only homing clears a slip.
+pub spec fn follows(after: Reel, before: Reel) -> Bool {
+  if before.driver.steps_left == 0 { return identical(after, before) }
+  if after.driver.stop_count != before.driver.stop_count { return false }
+  if before.driver.state is :unhomed or after.driver.state is :slipped(_) { return true }
+  before.driver.state is :tracking
+    and after.driver.state is :tracking
+    and after.goal() == before.goal()
+    and after.final_travel() == before.final_travel()
+}
 
 // The driver isn't told the position that the reel was left in.
 pub fn Reel.new(stop_count: Size, position: Int, take misses: Misses) -> Reel {
@@ -16,6 +54,9 @@ pub fn Reel.start(edit self, now: Micros, symbols: Int) { @driver.start(now, sym
 pub fn Reel.start_homing(edit self, now: Micros) { @driver.start_homing(now) }
 
 inline fn Reel.pulse(edit self) {
+  require @driver.steps_left > 0
+  claim follows(self, old self)
+
   @motor.pulse(@driver.due)
   @driver.after_pulse(@motor.sensors())
 }
@@ -23,14 +64,17 @@ inline fn Reel.pulse(edit self) {
 // Runs the reels until all are at rest. Nothing happens between pulses, so the clock jumps from
 // each to the next.
 pub fn run(edit reels: [Reel], edit now: Micros) {
+  claim every reel in reels { reel.driver.steps_left == 0 }
+  claim every i, reel in reels { follows(reel, (old reels)[i]) }
+
   loop {
-    var next = not_due
+    var next = end_of_time
     for edit reel in reels {
       if reel.driver.due == now { reel.pulse() }
       next = min(next, reel.driver.due)
     }
 
-    if next == not_due { return }
+    if next == end_of_time { return }
     now = next
   }
 }

@@ -21,7 +21,7 @@ fn Reel.turn(edit self, symbols: Int) -> List<Micros> {
 // Returns the time between each pulse and the one before.
 fn Reel.finish(edit self) -> List<Micros> {
   var gaps = List<Micros>()
-  while @driver.due != not_due {
+  while @driver.due != end_of_time {
     gaps.push(@driver.due - @motor.last_pulse)
     @pulse()
   }
@@ -107,7 +107,7 @@ fn run_by_ticks(edit reels: [Reel], edit now: Micros) {
 test "jumping between pulses gives the same as ticking" {
   var jumped = [reel_missing([]), reel_missing([each(1, 30)]), reel_missing([]), reel_missing([])]
   for index, symbols in [1, 14, each(2, 14)] { jumped[index].start(50_000 + 100 * index, symbols) }
-  var ticked = copy jumped, jumped_time = 0, ticked_time = 0
+  var ticked = copy jumped, jumped_time: Micros = 0, ticked_time: Micros = 0
   run(edit jumped, edit jumped_time)
   run_by_ticks(edit ticked, edit ticked_time)
   expect jumped_time == ticked_time and jumped.map(state_of) == ticked.map(state_of)

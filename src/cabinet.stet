@@ -3,7 +3,7 @@
 // moving.
 import ./driver { Slip }
 import ./fault_log { Entry, Event, FaultLog }
-import ./hardware { Micros }
+import ./hardware { Micros, steps_per_symbol }
 import ./hopper { Hopper }
 import ./machine { Feature, Machine }
 import ./payout
@@ -43,9 +43,40 @@ pub type Cabinet {
   pub readonly void_spins: Int = 0,
   pub readonly tokens_won: Int = 0,
 }
+  claim @held.size == @reels.size
+  claim every each in @reels { each.driver.steps_left == 0 }
+  claim if @phase is :ready { all_passed(@reels) }
+  claim every i, each in @reels {
+    if @held[i] { each.driver.has_passed() }
+  }
+  claim @nudges_left == 0 or @phase is :in_play
+
+  // Each spin takes a token. The hopper has paid the prizes, one token for each void spin, and
+  // nothing else. No more tokens have come back than there are finished games.
+  claim @hopper.taken_in == @spins
+  claim @hopper.paid_out == @tokens_won + @void_spins
+  claim @void_spins + Int(@phase is :in_play) <= @spins
+
+spec fn all_passed(reels: [Reel]) -> Bool {
+  every each in reels { each.driver.has_passed() }
+}
+
+// Whether the motor itself has this stop exactly on the pay line.
+spec fn shows(each: Reel, stop: Int) -> Bool { each.motor.position == stop * steps_per_symbol }
+
+spec fn travel(each: Reel) -> Int { each.motor.pulses - each.motor.missed_steps }
+
+// A motor counts its pulses, so one that's identical hasn't had any.
+spec fn held_stay(held: [Bool], before: [Reel], after: [Reel]) -> Bool {
+  every i in 0..held.size {
+    if held[i] { identical(after[i], before[i]) }
+  }
+}
 
 // Turns the cabinet on, which homes its reels.
 pub fn Cabinet.new(machine: Machine, take reels: List<Reel>, take log: FaultLog) -> Cabinet {
+  require every each in reels { each.driver.steps_left == 0 }
+
   var cabinet = Cabinet {
     table: Paytable(machine),
     holds: machine.holds,
@@ -61,13 +92,22 @@ pub fn Cabinet.new(machine: Machine, take reels: List<Reel>, take log: FaultLog)
 }
 
 // Returns the stop that the controller believes each reel shows.
-pub fn Cabinet.stops(self) -> List<Int> { @reels.map(each => each.driver.stop()) }
+pub fn Cabinet.stops(self) -> List<Int> {
+  claim result.size == @reels.size
+  claim every i, each in @reels {
+    if each.driver.has_passed() { shows(each, result[i]) }
+  }
+
+  @reels.map(each => each.driver.stop())
+}
 
 pub fn Cabinet.has_passed_checks(self) -> Bool { @reels.all(each => each.driver.has_passed()) }
 
 // Holds a reel for the next game. Returns false, and does nothing, if that isn't on offer.
 pub fn Cabinet.hold(edit self, index: Int) -> Bool {
   require 0 <= index < @reels.size
+  claim @held == if result { (old @held).with_item_at(index, true) } else { old @held }
+  claim identical(self, Cabinet { ..old self, held: @held, holds_left: @holds_left })
 
   if @phase is not :ready or @holds_left == 0 or @held[index] { return false }
   @held[index] = true
@@ -78,6 +118,11 @@ pub fn Cabinet.hold(edit self, index: Int) -> Bool {
 // Takes a token, and spins the reels that aren't held to the stops that were drawn.
 pub fn Cabinet.spin(edit self, draw: Draw) {
   require @phase is :ready, draw.stops.size == @reels.size
+  claim @phase is :in_play and @hopper.paid_out == old @hopper.paid_out
+  claim @held == old @held and held_stay(@held, old @reels, @reels)
+  claim every i, each in @reels {
+    if not @held[i] and each.driver.has_passed() { shows(each, draw.stops[i]) }
+  }
 
   @phase = :in_play
   @spins += 1
@@ -92,6 +137,12 @@ pub fn Cabinet.spin(edit self, draw: Draw) {
 }
 
 fn start_reels(edit reels: [Reel], held: [Bool], stops: [Int], now: Micros) {
+  require held.size == reels.size, stops.size == reels.size
+  claim held_stay(held, old reels, reels)
+  claim every i, each in reels {
+    held[i] or (each.driver.state is :tracking and each.goal() == stops[i])
+  }
+
   var fewest_symbols = shortest_spin
   for index, stop in stops {
     if held[index] { continue }
@@ -105,6 +156,18 @@ fn start_reels(edit reels: [Reel], held: [Bool], stops: [Int], now: Micros) {
 // nudges left, or any reel has slipped.
 pub fn Cabinet.nudge(edit self, index: Int) -> Bool {
   require 0 <= index < @reels.size
+  claim result == (old @nudges_left != 0 and not @held[index] and all_passed(old @reels))
+  claim result or identical(self, old self)
+  claim @held == old @held and held_stay(@held, old @reels, @reels)
+  claim every i, each in @reels { i == index or identical(each, (old @reels)[i]) }
+  claim identical(@hopper, old @hopper)
+
+  // Unless it slips, the reel shows the next symbol, and has turned just that far.
+  claim if result and @reels[index].driver.has_passed() {
+    before = (old @reels)[index]
+    shows(@reels[index], (before.driver.stop() + 1) % before.driver.stop_count)
+      and travel(@reels[index]) == travel(before) + steps_per_symbol
+  }
 
   if @nudges_left == 0 or @held[index] or not @has_passed_checks() { return false }
   @nudges_left -= 1
@@ -116,6 +179,24 @@ pub fn Cabinet.nudge(edit self, index: Int) -> Bool {
 // Ends the game. This is the only place where the hopper pays.
 pub fn Cabinet.settle(edit self) -> Outcome {
   require @phase is :in_play
+  claim @phase is not :in_play  // So no game is settled twice.
+  claim held_stay(old @held, old @reels, @reels)
+
+  // A game is void just if a reel failed its check. Otherwise, the reels stay as they landed, and
+  // the hopper pays what the paytable gives for them.
+  claim (result is :void) == not all_passed(old @reels)
+  claim result is :void or identical(@reels, old @reels)
+  claim match result {
+    :won(rank) => @table.winner(@stops()) == rank
+    :lost => @table.winner(@stops()) is none
+    :void => true
+  }
+
+  claim @hopper.paid_out - old @hopper.paid_out == match result {
+    :won(rank) => @table.prizes[rank].tokens
+    :lost => 0
+    :void => 1
+  }
 
   @nudges_left = 0
   @held.fill(false)
@@ -138,6 +219,8 @@ pub fn Cabinet.settle(edit self) -> Outcome {
 
 // The token comes back after the reels are homed, and does so even if one of them is jammed.
 fn Cabinet.void_spin(edit self) {
+  require @phase is :in_play, @nudges_left == 0
+
   slips = find_slips(@reels)
   for (index, slip) in slips {
     @log.add(Entry { at: slip.at, spin: @spins, event: :slipped(index, slip) })
@@ -165,6 +248,11 @@ fn find_slips(reels: [Reel]) -> List<(Int, Slip)> {
 
 // Homes the reels whose positions aren't known, and leaves the others alone.
 fn Cabinet.home_reels(edit self) {
+  require @nudges_left == 0
+  claim every i, each in old @reels {
+    if each.driver.has_passed() { identical(@reels[i], each) }
+  }
+
   for edit each in @reels {
     if not each.driver.has_passed() { each.start_homing(@now) }
   }

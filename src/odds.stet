@@ -16,8 +16,8 @@ pub data Odds {
 pub fn count(table: Paytable) -> Odds {
   var ways_by_mask = Map<Mask, Integer>(), outcomes = Integer.from_int(1)
   ways_by_mask[table.all_prizes] = Integer.from_int(1)
-  for stop_masks in table.masks {
-    ways_by_mask = add_reel(ways_by_mask, stop_masks)
+  for reel, stop_masks in table.masks {
+    ways_by_mask = add_reel(ways_by_mask, stop_masks, sure_to_fit(table, reel + 1))
     outcomes = outcomes.mul_int(stop_masks.size)
   }
 
@@ -32,14 +32,36 @@ pub fn count(table: Paytable) -> Odds {
   Odds { outcomes, ways, wins, tokens_returned }
 }
 
-fn add_reel(ways_by_mask: Map<Mask, Integer>, stop_masks: [Mask]) -> Map<Mask, Integer> {
+// Returns the prizes that fit whatever the reels from this one on show.
+fn sure_to_fit(table: Paytable, first_reel: Int) -> Mask {
+  var sure = copy table.all_prizes
+  for stop_masks in table.masks[first_reel..] {
+    for mask in stop_masks { sure = paytable.intersection(sure, mask) }
+  }
+
+  sure
+}
+
+fn add_reel(
+  ways_by_mask: Map<Mask, Integer>,
+  stop_masks: [Mask],
+  sure: Mask,
+) -> Map<Mask, Integer> {
   var stops_by_mask = Map<Mask, Int>()
   for mask in stop_masks { stops_by_mask.increment(mask) }
 
   var extended = Map<Mask, Integer>()
   for mask, ways in ways_by_mask {
     for stop_mask, stop_count in stops_by_mask {
-      edit total = extended.get_or_insert(paytable.intersection(mask, stop_mask), zero())
+      var live = paytable.intersection(mask, stop_mask)
+
+      // Once a prize is certain, no smaller one can pay. Forgetting those keeps prizes that pay
+      // anywhere on the line from doubling the masks with each reel.
+      if paytable.best_in(paytable.intersection(live, sure)) is some(rank) {
+        paytable.drop_below(edit live, rank)
+      }
+
+      edit total = extended.get_or_insert(live, zero())
       total = total.add(ways.mul_int(stop_count))
     }
   }

@@ -26,3 +26,10 @@ test "counts beyond 64 bits are exact" {
   expect odds.ways.map(ways => ways.decimal()) == ["1", "9".repeat(29)]
   expect odds.tokens_returned.decimal() == "200000000008999999999999999998"
 }
+
+test "a prize for each of many reels is counted quickly" {
+  reels = "reel a b\n".repeat(100)
+  prizes = List.filled_by(100, n => "prize 1 {"* ".repeat(n)} a {"* ".repeat(99 - n)}")
+  odds = count(Paytable(machine_file.parse(reels + prizes.join("\n"))))
+  for rank, ways in odds.ways { expect ways == Integer.from_int(2).pow(99 - rank) }
+}

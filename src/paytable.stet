@@ -56,6 +56,12 @@ pub fn Paytable.fits(self, rank: Rank, reel: Int, stop: Int) -> Bool {
 
 pub fn intersection(a: Mask, b: Mask) -> Mask { List.filled_by(a.size, i => a[i] & b[i]) }
 
+// Removes the prizes that rank below this one.
+pub fn drop_below(edit mask: Mask, rank: Rank) {
+  mask[rank / word_bits] &= u64.max_value() >> (word_bits - 1 - rank % word_bits)
+  mask[rank / word_bits + 1..].fill(0)
+}
+
 // Returns the largest prize in a mask.
 pub fn best_in(mask: Mask) -> Rank? {
   index = try mask.find_where(word => word != 0)

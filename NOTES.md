@@ -8,6 +8,11 @@ SPEC.md is silent on these. Each says what the program does for now.
   only that. What holds and nudges add depends on the player, so it's only measured.
 - **Can a held reel be nudged?** No, since "a held reel never moves".
 - **Does a slip during a nudge void the spin?** Yes, the whole spin, like any other slip.
+- **Does a refund count as paying?** It waits until the slipped reels are homed and have passed
+  their checks. If one is jammed and can't, the token still comes back once all have stopped.
+- **Should missed steps leave the odds exactly as they are?** The draws stay fair, but a longer move
+  is likelier to slip. So with very worn motors, the spins that aren't void lean a little toward
+  nearer symbols. Nothing corrects for that, and the odds check shows what really landed.
 
 ## Rules that must always hold
 1. A reel that I hold never moves.
@@ -17,3 +22,20 @@ SPEC.md is silent on these. Each says what the program does for now.
 5. If a slip is detected, my spin wins nothing, and I get its token back exactly once.
 6. The hopper gives me exactly what I'm owed, even if it runs empty partway.
 7. The printed odds are exactly those of the strips and prizes that the machine plays.
+
+## Other rules
+- Holds come only after a loss, and last for one spin, which may earn holds again. At least one reel
+  always spins. A void spin uses up its holds, and earns none.
+- A game with nudges pays for the line that's showing after the last of them.
+- The simulated player holds toward the one prize that gains most in expected value, and nudges only
+  if that reaches a prize, taking the largest within reach.
+- The reels stop from left to right.
+- Every reel is homed when the power comes on. After that, only a reel that slipped is.
+- A reel that doesn't reach its index within three turns' worth of pulses is jammed. The cabinet
+  then takes no more tokens, and the run ends early.
+- Void spins count toward `--spins`, but not toward the measured return.
+- A seed gives the same draws with and without `--miss`, which affects only the reels' motors.
+- The hopper starts full, and pays 8 tokens a second. Each is simulated, so a run takes longer if
+  prizes are in the billions. An empty hopper is logged and refilled, which takes a minute.
+- A prize that names a symbol which is on no reel is refused as a likely typing mistake. One that
+  just can't be won is listed as "never".

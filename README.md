@@ -1,8 +1,9 @@
 # Token Reel Machine
 
-A play-money reel cabinet. Give it symbol strips, prizes and hold rules, and it counts the exact odds.
-Then it plays a million spins on a simulated mechanism, with a controller, accelerating stepper motors,
-position sensors and a payout hopper, and checks that each reel lands where intended.
+A play-money reel cabinet. Give it symbol strips, prizes and hold rules, and it counts the exact
+odds. Then it plays a million spins on a simulated mechanism, with a controller, accelerating
+stepper motors, position sensors and a payout hopper, and checks that each reel lands where
+intended.
 
     stet build
     tmp/main machines/orchard.reels                # the odds, and a million spins
@@ -10,8 +11,9 @@ position sensors and a payout hopper, and checks that each reel lands where inte
     tmp/main machines/orchard.reels --spins 0      # just the odds
 
 It prints the odds, sample spins, a fault log, the prizes seen beside those expected, and totals.
-`--seed` chooses another run, and `--samples` and `--faults` say how many spins and log entries to show.
-It exits with 1 if a reel jams, 2 for a mistake in the file or the options, and 3 if output was lost.
+`--seed` chooses another run, and `--samples` and `--faults` say how many spins and log entries to
+show. It exits with 1 if a reel jams, 2 for a mistake in the file or the options, and 3 if output
+was lost.
 
 ## A machine's file
 
@@ -23,7 +25,7 @@ It exits with 1 if a reel jams, 2 for a mistake in the file or the options, and 
     prize  2  bar|seven bar|seven bar|seven
     prize  1  cherry * *            # * is any symbol
 
-    hold  20% 2                     # after 20% of losses, up to 2 reels may be held for the next spin
+    hold  20% 2                     # after 20% of losses, up to 2 reels may be held for a spin
     nudge  5% 3                     # 5% of spins that land on a loss get up to 3 nudges
     hopper 250                      # the tokens that the hopper takes, or 500 without this line
 
@@ -31,10 +33,49 @@ Only `reel` is required. A spin costs one token, and pays only the largest prize
 
 ## The mechanism
 
-A symbol is four motor steps wide. Each reel has one sensor that sees when a symbol is exactly on the pay
-line, and one that sees the first symbol, or *index*. The controller knows nothing else about the motor.
-It counts its pulses, and compares the count with the sensors after each one. If they disagree, the reel
-has slipped: it's driven back to its index, the spin is void, and the token is returned.
+A symbol is four motor steps wide. Each reel has one sensor that sees when a symbol is exactly on
+the pay line, and one that sees the first symbol, or *index*. The controller knows nothing else
+about the motor. It counts its pulses, and compares the count with the sensors after each one. If
+they disagree, the reel has slipped: it's driven back to its index, the spin is void, and the token
+is returned.
 
-The simulated clock jumps from one pulse to the next. A million spins of the Orchard are about 470 million
-pulses, or two weeks of play, and take about three seconds.
+The simulated clock jumps from one pulse to the next. A million spins of the Orchard are about 470
+million pulses, or two weeks of play, and take about three seconds.
+
+| In src/ | What's there |
+|-|-|
+| machine, machine_file | A machine's design, and its file |
+| paytable, odds | The prizes as bit masks, and the exact count |
+| motor, misses, hopper | The simulated mechanism |
+| cabinet, driver, ramp, payout | The controller |
+| reel | A driver wired to its motor, and the clock |
+| session, game, player, inspector | Playing many games, and checking each |
+
+## What's proved
+
+These hold for every machine, whichever steps the simulated motors miss. The simulated sensors
+never lie, and a motor never gains a step.
+
+- A held reel gets no pulse during its game, even while other reels are nudged or homed.
+- A reel that spins and passes its position check really is on the symbol that was drawn for it.
+- A nudge moves no other reel. Unless its own reel fails the check, that has turned by exactly one
+  symbol.
+- A prize is paid only once every reel has stopped and passed its check, and it's what the paytable
+  gives for the symbols that are really showing. The paytable's lookup is only tested.
+- A game is void exactly when a reel fails its check. It then wins nothing, and gets exactly one
+  token back.
+- The hopper pays out the prizes and those refunds, and nothing else, even if it runs empty.
+
+## What's checked as it runs
+
+After every game, an inspector looks at the motors and the hopper themselves, and stops the program
+if they disagree with the draw, the holds, the nudges or the prize. It also checks that a game is
+void exactly when a step was missed, and that its last token came out after the last reel pulse.
+
+## What's only tested
+
+- The exact odds, against trying every outcome, and the paytable, against comparing symbols' names.
+- That motors which miss no steps follow the speed ramp and pass their checks, and that games end.
+- That jumping between pulses gives the same as a clock that ticks every microsecond.
+- That the draws are fair, and when holds and nudges are offered.
+- Reading the file, the player's choices, and all that's printed.

@@ -106,6 +106,7 @@ pub fn Cabinet.has_passed_checks(self) -> Bool { @reels.all(each => each.driver.
 // Holds a reel for the next game. Returns false, and does nothing, if that isn't on offer.
 pub fn Cabinet.hold(edit self, index: Int) -> Bool {
   require 0 <= index < @reels.size
+  claim result == (@phase is :ready and old @holds_left != 0 and not (old @held)[index])
   claim @held == if result { (old @held).with_item_at(index, true) } else { old @held }
   claim identical(self, Cabinet { ..old self, held: @held, holds_left: @holds_left })
 

@@ -40,6 +40,14 @@ pub fn Motor.sensors(self) -> Sensors {
 
 // Turns the reel one step, unless the step is missed by chance or comes too soon to follow.
 pub inline fn Motor.pulse(edit self, now: Micros) {
+  // The cabinet's claims rely on the counts, to say that a reel got no pulse or how far it turned.
+  claim @pulses == old @pulses + 1
+  claim if @missed_steps == old @missed_steps {
+    @position == (old @position + 1) % @steps_per_turn
+  } else {
+    @position == old @position and @missed_steps == old @missed_steps + 1
+  }
+
   gap = min(now - @last_pulse, starting_gap)
   is_stalled = gap < @last_gap and not can_speed_up(@last_gap, gap)
   @last_gap = if is_stalled { starting_gap } else { gap }

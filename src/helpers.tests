@@ -1,6 +1,6 @@
 // Machines for tests, and a plain model of which prize pays.
 import random
-import ./machine { Machine, Pattern, Prize, Strip }
+import ./machine { Feature, Machine, Pattern, Prize, Strip }
 
 const symbols: List<Text> = ["a", "b", "c", "d", "e"]
 
@@ -15,6 +15,18 @@ pub fn random_machine(seed: Int) -> Machine {
   })
 
   Machine { strips, prizes }
+}
+
+// Gives a machine holds and nudges, which may come never or always, and a hopper that runs empty.
+pub fn with_random_features(machine: Machine, seed: Int) -> Machine {
+  var rng = random.stream(seed, 99)
+  chances = [0, 30, 70, 100]
+  Machine {
+    ..machine,
+    holds: Feature { chance: chances[rng.below(4)], most: rng.below(machine.strips.size) },
+    nudges: Feature { chance: chances[rng.below(4)], most: [0, 1, 2, 3, 999][rng.below(5)] },
+    hopper_capacity: rng.between(1, 40),
+  }
 }
 
 fn random_symbols(edit rng: random.Rng, most: Int) -> List<Text> {

@@ -1,7 +1,9 @@
-import ./helpers { plain_winner, random_machine }
+import ./helpers { plain_winner, random_machine, with_random_features }
 import ./machine { Feature }
 import ./machine_file
+import ./motor { Motor }
 import ./odds
+import ./plain_session
 
 table Wear | miss_one_in: Positive? {
   new      | none
@@ -87,4 +89,55 @@ test "a seed gives the same draws with and without missed steps" {
 test "a cabinet that can't home its reels takes no token" {
   session = run(machine_file.parse(design), Plan { spins: 9, seed: 1, miss_one_in: 1 })
   expect session.cabinet.phase is :out_of_service and session.cabinet.hopper.taken_in == 0
+}
+
+fn expect_same_as_plain(machine: Machine, plan: Plan) {
+  session = run(machine, plan)
+  plain = plain_session.run(machine, plan.spins, plan.seed, plan.miss_one_in)
+  expect session.samples == plain.games.first_items(plan.samples)
+
+  played = session.cabinet
+  expect played.now == plain.now and played.hopper == plain.hopper
+  expect (played.phase is :ready) == plain.has_passed()
+  expect played.log.entries == plain.log.first_items(plan.log_limit)
+  expect played.log.entries.size + played.log.omitted == plain.log.size
+  expect played.spins == plain.games.size
+  expect played.void_spins == plain.games.count(each => each.outcome is :void)
+  expect played.tokens_won == plain.hopper.paid_out - played.void_spins
+  for index, each in played.reels {
+    expect each.driver == plain.reels[index].driver
+    expect counts(each.motor) == counts(plain.reels[index].motor)
+  }
+
+  unheld = plain.games.filter(each => not each.held.has(true))
+  landings = unheld.filter_map(each => each.landing)
+  ranks = landings.filter_map(stops => plain.winner(stops))
+  expect session.held_spins == plain.games.size - unheld.size
+  expect session.nudges == plain.games.sum(each => each.nudges.size)
+  expect session.base_spins == landings.size
+  for rank, wins in session.base_wins { expect wins == ranks.count(won => won == rank) }
+}
+
+fn counts(motor: Motor) -> List<Int> {
+  [motor.position, motor.pulses, motor.missed_steps, motor.last_pulse]
+}
+
+test "any machine plays as the plain version does" (seed: Int, wear: Wear, spins: u8) {
+  expect_same_as_plain(with_random_features(random_machine(seed), seed), Plan {
+    spins,
+    seed,
+    miss_one_in: wear.miss_one_in,
+    samples: seed.floor_mod(20),
+    log_limit: 200,
+  })
+}
+
+const orchard: [u8] = embed "../machines/orchard.reels"
+const harbor: [u8] = embed "../machines/harbor.reels"
+
+test "the real machines play as the plain version does" {
+  machine = machine_file.parse(each(orchard, harbor).utf8_lossy())
+  miss_one_in: Positive? = each(none, 20_000)
+  plan = Plan { spins: 300, seed: 1, miss_one_in, samples: 12, log_limit: 999 }
+  expect_same_as_plain(machine, plan)
 }

@@ -14,6 +14,7 @@ expect_odds_to_agree() {
 }
 
 orchard="$(dirname "$0")/../machines/orchard.reels"
+harbor="$(dirname "$0")/../machines/harbor.reels"
 
 # A million spins with good motors.
 "$PROGRAM" "$orchard" > out
@@ -48,3 +49,18 @@ awk 'BEGIN {
 "$PROGRAM" wide.reels --spins 2000 > out
 expect_equal 'wins' "$(grep -m 1 '^Any prize' out | awk '{ print $3 }')" 1,000,000,000,000,000,000
 expect_equal 'landings' "$(total 'Spins that landed')" 2000
+
+# These checksums are of all that the program printed when it simulated every pulse on its own.
+expect_checksum() {
+  checksum=$1
+  shift
+  "$PROGRAM" "$@" > out
+  expect_equal "checksum of $*" "$(cksum < out | awk '{ print $1 }')" "$checksum"
+}
+
+expect_checksum 2141656678 "$orchard" --faults 999999
+expect_checksum 444001389 "$orchard" --faults 999999 --miss 20000
+expect_checksum 3847941365 "$harbor" --faults 999999
+expect_checksum 1433064480 "$harbor" --faults 999999 --miss 20000
+expect_checksum 1886478202 "$harbor" --spins 50001 --seed 7 --miss 300 --samples 9000
+expect_checksum 2361936367 wide.reels --spins 20000 --miss 100000

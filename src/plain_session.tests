@@ -1,0 +1,173 @@
+// The plain version of a session. It plays one game after another, and sends every pulse to the
+// motors and the hopper on its own. It's the model for the real one, so it takes no shortcuts.
+import random
+import ./cabinet { Draw, Outcome }
+import ./driver { Driver }
+import ./fault_log { Entry, Event }
+import ./game { Game }
+import ./hardware { Micros, end_of_time, second }
+import ./helpers { plain_winner }
+import ./hopper { Hopper }
+import ./machine { Machine, Positive }
+import ./misses { Misses }
+import ./motor { Motor }
+import ./paytable { Paytable, Rank }
+import ./plain_player { Player }
+
+pub data PlainReel { driver: Driver, motor: Motor }
+
+pub data PlainSession {
+  machine: Machine,
+  table: Paytable,
+  reels: List<PlainReel>,
+  hopper: Hopper,
+  now: Micros = 0,
+  may_hold: Bool = false,
+  games: List<Game> = [],
+  log: List<Entry> = [],
+}
+
+pub fn run(machine: Machine, spins: Int, seed: Int, miss_one_in: Positive?) -> PlainSession {
+  reels = List.filled_by(machine.strips.size, index => {
+    var rng = random.stream(seed, 1 + index)
+    stop_count = machine.strips[index].size
+    position = rng.below(4 * stop_count)
+    misses: Misses = if miss_one_in is some(n) { :at_random(n, rng) } else { :no_misses }
+    PlainReel { driver: Driver(stop_count), motor: Motor(stop_count, position, misses) }
+  })
+
+  hopper = Hopper(machine.hopper_capacity)
+  var session = PlainSession { machine, table: Paytable(machine), reels, hopper }
+  var rng = random.stream(seed, 0)
+  player = Player(session.table)
+  session.home()
+  while session.games.size < spins and session.has_passed() {
+    session.play(player, plain_draw(machine, edit rng))
+  }
+
+  session
+}
+
+pub fn plain_draw(machine: Machine, edit rng: random.Rng) -> Draw {
+  Draw {
+    stops: machine.strips.map(strip => rng.below(strip.size)),
+    gives_nudges: rng.below(100) < machine.nudges.chance,
+    gives_holds: rng.below(100) < machine.holds.chance,
+  }
+}
+
+fn PlainSession.play(edit self, player: Player, draw: Draw) {
+  started_at = @now
+  var held = List.filled(@reels.size, false)
+  if @may_hold {
+    for reel in player.choose_holds(@table, @stops(), @machine.holds.most) { held[reel] = true }
+  }
+
+  @hopper.take_token()
+  var symbols = 20
+  for index, stop in draw.stops {
+    if held[index] { continue }
+    edit driver = @reels[index].driver
+    while (driver.stop() + symbols) % driver.stop_count != stop { symbols += 1 }
+    driver.start(@now, symbols)
+    symbols += 4
+  }
+
+  @run_reels()
+  landing = if @has_passed() { @stops() } else { none }
+  var nudges = List<Int>()
+  if draw.gives_nudges and landing is some(stops) and @winner(stops) is none {
+    for reel in plain_player.choose_nudges(@table, stops, held, @machine.nudges.most) {
+      if not @has_passed() { break }
+      @reels[reel].driver.start(@now, 1)
+      @run_reels()
+      nudges.push(reel)
+    }
+  }
+
+  outcome = if @has_passed() { @settle() } else { @void() }
+  @may_hold = draw.gives_holds and outcome is :lost
+  @games.push(Game { draw, held, landing, nudges, outcome, duration: @now - started_at })
+}
+
+fn PlainSession.settle(edit self) -> Outcome {
+  rank = @winner(@stops()) else return :lost
+  @pay(@table.prizes[rank].tokens)
+  :won(rank)
+}
+
+fn PlainSession.void(edit self) -> Outcome {
+  var slips = List<Entry>()
+  for index, reel in @reels {
+    if reel.driver.state is :slipped(slip) {
+      slips.push(Entry { at: slip.at, spin: @hopper.taken_in, event: :slipped(index, slip) })
+    }
+  }
+
+  slips.sort_by(entry => entry.at)
+  @log.extend(slips)
+  @home()
+  for entry in slips {
+    if entry.event is :slipped(index, _) and @reels[index].driver.has_passed() {
+      @record(:homed(index))
+    }
+  }
+
+  @pay(1)
+  @record(:refunded)
+  :void
+}
+
+fn PlainSession.home(edit self) {
+  for edit reel in @reels {
+    if not reel.driver.has_passed() { reel.driver.start_homing(@now) }
+  }
+
+  @run_reels()
+  for index in 0..@reels.size {
+    if not @reels[index].driver.has_passed() { @record(:jammed(index)) }
+  }
+}
+
+fn PlainSession.run_reels(edit self) {
+  loop {
+    var next = end_of_time
+    for edit reel in @reels {
+      if reel.driver.due == @now {
+        reel.motor.pulse(@now)
+        reel.driver.after_pulse(reel.motor.sensors())
+      }
+
+      next = min(next, reel.driver.due)
+    }
+
+    if next == end_of_time { return }
+    @now = next
+  }
+}
+
+fn PlainSession.pay(edit self, tokens: Int) {
+  var owed = tokens
+  while owed > 0 {
+    @now += second / 8
+    if @hopper.pulse(@now) {
+      owed -= 1
+    } else {
+      @record(:hopper_empty(owed))
+      @now += 60 * second
+      @hopper.refill()
+    }
+  }
+}
+
+pub fn PlainSession.winner(self, stops: [Int]) -> Rank? {
+  @table.prizes.find(try plain_winner(@machine, stops))
+}
+
+pub fn PlainSession.has_passed(self) -> Bool { @reels.all(reel => reel.driver.has_passed()) }
+
+fn PlainSession.stops(self) -> List<Int> { @reels.map(reel => reel.driver.stop()) }
+
+fn PlainSession.record(edit self, event: Event) {
+  @log.push(Entry { at: @now, spin: @hopper.taken_in, event })
+}

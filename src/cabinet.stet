@@ -43,19 +43,19 @@ pub type Cabinet {
   pub readonly void_spins: Int = 0,
   pub readonly tokens_won: Int = 0,
 }
-  claim @held.size == @reels.size
-  claim every each in @reels { each.driver.steps_left == 0 }
-  claim if @phase is :ready { all_passed(@reels) }
-  claim every i, each in @reels {
+  tested claim @held.size == @reels.size
+  tested claim every each in @reels { each.driver.steps_left == 0 }
+  tested claim if @phase is :ready { all_passed(@reels) }
+  tested claim every i, each in @reels {
     if @held[i] { each.driver.has_passed() }
   }
-  claim @nudges_left == 0 or @phase is :in_play
+  tested claim @nudges_left == 0 or @phase is :in_play
 
   // Each spin takes a token. The hopper has paid the prizes, one token for each void spin, and
   // nothing else. No more tokens have come back than there are finished games.
-  claim @hopper.taken_in == @spins
-  claim @hopper.paid_out == @tokens_won + @void_spins
-  claim @void_spins + Int(@phase is :in_play) <= @spins
+  tested claim @hopper.taken_in == @spins
+  tested claim @hopper.paid_out == @tokens_won + @void_spins
+  tested claim @void_spins + Int(@phase is :in_play) <= @spins
 
 spec fn all_passed(reels: [Reel]) -> Bool {
   every each in reels { each.driver.has_passed() }
@@ -93,8 +93,8 @@ pub fn Cabinet.new(machine: Machine, take reels: List<Reel>, take log: FaultLog)
 
 // Returns the stop that the controller believes each reel shows.
 pub fn Cabinet.stops(self) -> List<Int> {
-  claim result.size == @reels.size
-  claim every i, each in @reels {
+  tested claim result.size == @reels.size
+  tested claim every i, each in @reels {
     if each.driver.has_passed() { shows(each, result[i]) }
   }
 
@@ -106,9 +106,9 @@ pub fn Cabinet.has_passed_checks(self) -> Bool { @reels.all(each => each.driver.
 // Holds a reel for the next game. Returns false, and does nothing, if that isn't on offer.
 pub fn Cabinet.hold(edit self, index: Int) -> Bool {
   require 0 <= index < @reels.size
-  claim result == (@phase is :ready and old @holds_left != 0 and not (old @held)[index])
-  claim @held == if result { (old @held).with_item_at(index, true) } else { old @held }
-  claim identical(self, Cabinet { ..old self, held: @held, holds_left: @holds_left })
+  tested claim result == (@phase is :ready and old @holds_left != 0 and not (old @held)[index])
+  tested claim @held == if result { (old @held).with_item_at(index, true) } else { old @held }
+  tested claim identical(self, Cabinet { ..old self, held: @held, holds_left: @holds_left })
 
   if @phase is not :ready or @holds_left == 0 or @held[index] { return false }
   @held[index] = true
@@ -119,9 +119,9 @@ pub fn Cabinet.hold(edit self, index: Int) -> Bool {
 // Takes a token, and spins the reels that aren't held to the stops that were drawn.
 pub fn Cabinet.spin(edit self, draw: Draw) {
   require @phase is :ready, draw.stops.size == @reels.size
-  claim @phase is :in_play and @hopper.paid_out == old @hopper.paid_out
-  claim @held == old @held and held_stay(@held, old @reels, @reels)
-  claim every i, each in @reels {
+  tested claim @phase is :in_play and @hopper.paid_out == old @hopper.paid_out
+  tested claim @held == old @held and held_stay(@held, old @reels, @reels)
+  tested claim every i, each in @reels {
     if not @held[i] and each.driver.has_passed() { shows(each, draw.stops[i]) }
   }
 
@@ -139,8 +139,8 @@ pub fn Cabinet.spin(edit self, draw: Draw) {
 
 fn start_reels(edit reels: [Reel], held: [Bool], stops: [Int], now: Micros) {
   require held.size == reels.size, stops.size == reels.size
-  claim held_stay(held, old reels, reels)
-  claim every i, each in reels {
+  tested claim held_stay(held, old reels, reels)
+  tested claim every i, each in reels {
     held[i] or (each.driver.state is :tracking and each.goal() == stops[i])
   }
 
@@ -157,14 +157,14 @@ fn start_reels(edit reels: [Reel], held: [Bool], stops: [Int], now: Micros) {
 // nudges left, or any reel has slipped.
 pub fn Cabinet.nudge(edit self, index: Int) -> Bool {
   require 0 <= index < @reels.size
-  claim result == (old @nudges_left != 0 and not @held[index] and all_passed(old @reels))
-  claim result or identical(self, old self)
-  claim @held == old @held and held_stay(@held, old @reels, @reels)
-  claim every i, each in @reels { i == index or identical(each, (old @reels)[i]) }
-  claim identical(@hopper, old @hopper)
+  tested claim result == (old @nudges_left != 0 and not @held[index] and all_passed(old @reels))
+  tested claim result or identical(self, old self)
+  tested claim @held == old @held and held_stay(@held, old @reels, @reels)
+  tested claim every i, each in @reels { i == index or identical(each, (old @reels)[i]) }
+  tested claim identical(@hopper, old @hopper)
 
   // Unless it slips, the reel shows the next symbol, and has turned just that far.
-  claim if result and @reels[index].driver.has_passed() {
+  tested claim if result and @reels[index].driver.has_passed() {
     before = (old @reels)[index]
     shows(@reels[index], (before.driver.stop() + 1) % before.driver.stop_count)
       and travel(@reels[index]) == travel(before) + steps_per_symbol
@@ -180,20 +180,20 @@ pub fn Cabinet.nudge(edit self, index: Int) -> Bool {
 // Ends the game. This is the only place where the hopper pays.
 pub fn Cabinet.settle(edit self) -> Outcome {
   require @phase is :in_play
-  claim @phase is not :in_play  // So no game is settled twice.
-  claim held_stay(old @held, old @reels, @reels)
+  tested claim @phase is not :in_play  // So no game is settled twice.
+  tested claim held_stay(old @held, old @reels, @reels)
 
   // A game is void just if a reel failed its check. Otherwise, the reels stay as they landed, and
   // the hopper pays what the paytable gives for them.
-  claim (result is :void) == not all_passed(old @reels)
-  claim result is :void or identical(@reels, old @reels)
-  claim match result {
+  tested claim (result is :void) == not all_passed(old @reels)
+  tested claim result is :void or identical(@reels, old @reels)
+  tested claim match result {
     :won(rank) => @table.winner(@stops()) == rank
     :lost => @table.winner(@stops()) is none
     :void => true
   }
 
-  claim @hopper.paid_out - old @hopper.paid_out == match result {
+  tested claim @hopper.paid_out - old @hopper.paid_out == match result {
     :won(rank) => @table.prizes[rank].tokens
     :lost => 0
     :void => 1
@@ -250,7 +250,7 @@ fn find_slips(reels: [Reel]) -> List<(Int, Slip)> {
 // Homes the reels whose positions aren't known, and leaves the others alone.
 fn Cabinet.home_reels(edit self) {
   require @nudges_left == 0
-  claim every i, each in old @reels {
+  tested claim every i, each in old @reels {
     if each.driver.has_passed() { identical(@reels[i], each) }
   }
 

@@ -1,6 +1,6 @@
 // The controller's side of one reel. It times the motor's pulses, counts them to know where the
 // reel should be, and compares that with the sensors after each one. It can't see the motor.
-import ./hardware { Micros, Sensors, end_of_time, steps_per_symbol }
+import ./hardware { Micros, PulseTrain, Sensors, end_of_time, steps_per_symbol }
 import ./ramp
 
 // The first reading in a move that disagreed with the count.
@@ -22,11 +22,11 @@ pub type Driver {
   pub readonly due: Int = end_of_time,
   level: ramp.Level = 0,
 }
-  claim 0 <= @position < @stop_count * steps_per_symbol
-  claim @steps_left >= 0 and (@steps_left == 0) == (@due == end_of_time)
+  tested claim 0 <= @position < @stop_count * steps_per_symbol
+  tested claim @steps_left >= 0 and (@steps_left == 0) == (@due == end_of_time)
 
   // Every move ends with a symbol on the pay line.
-  claim @state is :unhomed or (@position + @steps_left) % steps_per_symbol == 0
+  tested claim @state is :unhomed or (@position + @steps_left) % steps_per_symbol == 0
 
 pub fn Driver.new(stop_count: Size) -> Driver {
   require stop_count >= 1
@@ -42,7 +42,7 @@ pub fn Driver.has_passed(self) -> Bool { @steps_left == 0 and @state is :trackin
 // Returns the shortest move that ends on the stop, of those that pass enough symbols.
 pub fn Driver.symbols_to(self, stop: Int, fewest_symbols: Int) -> Int {
   require 0 <= stop < @stop_count, fewest_symbols >= 1
-  claim result >= fewest_symbols and (@stop() + result) % @stop_count == stop
+  tested claim result >= fewest_symbols and (@stop() + result) % @stop_count == stop
 
   fewest_symbols + (stop - @stop() - fewest_symbols).floor_mod(@stop_count)
 }
@@ -101,6 +101,36 @@ inline fn Driver.after_counted_pulse(edit self, seen: Sensors) {
   } else {
     @level = ramp.next_level(@level, @steps_left)
     @due = pulse_after(@due, @level)
+  }
+}
+
+// Sends several pulses of the move, whose readings are known to leave the state as it is.
+pub inline fn Driver.send(edit self, count: Int) -> PulseTrain {
+  require 1 <= count <= @steps_left
+
+  train = if @state is :unhomed { @homing_train(count) } else { @counted_train(count) }
+  if @state is not :unhomed {
+    @position = (@position + count) % (@stop_count * steps_per_symbol)
+    @level = ramp.level_in_move(@level + @steps_left, @level + min(count, @steps_left - 1))
+  }
+
+  @steps_left -= count
+  @due = if @steps_left == 0 { end_of_time } else { pulse_after(train.last_pulse, @level) }
+  train
+}
+
+fn Driver.homing_train(self, count: Int) -> PulseTrain {
+  PulseTrain { count, last_pulse: @due + (count - 1) * ramp.gap(0), last_gap: ramp.gap(0) }
+}
+
+// The rest of any move is timed like that of one which has only just reached this speed.
+inline fn Driver.counted_train(self, count: Int) -> PulseTrain {
+  steps = @level + @steps_left
+  started_at = @due - ramp.time_into_move(steps, @level + 1)
+  PulseTrain {
+    count,
+    last_pulse: started_at + ramp.time_into_move(steps, @level + count),
+    last_gap: ramp.gap(ramp.level_in_move(steps, @level + count - 1)),
   }
 }
 

@@ -10,6 +10,9 @@ pub const second: Micros = 1_000_000
 
 pub const steps_per_symbol = 4
 
+// Some pulses in a row along the speed ramp: when the last came, and how long after the one before.
+pub data PulseTrain { count: Int, last_pulse: Micros, last_gap: Micros }
+
 // A reel's two optical sensors.
 pub data Sensors {
   at_symbol: Bool,  // Some symbol is exactly on the pay line, and not a step either side of it.

@@ -1,6 +1,7 @@
 // A simulated stepper motor, with a reel and its sensors on the shaft.
-import ./hardware { Micros, Sensors, second, steps_per_symbol }
+import ./hardware { Micros, PulseTrain, Sensors, second, steps_per_symbol }
 import ./misses { Misses }
+import ./ramp
 
 // The motor can start from rest at up to 60 steps a second, and run at up to 250.
 const starting_gap: Micros = second / 60
@@ -22,7 +23,7 @@ pub type Motor {
   misses: Misses,
   next_miss: Int?,
 }
-  claim 0 <= @position < @steps_per_turn
+  tested claim 0 <= @position < @steps_per_turn
 
 pub fn Motor.new(stop_count: Size, position: Int, take misses: Misses) -> Motor {
   require 0 <= position < stop_count * steps_per_symbol
@@ -41,8 +42,8 @@ pub fn Motor.sensors(self) -> Sensors {
 // Turns the reel one step, unless the step is missed by chance or comes too soon to follow.
 pub inline fn Motor.pulse(edit self, now: Micros) {
   // The cabinet's claims rely on the counts, to say that a reel got no pulse or how far it turned.
-  claim @pulses == old @pulses + 1
-  claim if @missed_steps == old @missed_steps {
+  tested claim @pulses == old @pulses + 1
+  tested claim if @missed_steps == old @missed_steps {
     @position == (old @position + 1) % @steps_per_turn
   } else {
     @position == old @position and @missed_steps == old @missed_steps + 1
@@ -61,6 +62,36 @@ pub inline fn Motor.pulse(edit self, now: Micros) {
   } else {
     @position = if @position + 1 == @steps_per_turn { 0 } else { @position + 1 }
   }
+}
+
+// If the ramp is ever made too steep, every pulse is sent on its own, and the stalls show.
+const follows_ramp = can_follow_ramp()
+
+fn can_follow_ramp() -> Bool {
+  for level in 0..ramp.top_level {
+    from = min(ramp.gap(level), starting_gap)
+    to = ramp.gap(level + 1)
+    if to < from and not can_speed_up(from, to) { return false }
+  }
+
+  ramp.gap(0) >= starting_gap
+}
+
+// Returns how many more pulses along the ramp are sure to turn the reel.
+pub fn Motor.sure_pulses(self) -> Int {
+  if follows_ramp { (@next_miss else Int.max_value()) - 1 - @pulses } else { 0 }
+}
+
+// Turns the reel a step for each pulse.
+pub inline fn Motor.follow(edit self, train: PulseTrain) {
+  require 1 <= train.count <= @sure_pulses()
+  tested claim @pulses == old @pulses + train.count and @missed_steps == old @missed_steps
+  tested claim @position == (old @position + train.count) % @steps_per_turn
+
+  @last_gap = min(train.last_gap, starting_gap)
+  @last_pulse = train.last_pulse
+  @pulses += train.count
+  @position = (@position + train.count) % @steps_per_turn
 }
 
 // Going from speed u to v in one step takes an acceleration of (v² - u²) / 2. This tests that

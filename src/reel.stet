@@ -5,12 +5,12 @@ import ./misses { Misses }
 import ./motor { Motor }
 
 pub type Reel { pub readonly driver: Driver, pub readonly motor: Motor }
-  claim @motor.steps_per_turn == @driver.stop_count * steps_per_symbol
+  tested claim @motor.steps_per_turn == @driver.stop_count * steps_per_symbol
 
   // Why no missed step gets by. While the sensors agree with the count, the reel has left the same
   // symbol as the count has, and can only be behind on its way to the next. If it is, the symbol
   // sensor will be dark when the count gets there.
-  claim if @driver.state is :tracking {
+  tested claim if @driver.state is :tracking {
     symbol = @driver.stop() * steps_per_symbol
     if @driver.position == symbol {
       @motor.position == symbol
@@ -20,7 +20,7 @@ pub type Reel { pub readonly driver: Driver, pub readonly motor: Motor }
   }
 
   // A reel that passes its check is at rest just where the controller believes.
-  claim if @driver.has_passed() { @motor.position == @driver.stop() * steps_per_symbol }
+  tested claim if @driver.has_passed() { @motor.position == @driver.stop() * steps_per_symbol }
 
 // The stop that the reel's move ends on.
 pub spec fn Reel.goal(self) -> Int {
@@ -55,26 +55,40 @@ pub fn Reel.start_homing(edit self, now: Micros) { @driver.start_homing(now) }
 
 inline fn Reel.pulse(edit self) {
   require @driver.steps_left > 0
-  claim follows(self, old self)
+  tested claim follows(self, old self)
 
   @motor.pulse(@driver.due)
   @driver.after_pulse(@motor.sensors())
 }
 
-// Runs the reels until all are at rest. Nothing happens between pulses, so the clock jumps from
-// each to the next.
+// Returns how many pulses can go by before one may be missed, or give a reading that matters.
+inline fn Reel.uneventful_pulses(self) -> Int {
+  sure = min(@driver.steps_left, @motor.sure_pulses())
+  match @driver.state {
+    :tracking => if @motor.position == @driver.position { sure } else { 0 }
+    :slipped(_) => sure
+    :unhomed => min(sure, @motor.steps_per_turn - 1 - @motor.position)
+  }
+}
+
+// Runs the reel until it's at rest.
+inline fn Reel.finish_move(edit self) {
+  tested claim @driver.steps_left == 0 and follows(self, old self)
+
+  while @driver.steps_left > 0 {
+    count = @uneventful_pulses()
+    if count > 0 { @motor.follow(@driver.send(count)) } else { @pulse() }
+  }
+}
+
+// Runs the reels until all are at rest. No reel affects another, so each jumps from one of its
+// pulses that matters to the next, and the clock ends on the last pulse of all.
 pub fn run(edit reels: [Reel], edit now: Micros) {
-  claim every reel in reels { reel.driver.steps_left == 0 }
-  claim every i, reel in reels { follows(reel, (old reels)[i]) }
+  tested claim every reel in reels { reel.driver.steps_left == 0 }
+  tested claim every i, reel in reels { follows(reel, (old reels)[i]) }
 
-  loop {
-    var next = end_of_time
-    for edit reel in reels {
-      if reel.driver.due == now { reel.pulse() }
-      next = min(next, reel.driver.due)
-    }
-
-    if next == end_of_time { return }
-    now = next
+  for edit reel in reels {
+    reel.finish_move()
+    now = max(now, reel.motor.last_pulse)
   }
 }

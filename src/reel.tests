@@ -116,3 +116,25 @@ test "jumping between pulses gives the same as ticking" {
 fn state_of(reel: Reel) -> (Int, Int, Int, driver.State) {
   (reel.motor.position, reel.motor.pulses, reel.motor.last_pulse, reel.driver.state)
 }
+
+test "a jump over many pulses gives the same as sending each" (seed: Int, moves: [u8; 6]) {
+  var rng = random.new(seed)
+  stop_count = rng.between(1, 40)
+  misses = Misses.at_random([1, 2, 5, 50, 500, 50_000][rng.below(6)], random.stream(seed, 1))
+  var plain = Reel(stop_count, rng.below(4 * stop_count), misses)
+  for symbols in moves {
+    var now: Micros = plain.motor.last_pulse + rng.below(3) * 9000
+    if plain.driver.has_passed() {
+      plain.start(now, 1 + symbols % 40)
+    } else {
+      plain.start_homing(now)
+    }
+
+    var jumped = [copy plain]
+    run(edit jumped, edit now)
+    _ = plain.finish()
+    expect state_of(jumped[0]) == state_of(plain) and jumped[0].driver == plain.driver
+    expect jumped[0].motor.missed_steps == plain.motor.missed_steps
+    expect now == plain.motor.last_pulse
+  }
+}

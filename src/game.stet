@@ -30,7 +30,7 @@ pub fn play(edit cabinet: Cabinet, player: Player, take draw: Draw) -> Game {
   held = press_holds(edit cabinet, player)
   cabinet.spin(draw)
   landing = if cabinet.has_passed_checks() { cabinet.stops() } else { none }
-  nudges = press_nudges(edit cabinet)
+  nudges = press_nudges(edit cabinet, player)
   outcome = cabinet.settle()
   Game { draw, held, landing, nudges, outcome, duration: cabinet.now - started_at }
 }
@@ -38,22 +38,19 @@ pub fn play(edit cabinet: Cabinet, player: Player, take draw: Draw) -> Game {
 fn press_holds(edit cabinet: Cabinet, player: Player) -> List<Bool> {
   var held = List.filled(cabinet.reels.size, false)
   if cabinet.holds_left == 0 { return held }
-  for reel in player.choose_holds(cabinet.table, cabinet.stops(), cabinet.holds_left) {
-    held[reel] = cabinet.hold(reel)
-  }
+  var chosen = List<Int>()
+  player.choose_holds(cabinet.table, cabinet.stops(), edit chosen)
+  for reel in chosen { held[reel] = cabinet.hold(reel) }
 
   held
 }
 
-fn press_nudges(edit cabinet: Cabinet) -> List<Int> {
+fn press_nudges(edit cabinet: Cabinet, player: Player) -> List<Int> {
   var made = List<Int>()
   if cabinet.nudges_left == 0 { return made }
-  for reel in player.choose_nudges(
-    cabinet.table,
-    cabinet.stops(),
-    cabinet.held,
-    cabinet.nudges_left,
-  ) {
+  var chosen = List<Int>()
+  player.choose_nudges(cabinet.table, cabinet.stops(), cabinet.held, edit chosen)
+  for reel in chosen {
     // A slip ends the nudges early.
     if not cabinet.nudge(reel) { break }
     made.push(reel)

@@ -63,6 +63,7 @@ fn payment_breach(before: Snapshot, game: Game, cabinet: Cabinet) -> Breach? {
 }
 
 fn tokens_showing(cabinet: Cabinet) -> Int {
-  stops = cabinet.reels.map(reel => reel.motor.position / steps_per_symbol)
-  if cabinet.table.winner(stops) is some(rank) { cabinet.table.prizes[rank].tokens } else { 0 }
+  table = cabinet.table
+  winner = table.sieve.first_fit(reel => cabinet.reels[reel].motor.position / steps_per_symbol)
+  if winner is some(rank) { table.prizes[rank].tokens } else { 0 }
 }

@@ -12,7 +12,7 @@ fn nudged_win(missed_pulses: List<Int>) -> Played {
   reels: List<Reel> = [Reel(3, 11, :at_pulses(missed_pulses)), Reel(3, 11, :no_misses)]
   var cabinet = Cabinet(machine, reels, FaultLog(0))
   before = Snapshot(cabinet)
-  player = Player(cabinet.table)
+  player = Player(cabinet.table, 0, 2)
   played = game.play(edit cabinet, player, Draw { stops: [0, 2], gives_nudges: true })
   Played { before, game: played, cabinet }
 }

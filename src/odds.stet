@@ -15,9 +15,10 @@ pub data Odds {
 
 pub fn count(table: Paytable) -> Odds {
   var ways_by_mask = Map<Mask, Integer>(), outcomes = Integer.from_int(1)
-  ways_by_mask[table.all_prizes] = Integer.from_int(1)
-  for reel, stop_masks in table.masks {
-    ways_by_mask = add_reel(ways_by_mask, stop_masks, sure_to_fit(table, reel + 1))
+  ways_by_mask[table.all_prizes()] = Integer.from_int(1)
+  reels = List.filled_by(table.sieve.stop_counts.size, reel => table.masks(reel))
+  for reel, stop_masks in reels {
+    ways_by_mask = add_reel(ways_by_mask, stop_masks, sure_to_fit(table, reels[reel + 1..]))
     outcomes = outcomes.mul_int(stop_masks.size)
   }
 
@@ -32,10 +33,10 @@ pub fn count(table: Paytable) -> Odds {
   Odds { outcomes, ways, wins, tokens_returned }
 }
 
-// Returns the prizes that fit whatever the reels from this one on show.
-fn sure_to_fit(table: Paytable, first_reel: Int) -> Mask {
-  var sure = copy table.all_prizes
-  for stop_masks in table.masks[first_reel..] {
+// Returns the prizes that fit whatever these reels show.
+fn sure_to_fit(table: Paytable, reels: [List<Mask>]) -> Mask {
+  var sure = table.all_prizes()
+  for stop_masks in reels {
     for mask in stop_masks { sure = paytable.intersection(sure, mask) }
   }
 

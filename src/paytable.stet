@@ -1,11 +1,9 @@
 // Finds the prize for a line of symbols with bit masks.
 //
-// The prizes are ranked from the largest down, and each has the bit of its rank. Every stop of
-// every reel has a mask of the prizes that its symbol fits. So the AND of a line's masks is the
-// prizes that the whole line fits, and the lowest bit of that is the one that pays.
+// The prizes are ranked from the largest down, and each has the bit of its rank in a sieve. So the
+// first rule that a line fits is the prize that pays.
 import ./machine { Machine, Prize }
-
-const word_bits = 64
+import ./sieve { Sieve, word_bits }
 
 // A set of prizes, 64 to a word.
 pub type Mask = List<u64>
@@ -13,45 +11,34 @@ pub type Mask = List<u64>
 // A prize's index in `Paytable.prizes`.
 pub type Rank = Int
 
-pub type Paytable {
-  pub readonly prizes: List<Prize>,
-  pub readonly all_prizes: Mask,
-  pub readonly masks: List<List<Mask>>,  // by reel, and then by stop
-}
+pub type Paytable { pub readonly prizes: List<Prize>, pub readonly sieve: Sieve }
 
 pub fn Paytable.new(machine: Machine) -> Paytable {
   // The sort is stable, so of equal prizes the first in the file pays.
   prizes = machine.prizes.sorted_by(prize => -Int(prize.tokens))
-  var masks = List<List<Mask>>()
-  for reel, strip in machine.strips {
-    masks.push(strip.map(symbol => mask_where(prizes, prize => prize.patterns[reel].fits(symbol))))
-  }
+  masks = Sieve(machine.strips.map(strip => strip.size), prizes.size, (rank, reel, stop) => {
+    prizes[rank].patterns[reel].fits(machine.strips[reel][stop])
+  })
 
-  Paytable { all_prizes: mask_where(prizes, _ => true), prizes, masks }
+  Paytable { prizes, sieve: masks }
 }
 
-fn mask_where(prizes: [Prize], is_included: fn(Prize) -> Bool) -> Mask {
-  var mask = List.filled(prizes.size.ceil_div(word_bits), u64(0))
-  for rank, prize in prizes {
-    if is_included(prize) { mask[rank / word_bits] |= u64(1) << (rank % word_bits) }
-  }
-
+pub fn Paytable.all_prizes(self) -> Mask {
+  var mask = List.filled(@sieve.word_count, u64.max_value())
+  if not @prizes.is_empty() { drop_below(edit mask, @prizes.size - 1) }
   mask
 }
 
-// Returns the prize that pays when each reel shows its stop.
-pub fn Paytable.winner(self, stops: [Int]) -> Rank? {
-  for index, all in @all_prizes {
-    var word = all
-    for reel, stop in stops { word &= @masks[reel][stop][index] }
-    if word != 0 { return lowest_rank(index, word) }
-  }
-
-  none
+// Returns the prizes that each stop of a reel fits.
+pub fn Paytable.masks(self, reel: Int) -> List<Mask> {
+  List.filled_by(@sieve.stop_counts[reel], stop => copy @sieve.mask(reel, stop))
 }
 
+// Returns the prize that pays when each reel shows its stop.
+pub fn Paytable.winner(self, stops: [Int]) -> Rank? { @sieve.first_fit(reel => stops[reel]) }
+
 pub fn Paytable.fits(self, rank: Rank, reel: Int, stop: Int) -> Bool {
-  (@masks[reel][stop][rank / word_bits] >> (rank % word_bits)) & 1 == 1
+  @sieve.fits(rank, reel, stop)
 }
 
 pub fn intersection(a: Mask, b: Mask) -> Mask { List.filled_by(a.size, i => a[i] & b[i]) }
@@ -65,9 +52,5 @@ pub fn drop_below(edit mask: Mask, rank: Rank) {
 // Returns the largest prize in a mask.
 pub fn best_in(mask: Mask) -> Rank? {
   index = try mask.find_where(word => word != 0)
-  lowest_rank(index, mask[index])
-}
-
-fn lowest_rank(word_index: Int, word: u64) -> Rank {
-  word_index * word_bits + word.trailing_zeros()
+  sieve.lowest_rule(index, mask[index])
 }

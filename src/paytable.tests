@@ -24,7 +24,7 @@ test "prizes on both sides of a word's edge are found" {
   paytable = Paytable(machine_file.parse("reel {names.join(" ")}\n{prizes.join("\n")}"))
   for stop in 0..130 {
     expect paytable.winner([stop]) == stop
-    expect best_in(intersection(paytable.all_prizes, paytable.masks[0][stop])) == stop
+    expect best_in(intersection(paytable.all_prizes(), paytable.masks(0)[stop])) == stop
     for rank in 0..130 { expect paytable.fits(rank, 0, stop) == (rank == stop) }
   }
 }

@@ -7,14 +7,14 @@ pub type Player {
 
 pub fn Player.new(table: Paytable) -> Player {
   chances = List.filled_by(table.prizes.size, rank => {
-    List.filled_by(table.masks.size, reel => chance_of_fit(table, rank, reel))
+    List.filled_by(table.sieve.stop_counts.size, reel => chance_of_fit(table, rank, reel))
   })
 
   Player { chances }
 }
 
 fn chance_of_fit(table: Paytable, rank: Rank, reel: Int) -> F64 {
-  stop_count = table.masks[reel].size
+  stop_count = table.sieve.stop_counts[reel]
   var fitting = 0
   for stop in 0..stop_count { fitting += Int(table.fits(rank, reel, stop)) }
   F64(fitting) / F64(stop_count)
@@ -64,7 +64,7 @@ fn nudges_to(table: Paytable, rank: Rank, stops: [Int], held: [Bool], most: Int)
   for reel, first_stop in stops {
     var stop = first_stop
     while not table.fits(rank, reel, stop) {
-      stop = (stop + 1) % table.masks[reel].size
+      stop = (stop + 1) % table.sieve.stop_counts[reel]
       if held[reel] or nudges.size == most or stop == first_stop { return none }
       nudges.push(reel)
     }

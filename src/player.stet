@@ -1,44 +1,70 @@
 // A simulated player, who chooses holds and nudges. It's sensible, but not the best possible.
+//
+// It does its thinking before the first game, so that a choice takes only a few lookups.
 import ./paytable { Paytable, Rank }
+import ./sieve { Sieve }
 
-pub type Player {
-  chances: List<List<F64>>,  // that a spinning reel fits a prize, by rank and then by reel
+// The ways to hold double with each reel. Past this many, they're weighed game by game instead.
+pub const default_most_listed = 2048
+
+// A prize, as something to hold reels for.
+type Aim {
+  tokens: F64,
+  chances: List<F64>,        // that a spinning reel fits it, by reel
+  worth_holding: List<Int>,  // the reels that may or may not fit, with the least likely first
+  unheld_chance: F64,
 }
 
-pub fn Player.new(table: Paytable) -> Player {
-  chances = List.filled_by(table.prizes.size, rank => {
-    List.filled_by(table.masks.size, reel => chance_of_fit(table, rank, reel))
-  })
+// The reels to hold for a prize, if those fit it and the ones that were passed over don't.
+type Hold { rank: Rank, reels: List<Int>, passed_over: List<Int>, gain: F64 }
 
-  Player { chances }
+pub type Player {
+  most_holds: Int,
+  most_nudges: Int,
+  aims: List<Aim>,  // by rank
+
+  // Every way to hold, from the greatest gain down, and the lines that each is for.
+  listed_holds: List<List<Int>>,
+  hold_sieve: Sieve?,
+
+  // The prizes that a reel could fit if it got all the nudges.
+  in_reach: Sieve,
+}
+
+pub fn Player.new(
+  table: Paytable,
+  most_holds: Int,
+  most_nudges: Int,
+  most_listed: Int = default_most_listed,
+) -> Player {
+  aims = List.filled_by(table.prizes.size, rank => Aim(table, rank))
+  holds = list_holds(aims, most_holds, most_listed)
+  Player {
+    most_holds,
+    most_nudges,
+    aims,
+    listed_holds: if holds is some(listed) { listed.map(hold => hold.reels) } else { [] },
+    hold_sieve: holds.map(listed => hold_sieve(table, listed)),
+    in_reach: table.sieve.looking_ahead(most_nudges),
+  }
+}
+
+fn Aim.new(table: Paytable, rank: Rank) -> Aim {
+  reels = List.filled_by(table.sieve.stop_counts.size, reel => reel)
+  chances = reels.map(reel => chance_of_fit(table, rank, reel))
+  Aim {
+    tokens: F64(table.prizes[rank].tokens),
+    worth_holding: reels.filter(reel => 0.0 < chances[reel] < 1.0).sorted_by(reel => chances[reel]),
+    unheld_chance: chance_of_prize(chances, []),
+    chances,
+  }
 }
 
 fn chance_of_fit(table: Paytable, rank: Rank, reel: Int) -> F64 {
-  stop_count = table.masks[reel].size
+  stop_count = table.sieve.stop_counts[reel]
   var fitting = 0
   for stop in 0..stop_count { fitting += Int(table.fits(rank, reel, stop)) }
   F64(fitting) / F64(stop_count)
-}
-
-// Returns the reels to hold. It aims at the one prize whose expected value holds would raise most.
-pub fn Player.choose_holds(self, table: Paytable, stops: [Int], most: Int) -> List<Int> {
-  var best = List<Int>(), best_gain = 0.0
-  for rank, chances in @chances {
-    // Of the reels that fit already, those least likely to fit again are the ones to keep.
-    var holds = List<Int>()
-    for reel, stop in stops {
-      if chances[reel] < 1.0 and table.fits(rank, reel, stop) { holds.push(reel) }
-    }
-
-    if holds.is_empty() { continue }
-    holds.sort_by(reel => chances[reel])
-    holds.truncate(min(most, holds.size))
-    added_chance = chance_of_prize(chances, holds) - chance_of_prize(chances, [])
-    gain = added_chance * F64(table.prizes[rank].tokens)
-    if gain > best_gain { (best, best_gain) = (holds, gain) }
-  }
-
-  best
 }
 
 fn chance_of_prize(chances: [F64], holds: [Int]) -> F64 {
@@ -50,25 +76,119 @@ fn chance_of_prize(chances: [F64], holds: [Int]) -> F64 {
   product
 }
 
-// Returns the reel to nudge each time, to reach the largest prize that's within reach.
-pub fn choose_nudges(table: Paytable, stops: [Int], held: [Bool], most: Int) -> List<Int> {
-  for rank in 0..table.prizes.size {
-    if nudges_to(table, rank, stops, held, most) is some(nudges) { return nudges }
-  }
-
-  []
+// Returns what these holds add to the prize's expected value.
+fn Aim.gain(self, holds: [Int]) -> F64 {
+  (chance_of_prize(@chances, holds) - @unheld_chance) * @tokens
 }
 
-fn nudges_to(table: Paytable, rank: Rank, stops: [Int], held: [Bool], most: Int) -> List<Int>? {
-  var nudges = List<Int>()
-  for reel, first_stop in stops {
-    var stop = first_stop
-    while not table.fits(rank, reel, stop) {
-      stop = (stop + 1) % table.masks[reel].size
-      if held[reel] or nudges.size == most or stop == first_stop { return none }
-      nudges.push(reel)
+// Lists the holds that gain anything, best first. Returns none if there are too many ways to hold.
+fn list_holds(aims: [Aim], most: Int, most_listed: Int) -> List<Hold>? {
+  var listed = List<Hold>()
+  for rank, aim in aims {
+    var holds: List<Hold> = [Hold { rank, reels: [], passed_over: [], gain: 0.0 }]
+    for reel in aim.worth_holding {
+      for index in 0..holds.size {
+        if holds[index].reels.size == most { continue }
+        reels = holds[index].reels + [reel]
+        holds.push(Hold { ..holds[index], gain: aim.gain(reels), reels })
+        holds[index].passed_over.push(reel)
+      }
+
+      if listed.size + holds.size > most_listed { return none }
+    }
+
+    holds.retain(hold => hold.gain > 0.0)
+    listed.append(holds)
+  }
+
+  // The sort is stable, so of equal gains the larger prize comes first.
+  listed.sort_by(hold => -hold.gain)
+  listed
+}
+
+fn hold_sieve(table: Paytable, holds: [Hold]) -> Sieve {
+  Sieve(table.sieve.stop_counts, holds.size, (index, reel, stop) => {
+    hold = holds[index]
+    not if table.fits(hold.rank, reel, stop) {
+      hold.passed_over.has(reel)
+    } else {
+      hold.reels.has(reel)
+    }
+  })
+}
+
+// Lists the reels to hold. It aims at the one prize whose expected value holds would raise most.
+pub fn Player.choose_holds(self, table: Paytable, stops: [Int], edit best: List<Int>) {
+  best.clear()
+  if @hold_sieve is some(listed) {
+    if listed.first_fit(reel => stops[reel]) is some(index) { best.extend(@listed_holds[index]) }
+  } else {
+    @weigh_holds(table, stops, edit best)
+  }
+}
+
+fn Player.weigh_holds(self, table: Paytable, stops: [Int], edit best: List<Int>) {
+  var holds = List<Int>(), best_gain = 0.0
+  for rank, aim in @aims {
+    // Of the reels that fit already, those least likely to fit again are the ones to keep.
+    holds.clear()
+    for reel in aim.worth_holding {
+      if holds.size < @most_holds and table.fits(rank, reel, stops[reel]) { holds.push(reel) }
+    }
+
+    if holds.is_empty() { continue }
+    gain = aim.gain(holds)
+    if gain > best_gain {
+      best_gain = gain
+      swap(edit best, edit holds)
+    }
+  }
+}
+
+// Lists the reel to nudge each time, to reach the largest prize that's within reach.
+pub fn Player.choose_nudges(
+  self,
+  table: Paytable,
+  stops: [Int],
+  held: [Bool],
+  edit nudges: List<Int>,
+) {
+  for index in 0..@in_reach.word_count {
+    var candidates = u64.max_value()
+    for reel, stop in stops {
+      candidates &= if held[reel] {
+        table.sieve.word(reel, stop, index)
+      } else {
+        @in_reach.word(reel, stop, index)
+      }
+    }
+
+    while candidates != 0 {
+      if @plan_nudges(table, sieve.lowest_rule(index, candidates), stops, edit nudges) { return }
+      candidates &= candidates - 1
     }
   }
 
-  nudges
+  nudges.clear()
+}
+
+// Each reel can reach the prize by itself. Returns whether there are nudges enough for them all.
+fn Player.plan_nudges(
+  self,
+  table: Paytable,
+  rank: Rank,
+  stops: [Int],
+  edit nudges: List<Int>,
+) -> Bool {
+  nudges.clear()
+  for reel, first_stop in stops {
+    var stop = first_stop
+    while not table.fits(rank, reel, stop) {
+      if nudges.size == @most_nudges { return false }
+      nudges.push(reel)
+      stop = if stop + 1 == table.sieve.stop_counts[reel] { 0 } else { stop + 1 }
+    }
+  }
+
+  true
 }

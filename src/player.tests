@@ -1,5 +1,18 @@
 import ./helpers { every_line, plain_winner, random_machine }
 import ./machine_file
+import ./plain_player
+
+fn choose_holds(table: Paytable, stops: [Int], most: Int) -> List<Int> {
+  var holds = List<Int>()
+  Player(table, most, 0).choose_holds(table, stops, edit holds)
+  holds
+}
+
+fn choose_nudges(table: Paytable, stops: [Int], held: [Bool], most: Int) -> List<Int> {
+  var nudges = List<Int>()
+  Player(table, 0, most).choose_nudges(table, stops, held, edit nudges)
+  nudges
+}
 
 fn example() -> Paytable {
   reels = "reel a b c c\nreel a a b c\nreel a b c d\n"
@@ -8,11 +21,10 @@ fn example() -> Paytable {
 
 test "holds the reels that help most" {
   table = example()
-  player = Player(table)
-  expect player.choose_holds(table, [0, 0, 2], 2) == [0, 1]
-  expect player.choose_holds(table, [2, 0, 0], 1) == [2]
-  expect player.choose_holds(table, [1, 3, 2], 2) == [0]
-  expect player.choose_holds(table, [2, 3, 3], 2) == []
+  expect choose_holds(table, [0, 0, 2], 2) == [0, 1]
+  expect choose_holds(table, [2, 0, 0], 1) == [2]
+  expect choose_holds(table, [1, 3, 2], 2) == [0]
+  expect choose_holds(table, [2, 3, 3], 2) == []
 }
 
 test "gives up on a prize that no number of nudges can reach" {
@@ -39,4 +51,21 @@ test "nudges reach the largest prize that any nudges could" (seed: Int, held: [B
   var stops = copy start
   for reel in nudges { stops[reel] = (stops[reel] + 1) % machine.strips[reel].size }
   expect (plain_winner(machine, stops)?.tokens else 0) == best
+}
+
+test "chooses as the plain player does" (seed: Int, held: [Bool; 4], most: u8, is_listed: Bool) {
+  machine = random_machine(seed)
+  table = Paytable(machine)
+  allowed = Int(most) % 8
+  player = Player(table, allowed, allowed, if is_listed { default_most_listed } else { 0 })
+  plain = plain_player.Player(table)
+  lines = every_line(machine)
+  var chosen = List<Int>()
+  for index in 0..min(lines.size, 20) {
+    stops = lines[index * 101 % lines.size]
+    player.choose_holds(table, stops, edit chosen)
+    expect chosen == plain.choose_holds(table, stops, allowed)
+    player.choose_nudges(table, stops, held, edit chosen)
+    expect chosen == plain_player.choose_nudges(table, stops, held, allowed)
+  }
 }

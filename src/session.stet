@@ -36,7 +36,7 @@ pub fn run(machine: Machine, plan: Plan) -> Session {
     base_wins: List.filled(machine.prizes.size, 0),
   }
 
-  player = Player(session.cabinet.table)
+  player = Player(session.cabinet.table, machine.holds.most, machine.nudges.most)
   var rng = random.stream(plan.seed, 0)
   while session.cabinet.spins < plan.spins and session.cabinet.phase is :ready {
     before = Snapshot(session.cabinet)

@@ -31,6 +31,8 @@ pub type Cabinet {
   pub readonly holds: Feature,
   pub readonly nudges: Feature,
   pub readonly reels: List<Reel>,
+  pub readonly stops: List<Int>,  // what the controller believes that each reel shows
+  pub readonly prize_showing: Rank?,
   pub readonly hopper: Hopper,
   pub readonly log: FaultLog,
   pub readonly now: Micros = 0,
@@ -50,6 +52,12 @@ pub type Cabinet {
     if @held[i] { each.driver.has_passed() }
   }
   tested claim @nudges_left == 0 or @phase is :in_play
+
+  // A reel that passes its check really shows the stop that the prize is looked up by.
+  tested claim @stops.size == @reels.size and @prize_showing == @table.winner(@stops)
+  tested claim every i, each in @reels {
+    if each.driver.has_passed() { shows(each, @stops[i]) }
+  }
 
   // Each spin takes a token. The hopper has paid the prizes, one token for each void spin, and
   // nothing else. No more tokens have come back than there are finished games.
@@ -77,8 +85,13 @@ spec fn held_stay(held: [Bool], before: [Reel], after: [Reel]) -> Bool {
 pub fn Cabinet.new(machine: Machine, take reels: List<Reel>, take log: FaultLog) -> Cabinet {
   require every each in reels { each.driver.steps_left == 0 }
 
+  table = Paytable(machine)
+  var stops = List.filled(reels.size, 0)
+  prize_showing = read_line(reels, table, edit stops)
   var cabinet = Cabinet {
-    table: Paytable(machine),
+    table,
+    stops,
+    prize_showing,
     holds: machine.holds,
     nudges: machine.nudges,
     held: List.filled(reels.size, false),
@@ -91,14 +104,12 @@ pub fn Cabinet.new(machine: Machine, take reels: List<Reel>, take log: FaultLog)
   cabinet
 }
 
-// Returns the stop that the controller believes each reel shows.
-pub fn Cabinet.stops(self) -> List<Int> {
-  tested claim result.size == @reels.size
-  tested claim every i, each in @reels {
-    if each.driver.has_passed() { shows(each, result[i]) }
-  }
+// Notes the stop that the controller believes each reel shows, and returns the prize for them.
+inline fn read_line(reels: [Reel], table: Paytable, edit stops: [Int]) -> Rank? {
+  require stops.size == reels.size
 
-  @reels.map(each => each.driver.stop())
+  for index, each in reels { stops[index] = each.driver.stop() }
+  table.winner(stops)
 }
 
 pub fn Cabinet.has_passed_checks(self) -> Bool { @reels.all(each => each.driver.has_passed()) }
@@ -132,7 +143,8 @@ pub fn Cabinet.spin(edit self, draw: Draw) {
   @loss_gives_holds = draw.gives_holds
   start_reels(edit @reels, @held, draw.stops, @now)
   reel.run(edit @reels, edit @now)
-  if draw.gives_nudges and @has_passed_checks() and @table.winner(@stops()) is none {
+  @prize_showing = read_line(@reels, @table, edit @stops)
+  if draw.gives_nudges and @has_passed_checks() and @prize_showing is none {
     @nudges_left = @nudges.most
   }
 }
@@ -174,6 +186,7 @@ pub fn Cabinet.nudge(edit self, index: Int) -> Bool {
   @nudges_left -= 1
   @reels[index].start(@now, 1)
   reel.run(edit @reels, edit @now)
+  @prize_showing = read_line(@reels, @table, edit @stops)
   true
 }
 
@@ -188,8 +201,8 @@ pub fn Cabinet.settle(edit self) -> Outcome {
   tested claim (result is :void) == not all_passed(old @reels)
   tested claim result is :void or identical(@reels, old @reels)
   tested claim match result {
-    :won(rank) => @table.winner(@stops()) == rank
-    :lost => @table.winner(@stops()) is none
+    :won(rank) => @table.winner(@stops) == rank
+    :lost => @table.winner(@stops) is none
     :void => true
   }
 
@@ -207,7 +220,7 @@ pub fn Cabinet.settle(edit self) -> Outcome {
   }
 
   @phase = :ready
-  rank = @table.winner(@stops()) else {
+  rank = @prize_showing else {
     if @loss_gives_holds { @holds_left = @holds.most }
     return :lost
   }
@@ -259,6 +272,7 @@ fn Cabinet.home_reels(edit self) {
   }
 
   reel.run(edit @reels, edit @now)
+  @prize_showing = read_line(@reels, @table, edit @stops)
   @phase = if @has_passed_checks() { :ready } else { :out_of_service }
   for index in 0..@reels.size {
     if not @reels[index].driver.has_passed() { @record(:jammed(index)) }

@@ -46,7 +46,7 @@ test "the reels land on the stops that were drawn, from left to right" {
   _ = cabinet.play([4, 0, 2])
   stops: List<Int> = [each(0..5), each(0..5), each(0..5)]
   cabinet.spin(Draw { stops })
-  expect cabinet.positions() == stops.map(stop => 4 * stop) and cabinet.stops() == stops
+  expect cabinet.positions() == stops.map(stop => 4 * stop) and cabinet.stops == stops
   times = cabinet.reels.map(each => each.motor.last_pulse)
   expect times[0] < times[1] < times[2] and times[2] == cabinet.now
 }
@@ -104,7 +104,7 @@ test "held reels get no pulses, and count toward the prize" {
   expect cabinet.pulses()[..2] == before[..2]
 
   // A hold lasts for one game.
-  expect cabinet.play([3, 3, 0]) == :lost and cabinet.stops() == [3, 3, 0]
+  expect cabinet.play([3, 3, 0]) == :lost and cabinet.stops == [3, 3, 0]
 }
 
 test "a held reel stays put while a slipped one is homed" {

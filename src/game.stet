@@ -3,58 +3,58 @@ import random
 import ./cabinet { Cabinet, Draw, Outcome }
 import ./hardware { Micros }
 import ./machine { Feature }
+import ./paytable { Rank }
 import ./player { Player }
 
+// One of these is used for game after game, so that playing allocates nothing.
 pub data Game {
   draw: Draw,
-  held: List<Bool>,
-  landing: List<Int>?,  // the stops before any nudge, or none if a reel slipped on its way there
-  nudges: List<Int>,    // the reel that each one moved
-  outcome: Outcome,
-  duration: Micros,
+  holds: List<Int> = [],    // the reels that were held
+  landing: List<Int> = [],  // the stops before any nudge, unless a reel slipped on its way there
+  landed_on: Rank? = none,  // the prize for those stops
+  nudges: List<Int> = [],   // the reel that each one moved
+  outcome: Outcome = :lost,
+  duration: Micros = 0,
 }
 
+pub fn Game.has_landed(self) -> Bool { not @landing.is_empty() }
+
 // Every game takes the same random numbers, so a seed's draws don't depend on holds or faults.
-pub fn draw_for(cabinet: Cabinet, edit rng: random.Rng) -> Draw {
-  Draw {
-    stops: cabinet.reels.map(reel => rng.below(reel.driver.stop_count)),
-    gives_nudges: is_offered(cabinet.nudges, edit rng),
-    gives_holds: is_offered(cabinet.holds, edit rng),
-  }
+pub fn redraw(edit draw: Draw, cabinet: Cabinet, edit rng: random.Rng) {
+  for index, reel in cabinet.reels { draw.stops[index] = rng.below(reel.driver.stop_count) }
+  draw.gives_nudges = is_offered(cabinet.nudges, edit rng)
+  draw.gives_holds = is_offered(cabinet.holds, edit rng)
 }
 
 fn is_offered(feature: Feature, edit rng: random.Rng) -> Bool { rng.below(100) < feature.chance }
 
-pub fn play(edit cabinet: Cabinet, player: Player, take draw: Draw) -> Game {
+// Plays the game's draw, and fills in the rest of it.
+pub fn Game.play(edit self, edit cabinet: Cabinet, player: Player) {
   started_at = cabinet.now
-  held = press_holds(edit cabinet, player)
-  cabinet.spin(draw)
-  landing = if cabinet.has_passed_checks() { cabinet.stops() } else { none }
-  nudges = press_nudges(edit cabinet, player)
-  outcome = cabinet.settle()
-  Game { draw, held, landing, nudges, outcome, duration: cabinet.now - started_at }
-}
-
-fn press_holds(edit cabinet: Cabinet, player: Player) -> List<Bool> {
-  var held = List.filled(cabinet.reels.size, false)
-  if cabinet.holds_left == 0 { return held }
-  var chosen = List<Int>()
-  player.choose_holds(cabinet.table, cabinet.stops(), edit chosen)
-  for reel in chosen { held[reel] = cabinet.hold(reel) }
-
-  held
-}
-
-fn press_nudges(edit cabinet: Cabinet, player: Player) -> List<Int> {
-  var made = List<Int>()
-  if cabinet.nudges_left == 0 { return made }
-  var chosen = List<Int>()
-  player.choose_nudges(cabinet.table, cabinet.stops(), cabinet.held, edit chosen)
-  for reel in chosen {
-    // A slip ends the nudges early.
-    if not cabinet.nudge(reel) { break }
-    made.push(reel)
+  press_holds(edit cabinet, player, edit @holds)
+  cabinet.spin(@draw)
+  @landing.clear()
+  @landed_on = none
+  if cabinet.has_passed_checks() {
+    for stop in cabinet.stops { @landing.push(stop) }
+    @landed_on = cabinet.prize_showing
   }
 
-  made
+  press_nudges(edit cabinet, player, edit @nudges)
+  @outcome = cabinet.settle()
+  @duration = cabinet.now - started_at
+}
+
+fn press_holds(edit cabinet: Cabinet, player: Player, edit holds: List<Int>) {
+  holds.clear()
+  if cabinet.holds_left == 0 { return }
+  player.choose_holds(cabinet.table, cabinet.stops, edit holds)
+  holds.retain(reel => cabinet.hold(reel))
+}
+
+fn press_nudges(edit cabinet: Cabinet, player: Player, edit nudges: List<Int>) {
+  nudges.clear()
+  if cabinet.nudges_left == 0 { return }
+  player.choose_nudges(cabinet.table, cabinet.stops, cabinet.held, edit nudges)
+  nudges.retain(reel => cabinet.nudge(reel))  // After a slip, the rest are refused.
 }

@@ -3,6 +3,7 @@
 import ./cabinet { Cabinet }
 import ./game { Game }
 import ./hardware { steps_per_symbol }
+import ./motor { Motor }
 
 // A broken rule. Missed steps can't cause one, so it would be a bug in the controller.
 pub type Breach =
@@ -19,12 +20,19 @@ type Shaft { pulses: Int, missed_steps: Int }
 pub type Snapshot { shafts: List<Shaft>, paid_out: Int }
 
 pub fn Snapshot.new(cabinet: Cabinet) -> Snapshot {
-  shafts = cabinet.reels.map(reel => Shaft {
-    pulses: reel.motor.pulses,
-    missed_steps: reel.motor.missed_steps,
-  })
+  Snapshot {
+    shafts: cabinet.reels.map(reel => Shaft(reel.motor)),
+    paid_out: cabinet.hopper.paid_out,
+  }
+}
 
-  Snapshot { shafts, paid_out: cabinet.hopper.paid_out }
+pub fn Snapshot.retake(edit self, cabinet: Cabinet) {
+  for index, reel in cabinet.reels { @shafts[index] = Shaft(reel.motor) }
+  @paid_out = cabinet.hopper.paid_out
+}
+
+fn Shaft.new(motor: Motor) -> Shaft {
+  Shaft { pulses: motor.pulses, missed_steps: motor.missed_steps }
 }
 
 pub fn find_breach(before: Snapshot, game: Game, cabinet: Cabinet) -> Breach? {
@@ -37,7 +45,7 @@ fn reel_breach(before: Snapshot, game: Game, cabinet: Cabinet) -> Breach? {
   for index, shaft in before.shafts {
     motor = cabinet.reels[index].motor
     if motor.missed_steps != shaft.missed_steps { has_missed = true }
-    if game.held[index] {
+    if game.holds.has(index) {
       if motor.pulses != shaft.pulses { return :held_reel_moved(index) }
     } else if not is_void {
       symbols = game.draw.stops[index] + game.nudges.count(reel => reel == index)

@@ -13,7 +13,8 @@ fn nudged_win(missed_pulses: List<Int>) -> Played {
   var cabinet = Cabinet(machine, reels, FaultLog(0))
   before = Snapshot(cabinet)
   player = Player(cabinet.table, 0, 2)
-  played = game.play(edit cabinet, player, Draw { stops: [0, 2], gives_nudges: true })
+  var played = Game { draw: Draw { stops: [0, 2], gives_nudges: true } }
+  played.play(edit cabinet, player)
   Played { before, game: played, cabinet }
 }
 
@@ -25,14 +26,14 @@ test "a fair win and a fair void spin pass" {
   expect win.breach() is none
 
   slip = nudged_win([9])
-  expect slip.game.landing is none and slip.game.nudges == [] and slip.game.outcome == :void
+  expect not slip.game.has_landed() and slip.game.nudges == [] and slip.game.outcome == :void
   expect slip.breach() is none
 }
 
 // The controller can't be made to break a rule, so these falsify the records instead.
 test "notices a held reel that moved" {
   var played = nudged_win(each([], [9]))
-  played.game.held[1] = true
+  played.game.holds.push(1)
   expect played.breach() == :held_reel_moved(1)
 }
 

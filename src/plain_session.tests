@@ -58,11 +58,13 @@ pub fn plain_draw(machine: Machine, edit rng: random.Rng) -> Draw {
 
 fn PlainSession.play(edit self, player: Player, draw: Draw) {
   started_at = @now
-  var held = List.filled(@reels.size, false)
-  if @may_hold {
-    for reel in player.choose_holds(@table, @stops(), @machine.holds.most) { held[reel] = true }
+  holds: List<Int> = if @may_hold {
+    player.choose_holds(@table, @stops(), @machine.holds.most)
+  } else {
+    []
   }
 
+  held = List.filled_by(@reels.size, reel => holds.has(reel))
   @hopper.take_token()
   var symbols = 20
   for index, stop in draw.stops {
@@ -87,7 +89,15 @@ fn PlainSession.play(edit self, player: Player, draw: Draw) {
 
   outcome = if @has_passed() { @settle() } else { @void() }
   @may_hold = draw.gives_holds and outcome is :lost
-  @games.push(Game { draw, held, landing, nudges, outcome, duration: @now - started_at })
+  @games.push(Game {
+    draw,
+    holds,
+    landed_on: if landing is some(stops) { @winner(stops) } else { none },
+    landing: landing else [],
+    nudges,
+    outcome,
+    duration: @now - started_at,
+  })
 }
 
 fn PlainSession.settle(edit self) -> Outcome {
@@ -160,7 +170,7 @@ fn PlainSession.pay(edit self, tokens: Int) {
   }
 }
 
-pub fn PlainSession.winner(self, stops: [Int]) -> Rank? {
+fn PlainSession.winner(self, stops: [Int]) -> Rank? {
   @table.prizes.find(try plain_winner(@machine, stops))
 }
 

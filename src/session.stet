@@ -1,6 +1,6 @@
 // Turns a cabinet on and plays many games on it, inspecting each and keeping score.
 import random
-import ./cabinet { Cabinet }
+import ./cabinet { Cabinet, Draw }
 import ./fault_log { FaultLog }
 import ./game { Game }
 import ./hardware { steps_per_symbol }
@@ -38,10 +38,12 @@ pub fn run(machine: Machine, plan: Plan) -> Session {
 
   player = Player(session.cabinet.table, machine.holds.most, machine.nudges.most)
   var rng = random.stream(plan.seed, 0)
+  var before = Snapshot(session.cabinet)
+  var played = Game { draw: Draw { stops: List.filled(machine.strips.size, 0) } }
   while session.cabinet.spins < plan.spins and session.cabinet.phase is :ready {
-    before = Snapshot(session.cabinet)
-    draw = game.draw_for(session.cabinet, edit rng)
-    played = game.play(edit session.cabinet, player, draw)
+    before.retake(session.cabinet)
+    game.redraw(edit played.draw, session.cabinet, edit rng)
+    played.play(edit session.cabinet, player)
     if inspector.find_breach(before, played, session.cabinet) is some(breach) {
       panic("spin {session.cabinet.spins} broke a rule: {breach}")
     }
@@ -66,10 +68,10 @@ fn build_reels(machine: Machine, plan: Plan) -> List<Reel> {
 
 fn Session.tally(edit self, played: Game) {
   @nudges += played.nudges.size
-  if played.held.has(true) {
+  if not played.holds.is_empty() {
     @held_spins += 1
-  } else if played.landing is some(stops) {
+  } else if played.has_landed() {
     @base_spins += 1
-    if @cabinet.table.winner(stops) is some(rank) { @base_wins[rank] += 1 }
+    if played.landed_on is some(rank) { @base_wins[rank] += 1 }
   }
 }

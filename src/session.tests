@@ -37,7 +37,7 @@ test "the tokens add up on any machine, however worn" (seed: Int, wear: Wear, ca
 }
 
 fn plain_prize(machine: Machine, played: Game) -> Int {
-  var stops = copy played.landing else panic("a spin that isn't void has landed")
+  var stops = copy played.landing
   for index in played.nudges {
     stops[index] = (stops[index] + 1) % machine.strips[index].size
   }
@@ -109,9 +109,9 @@ fn expect_same_as_plain(machine: Machine, plan: Plan) {
     expect counts(each.motor) == counts(plain.reels[index].motor)
   }
 
-  unheld = plain.games.filter(each => not each.held.has(true))
-  landings = unheld.filter_map(each => each.landing)
-  ranks = landings.filter_map(stops => plain.winner(stops))
+  unheld = plain.games.filter(each => each.holds.is_empty())
+  landings = unheld.filter(each => each.has_landed())
+  ranks = landings.filter_map(each => each.landed_on)
   expect session.held_spins == plain.games.size - unheld.size
   expect session.nudges == plain.games.sum(each => each.nudges.size)
   expect session.base_spins == landings.size

@@ -33,8 +33,9 @@ fn sample_spins(machine: Machine, session: Session) -> Text {
 }
 
 fn reel_cell(played: Game, reel: Int, strip: Strip) -> Text {
-  stops = played.landing else return "-"
-  if played.held[reel] { return "[{strip[stops[reel]]}]" }
+  if not played.has_landed() { return "-" }
+  stops = played.landing
+  if played.holds.has(reel) { return "[{strip[stops[reel]]}]" }
   nudges = played.nudges.count(nudged => nudged == reel)
   List.filled_by(1 + nudges, n => copy strip[(stops[reel] + n) % strip.size]).join(" > ")
 }

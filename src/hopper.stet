@@ -21,7 +21,9 @@ pub fn Hopper.new(capacity: Positive) -> Hopper { Hopper { capacity, level: capa
 
 pub fn Hopper.take_token(edit self) {
   @taken_in += 1
-  if @level < @capacity { @level += 1 } else { @in_cash_box += 1 }
+  level = min(@level, @capacity - 1) + 1
+  @in_cash_box += 1 - (level - @level)
+  @level = level
 }
 
 // Turns the disc, and returns whether the exit sensor saw a token.
@@ -31,6 +33,15 @@ pub fn Hopper.pulse(edit self, now: Micros) -> Bool {
   @level -= 1
   @paid_out += 1
   true
+}
+
+// Turns the disc once for each token, where the last of those pulses is now.
+pub inline fn Hopper.pay_out(edit self, tokens: Int, now: Micros) {
+  require 0 <= tokens <= @level
+
+  @last_pulse = if tokens > 0 { now } else { @last_pulse }
+  @level -= tokens
+  @paid_out += tokens
 }
 
 // An attendant fills the empty bowl.

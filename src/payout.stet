@@ -14,14 +14,21 @@ pub fn pay(edit hopper: Hopper, tokens: Int, edit now: Micros, edit log: FaultLo
   claim hopper.taken_in == old hopper.taken_in
 
   var tokens_owed = tokens
-  while tokens_owed > 0 {
+  while tokens_owed > hopper.level {
+    tokens_owed -= hopper.level
+    pay_from_bowl(edit hopper, hopper.level, edit now)
     now += pulse_gap
-    if hopper.pulse(now) {
-      tokens_owed -= 1
-    } else {
-      log.add(Entry { at: now, spin, event: :hopper_empty(tokens_owed) })
-      now += refill_time
-      hopper.refill()
-    }
+    if hopper.pulse(now) { panic("an empty hopper gave a token") }
+    log.add(Entry { at: now, spin, event: :hopper_empty(tokens_owed) })
+    now += refill_time
+    hopper.refill()
   }
+
+  pay_from_bowl(edit hopper, tokens_owed, edit now)
+}
+
+// Each of these pulses brings a token, so the clock jumps to the last of them.
+pub inline fn pay_from_bowl(edit hopper: Hopper, tokens: Int, edit now: Micros) {
+  now += tokens * pulse_gap
+  hopper.pay_out(tokens, now)
 }

@@ -12,8 +12,8 @@ import ./reel { Reel }
 
 // The first reel passes at least this many symbols, and each later one passes at least a few more
 // than the one before, so that they stop from left to right.
-const shortest_spin = 20
-const stagger = 4
+pub const shortest_spin = 20
+pub const stagger = 4
 
 pub type Phase = ready | in_play | out_of_service
 

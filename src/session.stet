@@ -9,6 +9,7 @@ import ./machine { Count, Machine, Positive }
 import ./misses { Misses }
 import ./player { Player }
 import ./reel { Reel }
+import ./score { Score }
 
 pub data Plan {
   spins: Count,
@@ -21,19 +22,14 @@ pub data Plan {
 pub type Session {
   pub readonly cabinet: Cabinet,
   pub readonly samples: List<Game> = [],
-  pub readonly held_spins: Int = 0,
-  pub readonly nudges: Int = 0,
-
-  // The spins that the exact odds describe: those that landed with no reel held.
-  pub readonly base_spins: Int = 0,
-  pub readonly base_wins: List<Int>,  // by rank, and before any nudge
+  pub readonly score: Score,
 }
 
 // Plays the planned spins, or as many as there are before a reel jams.
 pub fn run(machine: Machine, plan: Plan) -> Session {
   var session = Session {
     cabinet: Cabinet(machine, build_reels(machine, plan), FaultLog(plan.log_limit)),
-    base_wins: List.filled(machine.prizes.size, 0),
+    score: Score(machine.prizes.size),
   }
 
   player = Player(session.cabinet.table, machine.holds.most, machine.nudges.most)
@@ -67,11 +63,10 @@ fn build_reels(machine: Machine, plan: Plan) -> List<Reel> {
 }
 
 fn Session.tally(edit self, played: Game) {
-  @nudges += played.nudges.size
+  @score.add_nudges(played.nudges.size)
   if not played.holds.is_empty() {
-    @held_spins += 1
+    @score.add_held_spins(1)
   } else if played.has_landed() {
-    @base_spins += 1
-    if played.landed_on is some(rank) { @base_wins[rank] += 1 }
+    @score.add_landings(played.landed_on else @cabinet.table.prizes.size, 1)
   }
 }

@@ -58,11 +58,11 @@ const design = """
 test "base spins win as often as the exact odds say" {
   session = run(machine_file.parse(design), Plan { spins: 5000, seed: 1 })
   exact = odds.count(session.cabinet.table)
-  expect session.base_spins + session.held_spins == 5000
-  expect session.held_spins > 0 and session.nudges > 0
-  for rank, seen in session.base_wins {
+  expect session.score.base_spins() + session.score.held_spins == 5000
+  expect session.score.held_spins > 0 and session.score.nudges > 0
+  for rank, seen in session.score.base_wins() {
     chance = exact.ways[rank].divide_to_float(exact.outcomes) else panic("no outcomes")
-    expected = chance * F64(session.base_spins)
+    expected = chance * F64(session.score.base_spins())
     expect (F64(seen) - expected).abs() < 3.0 * expected.sqrt()
   }
 }
@@ -112,10 +112,10 @@ fn expect_same_as_plain(machine: Machine, plan: Plan) {
   unheld = plain.games.filter(each => each.holds.is_empty())
   landings = unheld.filter(each => each.has_landed())
   ranks = landings.filter_map(each => each.landed_on)
-  expect session.held_spins == plain.games.size - unheld.size
-  expect session.nudges == plain.games.sum(each => each.nudges.size)
-  expect session.base_spins == landings.size
-  for rank, wins in session.base_wins { expect wins == ranks.count(won => won == rank) }
+  expect session.score.held_spins == plain.games.size - unheld.size
+  expect session.score.nudges == plain.games.sum(each => each.nudges.size)
+  expect session.score.base_spins() == landings.size
+  for rank, wins in session.score.base_wins() { expect wins == ranks.count(won => won == rank) }
 }
 
 fn counts(motor: Motor) -> List<Int> {

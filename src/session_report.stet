@@ -14,7 +14,7 @@ pub fn sections(machine: Machine, odds: Odds, session: Session) -> List<Text> {
   var texts = List<Text>()
   if not session.samples.is_empty() { texts.push(sample_spins(machine, session)) }
   texts.push(fault_log_text(session.cabinet.log))
-  if session.base_spins > 0 { texts.push(comparison(odds, session)) }
+  if session.score.base_spins() > 0 { texts.push(comparison(odds, session)) }
   texts.push(totals(session))
   texts
 }
@@ -94,14 +94,18 @@ fn clock_time(time: Micros) -> Text {
 }
 
 fn comparison(odds: Odds, session: Session) -> Text {
-  spins = session.base_spins
+  spins = session.score.base_spins()
   var rows: List<List<Text>> = [["Prize", "Expected", "Seen", "Standard errors"]]
   for rank, prize in session.cabinet.table.prizes {
     name = odds_report.prize_name(prize)
-    rows.push(comparison_row(name, odds.ways[rank], odds.outcomes, session.base_wins[rank], spins))
+    rows.push(
+      comparison_row(name, odds.ways[rank], odds.outcomes, session.score.base_wins()[rank], spins)
+    )
   }
 
-  rows.push(comparison_row("Any prize", odds.wins, odds.outcomes, session.base_wins.sum(), spins))
+  rows.push(
+    comparison_row("Any prize", odds.wins, odds.outcomes, session.score.base_wins().sum(), spins)
+  )
   "ODDS CHECK, on {spins.with_noun("landing")} with no reel held, before nudges\n"
     + unicode.format_table(rows, [:left, :right, :right, :right])
 }
@@ -133,8 +137,8 @@ fn totals(session: Session) -> Text {
     ["Tokens played", cabinet.hopper.taken_in.with_commas()],
     ["Spins that landed as intended", completed.with_commas()],
     ["Void spins, each refunded", cabinet.void_spins.with_commas()],
-    ["Spins with a hold", session.held_spins.with_commas()],
-    ["Nudges", session.nudges.with_commas()],
+    ["Spins with a hold", session.score.held_spins.with_commas()],
+    ["Nudges", session.score.nudges.with_commas()],
     ["Tokens won", cabinet.tokens_won.with_commas()],
     ["Return, with holds and nudges", paid_back],
     ["Tokens out of the hopper", cabinet.hopper.paid_out.with_commas()],

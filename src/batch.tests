@@ -1,0 +1,30 @@
+import ./helpers { random_machine, with_random_features }
+import ./plain_session
+import ./player { Player }
+
+test "plans the games that good motors play" (seed: Int, size: u8) {
+  machine = with_random_features(random_machine(seed), seed)
+  plain = plain_session.run(machine, size, seed, none)
+  player = Player(plain.table, machine.holds.most, machine.nudges.most)
+  rules = planner.for_machine(machine, plain.table, player) else panic("it's a small machine")
+  var rng = random.new(seed)
+  var batch = Batch(rules, size, edit rng)
+  batch.follow(rules, 0, Ending { line: 0, offers_holds: true })
+  batch.follow(rules, 0, Ending { line: 0, offers_holds: false })
+
+  for index, played in plain.games {
+    expect batch.landing(index + 1) == packed.line_of(played.landing)
+    expect Int(batch.results[index + 1])
+      == if played.outcome is :won(rank) { rank } else { Int(rules.loss) }
+  }
+
+  for reel, each in plain.reels {
+    homing_pulses =
+      each.motor.pulses - 4 * batch.moves[1..1 + Int(size)].sum(moves => Int(moves[reel]))
+    expect 1 <= homing_pulses <= each.motor.steps_per_turn
+  }
+
+  expect batch.score.nudges == plain.games.sum(played => played.nudges.size)
+  expect batch.score.held_spins == plain.games.count(played => not played.holds.is_empty())
+  expect batch.score.base_spins() + batch.score.held_spins == size
+}

@@ -1,0 +1,43 @@
+// A small number for each reel, packed into machine words so that all can be handled at once.
+
+pub const max_reels = 8
+pub const max_stops = 256
+
+pub type ReelIndex = Int where 0 <= it < max_reels
+
+// A byte for each reel, such as the stop that it shows.
+pub type Line = u64
+
+pub inline fn byte_at(line: Line, reel: ReelIndex) -> u64 { (line >> (8 * reel)) & 0xff }
+
+pub inline fn stop_at(line: Line, reel: ReelIndex) -> Int { Int(byte_at(line, reel)) }
+
+// Returns the line that has this byte for one reel, and 0 for the rest.
+pub inline fn only(reel: ReelIndex, byte: u8) -> Line { u64(byte) << (8 * reel) }
+
+// Takes the bytes of `chosen` where the mask has 0xff, and those of `other` where it has 0.
+pub inline fn blend(mask: Line, chosen: Line, other: Line) -> Line {
+  (chosen & mask) | (other & ~mask)
+}
+
+pub fn with_stop(line: Line, reel: ReelIndex, stop: Int) -> Line {
+  blend(only(reel, 0xff), only(reel, u8(stop)), line)
+}
+
+pub fn line_of(stops: [Int]) -> Line {
+  var line: Line = 0
+  for reel, stop in stops { line |= only(reel, u8(stop)) }
+  line
+}
+
+// Adds up a line's bytes.
+pub inline fn total(line: Line) -> Int {
+  pairs = (line & 0x00ff_00ff_00ff_00ff) + ((line >> 8) & 0x00ff_00ff_00ff_00ff)
+  Int((pairs *% 0x0001_0001_0001_0001) >> 48)  // The product's top 16 bits gather the four pairs.
+}
+
+expect total(u64.max_value()) == 8 * 255
+expect with_stop(line_of([1, 2, 3, 4, 5, 6, 7, 255]), 1, 9) == 0xff07_0605_0403_0901
+
+// The symbols that each reel turns in one game.
+pub type Moves = [u16; max_reels]

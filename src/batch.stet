@@ -177,3 +177,17 @@ pub fn Batch.follow(edit self, planner: Planner, game: Int, ending: Ending) {
 
   @plan_moves(planner, game + 1, last + 1)
 }
+
+// A slip has voided this game, which ended on this line with some of its nudges not made.
+pub fn Batch.void(edit self, planner: Planner, game: Int, line: Line, nudges_left: Line) {
+  has_landed = nudges_left != @nudges[game]
+  @score.add_landings(@drawn_results[game], -Int((@held[game] == 0) & (not has_landed)))
+  @score.add_nudges(-packed.total(nudges_left))
+  @follow(planner, game, Ending { line, offers_holds: false })
+}
+
+// Drops the games after this one.
+pub fn Batch.cut_short(edit self, last: Size) {
+  for game in last + 1..=@size { @count(game, -1) }
+  @size = last
+}

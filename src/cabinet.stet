@@ -54,7 +54,10 @@ pub type Cabinet {
   tested claim @nudges_left == 0 or @phase is :in_play
 
   // A reel that passes its check really shows the stop that the prize is looked up by.
-  tested claim @stops.size == @reels.size and @prize_showing == @table.winner(@stops)
+  tested claim @stops.size == @reels.size
+  tested claim if @phase is :in_play and all_passed(@reels) {
+    @prize_showing == @table.winner(@stops)
+  }
   tested claim every i, each in @reels {
     if each.driver.has_passed() { shows(each, @stops[i]) }
   }
@@ -190,7 +193,7 @@ pub fn Cabinet.nudge(edit self, index: Int) -> Bool {
   true
 }
 
-// Ends the game. This is the only place where the hopper pays.
+// Ends the game, and pays its prize or returns its token.
 pub fn Cabinet.settle(edit self) -> Outcome {
   require @phase is :in_play
   tested claim @phase is not :in_play  // So no game is settled twice.
@@ -231,6 +234,52 @@ pub fn Cabinet.settle(edit self) -> Outcome {
   :won(rank)
 }
 
+// A game in which no step is missed: how long its reels take, and what it then wins.
+pub data PlannedGame { duration: Int, tokens: Int }
+
+// Takes a token and pays any prize for each game that `next` gives. Their moves are left for
+// `catch_up`, and any holds for the plan.
+pub inline fn Cabinet.play_planned(edit self, next: fn() -> PlannedGame?) {
+  require @phase is :ready
+
+  @holds_left = 0
+  while next() is some(game) {
+    @spins += 1
+    @hopper.take_token()
+    @now += game.duration
+    payout.pay(edit @hopper, game.tokens, edit @now, edit @log, @spins)
+    @tokens_won += game.tokens
+  }
+}
+
+// Turns a reel by the symbols of all its planned moves since it last had a pulse.
+pub fn Cabinet.catch_up(edit self, index: Int, symbols: Int) {
+  require @phase is not :in_play
+
+  @reels[index].catch_up(@now, symbols)
+  @stops[index] = @reels[index].driver.stop()
+}
+
+// Plays a planned game in which some reels miss a step. Each of those has the symbols of the move
+// that it slips in, and the rest have 0. From the game's beginning, those moves start at `start`,
+// and all the reels have stopped at `end`.
+pub fn Cabinet.play_slipping(edit self, moves: [u16], start: Int, end: Int) {
+  require @phase is :ready
+
+  @phase = :in_play
+  @spins += 1
+  @hopper.take_token()
+  stopped_at = @now + end
+  for index, edit each in @reels {
+    if moves[index] > 0 { each.start(@now + start, moves[index]) }
+  }
+
+  reel.run(edit @reels, edit @now)
+  @now = max(@now, stopped_at)
+  if @reels.all(each => each.driver.has_passed()) { panic("a missed step went unnoticed") }
+  @void_spin()
+}
+
 // The token comes back after the reels are homed, and does so even if one of them is jammed.
 fn Cabinet.void_spin(edit self) {
   require @phase is :in_play, @nudges_left == 0
@@ -267,13 +316,14 @@ fn Cabinet.home_reels(edit self) {
     if each.driver.has_passed() { identical(@reels[i], each) }
   }
 
+  @phase = :out_of_service
   for edit each in @reels {
     if not each.driver.has_passed() { each.start_homing(@now) }
   }
 
   reel.run(edit @reels, edit @now)
-  @prize_showing = read_line(@reels, @table, edit @stops)
-  @phase = if @has_passed_checks() { :ready } else { :out_of_service }
+  for index, each in @reels { @stops[index] = each.driver.stop() }
+  if @has_passed_checks() { @phase = :ready }
   for index in 0..@reels.size {
     if not @reels[index].driver.has_passed() { @record(:jammed(index)) }
   }

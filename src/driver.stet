@@ -119,6 +119,15 @@ pub inline fn Driver.send(edit self, count: Int) -> PulseTrain {
   train
 }
 
+// Sends the pulses of some whole moves, which are over by now and whose readings were as expected.
+pub inline fn Driver.send_moves(edit self, now: Micros, symbols: Int) -> PulseTrain {
+  require @has_passed(), symbols >= 1
+
+  count = symbols * steps_per_symbol
+  @position = (@position + count) % (@stop_count * steps_per_symbol)
+  PulseTrain { count, last_pulse: now, last_gap: ramp.gap(0) }
+}
+
 fn Driver.homing_train(self, count: Int) -> PulseTrain {
   PulseTrain { count, last_pulse: @due + (count - 1) * ramp.gap(0), last_gap: ramp.gap(0) }
 }

@@ -71,6 +71,16 @@ inline fn Reel.uneventful_pulses(self) -> Int {
   }
 }
 
+// Returns how many more symbols the reel is sure to turn without missing a step.
+pub fn Reel.sure_symbols(self) -> Int { @motor.sure_pulses() / steps_per_symbol }
+
+// Makes any number of whole moves at once, which add up to these symbols and are over by now.
+pub inline fn Reel.catch_up(edit self, now: Micros, symbols: Int) {
+  require @driver.has_passed(), 0 <= symbols <= @sure_symbols()
+
+  if symbols > 0 { @motor.follow(@driver.send_moves(now, symbols)) }
+}
+
 // Runs the reel until it's at rest.
 inline fn Reel.finish_move(edit self) {
   tested claim @driver.steps_left == 0 and follows(self, old self)

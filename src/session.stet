@@ -1,5 +1,6 @@
-// Turns a cabinet on and plays many games on it, inspecting each and keeping score.
+// Turns a cabinet on and plays many games on it, keeping score.
 import random
+import ./batch { Batch }
 import ./cabinet { Cabinet, Draw }
 import ./fault_log { FaultLog }
 import ./game { Game }
@@ -7,8 +8,10 @@ import ./hardware { steps_per_symbol }
 import ./inspector { Snapshot }
 import ./machine { Count, Machine, Positive }
 import ./misses { Misses }
+import ./planner { Planner }
 import ./player { Player }
 import ./reel { Reel }
+import ./runner { Runner }
 import ./score { Score }
 
 pub data Plan {
@@ -17,6 +20,7 @@ pub data Plan {
   miss_one_in: Positive? = none,
   samples: Count = 0,
   log_limit: Count = 0,
+  batch_size: Positive = 4096,  // This changes only the speed and the memory.
 }
 
 pub type Session {
@@ -34,21 +38,56 @@ pub fn run(machine: Machine, plan: Plan) -> Session {
 
   player = Player(session.cabinet.table, machine.holds.most, machine.nudges.most)
   var rng = random.stream(plan.seed, 0)
-  var before = Snapshot(session.cabinet)
-  var played = Game { draw: Draw { stops: List.filled(machine.strips.size, 0) } }
-  while session.cabinet.spins < plan.spins and session.cabinet.phase is :ready {
-    before.retake(session.cabinet)
-    game.redraw(edit played.draw, session.cabinet, edit rng)
-    played.play(edit session.cabinet, player)
-    if inspector.find_breach(before, played, session.cabinet) is some(breach) {
-      panic("spin {session.cabinet.spins} broke a rule: {breach}")
-    }
-
-    session.tally(played)
-    if session.samples.size < plan.samples { session.samples.push(played) }
+  session.play_singly(player, min(plan.spins, plan.samples), plan.samples, edit rng)
+  spins_left = plan.spins - session.cabinet.spins
+  if spins_left >= plan.batch_size
+      and planner.for_machine(machine, session.cabinet.table, player) is some(rules) {
+    return session.play_in_batches(rules, spins_left, plan.batch_size, edit rng)
   }
 
+  session.play_singly(player, plan.spins, plan.samples, edit rng)
   session
+}
+
+// Plays one game at a time up to this spin, and inspects the mechanism after each.
+fn Session.play_singly(
+  edit self,
+  player: Player,
+  last_spin: Int,
+  samples: Int,
+  edit rng: random.Rng,
+) {
+  var before = Snapshot(@cabinet)
+  var played = Game { draw: Draw { stops: List.filled(@cabinet.reels.size, 0) } }
+  while @cabinet.spins < last_spin and @cabinet.phase is :ready {
+    before.retake(@cabinet)
+    game.redraw(edit played.draw, @cabinet, edit rng)
+    played.play(edit @cabinet, player)
+    if inspector.find_breach(before, played, @cabinet) is some(breach) {
+      panic("spin {@cabinet.spins} broke a rule: {breach}")
+    }
+
+    @tally(played)
+    if @samples.size < samples { @samples.push(played) }
+  }
+}
+
+fn Session.play_in_batches(
+  take self,
+  rules: Planner,
+  spins: Int,
+  batch_size: Int,
+  edit rng: random.Rng,
+) -> Session {
+  var runner = Runner(take @cabinet, take @score), spins_left = spins
+  while spins_left > 0 and not runner.is_jammed() {
+    var batch = Batch(rules, min(spins_left, batch_size), edit rng)
+    spins_left -= batch.size
+    runner.play(rules, edit batch)
+  }
+
+  (cabinet, score) = runner.finish()
+  Session { cabinet, score, samples: take @samples }
 }
 
 // Each reel has random numbers of its own, for where it was left and for the steps that it misses.

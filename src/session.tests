@@ -107,6 +107,11 @@ fn expect_same_as_plain(machine: Machine, plan: Plan) {
   for index, each in played.reels {
     expect each.driver == plain.reels[index].driver
     expect counts(each.motor) == counts(plain.reels[index].motor)
+
+    // A motor that has caught up with a batch isn't told just when its last move ended.
+    if plan.spins - plan.samples < plan.batch_size {
+      expect each.motor.last_pulse == plain.reels[index].motor.last_pulse
+    }
   }
 
   unheld = plain.games.filter(each => each.holds.is_empty())
@@ -118,17 +123,21 @@ fn expect_same_as_plain(machine: Machine, plan: Plan) {
   for rank, wins in session.score.base_wins() { expect wins == ranks.count(won => won == rank) }
 }
 
-fn counts(motor: Motor) -> List<Int> {
-  [motor.position, motor.pulses, motor.missed_steps, motor.last_pulse]
-}
+fn counts(motor: Motor) -> List<Int> { [motor.position, motor.pulses, motor.missed_steps] }
 
-test "any machine plays as the plain version does" (seed: Int, wear: Wear, spins: u8) {
+test "any machine plays as the plain version does" (
+  seed: Int,
+  wear: Wear,
+  spins: u8,
+  is_batched: Bool,
+) {
   expect_same_as_plain(with_random_features(random_machine(seed), seed), Plan {
     spins,
     seed,
     miss_one_in: wear.miss_one_in,
     samples: seed.floor_mod(20),
     log_limit: 200,
+    batch_size: if is_batched { 16 } else { 4096 },
   })
 }
 
@@ -138,6 +147,14 @@ const harbor: [u8] = embed "../machines/harbor.reels"
 test "the real machines play as the plain version does" {
   machine = machine_file.parse(each(orchard, harbor).utf8_lossy())
   miss_one_in: Positive? = each(none, 20_000)
-  plan = Plan { spins: 300, seed: 1, miss_one_in, samples: 12, log_limit: 999 }
+  plan = Plan {
+    spins: 300,
+    seed: 1,
+    miss_one_in,
+    samples: 12,
+    log_limit: 999,
+    batch_size: each(128, 4096),
+  }
+
   expect_same_as_plain(machine, plan)
 }

@@ -1,0 +1,128 @@
+// Plays batches on the cabinet. The hopper takes and pays each game's tokens, but a motor only gets
+// its pulses, in one jump, when it's about to miss one or the run ends.
+import ./batch { Batch, Ending, nudge_time }
+import ./cabinet { Cabinet, PlannedGame }
+import ./hardware { steps_per_symbol }
+import ./packed { Line, Moves, ReelIndex, max_reels }
+import ./planner { Planner }
+import ./score { Score }
+
+pub type Runner {
+  cabinet: Cabinet,
+  score: Score,
+  ending: Ending,
+
+  // The symbols that each reel can still turn before its motor misses a step.
+  room: [Int; max_reels],
+}
+
+pub fn Runner.new(take cabinet: Cabinet, take score: Score) -> Runner {
+  var room = [0; max_reels]
+  for index, reel in cabinet.reels { room[index] = reel.sure_symbols() }
+  ending = Ending { line: packed.line_of(cabinet.stops), offers_holds: cabinet.holds_left > 0 }
+  Runner { cabinet, score, ending, room }
+}
+
+pub fn Runner.is_jammed(self) -> Bool { @cabinet.phase is :out_of_service }
+
+// Plays all of a batch's games, or as many as there are before a reel jams.
+pub fn Runner.play(edit self, planner: Planner, edit batch: Batch) {
+  batch.follow(planner, 0, @ending)
+  var game = @play_until_slip(planner, batch, 1)
+  while game <= batch.size {
+    @play_slip(planner, edit batch, game)
+    if @is_jammed() {
+      batch.cut_short(game)
+      break
+    }
+
+    game = @play_until_slip(planner, batch, game + 1)
+  }
+
+  @ending = batch.ending(batch.size)
+  @score.add(batch.score)
+}
+
+// Returns the first game that it didn't play.
+fn Runner.play_until_slip(edit self, planner: Planner, batch: Batch, first: Int) -> Int {
+  var game = first, room = @room
+  @cabinet.play_planned(() => {
+    if game > batch.size or not has_room(room, batch.moves[game]) { return none }
+    for reel in 0..max_reels { room[reel] -= batch.moves[game][reel] }
+    game += 1
+    PlannedGame {
+      duration: batch.durations[game - 1],
+      tokens: planner.tokens[batch.results[game - 1]],
+    }
+  })
+
+  @room = room
+  game
+}
+
+inline fn has_room(room: [Int; max_reels], moves: Moves) -> Bool {
+  var is_short = false
+  for reel in 0..max_reels { is_short |= room[reel] < moves[reel] }
+  not is_short
+}
+
+// Plays a game in which some motor misses a step.
+fn Runner.play_slip(edit self, planner: Planner, edit batch: Batch, game: Int) {
+  nudges = batch.nudges[game]
+  var line = batch.landing(game), slipping: Moves = [0; max_reels], has_slip = false
+  for reel in 0..planner.stop_counts.size {
+    symbols = Int(batch.moves[game][reel]) - packed.stop_at(nudges, reel)
+    if not @turn(reel, symbols, batch.lines[game - 1]) {
+      slipping[reel] = u16(symbols)
+      has_slip = true
+    }
+  }
+
+  var start = 0, end = Int(batch.durations[game]) - packed.total(nudges) * nudge_time
+  var nudges_left = nudges
+  while not has_slip {
+    reel = nudges_left.trailing_zeros() / 8
+    nudges_left -= packed.only(reel, 1)
+    (start, end) = (end, end + nudge_time)
+    has_slip = not @turn(reel, 1, line)
+    slipping[reel] = u16(has_slip)
+    line = planner.after_nudges(line, packed.only(reel, 1))
+  }
+
+  @cabinet.play_slipping(slipping, start, end)
+  for reel in 0..planner.stop_counts.size {
+    if slipping[reel] == 0 { continue }
+    @room[reel] = @cabinet.reels[reel].sure_symbols()
+    line = packed.with_stop(line, reel, @cabinet.stops[reel])
+  }
+
+  batch.void(planner, game, line, nudges_left)
+}
+
+// Counts a move from this line, and returns true. If the motor is going to miss a step of the move,
+// it's brought up to the move's start instead.
+inline fn Runner.turn(edit self, reel: ReelIndex, symbols: Int, from: Line) -> Bool {
+  if symbols > @room[reel] {
+    @catch_up(reel, from)
+    return false
+  }
+
+  @room[reel] -= symbols
+  true
+}
+
+// Gives a motor the pulses that it's owed, and checks that it really is where the plan has it.
+fn Runner.catch_up(edit self, reel: ReelIndex, line: Line) {
+  @cabinet.catch_up(reel, @cabinet.reels[reel].sure_symbols() - @room[reel])
+  if @cabinet.reels[reel].motor.position != packed.stop_at(line, reel) * steps_per_symbol {
+    panic("reel {reel + 1} isn't where it should be after spin {@cabinet.spins}")
+  }
+}
+
+pub fn Runner.finish(take self) -> (Cabinet, Score) {
+  for reel in 0..@cabinet.reels.size {
+    if @cabinet.reels[reel].driver.has_passed() { @catch_up(reel, @ending.line) }
+  }
+
+  (@cabinet, @score)
+}

@@ -1,8 +1,8 @@
 // Plans thousands of games in a row, as they'll go if no motor misses a step. Each part of a game
 // has a list of its own, so that one kind of work can be done for all of them together.
 import masks
-import random
 import ./cabinet { shortest_spin, stagger }
+import ./draws { Draws, gives_holds, gives_nudges }
 import ./hardware { Micros, steps_per_symbol }
 import ./packed { Line, Moves }
 import ./planner { Planner, Result }
@@ -11,19 +11,11 @@ import ./score { Score }
 
 pub const nudge_time: Micros = ramp.time_into_move(steps_per_symbol, steps_per_symbol)
 
-// The bits of a game's luck.
-const gives_nudges: u8 = 1
-const gives_holds: u8 = 2
-
-// The lists have this many spare items, so that loops can take whole groups of games.
-const spare = 64
-
 // The games are numbered from 1 to `size`. Item 0 is how the game before them ended.
 pub type Batch {
   pub readonly size: Size,
   loss: Result,
-  drawn: List<Line>,
-  luck: List<u8>,
+  pub readonly draws: Draws,
   drawn_results: List<Result>,
   held: List<Line>,
   pub readonly nudges: List<Line>,
@@ -38,59 +30,44 @@ pub type Batch {
 pub data Ending { line: Line, offers_holds: Bool }
 
 // The first game is planned from a guess, until `follow` says how the one before it ended.
-pub fn Batch.new(planner: Planner, size: Size, edit rng: random.Rng) -> Batch {
-  items = 1 + size + spare
+pub fn Batch.new(planner: Planner, size: Size, take draws: Draws) -> Batch {
+  items = draws.stops.size
+  lines = copy draws.stops
   var batch = Batch {
     size,
     loss: planner.loss,
-    drawn: List.filled(items, u64(0)),
-    luck: List.filled(items, u8(0)),
+    draws,
     drawn_results: List.filled(items, u16(0)),
     held: List.filled(items, u64(0)),
     nudges: List.filled(items, u64(0)),
-    lines: List.filled(items, u64(0)),
+    lines,
     results: List.filled(items, u16(0)),
     moves: List.filled(items, [u16(0); packed.max_reels]),
     durations: List.filled(items, u32(0)),
     score: Score(planner.loss),
   }
 
-  batch.draw(planner, edit rng)
   batch.land_as_drawn(planner)
   batch.decide_lucky_games(planner)
   batch.plan_moves(planner, 1, size + 1)
   batch
 }
 
-fn Batch.draw(edit self, planner: Planner, edit rng: random.Rng) {
-  for game in 1..=@size {
-    var line: Line = 0
-    for reel, stop_count in planner.stop_counts {
-      line |= packed.only(reel, u8(rng.below(stop_count)))
-    }
-
-    @drawn[game] = line
-    @luck[game] = gives_nudges * u8(rng.below(100) < planner.nudge_chance)
-    @luck[game] |= gives_holds * u8(rng.below(100) < planner.hold_chance)
-  }
-}
-
 // Most games have no hold or nudge, so this is all that they need.
 fn Batch.land_as_drawn(edit self, planner: Planner) {
   for game in 1..=@size {
-    @drawn_results[game] = planner.result(@drawn[game])
+    @drawn_results[game] = planner.result(@draws.stops[game])
     @score.add_landings(@drawn_results[game], 1)
   }
 
-  @lines.copy_from(@drawn)
   @results.copy_from(@drawn_results)
 }
 
 fn Batch.decide_lucky_games(edit self, planner: Planner) {
   for first in 1..@size + 1 by 64 {
-    luck = @luck[first - 1..first + 64]
+    offers = @draws.offers[first - 1..first + 64]
     var lucky =
-      masks.bitmask_x64(k => ((luck[k] & gives_holds) | (luck[k + 1] & gives_nudges)) != 0)
+      masks.bitmask_x64(k => ((offers[k] & gives_holds) | (offers[k + 1] & gives_nudges)) != 0)
     while lucky != 0 and first + lucky.trailing_zeros() <= @size {
       @decide(planner, first + lucky.trailing_zeros())
       lucky = masks.clear_first_set_bit(lucky)
@@ -102,9 +79,9 @@ fn Batch.decide_lucky_games(edit self, planner: Planner) {
 inline fn Batch.decide(edit self, planner: Planner, game: Int) {
   before = @ending(game - 1)
   held = if before.offers_holds { planner.choose_holds(before.line) } else { 0 }
-  var line = packed.blend(held, before.line, @drawn[game]), nudges: Line = 0
+  var line = packed.blend(held, before.line, @draws.stops[game]), nudges: Line = 0
   var outcome = if held == 0 { @drawn_results[game] } else { planner.result(line) }
-  if @luck[game] & gives_nudges != 0 and outcome == planner.loss {
+  if @draws.offers[game] & gives_nudges != 0 and outcome == planner.loss {
     nudges = planner.choose_nudges(line, held)
     line = planner.after_nudges(line, nudges)
     outcome = planner.result(line)
@@ -134,7 +111,7 @@ fn Batch.plan_moves(edit self, planner: Planner, first: Int, end: Int) {
       var symbols = 0
       if packed.byte_at(@held[game], reel) == 0 {
         symbols =
-          fewest + (packed.stop_at(@drawn[game], reel) - from - fewest).floor_mod(stop_count)
+          fewest + (packed.stop_at(@draws.stops[game], reel) - from - fewest).floor_mod(stop_count)
         fewest = symbols + stagger
         symbols += packed.stop_at(@nudges[game], reel)
       }
@@ -153,19 +130,19 @@ fn Batch.plan_moves(edit self, planner: Planner, first: Int, end: Int) {
 
 pub inline fn Batch.ending(self, game: Int) -> Ending {
   is_lost = @results[game] == @loss
-  Ending { line: @lines[game], offers_holds: is_lost & (@luck[game] & gives_holds != 0) }
+  Ending { line: @lines[game], offers_holds: is_lost & (@draws.offers[game] & gives_holds != 0) }
 }
 
 // Returns a game's stops before any nudge.
 pub fn Batch.landing(self, game: Int) -> Line {
-  packed.blend(@held[game], @lines[game - 1], @drawn[game])
+  packed.blend(@held[game], @lines[game - 1], @draws.stops[game])
 }
 
 // Takes how a game really ended, and plans the next ones again, until one ends as it did before.
 pub fn Batch.follow(edit self, planner: Planner, game: Int, ending: Ending) {
   @lines[game] = ending.line
   @results[game] = planner.loss
-  @luck[game] = gives_holds * u8(ending.offers_holds)
+  @draws.offers[game] = gives_holds * u8(ending.offers_holds)
 
   var last = game
   while last < @size {

@@ -1,14 +1,12 @@
-import ./helpers { random_machine, with_random_features }
+import random
+import ./helpers { planner_for, random_machine, with_random_features }
 import ./plain_session
-import ./player { Player }
 
 test "plans the games that good motors play" (seed: Int, size: u8) {
   machine = with_random_features(random_machine(seed), seed)
   plain = plain_session.run(machine, size, seed, none)
-  player = Player(plain.table, machine.holds.most, machine.nudges.most)
-  rules = planner.for_machine(machine, plain.table, player) else panic("it's a small machine")
-  var rng = random.new(seed)
-  var batch = Batch(rules, size, edit rng)
+  rules = planner_for(machine)
+  var batch = Batch(rules, size, draws.one_by_one(rules, size, random.new(seed)))
   batch.follow(rules, 0, Ending { line: 0, offers_holds: true })
   batch.follow(rules, 0, Ending { line: 0, offers_holds: false })
 

@@ -1,6 +1,9 @@
 // Machines for tests, and a plain model of which prize pays.
 import random
 import ./machine { Feature, Machine, Pattern, Prize, Strip }
+import ./paytable { Paytable }
+import ./planner { Planner }
+import ./player { Player }
 
 const symbols: List<Text> = ["a", "b", "c", "d", "e"]
 
@@ -61,4 +64,17 @@ pub fn plain_winner(machine: Machine, stops: [Int]) -> Prize? {
   }
 
   best
+}
+
+pub fn planner_for(machine: Machine) -> Planner {
+  table = Paytable(machine)
+  player = Player(table, machine.holds.most, machine.nudges.most)
+  planner.for_machine(machine, table, player) else panic("the machine is too large to pack")
+}
+
+// Returns a generator whose next number is this one. The constants undo multiplying by 9 and by 5.
+pub fn rng_giving(number: u64) -> random.Rng {
+  unscrambled = (number *% 0x8e38_e38e_38e3_8e39).rotate_right(7) *% 0xcccc_cccc_cccc_cccd
+  random.Rng.from_stand_in((0x9e37_79b9_7f4a_7c15, unscrambled, 0x1234_5678_9abc_def1, 7))
+    else panic("the state isn't all zeros")
 }

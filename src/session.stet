@@ -1,11 +1,11 @@
 // Turns a cabinet on and plays many games on it, keeping score.
 import random
-import ./batch { Batch }
 import ./cabinet { Cabinet, Draw }
 import ./fault_log { FaultLog }
 import ./game { Game }
 import ./hardware { steps_per_symbol }
 import ./inspector { Snapshot }
+import ./long_run
 import ./machine { Count, Machine, Positive }
 import ./misses { Misses }
 import ./planner { Planner }
@@ -20,7 +20,7 @@ pub data Plan {
   miss_one_in: Positive? = none,
   samples: Count = 0,
   log_limit: Count = 0,
-  batch_size: Positive = 4096,  // This changes only the speed and the memory.
+  batch_size: Positive = 4096,  // a multiple of 8, which changes only the speed and the memory
 }
 
 pub type Session {
@@ -41,8 +41,12 @@ pub fn run(machine: Machine, plan: Plan) -> Session {
   session.play_singly(player, min(plan.spins, plan.samples), plan.samples, edit rng)
   spins_left = plan.spins - session.cabinet.spins
   if spins_left >= plan.batch_size
+      and session.cabinet.phase is :ready
       and planner.for_machine(machine, session.cabinet.table, player) is some(rules) {
-    return session.play_in_batches(rules, spins_left, plan.batch_size, edit rng)
+    Session { cabinet, score, samples } = take session
+    runner = long_run.play(Runner(cabinet, score), rules, spins_left, plan.batch_size, rng)
+    (played, final_score) = runner.finish()
+    return Session { cabinet: played, score: final_score, samples }
   }
 
   session.play_singly(player, plan.spins, plan.samples, edit rng)
@@ -70,24 +74,6 @@ fn Session.play_singly(
     @tally(played)
     if @samples.size < samples { @samples.push(played) }
   }
-}
-
-fn Session.play_in_batches(
-  take self,
-  rules: Planner,
-  spins: Int,
-  batch_size: Int,
-  edit rng: random.Rng,
-) -> Session {
-  var runner = Runner(take @cabinet, take @score), spins_left = spins
-  while spins_left > 0 and not runner.is_jammed() {
-    var batch = Batch(rules, min(spins_left, batch_size), edit rng)
-    spins_left -= batch.size
-    runner.play(rules, edit batch)
-  }
-
-  (cabinet, score) = runner.finish()
-  Session { cabinet, score, samples: take @samples }
 }
 
 // Each reel has random numbers of its own, for where it was left and for the steps that it misses.

@@ -1,0 +1,30 @@
+import ./helpers { planner_for, random_machine, rng_giving }
+import ./machine { Machine }
+import ./machine_file
+import ./plain_session
+
+fn expect_plain_draws(machine: Machine, share: Size, first: Rng) {
+  rules = planner_for(machine)
+  drawn = side_by_side(rules, share, Generators(first, leap_over(rules, share)))
+  var rng = first
+  for game in 1..=lanes * share {
+    draw = plain_session.plain_draw(machine, edit rng)
+    expect drawn.stops[game] == packed.line_of(draw.stops)
+    expect drawn.offers[game]
+      == u8(draw.gives_nudges) * gives_nudges + u8(draw.gives_holds) * gives_holds
+  }
+
+  expect drawn.before.stand_in() == first.stand_in() and drawn.after.stand_in() == rng.stand_in()
+}
+
+test "the lanes draw what one generator does" (seed: Int, share: u8) {
+  machine = helpers.with_random_features(random_machine(seed), seed)
+  expect_plain_draws(machine, share % 20, random.new(seed))
+}
+
+test "so they do for a number that's rejected, or is on the edge between two stops" {
+  number: u64 = each(0, 1, 0x5555_5555_5555_5555, 0x5555_5555_5555_5556, u64.max_value())
+  var rng = rng_giving(number)
+  expect_plain_draws(machine_file.parse("reel a b c"), 2, rng)
+  expect rng.next() == number
+}

@@ -1,15 +1,11 @@
 // Plans thousands of games in a row, as they'll go if no motor misses a step. Each part of a game
 // has a list of its own, so that one kind of work can be done for all of them together.
 import masks
-import ./cabinet { shortest_spin, stagger }
 import ./draws { Draws, gives_holds, gives_nudges }
-import ./hardware { Micros, steps_per_symbol }
-import ./packed { Line, Moves }
+import ./moves { Group, Moves, row_at }
+import ./packed { Line }
 import ./planner { Planner, Result }
-import ./ramp
 import ./score { Score }
-
-pub const nudge_time: Micros = ramp.time_into_move(steps_per_symbol, steps_per_symbol)
 
 // The games are numbered from 1 to `size`. Item 0 is how the game before them ended.
 pub type Batch {
@@ -21,8 +17,7 @@ pub type Batch {
   pub readonly nudges: List<Line>,
   pub readonly lines: List<Line>,  // at the end of each game
   pub readonly results: List<Result>,
-  pub readonly moves: List<Moves>,
-  pub readonly durations: List<u32>,  // in microseconds, until the last reel pulse
+  pub readonly moves: Moves,
   pub readonly score: Score,
 }
 
@@ -42,8 +37,7 @@ pub fn Batch.new(planner: Planner, size: Size, take draws: Draws) -> Batch {
     nudges: List.filled(items, u64(0)),
     lines,
     results: List.filled(items, u16(0)),
-    moves: List.filled(items, [u16(0); packed.max_reels]),
-    durations: List.filled(items, u32(0)),
+    moves: Moves(items),
     score: Score(planner.loss),
   }
 
@@ -102,29 +96,15 @@ inline fn Batch.count(edit self, game: Int, times: Int) {
   @score.add_nudges(times * packed.total(@nudges[game]))
 }
 
-// Works out how far each reel turns and how long that takes, and checks where it lands.
-fn Batch.plan_moves(edit self, planner: Planner, first: Int, end: Int) {
-  for game in first..end {
-    var fewest = shortest_spin
-    for reel, stop_count in planner.stop_counts {
-      from = packed.stop_at(@lines[game - 1], reel)
-      var symbols = 0
-      if packed.byte_at(@held[game], reel) == 0 {
-        symbols =
-          fewest + (packed.stop_at(@draws.stops[game], reel) - from - fewest).floor_mod(stop_count)
-        fewest = symbols + stagger
-        symbols += packed.stop_at(@nudges[game], reel)
-      }
-
-      @moves[game][reel] = u16(symbols)
-      if (from + symbols) % stop_count != packed.stop_at(@lines[game], reel) {
-        panic("a reel doesn't land on the line that's paid for")
-      }
-    }
-
-    steps = (fewest - stagger) * steps_per_symbol
-    @durations[game] =
-      u32(ramp.time_into_move(steps, steps) + packed.total(@nudges[game]) * nudge_time)
+simd fn Batch.plan_moves(edit self, planner: Planner, first: Size, end: Size) {
+  for game in first..end by moves.group_size {
+    @moves.plan(planner.circles, game, Group {
+      before: row_at(@lines, game - 1),
+      drawn: row_at(@draws.stops, game),
+      held: row_at(@held, game),
+      nudges: row_at(@nudges, game),
+      after: row_at(@lines, game),
+    })
   }
 }
 

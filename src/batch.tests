@@ -17,8 +17,11 @@ test "plans the games that good motors play" (seed: Int, size: u8) {
   }
 
   for reel, each in plain.reels {
-    homing_pulses =
-      each.motor.pulses - 4 * batch.moves[1..1 + Int(size)].sum(moves => Int(moves[reel]))
+    var homing_pulses = each.motor.pulses
+    for game in 1..=batch.size {
+      homing_pulses -= 4 * moves.symbols_of(batch.moves.symbols(game), reel)
+    }
+
     expect 1 <= homing_pulses <= each.motor.steps_per_turn
   }
 

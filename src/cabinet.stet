@@ -1,6 +1,7 @@
 // The controller, with the reels and the hopper that it runs. A game is any calls of `hold`, one of
 // `spin`, any of `nudge`, and one of `settle`. Each call returns once everything has stopped
 // moving.
+import hint
 import ./driver { Slip }
 import ./fault_log { Entry, Event, FaultLog }
 import ./hardware { Micros, steps_per_symbol }
@@ -243,13 +244,24 @@ pub inline fn Cabinet.play_planned(edit self, next: fn() -> PlannedGame?) {
   require @phase is :ready
 
   @holds_left = 0
+  var hopper = @hopper, now: Micros = @now
   while next() is some(game) {
-    @spins += 1
-    @hopper.take_token()
-    @now += game.duration
-    payout.pay(edit @hopper, game.tokens, edit @now, edit @log, @spins)
-    @tokens_won += game.tokens
+    hopper.take_token()
+    now += game.duration
+    if game.tokens <= hopper.level {
+      payout.pay_from_bowl(edit hopper, game.tokens, edit now)
+    } else {
+      // The copies stay in registers, as long as this call isn't given them.
+      hint.cold_path()
+      (@hopper, @now) = (hopper, now)
+      payout.pay(edit @hopper, game.tokens, edit @now, edit @log, hopper.taken_in)
+      (hopper, now) = (@hopper, @now)
+    }
   }
+
+  (@hopper, @now) = (hopper, now)
+  @spins = hopper.taken_in
+  @tokens_won = hopper.paid_out - @void_spins
 }
 
 // Turns a reel by the symbols of all its planned moves since it last had a pulse.

@@ -80,7 +80,7 @@ pub simd fn side_by_side(planner: Planner, share: Size, first: Generators) -> Dr
 inline fn below(edit source: Generators, n: u32, edit doubts: Row) -> Row {
   var numbers = source.next()
   for k in 0..lanes {
-    product = (numbers[k] >> 32) * u64(n)
+    product = u64(u32(numbers[k] >> 32)) * u64(n)
     doubts[k] |= (product -% 1) ^ (product +% u64(n))
     numbers[k] = product >> 32
   }

@@ -38,6 +38,3 @@ pub inline fn total(line: Line) -> Int {
 
 expect total(u64.max_value()) == 8 * 255
 expect with_stop(line_of([1, 2, 3, 4, 5, 6, 7, 255]), 1, 9) == 0xff07_0605_0403_0901
-
-// The symbols that each reel turns in one game.
-pub type Moves = [u16; max_reels]

@@ -1,5 +1,6 @@
 // A machine's prizes and its player's choices, for lines that are packed into a word.
 import ./machine { Machine, Percent }
+import ./moves { Circle }
 import ./packed { Line }
 import ./paytable { Paytable }
 import ./player { Player }
@@ -10,6 +11,7 @@ pub type Result = u16
 pub type Planner {
   pub readonly table: Paytable,
   pub readonly stop_counts: List<Int>,
+  pub readonly circles: List<Circle>,
   pub readonly hold_chance: Percent,
   pub readonly nudge_chance: Percent,
   pub readonly loss: Result,
@@ -30,6 +32,7 @@ pub fn for_machine(machine: Machine, table: Paytable, player: Player) -> Planner
     loss: try u16.of(table.prizes.size),
     table,
     stop_counts,
+    circles: stop_counts.map(count => Circle(count)),
     hold_chance: machine.holds.chance,
     nudge_chance: machine.nudges.chance,
     tokens: table.prizes.map(prize => Int(prize.tokens)) + [0],

@@ -1,11 +1,14 @@
 // Plays batches on the cabinet. The hopper takes and pays each game's tokens, but a motor only gets
 // its pulses, in one jump, when it's about to miss one or the run ends.
-import ./batch { Batch, Ending, nudge_time }
+import ./batch { Batch, Ending }
 import ./cabinet { Cabinet, PlannedGame }
 import ./hardware { steps_per_symbol }
-import ./packed { Line, Moves, ReelIndex, max_reels }
+import ./moves { Symbols, nudge_time, symbols_of }
+import ./packed { Line, ReelIndex, max_reels }
 import ./planner { Planner }
 import ./score { Score }
+
+const top_bits: u64 = 0x8000_8000_8000_8000
 
 pub type Runner {
   cabinet: Cabinet,
@@ -44,41 +47,60 @@ pub fn Runner.play(edit self, planner: Planner, edit batch: Batch) {
 }
 
 // Returns the first game that it didn't play.
-fn Runner.play_until_slip(edit self, planner: Planner, batch: Batch, first: Int) -> Int {
-  var game = first, room = @room
-  @cabinet.play_planned(() => {
-    if game > batch.size or not has_room(room, batch.moves[game]) { return none }
-    for reel in 0..max_reels { room[reel] -= batch.moves[game][reel] }
-    game += 1
-    PlannedGame {
-      duration: batch.durations[game - 1],
-      tokens: planner.tokens[batch.results[game - 1]],
-    }
-  })
-
-  @room = room
-  game
+fn Runner.play_until_slip(edit self, planner: Planner, batch: Batch, first: Size) -> Size {
+  var game = first
+  loop {
+    game = @play_stretch(planner, batch, game)
+    if game > batch.size { return game }
+    var is_short = false
+    symbols = batch.moves.symbols(game)
+    for reel in 0..max_reels { is_short |= @room[reel] < symbols_of(symbols, reel) }
+    if is_short { return game }
+  }
 }
 
-inline fn has_room(room: [Int; max_reels], moves: Moves) -> Bool {
-  var is_short = false
-  for reel in 0..max_reels { is_short |= room[reel] < moves[reel] }
-  not is_short
+// Plays until some reel is out of room, or has turned as far as 15 bits can count. Each reel counts
+// down in 16 bits, and borrows the top one when it gets there.
+inline fn Runner.play_stretch(edit self, planner: Planner, batch: Batch, first: Size) -> Size {
+  var start: Symbols = [top_bits; 2]
+  for reel in 0..max_reels {
+    start[reel / 4] |= u64(min(@room[reel], 0x7fff)) << (16 * (reel % 4))
+  }
+
+  end = batch.size + 1
+  first_four = batch.moves.first_four[..end]
+  last_four = batch.moves.last_four[..end]
+  durations = batch.moves.durations[..end]
+  results = batch.results[..end]
+  var game = first, left = start
+  @cabinet.play_planned(() => {
+    if game >= end { return none }
+    after = [left[0] -% first_four[game], left[1] -% last_four[game]]
+    if after[0] & after[1] & top_bits != top_bits { return none }
+    planned = PlannedGame { duration: durations[game], tokens: planner.tokens[results[game]] }
+    left = after
+    game += 1
+    planned
+  })
+
+  turned = [start[0] - left[0], start[1] - left[1]]
+  for reel in 0..max_reels { @room[reel] -= symbols_of(turned, reel) }
+  game
 }
 
 // Plays a game in which some motor misses a step.
 fn Runner.play_slip(edit self, planner: Planner, edit batch: Batch, game: Int) {
   nudges = batch.nudges[game]
-  var line = batch.landing(game), slipping: Moves = [0; max_reels], has_slip = false
+  var line = batch.landing(game), slipping = [u16(0); max_reels], has_slip = false
   for reel in 0..planner.stop_counts.size {
-    symbols = Int(batch.moves[game][reel]) - packed.stop_at(nudges, reel)
+    symbols = symbols_of(batch.moves.symbols(game), reel) - packed.stop_at(nudges, reel)
     if not @turn(reel, symbols, batch.lines[game - 1]) {
       slipping[reel] = u16(symbols)
       has_slip = true
     }
   }
 
-  var start = 0, end = Int(batch.durations[game]) - packed.total(nudges) * nudge_time
+  var start = 0, end = Int(batch.moves.durations[game]) - packed.total(nudges) * nudge_time
   var nudges_left = nudges
   while not has_slip {
     reel = nudges_left.trailing_zeros() / 8

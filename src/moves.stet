@@ -1,0 +1,131 @@
+// How far the reels turn in each game of a batch, and how long that takes. It's what `Cabinet.spin`
+// and `nudge` have good motors do, for eight games at a time.
+import ./cabinet { shortest_spin, stagger }
+import ./hardware { Micros, steps_per_symbol }
+import ./packed { Line, ReelIndex, byte_at }
+import ./ramp
+
+pub const group_size = 8
+
+pub const nudge_time: Micros = move_time(1)
+
+// Even the shortest spin reaches top speed, so each further symbol adds the same time.
+const symbol_time = u32(steps_per_symbol * ramp.gap(ramp.top_level))
+const ramp_time = u32(move_time(shortest_spin) - shortest_spin * symbol_time)
+
+fn move_time(symbols: Int) -> Int {
+  ramp.time_into_move(symbols * steps_per_symbol, symbols * steps_per_symbol)
+}
+
+// A count of symbols for each reel, in 16 bits. No game turns a reel by as many as `move_limit`.
+pub type Symbols = [u64; 2]
+
+const move_limit = shortest_spin + (packed.max_reels + 1) * (packed.max_stops + stagger)
+
+pub inline fn symbols_of(symbols: Symbols, reel: ReelIndex) -> Int {
+  Int((symbols[reel / 4] >> (16 * (reel % 4))) & 0xffff)
+}
+
+// A reel's number of stops, in a form that's quick to divide by.
+pub type Circle { stops: u32, reciprocal: u32, whole_turns: u32 }
+
+pub fn Circle.new(stops: Int) -> Circle {
+  Circle {
+    stops: u32(stops),
+    reciprocal: u32.wrap((1 << 32).ceil_div(stops)),
+    whole_turns: u32(move_limit.round_up(stops) + stops),
+  }
+}
+
+// Returns the remainder of a number below 2^24. The first product's low half is the fraction of a
+// turn.
+inline fn Circle.wrap(self, symbols: u64) -> u64 {
+  fraction = u64(u32.wrap(symbols)) * u64(@reciprocal)
+  (u64(u32.wrap(fraction)) * u64(@stops)) >> 32
+}
+
+pub type Moves {
+  pub readonly first_four: List<u64>,  // by game, these are the two halves of its Symbols
+  pub readonly last_four: List<u64>,
+  pub readonly durations: List<u32>,  // in microseconds, until the last reel pulse
+}
+
+pub fn Moves.new(size: Size) -> Moves {
+  Moves {
+    first_four: List.filled(size, u64(0)),
+    last_four: List.filled(size, u64(0)),
+    durations: List.filled(size, u32(0)),
+  }
+}
+
+pub inline fn Moves.symbols(self, game: Int) -> Symbols { [@first_four[game], @last_four[game]] }
+
+type Row = [u64; group_size]
+
+const zeros: Row = [0; group_size]
+
+// Some games in a row: the lines that they start from and end on, and what happens between.
+pub data Group { before: Row, drawn: Row, held: Row, nudges: Row, after: Row }
+
+pub inline fn row_at(lines: [Line], game: Size) -> Row {
+  require game + group_size <= lines.size
+
+  var row = [u64(0); group_size]
+  for k in 0..group_size { row[k] = lines[game + k] }
+  row
+}
+
+// Plans the group that begins with this game, and checks that every reel lands where it should.
+// Nothing here is near overflowing, since a reel has at most 256 stops.
+pub inline fn Moves.plan(edit self, circles: [Circle], game: Size, group: Group) {
+  var fewest = [u64(shortest_spin); group_size], nudges = zeros, misplaced = zeros
+  var first_four = zeros, last_four = zeros
+  for index, circle in circles {
+    reel = ReelIndex(index)
+    var turned = zeros
+    for k in 0..group_size {
+      from = byte_at(group.before[k], reel)
+      ahead = byte_at(group.drawn[k], reel) +% u64(circle.whole_turns) -% from
+      spun = fewest[k] +% circle.wrap(ahead -% fewest[k])
+      nudged = byte_at(group.nudges[k], reel)
+      is_free = byte_at(group.held[k], reel) == 0
+      fewest[k] = if is_free { spun +% u64(stagger) } else { fewest[k] }
+      turned[k] = if is_free { spun +% nudged } else { 0 }
+      nudges[k] = nudges[k] +% nudged
+      misplaced[k] |= circle.wrap(from +% turned[k]) ^ byte_at(group.after[k], reel)
+    }
+
+    if reel < 4 {
+      for k in 0..group_size { first_four[k] |= turned[k] <<% (16 * reel) }
+    } else {
+      for k in 0..group_size { last_four[k] |= turned[k] <<% (16 * (reel - 4)) }
+    }
+  }
+
+  var any_misplaced: u64 = 0
+  for k in 0..group_size { any_misplaced |= misplaced[k] }
+  if any_misplaced != 0 { panic("a reel doesn't land on the line that's paid for") }
+
+  edit first_out = @first_four[game..game + group_size]
+  for k in 0..group_size { first_out[k] = first_four[k] }
+  edit last_out = @last_four[game..game + group_size]
+  for k in 0..group_size { last_out[k] = last_four[k] }
+  edit durations = @durations[game..game + group_size]
+  for k in 0..group_size {
+    longest = u32.wrap(fewest[k]) -% stagger
+    durations[k] = ramp_time +% longest *% symbol_time +% u32.wrap(nudges[k]) *% u32(nudge_time)
+  }
+}
+
+test "a spin's time grows evenly with its symbols" {
+  for symbols in shortest_spin..move_limit {
+    expect move_time(symbols) == ramp_time + symbols * symbol_time
+  }
+}
+
+test "a circle gives exact remainders" (stops: u8) {
+  circle = Circle(1 + Int(stops))
+  for symbols in 0..2 * move_limit {
+    expect Int(circle.wrap(u64(symbols))) == symbols % circle.stops
+  }
+}

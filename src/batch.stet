@@ -4,7 +4,8 @@ import masks
 import ./draws { Draws, gives_holds, gives_nudges }
 import ./moves { Group, Moves, row_at }
 import ./packed { Line }
-import ./planner { Planner, Result }
+import ./planner { Planner }
+import ./prize_lookup { Result }
 import ./score { Score }
 
 // The games are numbered from 1 to `size`. Item 0 is how the game before them ended.
@@ -30,15 +31,15 @@ pub fn Batch.new(planner: Planner, size: Size, take draws: Draws) -> Batch {
   lines = copy draws.stops
   var batch = Batch {
     size,
-    loss: planner.loss,
+    loss: planner.prizes.loss,
     draws,
-    drawn_results: List.filled(items, u16(0)),
+    drawn_results: List.filled(items, u8(0)),
     held: List.filled(items, u64(0)),
     nudges: List.filled(items, u64(0)),
     lines,
-    results: List.filled(items, u16(0)),
+    results: List.filled(items, u8(0)),
     moves: Moves(items),
-    score: Score(planner.loss),
+    score: Score(planner.prizes.loss),
   }
 
   batch.land_as_drawn(planner)
@@ -50,14 +51,14 @@ pub fn Batch.new(planner: Planner, size: Size, take draws: Draws) -> Batch {
 // Most games have no hold or nudge, so this is all that they need.
 fn Batch.land_as_drawn(edit self, planner: Planner) {
   for game in 1..=@size {
-    @drawn_results[game] = planner.result(@draws.stops[game])
+    @drawn_results[game] = planner.prizes.result(@draws.stops[game])
     @score.add_landings(@drawn_results[game], 1)
   }
 
   @results.copy_from(@drawn_results)
 }
 
-fn Batch.decide_lucky_games(edit self, planner: Planner) {
+simd fn Batch.decide_lucky_games(edit self, planner: Planner) {
   for first in 1..@size + 1 by 64 {
     offers = @draws.offers[first - 1..first + 64]
     var lucky =
@@ -74,11 +75,12 @@ inline fn Batch.decide(edit self, planner: Planner, game: Int) {
   before = @ending(game - 1)
   held = if before.offers_holds { planner.choose_holds(before.line) } else { 0 }
   var line = packed.blend(held, before.line, @draws.stops[game]), nudges: Line = 0
-  var outcome = if held == 0 { @drawn_results[game] } else { planner.result(line) }
-  if @draws.offers[game] & gives_nudges != 0 and outcome == planner.loss {
-    nudges = planner.choose_nudges(line, held)
+  var outcome = if held == 0 { @drawn_results[game] } else { planner.prizes.result(line) }
+  if (@draws.offers[game] & gives_nudges != 0) & (outcome == @loss)
+      and planner.nudges.choose(line, held) is some(chosen) {
+    nudges = chosen.counts
     line = planner.after_nudges(line, nudges)
-    outcome = planner.result(line)
+    outcome = u8(chosen.rank)
   }
 
   @count(game, -1)
@@ -119,9 +121,9 @@ pub fn Batch.landing(self, game: Int) -> Line {
 }
 
 // Takes how a game really ended, and plans the next ones again, until one ends as it did before.
-pub fn Batch.follow(edit self, planner: Planner, game: Int, ending: Ending) {
+pub simd fn Batch.follow(edit self, planner: Planner, game: Int, ending: Ending) {
   @lines[game] = ending.line
-  @results[game] = planner.loss
+  @results[game] = @loss
   @draws.offers[game] = gives_holds * u8(ending.offers_holds)
 
   var last = game

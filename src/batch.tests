@@ -13,7 +13,7 @@ test "plans the games that good motors play" (seed: Int, size: u8) {
   for index, played in plain.games {
     expect batch.landing(index + 1) == packed.line_of(played.landing)
     expect Int(batch.results[index + 1])
-      == if played.outcome is :won(rank) { rank } else { Int(rules.loss) }
+      == if played.outcome is :won(rank) { rank } else { Int(rules.prizes.loss) }
   }
 
   for reel, each in plain.reels {

@@ -20,6 +20,29 @@ pub fn random_machine(seed: Int) -> Machine {
   Machine { strips, prizes }
 }
 
+// Makes a machine with holds and nudges whose size may be just inside or outside what can be
+// packed.
+pub fn random_cabinet(seed: Int) -> Machine {
+  var rng = random.new(seed)
+  var strips: List<Strip> = List.filled_by(rng.between(1, 9), _ => random_symbols(edit rng, 12))
+  if rng.chance(0.2) {
+    strips[rng.below(strips.size)] =
+      List.filled_by(rng.between(255, 257), stop => copy symbols[min(stop, 4)])
+  }
+
+  prize_count = if rng.chance(0.7) { rng.below(40) } else { [63, 64, 65, 255, 256][rng.below(5)] }
+  prizes = List.filled_by(prize_count, _ => Prize {
+    tokens: rng.between(1, 30),
+    patterns: strips.map(_ => if rng.below(9) < strips.size - 3 {
+      Pattern.anything
+    } else {
+      random_pattern(edit rng)
+    }),
+  })
+
+  with_random_features(Machine { strips, prizes }, seed)
+}
+
 // Gives a machine holds and nudges, which may come never or always, and a hopper that runs empty.
 pub fn with_random_features(machine: Machine, seed: Int) -> Machine {
   var rng = random.stream(seed, 99)

@@ -4,6 +4,7 @@ pub const max_reels = 8
 pub const max_stops = 256
 
 pub type ReelIndex = Int where 0 <= it < max_reels
+pub type ReelCount = Int where 0 <= it <= max_reels
 
 // A byte for each reel, such as the stop that it shows.
 pub type Line = u64
@@ -30,6 +31,13 @@ pub fn line_of(stops: [Int]) -> Line {
   line
 }
 
+// Returns the line that has 0xff for these reels.
+pub fn mask_of(reels: [Int]) -> Line {
+  var mask: Line = 0
+  for reel in reels { mask |= only(reel, 0xff) }
+  mask
+}
+
 // Adds up a line's bytes.
 pub inline fn total(line: Line) -> Int {
   pairs = (line & 0x00ff_00ff_00ff_00ff) + ((line >> 8) & 0x00ff_00ff_00ff_00ff)
@@ -38,3 +46,10 @@ pub inline fn total(line: Line) -> Int {
 
 expect total(u64.max_value()) == 8 * 255
 expect with_stop(line_of([1, 2, 3, 4, 5, 6, 7, 255]), 1, 9) == 0xff07_0605_0403_0901
+
+// Returns where a stop of a reel is in a list that has an item for each.
+pub inline fn slot(reel_count: ReelCount, reel: ReelIndex, stop: Int) -> Int {
+  stop * reel_count + reel
+}
+
+pub fn slot_count(stop_counts: [Int]) -> Int { (stop_counts.max() else 0) * stop_counts.size }

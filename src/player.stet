@@ -24,8 +24,8 @@ pub type Player {
   aims: List<Aim>,  // by rank
 
   // Every way to hold, from the greatest gain down, and the lines that each is for.
-  listed_holds: List<List<Int>>,
-  hold_sieve: Sieve?,
+  pub readonly listed_holds: List<List<Int>>,
+  pub readonly hold_sieve: Sieve?,
 
   // The prizes that a reel could fit if it got all the nudges.
   in_reach: Sieve,

@@ -141,6 +141,19 @@ test "any machine plays as the plain version does" (
   })
 }
 
+test "so do the largest that can be batched, and the smallest that can't" (seed: Int, wear: Wear) {
+  plan = Plan {
+    spins: 20,
+    seed,
+    miss_one_in: wear.miss_one_in,
+    samples: 1,
+    log_limit: 200,
+    batch_size: 8,
+  }
+
+  expect_same_as_plain(helpers.random_cabinet(seed), plan)
+}
+
 const orchard: [u8] = embed "../machines/orchard.reels"
 const harbor: [u8] = embed "../machines/harbor.reels"
 

@@ -1,0 +1,56 @@
+// The player's listed holds, laid out so that a vector tests 512 of them at once.
+import ./packed { Line, stop_at }
+import ./sieve { Sieve }
+
+const row_words = 8
+
+type Row = [u64; row_words]
+
+pub type HoldLookup {
+  reel_count: packed.ReelCount,
+  groups: List<List<Row>>,  // each by `packed.slot`
+  held: List<Line>,         // by rule
+}
+
+pub fn HoldLookup.new(rules: Sieve, holds: [List<Int>]) -> HoldLookup {
+  groups = List.filled_by(rules.word_count.ceil_div(row_words), group => {
+    var rows = List.filled(packed.slot_count(rules.stop_counts), [u64(0); row_words])
+    for reel, stop_count in rules.stop_counts {
+      for stop in 0..stop_count {
+        words = rules.mask(reel, stop)[group * row_words..].first_items(row_words)
+        rows[packed.slot(rules.stop_counts.size, reel, stop)][..words.size].copy_from(words)
+      }
+    }
+
+    rows
+  })
+
+  HoldLookup {
+    reel_count: rules.stop_counts.size,
+    groups,
+    held: holds.map(reels => packed.mask_of(reels)),
+  }
+}
+
+// Returns 0xff for each reel that the player holds.
+pub inline fn HoldLookup.choose(self, line: Line) -> Line {
+  for group, rows in @groups {
+    var fitting = [u64.max_value(); row_words]
+    for reel in 0..@reel_count {
+      row = rows[packed.slot(@reel_count, reel, stop_at(line, reel))]
+      for k in 0..row_words { fitting[k] &= row[k] }
+    }
+
+    var found: u8 = 0
+    for k in 0..row_words {
+      found |= if fitting[k] != 0 { u8(1) << k } else { 0 }
+    }
+
+    if found != 0 {
+      first = found.trailing_zeros()
+      return @held[sieve.lowest_rule(group * row_words + first, fitting[first])]
+    }
+  }
+
+  0
+}

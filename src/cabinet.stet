@@ -1,11 +1,10 @@
 // The controller, with the reels and the hopper that it runs. A game is any calls of `hold`, one of
 // `spin`, any of `nudge`, and one of `settle`. Each call returns once everything has stopped
 // moving.
-import hint
 import ./driver { Slip }
 import ./fault_log { Entry, Event, FaultLog }
 import ./hardware { Micros, steps_per_symbol }
-import ./hopper { Hopper }
+import ./hopper { Hopper, Turnover }
 import ./machine { Feature, Machine }
 import ./payout
 import ./paytable { Paytable, Rank }
@@ -235,33 +234,27 @@ pub fn Cabinet.settle(edit self) -> Outcome {
   :won(rank)
 }
 
-// A game in which no step is missed: how long its reels take, and what it then wins.
-pub data PlannedGame { duration: Int, tokens: Int }
-
-// Takes a token and pays any prize for each game that `next` gives. Their moves are left for
-// `catch_up`, and any holds for the plan.
-pub inline fn Cabinet.play_planned(edit self, next: fn() -> PlannedGame?) {
+// Takes the tokens and pays the prizes of some planned games, in which no step is missed and whose
+// reels take this long. Their moves are left for `catch_up`, and any holds for the plan.
+pub inline fn Cabinet.play_planned(edit self, turnover: Turnover, duration: Int) {
   require @phase is :ready
 
   @holds_left = 0
-  var hopper = @hopper, now: Micros = @now
-  while next() is some(game) {
-    hopper.take_token()
-    now += game.duration
-    if game.tokens <= hopper.level {
-      payout.pay_from_bowl(edit hopper, game.tokens, edit now)
-    } else {
-      // The copies stay in registers, as long as this call isn't given them.
-      hint.cold_path()
-      (@hopper, @now) = (hopper, now)
-      payout.pay(edit @hopper, game.tokens, edit @now, edit @log, hopper.taken_in)
-      (hopper, now) = (@hopper, @now)
-    }
-  }
+  @spins += turnover.taken_in
+  @tokens_won += turnover.paid_out
+  @now += duration + turnover.paid_out * payout.pulse_gap
+  @hopper.end_turnover(turnover, @now)
+}
 
-  (@hopper, @now) = (hopper, now)
-  @spins = hopper.taken_in
-  @tokens_won = hopper.paid_out - @void_spins
+// Plays one such game, whose prize may need the hopper to be refilled.
+pub fn Cabinet.play_planned_win(edit self, tokens: Int, duration: Int) {
+  require @phase is :ready
+
+  @spins += 1
+  @hopper.take_token()
+  @now += duration
+  payout.pay(edit @hopper, tokens, edit @now, edit @log, @spins)
+  @tokens_won += tokens
 }
 
 // Turns a reel by the symbols of all its planned moves since it last had a pulse.

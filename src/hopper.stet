@@ -1,7 +1,7 @@
 // A simulated payout hopper: a bowl of tokens, a disc that a motor turns by one pocket for each
 // pulse, and a sensor at the exit. Tokens that are played fill the bowl, and then the cash box.
 import ./hardware { Micros }
-import ./machine { Positive }
+import ./machine { Count, Positive }
 
 pub type Hopper {
   pub readonly capacity: Positive,
@@ -50,4 +50,36 @@ pub fn Hopper.refill(edit self) {
 
   @level = @capacity
   @refills += 1
+}
+
+// Some games in a row that don't empty the hopper. It has only the counts that each game changes,
+// so that they fit in registers.
+pub type Turnover {
+  capacity: Positive,
+  level: Int,
+  pub readonly taken_in: Int = 0,
+  pub readonly paid_out: Int = 0,
+}
+  claim 0 <= @level <= @capacity and @taken_in >= 0
+
+pub fn Hopper.start_turnover(self) -> Turnover { Turnover { capacity: @capacity, level: @level } }
+
+// Takes a token and pays a prize. Returns false, and does neither, if the hopper would run empty.
+pub inline fn Turnover.play(edit self, tokens: Count) -> Bool {
+  level = min(@level, @capacity - 1) + 1
+  if tokens > level { return false }
+  @level = level - tokens
+  @taken_in += 1
+  @paid_out += tokens
+  true
+}
+
+pub inline fn Hopper.end_turnover(edit self, turnover: Turnover, now: Micros) {
+  require turnover.capacity == @capacity
+
+  @in_cash_box += (@level - turnover.level) + (turnover.taken_in - turnover.paid_out)
+  @level = turnover.level
+  @taken_in += turnover.taken_in
+  @paid_out += turnover.paid_out
+  @last_pulse = now
 }

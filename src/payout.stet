@@ -3,7 +3,7 @@ import ./fault_log { Entry, FaultLog }
 import ./hardware { Micros, second }
 import ./hopper { Hopper }
 
-const pulse_gap: Micros = second / 8
+pub const pulse_gap: Micros = second / 8
 const refill_time: Micros = 60 * second
 
 // Pulses the hopper until its exit sensor has counted all the tokens. A pulse that brings none
@@ -28,7 +28,7 @@ pub fn pay(edit hopper: Hopper, tokens: Int, edit now: Micros, edit log: FaultLo
 }
 
 // Each of these pulses brings a token, so the clock jumps to the last of them.
-pub inline fn pay_from_bowl(edit hopper: Hopper, tokens: Int, edit now: Micros) {
+inline fn pay_from_bowl(edit hopper: Hopper, tokens: Int, edit now: Micros) {
   now += tokens * pulse_gap
   hopper.pay_out(tokens, now)
 }

@@ -1,6 +1,6 @@
 // A machine's prizes and its player's choices, for lines that are packed into a word.
 import ./hold_lookup { HoldLookup }
-import ./machine { Machine, Percent }
+import ./machine { Count, Machine, Percent }
 import ./moves { Circle }
 import ./nudge_lookup { NudgeLookup }
 import ./packed { Line }
@@ -19,7 +19,7 @@ pub type Planner {
   pub readonly hold_chance: Percent,
   pub readonly nudge_chance: Percent,
   pub readonly prizes: PrizeLookup,
-  pub readonly tokens: [Int; max_prizes + 1],  // by result
+  pub readonly tokens: [Count; max_prizes + 1],  // by result
   pub readonly nudges: NudgeLookup,
   holds: Holds,
 }
@@ -32,7 +32,7 @@ pub fn for_machine(machine: Machine, table: Paytable, player: Player) -> Planner
   if stop_counts.size > packed.max_reels or table.prizes.size > max_prizes { return none }
   if stop_counts.any(count => count > packed.max_stops) { return none }
 
-  var tokens = [0; max_prizes + 1]
+  var tokens: [Count; max_prizes + 1] = [0; max_prizes + 1]
   for rank, prize in table.prizes { tokens[rank] = prize.tokens }
   Planner {
     stop_counts,

@@ -1,8 +1,10 @@
 // Plays batches on the cabinet. The hopper takes and pays each game's tokens, but a motor only gets
 // its pulses, in one jump, when it's about to miss one or the run ends.
+import hint
 import ./batch { Batch, Ending }
-import ./cabinet { Cabinet, PlannedGame }
+import ./cabinet { Cabinet }
 import ./hardware { steps_per_symbol }
+import ./hopper { Hopper, Turnover }
 import ./moves { Symbols, nudge_time, symbols_of }
 import ./packed { Line, ReelIndex, max_reels }
 import ./planner { Planner }
@@ -50,42 +52,59 @@ pub fn Runner.play(edit self, planner: Planner, edit batch: Batch) {
 fn Runner.play_until_slip(edit self, planner: Planner, batch: Batch, first: Size) -> Size {
   var game = first
   loop {
-    game = @play_stretch(planner, batch, game)
+    stretch = find_stretch(planner, batch, game, @cabinet.hopper, @room)
+    @cabinet.play_planned(stretch.turnover, stretch.duration)
+    for reel in 0..max_reels { @room[reel] -= symbols_of(stretch.symbols, reel) }
+    game += stretch.turnover.taken_in
     if game > batch.size { return game }
-    var is_short = false
+
     symbols = batch.moves.symbols(game)
+    var is_short = false
     for reel in 0..max_reels { is_short |= @room[reel] < symbols_of(symbols, reel) }
     if is_short { return game }
+
+    @cabinet.play_planned_win(planner.tokens[batch.results[game]], batch.moves.durations[game])
+    for reel in 0..max_reels { @room[reel] -= symbols_of(symbols, reel) }
+    game += 1
   }
 }
 
-// Plays until some reel is out of room, or has turned as far as 15 bits can count. Each reel counts
-// down in 16 bits, and borrows the top one when it gets there.
-inline fn Runner.play_stretch(edit self, planner: Planner, batch: Batch, first: Size) -> Size {
-  var start: Symbols = [top_bits; 2]
-  for reel in 0..max_reels {
-    start[reel / 4] |= u64(min(@room[reel], 0x7fff)) << (16 * (reel % 4))
+// The totals of some uneventful games in a row.
+type Stretch { turnover: Turnover, duration: Int, symbols: Symbols }
+
+// Goes on until the hopper would run empty, or some reel is out of room or has turned as far as 15
+// bits can count. Each reel counts down in 16 bits, and borrows the top one when it gets there.
+fn find_stretch(
+  planner: Planner,
+  batch: Batch,
+  first: Size,
+  hopper: Hopper,
+  room: [Int; max_reels],
+) -> Stretch {
+  hint.no_inline()  // The loop needs all the registers.
+
+  var first_room = top_bits, last_room = top_bits
+  for k in 0..4 {
+    first_room |= u64(min(room[k], 0x7fff)) << (16 * k)
+    last_room |= u64(min(room[4 + k], 0x7fff)) << (16 * k)
   }
 
   end = batch.size + 1
-  first_four = batch.moves.first_four[..end]
-  last_four = batch.moves.last_four[..end]
-  durations = batch.moves.durations[..end]
-  results = batch.results[..end]
-  var game = first, left = start
-  @cabinet.play_planned(() => {
-    if game >= end { return none }
-    after = [left[0] -% first_four[game], left[1] -% last_four[game]]
-    if after[0] & after[1] & top_bits != top_bits { return none }
-    planned = PlannedGame { duration: durations[game], tokens: planner.tokens[results[game]] }
-    left = after
-    game += 1
-    planned
-  })
+  first_four = batch.moves.first_four[first..end]
+  last_four = batch.moves.last_four[first..end]
+  durations = batch.moves.durations[first..end]
+  var turnover = hopper.start_turnover(), duration = 0
+  var first_left = first_room, last_left = last_room
+  for game, outcome in batch.results[first..end] {
+    first_after = first_left -% first_four[game]
+    last_after = last_left -% last_four[game]
+    if top_bits & ~(first_after & last_after) != 0 { break }
+    if not turnover.play(planner.tokens[outcome]) { break }
+    (first_left, last_left) = (first_after, last_after)
+    duration += durations[game]
+  }
 
-  turned = [start[0] - left[0], start[1] - left[1]]
-  for reel in 0..max_reels { @room[reel] -= symbols_of(turned, reel) }
-  game
+  Stretch { turnover, duration, symbols: [first_room - first_left, last_room - last_left] }
 }
 
 // Plays a game in which some motor misses a step.

@@ -1,4 +1,5 @@
 import ./helpers { plain_winner, random_machine, rng_giving, with_random_features }
+import ./hopper { Hopper }
 import ./machine { Feature }
 import ./machine_file
 import ./motor { Motor }
@@ -97,7 +98,11 @@ fn expect_same_as_plain(machine: Machine, plan: Plan) {
   expect session.samples == plain.games.first_items(plan.samples)
 
   played = session.cabinet
-  expect played.now == plain.now and played.hopper == plain.hopper
+  expect played.now == plain.now and meters(played.hopper) == meters(plain.hopper)
+
+  // Only the inspector reads the times of the last pulses, so a batch doesn't keep them exactly.
+  is_batched = plan.spins - plan.samples >= plan.batch_size
+  if not is_batched { expect played.hopper == plain.hopper }
   expect (played.phase is :ready) == plain.has_passed()
   expect played.log.entries == plain.log.first_items(plan.log_limit)
   expect played.log.entries.size + played.log.omitted == plain.log.size
@@ -107,9 +112,7 @@ fn expect_same_as_plain(machine: Machine, plan: Plan) {
   for index, each in played.reels {
     expect each.driver == plain.reels[index].driver
     expect counts(each.motor) == counts(plain.reels[index].motor)
-
-    // A motor that has caught up with a batch isn't told just when its last move ended.
-    if plan.spins - plan.samples < plan.batch_size {
+    if not is_batched {
       expect each.motor.last_pulse == plain.reels[index].motor.last_pulse
     }
   }
@@ -121,6 +124,10 @@ fn expect_same_as_plain(machine: Machine, plan: Plan) {
   expect session.score.nudges == plain.games.sum(each => each.nudges.size)
   expect session.score.base_spins() == landings.size
   for rank, wins in session.score.base_wins() { expect wins == ranks.count(won => won == rank) }
+}
+
+fn meters(hopper: Hopper) -> List<Int> {
+  [hopper.level, hopper.in_cash_box, hopper.taken_in, hopper.paid_out, hopper.refills]
 }
 
 fn counts(motor: Motor) -> List<Int> { [motor.position, motor.pulses, motor.missed_steps] }

@@ -44,7 +44,7 @@ pub fn Batch.new(planner: Planner, size: Size, take draws: Draws) -> Batch {
 
   batch.land_as_drawn(planner)
   batch.decide_lucky_games(planner)
-  batch.plan_moves(planner, 1, size + 1)
+  batch.plan_all_moves(planner)
   batch
 }
 
@@ -98,16 +98,19 @@ inline fn Batch.count(edit self, game: Int, times: Int) {
   @score.add_nudges(times * packed.total(@nudges[game]))
 }
 
-simd fn Batch.plan_moves(edit self, planner: Planner, first: Size, end: Size) {
-  for game in first..end by moves.group_size {
-    @moves.plan(planner.circles, game, Group {
-      before: row_at(@lines, game - 1),
-      drawn: row_at(@draws.stops, game),
-      held: row_at(@held, game),
-      nudges: row_at(@nudges, game),
-      after: row_at(@lines, game),
-    })
-  }
+simd fn Batch.plan_all_moves(edit self, planner: Planner) {
+  for game in 1..@size + 1 by 8 { @plan_moves<8>(planner, game) }
+}
+
+// Plans the moves of n games, from this one on.
+inline fn Batch.plan_moves<n>(edit self, planner: Planner, game: Size) {
+  @moves.plan(planner.circles, game, Group {
+    before: row_at<n>(@lines, game - 1),
+    drawn: row_at<n>(@draws.stops, game),
+    held: row_at<n>(@held, game),
+    nudges: row_at<n>(@nudges, game),
+    after: row_at<n>(@lines, game),
+  })
 }
 
 pub inline fn Batch.ending(self, game: Int) -> Ending {
@@ -126,15 +129,18 @@ pub simd fn Batch.follow(edit self, planner: Planner, game: Int, ending: Ending)
   @results[game] = @loss
   @draws.offers[game] = gives_holds * u8(ending.offers_holds)
 
-  var last = game
-  while last < @size {
-    last += 1
-    planned = @ending(last)
-    @decide(planner, last)
-    if @ending(last) == planned { break }
-  }
+  for next in game + 1..@size + 1 {
+    // Without holds, only a game's moves depend on the one before.
+    var has_changed = false
+    if (@held[next] != 0) | @ending(next - 1).offers_holds {
+      planned = @ending(next)
+      @decide(planner, next)
+      has_changed = @ending(next) != planned
+    }
 
-  @plan_moves(planner, game + 1, last + 1)
+    @plan_moves<1>(planner, next)
+    if not has_changed { return }
+  }
 }
 
 // A slip has voided this game, which ended on this line with some of its nudges not made.

@@ -18,9 +18,7 @@ test "plans the games that good motors play" (seed: Int, size: u8) {
 
   for reel, each in plain.reels {
     var homing_pulses = each.motor.pulses
-    for game in 1..=batch.size {
-      homing_pulses -= 4 * moves.symbols_of(batch.moves.symbols(game), reel)
-    }
+    for game in 1..=batch.size { homing_pulses -= 4 * batch.moves.symbols(game).of(reel) }
 
     expect 1 <= homing_pulses <= each.motor.steps_per_turn
   }

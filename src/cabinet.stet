@@ -285,6 +285,33 @@ pub fn Cabinet.play_slipping(edit self, moves: [u16], start: Int, end: Int) {
   @void_spin()
 }
 
+// A quicker `catch_up` and `play_slipping` for the usual slip, in which one reel misses one step on
+// its way to this stop. Returns false, and does nothing, if that's not all that the reel does, or
+// if the log has room to say just when it slipped.
+pub inline fn Cabinet.play_lone_slip(
+  edit self,
+  index: Int,
+  symbols: Int,
+  stop: Int,
+  duration: Int,
+) -> Bool {
+  require @phase is :ready
+
+  if not @log.is_full() or not @reels[index].motor.will_miss_once(symbols * steps_per_symbol) {
+    return false
+  }
+
+  @spins += 1
+  @hopper.take_token()
+  @now += duration
+  @reels[index].slip_and_home(edit @now, symbols, stop)
+  @stops[index] = 0
+  payout.pay(edit @hopper, 1, edit @now, edit @log, @spins)
+  @void_spins += 1
+  @log.omit(3)  // the slip, the homing and the refund
+  true
+}
+
 // The token comes back after the reels are homed, and does so even if one of them is jammed.
 fn Cabinet.void_spin(edit self) {
   require @phase is :in_play, @nudges_left == 0

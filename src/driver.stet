@@ -128,6 +128,13 @@ pub inline fn Driver.send_moves(edit self, now: Micros, symbols: Int) -> PulseTr
   PulseTrain { count, last_pulse: now, last_gap: ramp.gap(0) }
 }
 
+// Takes the reading at the end of a slip and its homing, which were jumped over.
+pub inline fn Driver.after_homing(edit self, seen: Sensors) {
+  require @has_passed(), seen.at_index
+
+  @position = 0
+}
+
 fn Driver.homing_train(self, count: Int) -> PulseTrain {
   PulseTrain { count, last_pulse: @due + (count - 1) * ramp.gap(0), last_gap: ramp.gap(0) }
 }

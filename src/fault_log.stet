@@ -21,7 +21,16 @@ pub type FaultLog {
 pub fn FaultLog.new(limit: Int) -> FaultLog { FaultLog { limit } }
 
 pub fn FaultLog.add(edit self, entry: Entry) {
-  if @entries.size < @limit { @entries.push(entry) } else { @omitted += 1 }
+  if @is_full() { @omitted += 1 } else { @entries.push(entry) }
+}
+
+pub fn FaultLog.is_full(self) -> Bool { @entries.size >= @limit }
+
+// Counts entries that there's no room for, so that they needn't be worked out.
+pub fn FaultLog.omit(edit self, count: Int) {
+  require @is_full()
+
+  @omitted += count
 }
 
 test "a full log counts what it leaves out" {

@@ -94,6 +94,23 @@ pub inline fn Motor.follow(edit self, train: PulseTrain) {
   @position = (@position + train.count) % @steps_per_turn
 }
 
+// Whether one of this many pulses along the ramp will be missed, and no other until a turn later.
+pub inline fn Motor.will_miss_once(self, count: Int) -> Bool {
+  follows_ramp
+    and count > @sure_pulses()
+    and @misses.then_spares(count - @sure_pulses() + @steps_per_turn)
+}
+
+// Takes the pulses that `will_miss_once` was asked about.
+pub inline fn Motor.follow_all_but_one(edit self, count: Int) {
+  require count >= 1
+
+  @next_miss = @misses.next_after(@next_miss else panic("no miss was due"))
+  @pulses += count
+  @missed_steps += 1
+  @position = (@position + count - 1) % @steps_per_turn
+}
+
 // Going from speed u to v in one step takes an acceleration of (v² - u²) / 2. This tests that
 // against the limit, with the speeds written as gaps and the divisions multiplied out.
 fn can_speed_up(from: Gap, to: Micros) -> Bool {

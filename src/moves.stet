@@ -1,11 +1,9 @@
 // How far the reels turn in each game of a batch, and how long that takes. It's what `Cabinet.spin`
-// and `nudge` have good motors do, for eight games at a time.
+// and `nudge` have good motors do, for several games at a time.
 import ./cabinet { shortest_spin, stagger }
 import ./hardware { Micros, steps_per_symbol }
 import ./packed { Line, ReelIndex, byte_at }
 import ./ramp
-
-pub const group_size = 8
 
 pub const nudge_time: Micros = move_time(1)
 
@@ -18,13 +16,26 @@ fn move_time(symbols: Int) -> Int {
 }
 
 // A count of symbols for each reel, in 16 bits. No game turns a reel by as many as `move_limit`.
-pub type Symbols = [u64; 2]
+pub data Symbols { first_four: u64, last_four: u64 }
 
 const move_limit = shortest_spin + (packed.max_reels + 1) * (packed.max_stops + stagger)
 
-pub inline fn symbols_of(symbols: Symbols, reel: ReelIndex) -> Int {
-  Int((symbols[reel / 4] >> (16 * (reel % 4))) & 0xffff)
+pub inline fn Symbols.of(self, reel: ReelIndex) -> Int {
+  word = packed.blend(last_four_mask(reel), @last_four, @first_four)
+  Int((word >> (16 * (reel % 4))) & 0xffff)
 }
+
+pub inline fn Symbols.with_count(self, reel: ReelIndex, count: u16) -> Symbols {
+  field = u64(0xffff) << (16 * (reel % 4))
+  value = u64(count) << (16 * (reel % 4))
+  Symbols {
+    first_four: packed.blend(field & ~last_four_mask(reel), value, @first_four),
+    last_four: packed.blend(field & last_four_mask(reel), value, @last_four),
+  }
+}
+
+// Which reel slips is random, so a branch on it would be mispredicted.
+inline fn last_four_mask(reel: ReelIndex) -> u64 { u64(0) -% u64(reel / 4) }
 
 // A reel's number of stops, in a form that's quick to divide by.
 pub type Circle { stops: u32, reciprocal: u32, whole_turns: u32 }
@@ -58,32 +69,36 @@ pub fn Moves.new(size: Size) -> Moves {
   }
 }
 
-pub inline fn Moves.symbols(self, game: Int) -> Symbols { [@first_four[game], @last_four[game]] }
-
-type Row = [u64; group_size]
-
-const zeros: Row = [0; group_size]
+pub inline fn Moves.symbols(self, game: Int) -> Symbols {
+  Symbols { first_four: @first_four[game], last_four: @last_four[game] }
+}
 
 // Some games in a row: the lines that they start from and end on, and what happens between.
-pub data Group { before: Row, drawn: Row, held: Row, nudges: Row, after: Row }
+pub data Group<n> {
+  before: [u64; n],
+  drawn: [u64; n],
+  held: [u64; n],
+  nudges: [u64; n],
+  after: [u64; n],
+}
 
-pub inline fn row_at(lines: [Line], game: Size) -> Row {
-  require game + group_size <= lines.size
+pub inline fn row_at<n>(lines: [Line], game: Size) -> [u64; n] {
+  require game + n <= lines.size
 
-  var row = [u64(0); group_size]
-  for k in 0..group_size { row[k] = lines[game + k] }
+  var row = [u64(0); n]
+  for k in 0..n { row[k] = lines[game + k] }
   row
 }
 
 // Plans the group that begins with this game, and checks that every reel lands where it should.
 // Nothing here is near overflowing, since a reel has at most 256 stops.
-pub inline fn Moves.plan(edit self, circles: [Circle], game: Size, group: Group) {
-  var fewest = [u64(shortest_spin); group_size], nudges = zeros, misplaced = zeros
-  var first_four = zeros, last_four = zeros
+pub inline fn Moves.plan<n>(edit self, circles: [Circle], game: Size, group: Group<n>) {
+  var fewest = [u64(shortest_spin); n], nudges = [u64(0); n], misplaced = [u64(0); n]
+  var first_four = [u64(0); n], last_four = [u64(0); n]
   for index, circle in circles {
     reel = ReelIndex(index)
-    var turned = zeros
-    for k in 0..group_size {
+    var turned = [u64(0); n]
+    for k in 0..n {
       from = byte_at(group.before[k], reel)
       ahead = byte_at(group.drawn[k], reel) +% u64(circle.whole_turns) -% from
       spun = fewest[k] +% circle.wrap(ahead -% fewest[k])
@@ -96,22 +111,22 @@ pub inline fn Moves.plan(edit self, circles: [Circle], game: Size, group: Group)
     }
 
     if reel < 4 {
-      for k in 0..group_size { first_four[k] |= turned[k] <<% (16 * reel) }
+      for k in 0..n { first_four[k] |= turned[k] <<% (16 * reel) }
     } else {
-      for k in 0..group_size { last_four[k] |= turned[k] <<% (16 * (reel - 4)) }
+      for k in 0..n { last_four[k] |= turned[k] <<% (16 * (reel - 4)) }
     }
   }
 
   var any_misplaced: u64 = 0
-  for k in 0..group_size { any_misplaced |= misplaced[k] }
+  for k in 0..n { any_misplaced |= misplaced[k] }
   if any_misplaced != 0 { panic("a reel doesn't land on the line that's paid for") }
 
-  edit first_out = @first_four[game..game + group_size]
-  for k in 0..group_size { first_out[k] = first_four[k] }
-  edit last_out = @last_four[game..game + group_size]
-  for k in 0..group_size { last_out[k] = last_four[k] }
-  edit durations = @durations[game..game + group_size]
-  for k in 0..group_size {
+  edit first_out = @first_four[game..game + n]
+  for k in 0..n { first_out[k] = first_four[k] }
+  edit last_out = @last_four[game..game + n]
+  for k in 0..n { last_out[k] = last_four[k] }
+  edit durations = @durations[game..game + n]
+  for k in 0..n {
     longest = u32.wrap(fewest[k]) -% stagger
     durations[k] = ramp_time +% longest *% symbol_time +% u32.wrap(nudges[k]) *% u32(nudge_time)
   }

@@ -9,7 +9,7 @@ import ./hardware { Micros, end_of_time, second }
 import ./helpers { plain_winner }
 import ./hopper { Hopper }
 import ./machine { Machine, Positive }
-import ./misses { Misses }
+import ./misses { Misses, Wear }
 import ./motor { Motor }
 import ./paytable { Paytable, Rank }
 import ./plain_player { Player }
@@ -32,7 +32,7 @@ pub fn run(machine: Machine, spins: Int, seed: Int, miss_one_in: Positive?) -> P
     var rng = random.stream(seed, 1 + index)
     stop_count = machine.strips[index].size
     position = rng.below(4 * stop_count)
-    misses: Misses = if miss_one_in is some(n) { :at_random(n, rng) } else { :no_misses }
+    misses: Misses = if miss_one_in is some(n) { :at_random(Wear(n, rng)) } else { :no_misses }
     PlainReel { driver: Driver(stop_count), motor: Motor(stop_count, position, misses) }
   })
 

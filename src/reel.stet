@@ -1,8 +1,9 @@
 // A driver wired to its motor, and the clock that runs all the reels together.
 import ./driver { Driver }
-import ./hardware { Micros, end_of_time, steps_per_symbol }
+import ./hardware { Micros, PulseTrain, end_of_time, steps_per_symbol }
 import ./misses { Misses }
 import ./motor { Motor }
+import ./ramp
 
 pub type Reel { pub readonly driver: Driver, pub readonly motor: Motor }
   tested claim @motor.steps_per_turn == @driver.stop_count * steps_per_symbol
@@ -79,6 +80,21 @@ pub inline fn Reel.catch_up(edit self, now: Micros, symbols: Int) {
   require @driver.has_passed(), 0 <= symbols <= @sure_symbols()
 
   if symbols > 0 { @motor.follow(@driver.send_moves(now, symbols)) }
+}
+
+// Catches up with some moves to this stop, in the last of which one step is missed. Then it's
+// homed.
+pub inline fn Reel.slip_and_home(edit self, edit now: Micros, symbols: Int, stop: Int) {
+  @motor.follow_all_but_one(symbols * steps_per_symbol)
+  intended = if stop == 0 { @motor.steps_per_turn } else { stop * steps_per_symbol }
+  if @motor.sensors().at_symbol or @motor.position != intended - 1 {
+    panic("a reel that missed a step isn't one step short")
+  }
+
+  count = @motor.steps_per_turn - @motor.position
+  now += count * ramp.gap(0)
+  @motor.follow(PulseTrain { count, last_pulse: now, last_gap: ramp.gap(0) })
+  @driver.after_homing(@motor.sensors())
 }
 
 // Runs the reel until it's at rest.

@@ -1,5 +1,6 @@
 import random
 import ./hardware { Sensors }
+import ./misses { Wear }
 
 // Makes a reel of five symbols that's at its index, and that misses these pulses from now on.
 fn reel_missing(pulses: List<Int>) -> Reel {
@@ -90,7 +91,7 @@ test "homing mends a slip" {
 }
 
 test "homing gives up on a reel that doesn't turn" {
-  var reel = Reel(5, 7, :at_random(1, random.new(0)))
+  var reel = Reel(5, 7, :at_random(Wear(1, random.new(0))))
   expect reel.home().size == 60 and not reel.driver.has_passed()
 }
 
@@ -120,7 +121,7 @@ fn state_of(reel: Reel) -> (Int, Int, Int, driver.State) {
 test "a jump over many pulses gives the same as sending each" (seed: Int, moves: [u8; 6]) {
   var rng = random.new(seed)
   stop_count = rng.between(1, 40)
-  misses = Misses.at_random([1, 2, 5, 50, 500, 50_000][rng.below(6)], random.stream(seed, 1))
+  misses = Misses.at_random(Wear([1, 2, 5, 50, 500, 50_000][rng.below(6)], random.stream(seed, 1)))
   var plain = Reel(stop_count, rng.below(4 * stop_count), misses)
   for symbols in moves {
     var now: Micros = plain.motor.last_pulse + rng.below(3) * 9000

@@ -4,28 +4,19 @@ import hint
 import ./batch { Batch, Ending }
 import ./cabinet { Cabinet }
 import ./hardware { steps_per_symbol }
-import ./hopper { Hopper, Turnover }
-import ./moves { Symbols, nudge_time, symbols_of }
+import ./moves { Symbols, nudge_time }
 import ./packed { Line, ReelIndex, max_reels }
 import ./planner { Planner }
+import ./room { Room }
 import ./score { Score }
 
-const top_bits: u64 = 0x8000_8000_8000_8000
-
-pub type Runner {
-  cabinet: Cabinet,
-  score: Score,
-  ending: Ending,
-
-  // The symbols that each reel can still turn before its motor misses a step.
-  room: [Int; max_reels],
-}
+pub type Runner { cabinet: Cabinet, score: Score, ending: Ending, room: Room }
 
 pub fn Runner.new(take cabinet: Cabinet, take score: Score) -> Runner {
-  var room = [0; max_reels]
-  for index, reel in cabinet.reels { room[index] = reel.sure_symbols() }
+  var sure = Room()
+  for index, reel in cabinet.reels { sure.set(index, reel.sure_symbols()) }
   ending = Ending { line: packed.line_of(cabinet.stops), offers_holds: cabinet.holds_left > 0 }
-  Runner { cabinet, score, ending, room }
+  Runner { cabinet, score, ending, room: sure }
 }
 
 pub fn Runner.is_jammed(self) -> Bool { @cabinet.phase is :out_of_service }
@@ -33,78 +24,78 @@ pub fn Runner.is_jammed(self) -> Bool { @cabinet.phase is :out_of_service }
 // Plays all of a batch's games, or as many as there are before a reel jams.
 pub fn Runner.play(edit self, planner: Planner, edit batch: Batch) {
   batch.follow(planner, 0, @ending)
-  var game = @play_until_slip(planner, batch, 1)
+  var game = @play_uneventful(planner, batch, 1)
   while game <= batch.size {
-    @play_slip(planner, edit batch, game)
+    @play_eventful(planner, edit batch, game)
     if @is_jammed() {
       batch.cut_short(game)
       break
     }
 
-    game = @play_until_slip(planner, batch, game + 1)
+    game = @play_uneventful(planner, batch, game + 1)
   }
 
   @ending = batch.ending(batch.size)
   @score.add(batch.score)
 }
 
-// Returns the first game that it didn't play.
-fn Runner.play_until_slip(edit self, planner: Planner, batch: Batch, first: Size) -> Size {
-  var game = first
-  loop {
-    stretch = find_stretch(planner, batch, game, @cabinet.hopper, @room)
-    @cabinet.play_planned(stretch.turnover, stretch.duration)
-    for reel in 0..max_reels { @room[reel] -= symbols_of(stretch.symbols, reel) }
-    game += stretch.turnover.taken_in
-    if game > batch.size { return game }
-
-    symbols = batch.moves.symbols(game)
-    var is_short = false
-    for reel in 0..max_reels { is_short |= @room[reel] < symbols_of(symbols, reel) }
-    if is_short { return game }
-
-    @cabinet.play_planned_win(planner.tokens[batch.results[game]], batch.moves.durations[game])
-    for reel in 0..max_reels { @room[reel] -= symbols_of(symbols, reel) }
-    game += 1
-  }
-}
-
-// The totals of some uneventful games in a row.
-type Stretch { turnover: Turnover, duration: Int, symbols: Symbols }
-
-// Goes on until the hopper would run empty, or some reel is out of room or has turned as far as 15
-// bits can count. Each reel counts down in 16 bits, and borrows the top one when it gets there.
-fn find_stretch(
-  planner: Planner,
-  batch: Batch,
-  first: Size,
-  hopper: Hopper,
-  room: [Int; max_reels],
-) -> Stretch {
+// Plays until the hopper would run empty or some reel's packed room would run out. Returns the
+// first game that it didn't play.
+fn Runner.play_uneventful(edit self, planner: Planner, batch: Batch, first: Size) -> Size {
   hint.no_inline()  // The loop needs all the registers.
-
-  var first_room = top_bits, last_room = top_bits
-  for k in 0..4 {
-    first_room |= u64(min(room[k], 0x7fff)) << (16 * k)
-    last_room |= u64(min(room[4 + k], 0x7fff)) << (16 * k)
-  }
 
   end = batch.size + 1
   first_four = batch.moves.first_four[first..end]
   last_four = batch.moves.last_four[first..end]
   durations = batch.moves.durations[first..end]
-  var turnover = hopper.start_turnover(), duration = 0
-  var first_left = first_room, last_left = last_room
+  var turnover = @cabinet.hopper.start_turnover(), duration = 0, near = @room.near
   for game, outcome in batch.results[first..end] {
-    first_after = first_left -% first_four[game]
-    last_after = last_left -% last_four[game]
-    if top_bits & ~(first_after & last_after) != 0 { break }
-    if not turnover.play(planner.tokens[outcome]) { break }
-    (first_left, last_left) = (first_after, last_after)
+    after =
+      room.count_down(near, Symbols { first_four: first_four[game], last_four: last_four[game] })
+    if room.has_run_out(after) or not turnover.play(planner.tokens[outcome]) { break }
+    near = after
     duration += durations[game]
   }
 
-  Stretch { turnover, duration, symbols: [first_room - first_left, last_room - last_left] }
+  @room.near = near
+  @cabinet.play_planned(turnover, duration)
+  first + turnover.taken_in
+}
+
+fn Runner.play_eventful(edit self, planner: Planner, edit batch: Batch, game: Size) {
+  if @play_lone_slip(planner, edit batch, game) { return }
+  symbols = batch.moves.symbols(game)
+  for reel in 0..planner.stop_counts.size {
+    if @room.of(reel) < symbols.of(reel) { return @play_slip(planner, edit batch, game) }
+  }
+
+  for reel in 0..planner.stop_counts.size { @room.set(reel, @room.of(reel) - symbols.of(reel)) }
+  @cabinet.play_planned_win(planner.tokens[batch.results[game]], batch.moves.durations[game])
+}
+
+// Returns false, and does nothing, unless it's a game without nudges in which one step is missed.
+inline fn Runner.play_lone_slip(
+  edit self,
+  planner: Planner,
+  edit batch: Batch,
+  game: Size,
+) -> Bool {
+  symbols = batch.moves.symbols(game)
+  after = room.count_down(@room.near, symbols)
+  reel = room.only_one_out(after) else return false
+  if batch.nudges[game] != 0 { return false }
+
+  line = batch.lines[game]
+  stop = packed.stop_at(line, reel)
+  duration = batch.moves.durations[game]
+  if not @cabinet.play_lone_slip(reel, @owed(reel) + symbols.of(reel), stop, duration) {
+    return false
+  }
+
+  @room.near = after
+  @room.set(reel, @cabinet.reels[reel].sure_symbols())
+  batch.void(planner, game, packed.with_stop(line, reel, 0), 0)
+  true
 }
 
 // Plays a game in which some motor misses a step.
@@ -112,7 +103,7 @@ fn Runner.play_slip(edit self, planner: Planner, edit batch: Batch, game: Int) {
   nudges = batch.nudges[game]
   var line = batch.landing(game), slipping = [u16(0); max_reels], has_slip = false
   for reel in 0..planner.stop_counts.size {
-    symbols = symbols_of(batch.moves.symbols(game), reel) - packed.stop_at(nudges, reel)
+    symbols = batch.moves.symbols(game).of(reel) - packed.stop_at(nudges, reel)
     if not @turn(reel, symbols, batch.lines[game - 1]) {
       slipping[reel] = u16(symbols)
       has_slip = true
@@ -133,7 +124,7 @@ fn Runner.play_slip(edit self, planner: Planner, edit batch: Batch, game: Int) {
   @cabinet.play_slipping(slipping, start, end)
   for reel in 0..planner.stop_counts.size {
     if slipping[reel] == 0 { continue }
-    @room[reel] = @cabinet.reels[reel].sure_symbols()
+    @room.set(reel, @cabinet.reels[reel].sure_symbols())
     line = packed.with_stop(line, reel, @cabinet.stops[reel])
   }
 
@@ -143,18 +134,23 @@ fn Runner.play_slip(edit self, planner: Planner, edit batch: Batch, game: Int) {
 // Counts a move from this line, and returns true. If the motor is going to miss a step of the move,
 // it's brought up to the move's start instead.
 inline fn Runner.turn(edit self, reel: ReelIndex, symbols: Int, from: Line) -> Bool {
-  if symbols > @room[reel] {
+  if symbols > @room.of(reel) {
     @catch_up(reel, from)
     return false
   }
 
-  @room[reel] -= symbols
+  @room.set(reel, @room.of(reel) - symbols)
   true
+}
+
+// Returns the symbols that a reel has turned in games that its motor hasn't caught up with.
+inline fn Runner.owed(self, reel: ReelIndex) -> Int {
+  @cabinet.reels[reel].sure_symbols() - @room.of(reel)
 }
 
 // Gives a motor the pulses that it's owed, and checks that it really is where the plan has it.
 fn Runner.catch_up(edit self, reel: ReelIndex, line: Line) {
-  @cabinet.catch_up(reel, @cabinet.reels[reel].sure_symbols() - @room[reel])
+  @cabinet.catch_up(reel, @owed(reel))
   if @cabinet.reels[reel].motor.position != packed.stop_at(line, reel) * steps_per_symbol {
     panic("reel {reel + 1} isn't where it should be after spin {@cabinet.spins}")
   }

@@ -7,7 +7,7 @@ import ./hardware { steps_per_symbol }
 import ./inspector { Snapshot }
 import ./long_run
 import ./machine { Count, Machine, Positive }
-import ./misses { Misses }
+import ./misses { Misses, Wear }
 import ./planner { Planner }
 import ./player { Player }
 import ./reel { Reel }
@@ -82,7 +82,7 @@ fn build_reels(machine: Machine, plan: Plan) -> List<Reel> {
     var rng = random.stream(plan.seed, 1 + index)
     stop_count = machine.strips[index].size
     position = rng.below(stop_count * steps_per_symbol)
-    misses: Misses = if plan.miss_one_in is some(n) { :at_random(n, rng) } else { :no_misses }
+    misses: Misses = if plan.miss_one_in is some(n) { :at_random(Wear(n, rng)) } else { :no_misses }
     Reel(stop_count, position, misses)
   })
 }

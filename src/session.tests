@@ -6,15 +6,15 @@ import ./motor { Motor }
 import ./odds
 import ./plain_session
 
-table Wear | miss_one_in: Positive? {
-  new      | none
-  worn     | 2000
-  bad      | 200
-  broken   | 3
+table Condition | miss_one_in: Positive? {
+  new           | none
+  worn          | 2000
+  bad           | 200
+  broken        | 3
 }
 
 // `run` panics if the inspector finds a broken rule, so this tries those as well.
-test "the tokens add up on any machine, however worn" (seed: Int, wear: Wear, capacity: u8) {
+test "the tokens add up on any machine, however worn" (seed: Int, wear: Condition, capacity: u8) {
   plain = random_machine(seed)
   machine = Machine {
     ..plain,
@@ -134,7 +134,7 @@ fn counts(motor: Motor) -> List<Int> { [motor.position, motor.pulses, motor.miss
 
 test "any machine plays as the plain version does" (
   seed: Int,
-  wear: Wear,
+  wear: Condition,
   spins: u8,
   is_batched: Bool,
 ) {
@@ -148,7 +148,10 @@ test "any machine plays as the plain version does" (
   })
 }
 
-test "so do the largest that can be batched, and the smallest that can't" (seed: Int, wear: Wear) {
+test "so do the largest that can be batched, and the smallest that can't" (
+  seed: Int,
+  wear: Condition,
+) {
   plan = Plan {
     spins: 20,
     seed,

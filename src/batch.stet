@@ -2,8 +2,8 @@
 // has a list of its own, so that one kind of work can be done for all of them together.
 import masks
 import ./draws { Draws, gives_holds, gives_nudges }
-import ./moves { Group, Moves, row_at }
-import ./packed { Line }
+import ./moves { Group, Moves }
+import ./packed { Line, row_at }
 import ./planner { Planner }
 import ./prize_lookup { Result }
 import ./score { Score }
@@ -27,68 +27,107 @@ pub data Ending { line: Line, offers_holds: Bool }
 
 // The first game is planned from a guess, until `follow` says how the one before it ended.
 pub fn Batch.new(planner: Planner, size: Size, take draws: Draws) -> Batch {
-  items = draws.stops.size
+  // Most games have no hold or nudge, so they all start out as they were drawn.
   lines = copy draws.stops
+  results = planner.prizes.results(lines)
   var batch = Batch {
     size,
     loss: planner.prizes.loss,
     draws,
-    drawn_results: List.filled(items, u8(0)),
-    held: List.filled(items, u64(0)),
-    nudges: List.filled(items, u64(0)),
+    drawn_results: results,
+    held: List.filled(lines.size, u64(0)),
+    nudges: List.filled(lines.size, u64(0)),
+    moves: Moves(lines.size),
     lines,
-    results: List.filled(items, u8(0)),
-    moves: Moves(items),
+    results,
     score: Score(planner.prizes.loss),
   }
 
-  batch.land_as_drawn(planner)
-  batch.decide_lucky_games(planner)
+  batch.make_choices(planner)
+  batch.count_all()
   batch.plan_all_moves(planner)
   batch
 }
 
-// Most games have no hold or nudge, so this is all that they need.
-fn Batch.land_as_drawn(edit self, planner: Planner) {
-  for game in 1..=@size {
-    @drawn_results[game] = planner.prizes.result(@draws.stops[game])
-    @score.add_landings(@drawn_results[game], 1)
-  }
-
-  @results.copy_from(@drawn_results)
-}
-
-simd fn Batch.decide_lucky_games(edit self, planner: Planner) {
+// Nudges are first chosen as if nothing were held, and then again for the few games with both. That
+// keeps most unpredictable branches out of the loops, so that the processor can overlap games.
+simd fn Batch.make_choices(edit self, planner: Planner) {
   for first in 1..@size + 1 by 64 {
-    offers = @draws.offers[first - 1..first + 64]
-    var lucky =
-      masks.bitmask_x64(k => ((offers[k] & gives_holds) | (offers[k + 1] & gives_nudges)) != 0)
-    while lucky != 0 and first + lucky.trailing_zeros() <= @size {
-      @decide(planner, first + lucky.trailing_zeros())
-      lucky = masks.clear_first_set_bit(lucky)
-    }
+    nudged = @offered(gives_nudges, first) & @lost(first)
+    for_each_game(first, nudged, @size, game => @nudge(planner, game))
+  }
+
+  for first in 1..@size by 64 {
+    // A game that wins as it's drawn may yet lose, if it has holds of its own.
+    lucky = @offered(gives_holds, first)
+    may_offer_holds = lucky & (@lost(first) | (lucky <<% 1))
+    for_each_game(first, may_offer_holds, @size - 1, game => {
+      if @results[game] == @loss { @land(planner, game + 1, planner.choose_holds(@lines[game])) }
+    })
   }
 }
 
-// Works out a game's holds, nudges and result, in place of any that it had.
-inline fn Batch.decide(edit self, planner: Planner, game: Int) {
-  before = @ending(game - 1)
-  held = if before.offers_holds { planner.choose_holds(before.line) } else { 0 }
-  var line = packed.blend(held, before.line, @draws.stops[game]), nudges: Line = 0
-  var outcome = if held == 0 { @drawn_results[game] } else { planner.prizes.result(line) }
-  if (@draws.offers[game] & gives_nudges != 0) & (outcome == @loss)
-      and planner.nudges.choose(line, held) is some(chosen) {
-    nudges = chosen.counts
-    line = planner.after_nudges(line, nudges)
-    outcome = u8(chosen.rank)
+// These two have a bit for each of 64 games.
+inline fn Batch.offered(self, offer: u8, first: Size) -> u64 {
+  offers = @draws.offers[first..first + 64]
+  masks.bitmask_x64(k => offers[k] & offer != 0)
+}
+
+inline fn Batch.lost(self, first: Size) -> u64 { losses(@results[first..first + 64], @loss) }
+
+inline fn losses(results: [Result], loss: Result) -> u64 {
+  require results.size == 64
+
+  masks.bitmask_x64(k => results[k] == loss)
+}
+
+// Visits the games that have their bits set, in order, up to the last.
+inline fn for_each_game(first: Size, bits: u64, last: Int, visit: fn(Size)) {
+  var left = bits & (u64.max_value() >> max(first + 63 - last, 0))
+  while left != 0 {
+    visit(first + left.trailing_zeros())
+    left = masks.clear_first_set_bit(left)
+  }
+}
+
+// Lands a game with these reels held, in place of any holds and nudges that it had.
+inline fn Batch.land(edit self, planner: Planner, game: Size, held: Line) {
+  line = packed.blend(held, @lines[game - 1], @draws.stops[game])
+  @held[game] = held
+  @lines[game] = line
+  @results[game] = planner.prizes.result(line)
+  if @draws.offers[game] & gives_nudges != 0 {
+    @nudges[game] = 0
+    if @results[game] == @loss { @nudge(planner, game) }
+  }
+}
+
+inline fn Batch.nudge(edit self, planner: Planner, game: Size) {
+  chosen = planner.nudges.choose(@lines[game], @held[game]) else return
+  @nudges[game] = chosen.counts
+  @lines[game] = planner.after_nudges(@lines[game], chosen.counts)
+  @results[game] = u8(chosen.rank)
+}
+
+// This is `count` for every game, but it visits only those that were drawn to win.
+simd fn Batch.count_all(edit self) {
+  held = @held[1..@size + 1]
+  var held_spins: u64 = 0, nudges: u64 = 0
+  for game, counts in @nudges[1..@size + 1] {
+    held_spins = held_spins +% u64(held[game] != 0)
+    nudges = nudges +% u64(packed.total(counts))
   }
 
-  @count(game, -1)
-  @held[game] = held
-  @nudges[game] = nudges
-  @lines[game] = line
-  @results[game] = outcome
-  @count(game, 1)
+  @score.add_held_spins(Int(held_spins))
+  @score.add_nudges(Int(nudges))
+  for first in 1..@size + 1 by 64 {
+    wins = ~losses(@drawn_results[first..first + 64], @loss)
+    for_each_game(first, wins, @size, game => {
+      @score.add_landings(@drawn_results[game], Int(@held[game] == 0))
+    })
+  }
+
+  @score.add_landings(@loss, @size - @score.held_spins - @score.base_spins())
 }
 
 inline fn Batch.count(edit self, game: Int, times: Int) {
@@ -132,9 +171,12 @@ pub simd fn Batch.follow(edit self, planner: Planner, game: Int, ending: Ending)
   for next in game + 1..@size + 1 {
     // Without holds, only a game's moves depend on the one before.
     var has_changed = false
-    if (@held[next] != 0) | @ending(next - 1).offers_holds {
+    before = @ending(next - 1)
+    if (@held[next] != 0) | before.offers_holds {
       planned = @ending(next)
-      @decide(planner, next)
+      @count(next, -1)
+      @land(planner, next, if before.offers_holds { planner.choose_holds(before.line) } else { 0 })
+      @count(next, 1)
       has_changed = @ending(next) != planned
     }
 

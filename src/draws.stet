@@ -48,9 +48,9 @@ pub simd fn side_by_side(planner: Planner, share: Size, first: Generators) -> Dr
   hold_chance = u64(planner.hold_chance)
   for game in 1..share + 1 {
     var lines = [u64(0); lanes], offered = [u64(0); lanes]
-    for reel, stop_count in planner.stop_counts {
+    for reel, circle in planner.circles {
       shift = 8 * packed.ReelIndex(reel)
-      drawn = below(edit source, u32(stop_count), edit doubts)
+      drawn = below(edit source, circle.stops, edit doubts)
       for k in 0..lanes { lines[k] |= drawn[k] <<% shift }
     }
 
@@ -80,7 +80,7 @@ pub simd fn side_by_side(planner: Planner, share: Size, first: Generators) -> Dr
 inline fn below(edit source: Generators, n: u32, edit doubts: Row) -> Row {
   var numbers = source.next()
   for k in 0..lanes {
-    product = u64(u32(numbers[k] >> 32)) * u64(n)
+    product = (numbers[k] >> 32) * u64(n)
     doubts[k] |= (product -% 1) ^ (product +% u64(n))
     numbers[k] = product >> 32
   }

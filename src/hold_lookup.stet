@@ -18,7 +18,7 @@ pub fn HoldLookup.new(rules: Sieve, holds: [List<Int>]) -> HoldLookup {
     for reel, stop_count in rules.stop_counts {
       for stop in 0..stop_count {
         words = rules.mask(reel, stop)[group * row_words..].first_items(row_words)
-        rows[packed.slot(rules.stop_counts.size, reel, stop)][..words.size].copy_from(words)
+        rows[packed.slot(reel, stop)][..words.size].copy_from(words)
       }
     }
 
@@ -37,7 +37,7 @@ pub inline fn HoldLookup.choose(self, line: Line) -> Line {
   for group, rows in @groups {
     var fitting = [u64.max_value(); row_words]
     for reel in 0..@reel_count {
-      row = rows[packed.slot(@reel_count, reel, stop_at(line, reel))]
+      row = rows[packed.slot(reel, stop_at(line, reel))]
       for k in 0..row_words { fitting[k] &= row[k] }
     }
 

@@ -2,7 +2,7 @@
 // and `nudge` have good motors do, for several games at a time.
 import ./cabinet { shortest_spin, stagger }
 import ./hardware { Micros, steps_per_symbol }
-import ./packed { Line, ReelIndex, byte_at }
+import ./packed { ReelIndex, byte_at }
 import ./ramp
 
 pub const nudge_time: Micros = move_time(1)
@@ -38,7 +38,7 @@ pub inline fn Symbols.with_count(self, reel: ReelIndex, count: u16) -> Symbols {
 inline fn last_four_mask(reel: ReelIndex) -> u64 { u64(0) -% u64(reel / 4) }
 
 // A reel's number of stops, in a form that's quick to divide by.
-pub type Circle { stops: u32, reciprocal: u32, whole_turns: u32 }
+pub type Circle { pub readonly stops: u32, reciprocal: u32, whole_turns: u32 }
 
 pub fn Circle.new(stops: Int) -> Circle {
   Circle {
@@ -80,14 +80,6 @@ pub data Group<n> {
   held: [u64; n],
   nudges: [u64; n],
   after: [u64; n],
-}
-
-pub inline fn row_at<n>(lines: [Line], game: Size) -> [u64; n] {
-  require game + n <= lines.size
-
-  var row = [u64(0); n]
-  for k in 0..n { row[k] = lines[game + k] }
-  row
 }
 
 // Plans the group that begins with this game, and checks that every reel lands where it should.

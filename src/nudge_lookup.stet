@@ -34,7 +34,7 @@ pub fn NudgeLookup.new(table: Paytable, most: Int) -> NudgeLookup {
       for _ in 0..2 {
         for stop in reverse 0..stop_count {
           needed = if table.fits(rank, reel, stop) { 0 } else { min(needed + 1, out_of_reach) }
-          rows[slot(stop_counts.size, reel, stop)][rank % row_prizes] = needed
+          rows[slot(reel, stop)][rank % row_prizes] = needed
         }
       }
     }
@@ -48,7 +48,7 @@ pub inline fn NudgeLookup.choose(self, line: Line, held: Line) -> Nudges? {
   for group, rows in @groups {
     var needed = [u16(0); row_prizes]
     for reel in 0..@reel_count {
-      row = rows[slot(@reel_count, reel, stop_at(line, reel))]
+      row = rows[slot(reel, stop_at(line, reel))]
       if_held = out_of_reach * u16(packed.byte_at(held, reel) & 1)
       for k in 0..row_prizes {
         needed[k] = needed[k] +% if row[k] == 0 { 0 } else { max(row[k], if_held) }
@@ -60,7 +60,7 @@ pub inline fn NudgeLookup.choose(self, line: Line, held: Line) -> Nudges? {
     first = in_reach.trailing_zeros()
     var counts: Line = 0
     for reel in 0..@reel_count {
-      counts |= packed.only(reel, u8(rows[slot(@reel_count, reel, stop_at(line, reel))][first]))
+      counts |= packed.only(reel, u8(rows[slot(reel, stop_at(line, reel))][first]))
     }
 
     return Nudges { counts, rank: group * row_prizes + first }

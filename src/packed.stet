@@ -41,15 +41,23 @@ pub fn mask_of(reels: [Int]) -> Line {
 // Adds up a line's bytes.
 pub inline fn total(line: Line) -> Int {
   pairs = (line & 0x00ff_00ff_00ff_00ff) + ((line >> 8) & 0x00ff_00ff_00ff_00ff)
-  Int((pairs *% 0x0001_0001_0001_0001) >> 48)  // The product's top 16 bits gather the four pairs.
+  fours = pairs + (pairs >> 32)
+  Int((fours + (fours >> 16)) & 0xffff)
 }
 
 expect total(u64.max_value()) == 8 * 255
 expect with_stop(line_of([1, 2, 3, 4, 5, 6, 7, 255]), 1, 9) == 0xff07_0605_0403_0901
 
 // Returns where a stop of a reel is in a list that has an item for each.
-pub inline fn slot(reel_count: ReelCount, reel: ReelIndex, stop: Int) -> Int {
-  stop * reel_count + reel
-}
+pub inline fn slot(reel: ReelIndex, stop: Int) -> Int { stop * max_reels + reel }
 
-pub fn slot_count(stop_counts: [Int]) -> Int { (stop_counts.max() else 0) * stop_counts.size }
+pub fn slot_count(stop_counts: [Int]) -> Int { (stop_counts.max() else 0) * max_reels }
+
+// Returns the lines of n games from this one on, as a vector.
+pub inline fn row_at<n>(lines: [Line], game: Size) -> [u64; n] {
+  require game + n <= lines.size
+
+  var row = [u64(0); n]
+  for k in 0..n { row[k] = lines[game + k] }
+  row
+}

@@ -13,6 +13,7 @@ test "packed lines get the plain prizes and choices" (seed: Int, held: [Bool; 8]
     stops = machine.strips.map(strip => rng.below(strip.size))
     line = packed.line_of(stops)
     outcome = rules.prizes.result(line)
+    expect rules.prizes.results([line; 17]).all(each => each == outcome)
     expect table.prizes.get(outcome) == helpers.plain_winner(machine, stops)
     expect rules.choose_holds(line)
       == packed.mask_of(plain.choose_holds(table, stops, machine.holds.most))

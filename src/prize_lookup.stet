@@ -1,28 +1,28 @@
-// The paytable's masks, laid out so that a packed line indexes them directly.
-import ./packed { Line, max_reels, max_stops, stop_at }
+// The paytable's masks, laid out so that packed lines index them directly, 16 at a time.
+import cpu/simd
+import ./packed { Line, ReelCount, max_reels, max_stops, stop_at }
 import ./paytable { Paytable }
-import ./sieve
 
 // A prize's rank, or the number of prizes for a loss.
 pub type Result = u8
 
-// One word of every mask, by stop and then by reel. A reel that the machine lacks fits anything.
-type Words = [[u64; max_reels]; max_stops]
+const word_bits = 32
+const group_size = 16
 
-pub type PrizeLookup { pub readonly loss: Result, reel_count: Int, words: List<Words> }
+// One word of every mask, by reel and then by stop.
+type Words = [[u32; max_stops]; max_reels]
+
+pub type PrizeLookup { pub readonly loss: Result, reel_count: ReelCount, words: List<Words> }
 
 // A loss is one more rule, after the prizes, which every line fits.
 pub fn PrizeLookup.new(table: Paytable) -> PrizeLookup {
   loss = table.prizes.size
-  var words = List.filled(loss / sieve.word_bits + 1, [[u64.max_value(); max_reels]; max_stops])
-  for index, edit by_stop in words {
-    loss_bit = u64(index == loss / sieve.word_bits) << (loss % sieve.word_bits)
+  var words = List.filled(loss / word_bits + 1, [[u32(0); max_stops]; max_reels])
+  for rule in 0..=loss {
     for reel, stop_count in table.sieve.stop_counts {
       for stop in 0..stop_count {
-        by_stop[stop][reel] = loss_bit
-        if index < table.sieve.word_count {
-          by_stop[stop][reel] |= table.sieve.word(reel, stop, index)
-        }
+        fits = rule == loss or table.fits(rule, reel, stop)
+        words[rule / word_bits][reel][stop] |= u32(fits) << (rule % word_bits)
       }
     }
   }
@@ -31,16 +31,45 @@ pub fn PrizeLookup.new(table: Paytable) -> PrizeLookup {
 }
 
 pub inline fn PrizeLookup.result(self, line: Line) -> Result {
-  for index, by_stop in @words {
-    var word = u64.max_value()
-    for reel in 0..3 { word &= by_stop[stop_at(line, reel)][reel] }
-    if @reel_count > 3 {
-      for reel in 3..5 { word &= by_stop[stop_at(line, reel)][reel] }
-      for reel in 5..@reel_count { word &= by_stop[stop_at(line, reel)][reel] }
-    }
-
-    if word != 0 { return u8(sieve.lowest_rule(index, word)) }
+  for index, by_reel in @words {
+    var word = u32.max_value()
+    for reel in 0..@reel_count { word &= by_reel[reel][stop_at(line, reel)] }
+    if word != 0 { return u8(index * word_bits + word.trailing_zeros()) }
   }
 
   panic("every line fits the rule for a loss")
+}
+
+// Returns the result of each line.
+pub simd fn PrizeLookup.results(self, lines: [Line]) -> List<Result> {
+  simd.enable_gathers()
+  var results = List.filled(lines.size, @loss)
+  grouped = lines.size - lines.size % group_size
+
+  // The words go from last to first, so that the best prize is the one that's left.
+  for index, by_reel in reverse @words {
+    last_rule = u32(u8(index * word_bits + word_bits - 1))
+    for at in 0..grouped by group_size {
+      group = packed.row_at<group_size>(lines, at)
+      var words = [u32.max_value(); group_size], stops = [u32(0); group_size]
+      for reel in 0..@reel_count {
+        by_stop = by_reel[reel][..]
+        for k in 0..group_size { stops[k] = u32.wrap(group[k] >> (8 * reel)) }
+        for k in 0..group_size { words[k] &= by_stop[Int(stops[k] & 0xff)] }
+      }
+
+      edit found = results[at..at + group_size]
+      for k in 0..group_size {
+        lowest_bit = words[k] & (u32(0) -% words[k])
+        rule = last_rule -% u32(lowest_bit.leading_zeros())
+        later_rule = u32(found[k])
+        words[k] = if lowest_bit == 0 { later_rule } else { rule }
+      }
+
+      for k in 0..group_size { found[k] = u8.wrap(words[k]) }
+    }
+  }
+
+  for at in grouped..lines.size { results[at] = @result(lines[at]) }
+  results
 }

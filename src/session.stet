@@ -20,7 +20,7 @@ pub data Plan {
   miss_one_in: Positive? = none,
   samples: Count = 0,
   log_limit: Count = 0,
-  batch_size: Positive = 4096,  // a multiple of 8, which changes only the speed and the memory
+  batch_size: Positive = 4024,  // a multiple of 8, which changes only the speed and the memory
 }
 
 pub type Session {

@@ -3,7 +3,7 @@
 import masks
 import ./draws { Draws, gives_holds, gives_nudges }
 import ./moves { Group, Moves }
-import ./packed { Line, row_at }
+import ./packed { Line, Presses, row_at }
 import ./planner { Planner }
 import ./prize_lookup { Result }
 import ./score { Score }
@@ -14,8 +14,7 @@ pub type Batch {
   loss: Result,
   pub readonly draws: Draws,
   drawn_results: List<Result>,
-  held: List<Line>,
-  pub readonly nudges: List<Line>,
+  presses: List<Presses>,
   pub readonly lines: List<Line>,  // at the end of each game
   pub readonly results: List<Result>,
   pub readonly moves: Moves,
@@ -35,8 +34,7 @@ pub fn Batch.new(planner: Planner, size: Size, take draws: Draws) -> Batch {
     loss: planner.prizes.loss,
     draws,
     drawn_results: results,
-    held: List.filled(lines.size, u64(0)),
-    nudges: List.filled(lines.size, u64(0)),
+    presses: List.filled(lines.size, u64(0)),
     moves: Moves(lines.size),
     lines,
     results,
@@ -93,29 +91,25 @@ inline fn for_each_game(first: Size, bits: u64, last: Int, visit: fn(Size)) {
 // Lands a game with these reels held, in place of any holds and nudges that it had.
 inline fn Batch.land(edit self, planner: Planner, game: Size, held: Line) {
   line = packed.blend(held, @lines[game - 1], @draws.stops[game])
-  @held[game] = held
+  @presses[game] = packed.holds_in(held)
   @lines[game] = line
   @results[game] = planner.prizes.result(line)
-  if @draws.offers[game] & gives_nudges != 0 {
-    @nudges[game] = 0
-    if @results[game] == @loss { @nudge(planner, game) }
-  }
+  if @draws.offers[game] & gives_nudges != 0 and @results[game] == @loss { @nudge(planner, game) }
 }
 
 inline fn Batch.nudge(edit self, planner: Planner, game: Size) {
-  chosen = planner.nudges.choose(@lines[game], @held[game]) else return
-  @nudges[game] = chosen.counts
+  chosen = planner.nudges.choose(@lines[game], packed.held_mask(@presses[game])) else return
+  @presses[game] |= chosen.counts
   @lines[game] = planner.after_nudges(@lines[game], chosen.counts)
   @results[game] = u8(chosen.rank)
 }
 
 // This is `count` for every game, but it visits only those that were drawn to win.
 simd fn Batch.count_all(edit self) {
-  held = @held[1..@size + 1]
   var held_spins: u64 = 0, nudges: u64 = 0
-  for game, counts in @nudges[1..@size + 1] {
-    held_spins = held_spins +% u64(held[game] != 0)
-    nudges = nudges +% u64(packed.total(counts))
+  for presses in @presses[1..@size + 1] {
+    held_spins = held_spins +% u64(packed.holds_in(presses) != 0)
+    nudges = nudges +% u64(packed.total(packed.nudges_in(presses)))
   }
 
   @score.add_held_spins(Int(held_spins))
@@ -123,18 +117,18 @@ simd fn Batch.count_all(edit self) {
   for first in 1..@size + 1 by 64 {
     wins = ~losses(@drawn_results[first..first + 64], @loss)
     for_each_game(first, wins, @size, game => {
-      @score.add_landings(@drawn_results[game], Int(@held[game] == 0))
+      @score.add_landings(@drawn_results[game], Int(not @is_held(game)))
     })
   }
 
   @score.add_landings(@loss, @size - @score.held_spins - @score.base_spins())
 }
 
-inline fn Batch.count(edit self, game: Int, times: Int) {
-  is_held = @held[game] != 0
+inline fn Batch.count(edit self, game: Size, times: Int) {
+  is_held = @is_held(game)
   @score.add_held_spins(times * Int(is_held))
   @score.add_landings(@drawn_results[game], times * Int(not is_held))
-  @score.add_nudges(times * packed.total(@nudges[game]))
+  @score.add_nudges(times * packed.total(@nudges(game)))
 }
 
 simd fn Batch.plan_all_moves(edit self, planner: Planner) {
@@ -146,24 +140,27 @@ inline fn Batch.plan_moves<n>(edit self, planner: Planner, game: Size) {
   @moves.plan(planner.circles, game, Group {
     before: row_at<n>(@lines, game - 1),
     drawn: row_at<n>(@draws.stops, game),
-    held: row_at<n>(@held, game),
-    nudges: row_at<n>(@nudges, game),
+    presses: row_at<n>(@presses, game),
     after: row_at<n>(@lines, game),
   })
 }
 
-pub inline fn Batch.ending(self, game: Int) -> Ending {
+pub inline fn Batch.ending(self, game: Size) -> Ending {
   is_lost = @results[game] == @loss
   Ending { line: @lines[game], offers_holds: is_lost & (@draws.offers[game] & gives_holds != 0) }
 }
 
+inline fn Batch.is_held(self, game: Size) -> Bool { packed.holds_in(@presses[game]) != 0 }
+
+pub inline fn Batch.nudges(self, game: Size) -> Line { packed.nudges_in(@presses[game]) }
+
 // Returns a game's stops before any nudge.
-pub fn Batch.landing(self, game: Int) -> Line {
-  packed.blend(@held[game], @lines[game - 1], @draws.stops[game])
+pub fn Batch.landing(self, game: Size) -> Line {
+  packed.blend(packed.held_mask(@presses[game]), @lines[game - 1], @draws.stops[game])
 }
 
 // Takes how a game really ended, and plans the next ones again, until one ends as it did before.
-pub simd fn Batch.follow(edit self, planner: Planner, game: Int, ending: Ending) {
+pub simd fn Batch.follow(edit self, planner: Planner, game: Size, ending: Ending) {
   @lines[game] = ending.line
   @results[game] = @loss
   @draws.offers[game] = gives_holds * u8(ending.offers_holds)
@@ -172,7 +169,7 @@ pub simd fn Batch.follow(edit self, planner: Planner, game: Int, ending: Ending)
     // Without holds, only a game's moves depend on the one before.
     var has_changed = false
     before = @ending(next - 1)
-    if (@held[next] != 0) | before.offers_holds {
+    if @is_held(next) | before.offers_holds {
       planned = @ending(next)
       @count(next, -1)
       @land(planner, next, if before.offers_holds { planner.choose_holds(before.line) } else { 0 })
@@ -186,11 +183,21 @@ pub simd fn Batch.follow(edit self, planner: Planner, game: Int, ending: Ending)
 }
 
 // A slip has voided this game, which ended on this line with some of its nudges not made.
-pub fn Batch.void(edit self, planner: Planner, game: Int, line: Line, nudges_left: Line) {
-  has_landed = nudges_left != @nudges[game]
-  @score.add_landings(@drawn_results[game], -Int((@held[game] == 0) & (not has_landed)))
+pub fn Batch.void(edit self, planner: Planner, game: Size, line: Line, nudges_left: Line) {
+  @prefetch_after(game)
+  has_landed = nudges_left != @nudges(game)
+  @score.add_landings(@drawn_results[game], -Int(not (@is_held(game) | has_landed)))
   @score.add_nudges(-packed.total(nudges_left))
   @follow(planner, game, Ending { line, offers_holds: false })
+}
+
+// The next slip will read lists that are still in the cache of the core that planned them.
+inline fn Batch.prefetch_after(self, game: Size) {
+  for ahead in [16, 24, 32, 40] {
+    @draws.stops.prefetch(game + ahead)
+    @presses.prefetch(game + ahead)
+    @lines.prefetch(game + ahead)
+  }
 }
 
 // Drops the games after this one.

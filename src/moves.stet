@@ -2,7 +2,7 @@
 // and `nudge` have good motors do, for several games at a time.
 import ./cabinet { shortest_spin, stagger }
 import ./hardware { Micros, steps_per_symbol }
-import ./packed { ReelIndex, byte_at }
+import ./packed { Line, Presses, ReelIndex, byte_at }
 import ./ramp
 
 pub const nudge_time: Micros = move_time(1)
@@ -74,18 +74,12 @@ pub inline fn Moves.symbols(self, game: Int) -> Symbols {
 }
 
 // Some games in a row: the lines that they start from and end on, and what happens between.
-pub data Group<n> {
-  before: [u64; n],
-  drawn: [u64; n],
-  held: [u64; n],
-  nudges: [u64; n],
-  after: [u64; n],
-}
+pub data Group<n> { before: [Line; n], drawn: [Line; n], presses: [Presses; n], after: [Line; n] }
 
 // Plans the group that begins with this game, and checks that every reel lands where it should.
 // Nothing here is near overflowing, since a reel has at most 256 stops.
 pub inline fn Moves.plan<n>(edit self, circles: [Circle], game: Size, group: Group<n>) {
-  var fewest = [u64(shortest_spin); n], nudges = [u64(0); n], misplaced = [u64(0); n]
+  var fewest = [u64(shortest_spin); n], misplaced = [u64(0); n]
   var first_four = [u64(0); n], last_four = [u64(0); n]
   for index, circle in circles {
     reel = ReelIndex(index)
@@ -94,11 +88,10 @@ pub inline fn Moves.plan<n>(edit self, circles: [Circle], game: Size, group: Gro
       from = byte_at(group.before[k], reel)
       ahead = byte_at(group.drawn[k], reel) +% u64(circle.whole_turns) -% from
       spun = fewest[k] +% circle.wrap(ahead -% fewest[k])
-      nudged = byte_at(group.nudges[k], reel)
-      is_free = byte_at(group.held[k], reel) == 0
+      nudged = byte_at(group.presses[k], reel)
+      is_free = nudged <= packed.max_nudges
       fewest[k] = if is_free { spun +% u64(stagger) } else { fewest[k] }
       turned[k] = if is_free { spun +% nudged } else { 0 }
-      nudges[k] = nudges[k] +% nudged
       misplaced[k] |= circle.wrap(from +% turned[k]) ^ byte_at(group.after[k], reel)
     }
 
@@ -120,7 +113,8 @@ pub inline fn Moves.plan<n>(edit self, circles: [Circle], game: Size, group: Gro
   edit durations = @durations[game..game + n]
   for k in 0..n {
     longest = u32.wrap(fewest[k]) -% stagger
-    durations[k] = ramp_time +% longest *% symbol_time +% u32.wrap(nudges[k]) *% u32(nudge_time)
+    nudges = packed.total(packed.nudges_in(group.presses[k]))
+    durations[k] = ramp_time +% longest *% symbol_time +% u32(nudges) *% u32(nudge_time)
   }
 }
 

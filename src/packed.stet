@@ -61,3 +61,17 @@ pub inline fn row_at<n>(lines: [Line], game: Size) -> [u64; n] {
   for k in 0..n { row[k] = lines[game + k] }
   row
 }
+
+// The buttons pressed in a game. Each reel's byte has its top bit set for a hold, or counts nudges.
+pub type Presses = Line
+
+pub const max_nudges = 0x7f
+
+const hold_bits: Presses = 0x8080_8080_8080_8080
+
+pub inline fn holds_in(presses: Presses) -> Presses { presses & hold_bits }
+
+pub inline fn nudges_in(presses: Presses) -> Line { presses & ~hold_bits }
+
+// Returns 0xff for each reel that's held.
+pub inline fn held_mask(presses: Presses) -> Line { (holds_in(presses) >> 7) * 0xff }

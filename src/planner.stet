@@ -31,7 +31,11 @@ pub fn for_machine(machine: Machine, table: Paytable, player: Player) -> Planner
 
   stop_counts = table.sieve.stop_counts
   if stop_counts.size > packed.max_reels or table.prizes.size > max_prizes { return none }
-  if stop_counts.any(count => count > packed.max_stops) { return none }
+  for count in stop_counts {
+    if count > packed.max_stops or min(machine.nudges.most, count - 1) > packed.max_nudges {
+      return none
+    }
+  }
 
   var tokens: [Count; max_prizes + 1] = [0; max_prizes + 1]
   for rank, prize in table.prizes { tokens[rank] = prize.tokens }

@@ -83,7 +83,7 @@ inline fn Runner.play_lone_slip(
   symbols = batch.moves.symbols(game)
   after = room.count_down(@room.near, symbols)
   reel = room.only_one_out(after) else return false
-  if batch.nudges[game] != 0 { return false }
+  if batch.nudges(game) != 0 { return false }
 
   line = batch.lines[game]
   stop = packed.stop_at(line, reel)
@@ -100,7 +100,7 @@ inline fn Runner.play_lone_slip(
 
 // Plays a game in which some motor misses a step.
 fn Runner.play_slip(edit self, planner: Planner, edit batch: Batch, game: Int) {
-  nudges = batch.nudges[game]
+  nudges = batch.nudges(game)
   var line = batch.landing(game), slipping = [u16(0); max_reels], has_slip = false
   for reel in 0..planner.stop_counts.size {
     symbols = batch.moves.symbols(game).of(reel) - packed.stop_at(nudges, reel)

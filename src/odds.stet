@@ -16,9 +16,9 @@ pub data Odds {
 pub fn count(table: Paytable) -> Odds {
   var ways_by_mask = Map<Mask, Integer>(), outcomes = Integer.from_int(1)
   ways_by_mask[table.all_prizes()] = Integer.from_int(1)
-  reels = List.filled_by(table.sieve.stop_counts.size, reel => table.masks(reel))
-  for reel, stop_masks in reels {
-    ways_by_mask = add_reel(ways_by_mask, stop_masks, sure_to_fit(table, reels[reel + 1..]))
+  for reel, sure in sure_to_fit(table) {
+    stop_masks = table.masks(reel)
+    ways_by_mask = add_reel(ways_by_mask, stop_masks, sure)
     outcomes = outcomes.mul_int(stop_masks.size)
   }
 
@@ -33,14 +33,18 @@ pub fn count(table: Paytable) -> Odds {
   Odds { outcomes, ways, wins, tokens_returned }
 }
 
-// Returns the prizes that fit whatever these reels show.
-fn sure_to_fit(table: Paytable, reels: [List<Mask>]) -> Mask {
-  var sure = table.all_prizes()
-  for stop_masks in reels {
-    for mask in stop_masks { sure = paytable.intersection(sure, mask) }
+// For each reel, returns the prizes that fit whatever the reels after it show.
+fn sure_to_fit(table: Paytable) -> List<Mask> {
+  var by_reel = List<Mask>(), sure = table.all_prizes()
+  for reel, stop_count in reverse table.sieve.stop_counts {
+    by_reel.push(sure)
+    for stop in 0..stop_count {
+      for index, word in table.sieve.mask(reel, stop) { sure[index] &= word }
+    }
   }
 
-  sure
+  by_reel.reverse()
+  by_reel
 }
 
 fn add_reel(
@@ -51,23 +55,36 @@ fn add_reel(
   var stops_by_mask = Map<Mask, Int>()
   for mask in stop_masks { stops_by_mask.increment(mask) }
 
-  var extended = Map<Mask, Integer>()
+  var extended = Map<Mask, Integer>(), live = copy sure, next = copy sure
   for mask, ways in ways_by_mask {
+    // Most symbols leave the same prizes as the one before, so they're added together.
+    var stops = 0
     for stop_mask, stop_count in stops_by_mask {
-      var live = paytable.intersection(mask, stop_mask)
-
-      // Once a prize is certain, no smaller one can pay. Forgetting those keeps prizes that pay
-      // anywhere on the line from doubling the masks with each reel.
-      if paytable.best_in(paytable.intersection(live, sure)) is some(rank) {
-        paytable.drop_below(edit live, rank)
+      for index, edit word in next { word = mask[index] & stop_mask[index] }
+      if stops > 0 and next != live {
+        add_ways(edit extended, live, ways.mul_int(stops), sure)
+        stops = 0
       }
 
-      edit total = extended.get_or_insert(live, zero())
-      total = total.add(ways.mul_int(stop_count))
+      swap(edit live, edit next)
+      stops += stop_count
     }
+
+    add_ways(edit extended, live, ways.mul_int(stops), sure)
   }
 
   extended
+}
+
+fn add_ways(edit ways_by_mask: Map<Mask, Integer>, take live: Mask, ways: Integer, sure: Mask) {
+  // Once a prize is certain, no smaller one can pay. Forgetting those keeps prizes that pay
+  // anywhere on the line from doubling the masks with each reel.
+  if paytable.best_in(paytable.intersection(live, sure)) is some(rank) {
+    paytable.drop_below(edit live, rank)
+  }
+
+  edit total = ways_by_mask.get_or_insert(live, zero())
+  total = total.add(ways)
 }
 
 fn zero() -> Integer { Integer.from_int(0) }

@@ -9,7 +9,7 @@ import ./long_run
 import ./machine { Count, Machine, Positive }
 import ./misses { Misses, Wear }
 import ./planner { Planner }
-import ./player { Player }
+import ./player { Player, default_most_listed }
 import ./reel { Reel }
 import ./runner { Runner }
 import ./score { Score }
@@ -36,7 +36,9 @@ pub fn run(machine: Machine, plan: Plan) -> Session {
     score: Score(machine.prizes.size),
   }
 
-  player = Player(session.cabinet.table, machine.holds.most, machine.nudges.most)
+  // Listing a way to hold takes about as long as it saves in eight spins.
+  most_listed = min(plan.spins / 8, default_most_listed)
+  player = Player(session.cabinet.table, machine.holds.most, machine.nudges.most, most_listed)
   var rng = random.stream(plan.seed, 0)
   session.play_singly(player, min(plan.spins, plan.samples), plan.samples, edit rng)
   spins_left = plan.spins - session.cabinet.spins

@@ -45,28 +45,26 @@ pub type Cabinet {
   pub readonly void_spins: Int = 0,
   pub readonly tokens_won: Int = 0,
 }
-  tested claim @held.size == @reels.size
-  tested claim every each in @reels { each.driver.steps_left == 0 }
-  tested claim if @phase is :ready { all_passed(@reels) }
-  tested claim every i, each in @reels {
+  claim @held.size == @reels.size
+  claim every each in @reels { each.driver.steps_left == 0 }
+  claim if @phase is :ready { all_passed(@reels) }
+  claim every i, each in @reels {
     if @held[i] { each.driver.has_passed() }
   }
-  tested claim @nudges_left == 0 or @phase is :in_play
+  claim @nudges_left == 0 or @phase is :in_play
 
   // A reel that passes its check really shows the stop that the prize is looked up by.
-  tested claim @stops.size == @reels.size
-  tested claim if @phase is :in_play and all_passed(@reels) {
-    @prize_showing == @table.winner(@stops)
-  }
-  tested claim every i, each in @reels {
+  claim @stops.size == @reels.size
+  claim if @phase is :in_play and all_passed(@reels) { @prize_showing == @table.winner(@stops) }
+  claim every i, each in @reels {
     if each.driver.has_passed() { shows(each, @stops[i]) }
   }
 
   // Each spin takes a token. The hopper has paid the prizes, one token for each void spin, and
   // nothing else. No more tokens have come back than there are finished games.
-  tested claim @hopper.taken_in == @spins
-  tested claim @hopper.paid_out == @tokens_won + @void_spins
-  tested claim @void_spins + Int(@phase is :in_play) <= @spins
+  claim @hopper.taken_in == @spins
+  claim @hopper.paid_out == @tokens_won + @void_spins
+  claim @void_spins + Int(@phase is :in_play) <= @spins
 
 spec fn all_passed(reels: [Reel]) -> Bool {
   every each in reels { each.driver.has_passed() }
@@ -82,6 +80,13 @@ spec fn held_stay(held: [Bool], before: [Reel], after: [Reel]) -> Bool {
   every i in 0..held.size {
     if held[i] { identical(after[i], before[i]) }
   }
+}
+
+// One token went in, nothing was won, and one token came out.
+spec fn is_one_void_spin(before: Cabinet, after: Cabinet) -> Bool {
+  after.hopper.taken_in == before.hopper.taken_in + 1
+    and after.tokens_won == before.tokens_won
+    and after.hopper.paid_out == before.hopper.paid_out + 1
 }
 
 // Turns the cabinet on, which homes its reels.
@@ -120,9 +125,9 @@ pub fn Cabinet.has_passed_checks(self) -> Bool { @reels.all(each => each.driver.
 // Holds a reel for the next game. Returns false, and does nothing, if that isn't on offer.
 pub fn Cabinet.hold(edit self, index: Int) -> Bool {
   require 0 <= index < @reels.size
-  tested claim result == (@phase is :ready and old @holds_left != 0 and not (old @held)[index])
-  tested claim @held == if result { (old @held).with_item_at(index, true) } else { old @held }
-  tested claim identical(self, Cabinet { ..old self, held: @held, holds_left: @holds_left })
+  claim result == (@phase is :ready and old @holds_left != 0 and not (old @held)[index])
+  claim @held == if result { (old @held).with_item_at(index, true) } else { old @held }
+  claim identical(self, Cabinet { ..old self, held: @held, holds_left: @holds_left })
 
   if @phase is not :ready or @holds_left == 0 or @held[index] { return false }
   @held[index] = true
@@ -133,9 +138,9 @@ pub fn Cabinet.hold(edit self, index: Int) -> Bool {
 // Takes a token, and spins the reels that aren't held to the stops that were drawn.
 pub fn Cabinet.spin(edit self, draw: Draw) {
   require @phase is :ready, draw.stops.size == @reels.size
-  tested claim @phase is :in_play and @hopper.paid_out == old @hopper.paid_out
-  tested claim @held == old @held and held_stay(@held, old @reels, @reels)
-  tested claim every i, each in @reels {
+  claim @phase is :in_play and @hopper.paid_out == old @hopper.paid_out
+  claim @held == old @held and held_stay(@held, old @reels, @reels)
+  claim every i, each in @reels {
     if not @held[i] and each.driver.has_passed() { shows(each, draw.stops[i]) }
   }
 
@@ -154,8 +159,8 @@ pub fn Cabinet.spin(edit self, draw: Draw) {
 
 fn start_reels(edit reels: [Reel], held: [Bool], stops: [Int], now: Micros) {
   require held.size == reels.size, stops.size == reels.size
-  tested claim held_stay(held, old reels, reels)
-  tested claim every i, each in reels {
+  claim held_stay(held, old reels, reels)
+  claim every i, each in reels {
     held[i] or (each.driver.state is :tracking and each.goal() == stops[i])
   }
 
@@ -172,14 +177,14 @@ fn start_reels(edit reels: [Reel], held: [Bool], stops: [Int], now: Micros) {
 // nudges left, or any reel has slipped.
 pub fn Cabinet.nudge(edit self, index: Int) -> Bool {
   require 0 <= index < @reels.size
-  tested claim result == (old @nudges_left != 0 and not @held[index] and all_passed(old @reels))
-  tested claim result or identical(self, old self)
-  tested claim @held == old @held and held_stay(@held, old @reels, @reels)
-  tested claim every i, each in @reels { i == index or identical(each, (old @reels)[i]) }
-  tested claim identical(@hopper, old @hopper)
+  claim result == (old @nudges_left != 0 and not @held[index] and all_passed(old @reels))
+  claim result or identical(self, old self)
+  claim @held == old @held and held_stay(@held, old @reels, @reels)
+  claim every i, each in @reels { i == index or identical(each, (old @reels)[i]) }
+  claim identical(@hopper, old @hopper)
 
   // Unless it slips, the reel shows the next symbol, and has turned just that far.
-  tested claim if result and @reels[index].driver.has_passed() {
+  claim if result and @reels[index].driver.has_passed() {
     before = (old @reels)[index]
     shows(@reels[index], (before.driver.stop() + 1) % before.driver.stop_count)
       and travel(@reels[index]) == travel(before) + steps_per_symbol
@@ -196,20 +201,20 @@ pub fn Cabinet.nudge(edit self, index: Int) -> Bool {
 // Ends the game, and pays its prize or returns its token.
 pub fn Cabinet.settle(edit self) -> Outcome {
   require @phase is :in_play
-  tested claim @phase is not :in_play  // So no game is settled twice.
-  tested claim held_stay(old @held, old @reels, @reels)
+  claim @phase is not :in_play  // So no game is settled twice.
+  claim held_stay(old @held, old @reels, @reels)
 
   // A game is void just if a reel failed its check. Otherwise, the reels stay as they landed, and
   // the hopper pays what the paytable gives for them.
-  tested claim (result is :void) == not all_passed(old @reels)
-  tested claim result is :void or identical(@reels, old @reels)
-  tested claim match result {
+  claim (result is :void) == not all_passed(old @reels)
+  claim result is :void or identical(@reels, old @reels)
+  claim match result {
     :won(rank) => @table.winner(@stops) == rank
     :lost => @table.winner(@stops) is none
     :void => true
   }
 
-  tested claim @hopper.paid_out - old @hopper.paid_out == match result {
+  claim @hopper.paid_out - old @hopper.paid_out == match result {
     :won(rank) => @table.prizes[rank].tokens
     :lost => 0
     :void => 1
@@ -269,7 +274,8 @@ pub fn Cabinet.catch_up(edit self, index: Int, symbols: Int) {
 // that it slips in, and the rest have 0. From the game's beginning, those moves start at `start`,
 // and all the reels have stopped at `end`.
 pub fn Cabinet.play_slipping(edit self, moves: [u16], start: Int, end: Int) {
-  require @phase is :ready
+  require @phase is :ready, not @held.has(true)
+  claim is_one_void_spin(old self, self)
 
   @phase = :in_play
   @spins += 1
@@ -280,6 +286,7 @@ pub fn Cabinet.play_slipping(edit self, moves: [u16], start: Int, end: Int) {
   }
 
   reel.run(edit @reels, edit @now)
+  for index, each in @reels { @stops[index] = each.driver.stop() }
   @now = max(@now, stopped_at)
   if @reels.all(each => each.driver.has_passed()) { panic("a missed step went unnoticed") }
   @void_spin()
@@ -296,6 +303,7 @@ pub inline fn Cabinet.play_lone_slip(
   duration: Int,
 ) -> Bool {
   require @phase is :ready
+  claim if result { is_one_void_spin(old self, self) } else { identical(self, old self) }
 
   if not @log.is_full() or not @reels[index].motor.will_miss_once(symbols * steps_per_symbol) {
     return false
@@ -315,6 +323,8 @@ pub inline fn Cabinet.play_lone_slip(
 // The token comes back after the reels are homed, and does so even if one of them is jammed.
 fn Cabinet.void_spin(edit self) {
   require @phase is :in_play, @nudges_left == 0
+  claim @void_spins == old @void_spins + 1 and @spins == old @spins
+  claim @tokens_won == old @tokens_won
 
   slips = find_slips(@reels)
   for (index, slip) in slips {
@@ -344,7 +354,8 @@ fn find_slips(reels: [Reel]) -> List<(Int, Slip)> {
 // Homes the reels whose positions aren't known, and leaves the others alone.
 fn Cabinet.home_reels(edit self) {
   require @nudges_left == 0
-  tested claim every i, each in old @reels {
+  claim @phase is not :in_play and @spins == old @spins and @void_spins == old @void_spins
+  claim every i, each in old @reels {
     if each.driver.has_passed() { identical(@reels[i], each) }
   }
 

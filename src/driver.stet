@@ -22,11 +22,11 @@ pub type Driver {
   pub readonly due: Int = end_of_time,
   level: ramp.Level = 0,
 }
-  tested claim 0 <= @position < @stop_count * steps_per_symbol
-  tested claim @steps_left >= 0 and (@steps_left == 0) == (@due == end_of_time)
+  claim 0 <= @position < @stop_count * steps_per_symbol
+  claim @steps_left >= 0 and (@steps_left == 0) == (@due == end_of_time)
 
   // Every move ends with a symbol on the pay line.
-  tested claim @state is :unhomed or (@position + @steps_left) % steps_per_symbol == 0
+  claim @state is :unhomed or (@position + @steps_left) % steps_per_symbol == 0
 
 pub fn Driver.new(stop_count: Size) -> Driver {
   require stop_count >= 1
@@ -42,7 +42,7 @@ pub fn Driver.has_passed(self) -> Bool { @steps_left == 0 and @state is :trackin
 // Returns the shortest move that ends on the stop, of those that pass enough symbols.
 pub fn Driver.symbols_to(self, stop: Int, fewest_symbols: Int) -> Int {
   require 0 <= stop < @stop_count, fewest_symbols >= 1
-  tested claim result >= fewest_symbols and (@stop() + result) % @stop_count == stop
+  claim result >= fewest_symbols and (@stop() + result) % @stop_count == stop
 
   fewest_symbols + (stop - @stop() - fewest_symbols).floor_mod(@stop_count)
 }

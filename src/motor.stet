@@ -23,7 +23,7 @@ pub type Motor {
   misses: Misses,
   next_miss: Int?,
 }
-  tested claim 0 <= @position < @steps_per_turn
+  claim 0 <= @position < @steps_per_turn
 
 pub fn Motor.new(stop_count: Size, position: Int, take misses: Misses) -> Motor {
   require 0 <= position < stop_count * steps_per_symbol
@@ -42,8 +42,8 @@ pub fn Motor.sensors(self) -> Sensors {
 // Turns the reel one step, unless the step is missed by chance or comes too soon to follow.
 pub inline fn Motor.pulse(edit self, now: Micros) {
   // The cabinet's claims rely on the counts, to say that a reel got no pulse or how far it turned.
-  tested claim @pulses == old @pulses + 1
-  tested claim if @missed_steps == old @missed_steps {
+  claim @pulses == old @pulses + 1
+  claim if @missed_steps == old @missed_steps {
     @position == (old @position + 1) % @steps_per_turn
   } else {
     @position == old @position and @missed_steps == old @missed_steps + 1
@@ -85,8 +85,8 @@ pub fn Motor.sure_pulses(self) -> Int {
 // Turns the reel a step for each pulse.
 pub inline fn Motor.follow(edit self, train: PulseTrain) {
   require 1 <= train.count <= @sure_pulses()
-  tested claim @pulses == old @pulses + train.count and @missed_steps == old @missed_steps
-  tested claim @position == (old @position + train.count) % @steps_per_turn
+  claim @pulses == old @pulses + train.count and @missed_steps == old @missed_steps
+  claim @position == (old @position + train.count) % @steps_per_turn
 
   @last_gap = min(train.last_gap, starting_gap)
   @last_pulse = train.last_pulse

@@ -6,12 +6,12 @@ import ./motor { Motor }
 import ./ramp
 
 pub type Reel { pub readonly driver: Driver, pub readonly motor: Motor }
-  tested claim @motor.steps_per_turn == @driver.stop_count * steps_per_symbol
+  claim @motor.steps_per_turn == @driver.stop_count * steps_per_symbol
 
   // Why no missed step gets by. While the sensors agree with the count, the reel has left the same
   // symbol as the count has, and can only be behind on its way to the next. If it is, the symbol
   // sensor will be dark when the count gets there.
-  tested claim if @driver.state is :tracking {
+  claim if @driver.state is :tracking {
     symbol = @driver.stop() * steps_per_symbol
     if @driver.position == symbol {
       @motor.position == symbol
@@ -21,7 +21,7 @@ pub type Reel { pub readonly driver: Driver, pub readonly motor: Motor }
   }
 
   // A reel that passes its check is at rest just where the controller believes.
-  tested claim if @driver.has_passed() { @motor.position == @driver.stop() * steps_per_symbol }
+  claim if @driver.has_passed() { @motor.position == @driver.stop() * steps_per_symbol }
 
 // The stop that the reel's move ends on.
 pub spec fn Reel.goal(self) -> Int {
@@ -56,7 +56,7 @@ pub fn Reel.start_homing(edit self, now: Micros) { @driver.start_homing(now) }
 
 inline fn Reel.pulse(edit self) {
   require @driver.steps_left > 0
-  tested claim follows(self, old self)
+  claim follows(self, old self)
 
   @motor.pulse(@driver.due)
   @driver.after_pulse(@motor.sensors())
@@ -99,7 +99,7 @@ pub inline fn Reel.slip_and_home(edit self, edit now: Micros, symbols: Int, stop
 
 // Runs the reel until it's at rest.
 inline fn Reel.finish_move(edit self) {
-  tested claim @driver.steps_left == 0 and follows(self, old self)
+  claim @driver.steps_left == 0 and follows(self, old self)
 
   while @driver.steps_left > 0 {
     count = @uneventful_pulses()
@@ -110,8 +110,8 @@ inline fn Reel.finish_move(edit self) {
 // Runs the reels until all are at rest. No reel affects another, so each jumps from one of its
 // pulses that matters to the next, and the clock ends on the last pulse of all.
 pub fn run(edit reels: [Reel], edit now: Micros) {
-  tested claim every reel in reels { reel.driver.steps_left == 0 }
-  tested claim every i, reel in reels { follows(reel, (old reels)[i]) }
+  claim every reel in reels { reel.driver.steps_left == 0 }
+  claim every i, reel in reels { follows(reel, (old reels)[i]) }
 
   for edit reel in reels {
     reel.finish_move()

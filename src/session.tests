@@ -191,3 +191,19 @@ test "batches keep to the generator when it draws a number again" {
   expect batched.now == session.cabinet.now and batched.stops == session.cabinet.stops
   expect score == session.score
 }
+
+test "so do batches whose log is full, where most slips take a quicker path" (
+  seed: Int,
+  rarity: u8,
+) {
+  machine = with_random_features(random_machine(seed), seed)
+  miss_one_in = 100 + 10 * Int(rarity)
+  expect_same_as_plain(machine, Plan { spins: 80, seed, miss_one_in, log_limit: 2, batch_size: 72 })
+}
+
+test "a reel that jams partway through a batch ends the run there" {
+  machine = machine_file.parse("reel a\nreel a b\nprize 2 a a")
+  plan = Plan { spins: 400, seed: each(1..=3), miss_one_in: 2, log_limit: 9999, batch_size: 16 }
+  expect 0 < run(machine, plan).cabinet.spins < plan.spins
+  expect_same_as_plain(machine, plan)
+}

@@ -64,3 +64,9 @@ expect_checksum 3847941365 "$harbor" --faults 999999
 expect_checksum 1433064480 "$harbor" --faults 999999 --miss 20000
 expect_checksum 1886478202 "$harbor" --spins 50001 --seed 7 --miss 300 --samples 9000
 expect_checksum 2361936367 wide.reels --spins 20000 --miss 100000
+
+# The cores plan batches at the same time, and take turns at the cabinet.
+for cores in 1 2 7; do
+  export STET_CORES=$cores
+  expect_checksum 977161923 "$harbor" --spins 300000 --miss 20000
+done

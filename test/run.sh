@@ -28,6 +28,10 @@ printf 'reel a b\nprize 1 a\n' > coin.reels
 expect_exit 1 "$PROGRAM" coin.reels --miss 1
 expect_text err 'a reel jammed'
 
+# A jam also stops the cores that are planning ahead.
+expect_exit 1 "$PROGRAM" coin.reels --miss 2 --spins 9000000000000000000
+expect_text err 'a reel jammed'
+
 expect_exit 0 "$PROGRAM" coin.reels --spins 100 --seed 5 --miss 500
 mv out first
 expect_exit 0 "$PROGRAM" coin.reels --spins 100 --seed 5 --miss 500

@@ -1,6 +1,6 @@
 // The controller, with the reels and the hopper that it runs. A game is any calls of `hold`, one of
 // `spin`, any of `nudge`, and one of `settle`. Each call returns once everything has stopped
-// moving.
+// moving. Games that were planned in a batch go through the `play_` methods instead.
 import ./driver { Slip }
 import ./fault_log { Entry, Event, FaultLog }
 import ./hardware { Micros, steps_per_symbol }
@@ -112,11 +112,16 @@ pub fn Cabinet.new(machine: Machine, take reels: List<Reel>, take log: FaultLog)
   cabinet
 }
 
-// Notes the stop that the controller believes each reel shows, and returns the prize for them.
-inline fn read_line(reels: [Reel], table: Paytable, edit stops: [Int]) -> Rank? {
+// Notes the stop that the controller believes each reel shows.
+inline fn read_stops(reels: [Reel], edit stops: [Int]) {
   require stops.size == reels.size
 
   for index, each in reels { stops[index] = each.driver.stop() }
+}
+
+// Does that, and returns the prize for those stops.
+inline fn read_line(reels: [Reel], table: Paytable, edit stops: [Int]) -> Rank? {
+  read_stops(reels, edit stops)
   table.winner(stops)
 }
 
@@ -286,7 +291,7 @@ pub fn Cabinet.play_slipping(edit self, moves: [u16], start: Int, end: Int) {
   }
 
   reel.run(edit @reels, edit @now)
-  for index, each in @reels { @stops[index] = each.driver.stop() }
+  read_stops(@reels, edit @stops)
   @now = max(@now, stopped_at)
   if @reels.all(each => each.driver.has_passed()) { panic("a missed step went unnoticed") }
   @void_spin()
@@ -365,7 +370,7 @@ fn Cabinet.home_reels(edit self) {
   }
 
   reel.run(edit @reels, edit @now)
-  for index, each in @reels { @stops[index] = each.driver.stop() }
+  read_stops(@reels, edit @stops)
   if @has_passed_checks() { @phase = :ready }
   for index in 0..@reels.size {
     if not @reels[index].driver.has_passed() { @record(:jammed(index)) }

@@ -20,7 +20,10 @@ pub data Plan {
   miss_one_in: Positive? = none,
   samples: Count = 0,
   log_limit: Count = 0,
-  batch_size: Positive = 4024,  // a multiple of 8, which changes only the speed and the memory
+
+  // This multiple of 8 changes only the speed and the memory. With a power of two, the lanes that
+  // draw a batch would compete for one set of the cache.
+  batch_size: Positive = 4024,
 }
 
 pub type Session {

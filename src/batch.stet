@@ -12,7 +12,7 @@ import ./score { Score }
 pub type Batch {
   pub readonly size: Size,
   loss: Result,
-  pub readonly draws: Draws,
+  pub draws: Draws,
   drawn_results: List<Result>,
   presses: List<Presses>,
   pub readonly lines: List<Line>,  // at the end of each game
@@ -24,27 +24,38 @@ pub type Batch {
 // All that one game needs to know about the one before.
 pub data Ending { line: Line, offers_holds: Bool }
 
-// The first game is planned from a guess, until `follow` says how the one before it ended.
-pub fn Batch.new(planner: Planner, size: Size, take draws: Draws) -> Batch {
-  // Most games have no hold or nudge, so they all start out as they were drawn.
-  lines = copy draws.stops
-  results = planner.prizes.results(lines)
-  var batch = Batch {
-    size,
+// Makes an empty batch with room for this many games. It can be drawn and planned over and over.
+pub fn Batch.new(planner: Planner, capacity: Size) -> Batch {
+  draws = Draws(capacity)
+  items = draws.stops.size
+  Batch {
+    size: 0,
     loss: planner.prizes.loss,
     draws,
-    drawn_results: results,
-    presses: List.filled(lines.size, u64(0)),
-    moves: Moves(lines.size),
-    lines,
-    results,
+    drawn_results: List.filled(items, u8(0)),
+    presses: List.filled(items, u64(0)),
+    lines: List.filled(items, u64(0)),
+    results: List.filled(items, u8(0)),
+    moves: Moves(items),
     score: Score(planner.prizes.loss),
   }
+}
 
-  batch.make_choices(planner)
-  batch.count_all()
-  batch.plan_all_moves(planner)
-  batch
+// Plans this many of the games that were drawn. The first is planned from a guess, until `follow`
+// says how the one before it ended.
+pub fn Batch.plan(edit self, planner: Planner, size: Size) {
+  @size = size
+  @score = Score(@loss)
+
+  // Most games have no hold or nudge, so they all start out as they were drawn.
+  planner.prizes.find_results(@draws.stops, edit @drawn_results)
+  @lines.copy_from(@draws.stops)
+  @results.copy_from(@drawn_results)
+  @presses.fill(0)
+
+  @make_choices(planner)
+  @count_all()
+  @plan_all_moves(planner)
 }
 
 // Nudges are first chosen as if nothing were held, and then again for the few games with both. That

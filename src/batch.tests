@@ -6,7 +6,9 @@ test "plans the games that good motors play" (seed: Int, size: u8) {
   machine = with_random_features(random_machine(seed), seed)
   plain = plain_session.run(machine, size, seed, none)
   rules = planner_for(machine)
-  var batch = Batch(rules, size, draws.one_by_one(rules, size, random.new(seed)))
+  var batch = Batch(rules, size)
+  batch.draws.draw_one_by_one(rules, random.new(seed))
+  batch.plan(rules, size)
   batch.follow(rules, 0, Ending { line: 0, offers_holds: true })
   batch.follow(rules, 0, Ending { line: 0, offers_holds: false })
 

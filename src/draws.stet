@@ -13,6 +13,7 @@ pub const spare = 64
 
 // The games are numbered from 1.
 pub data Draws {
+  count: Size,
   stops: List<Line>,
   offers: List<u8>,
   before: Rng,  // the generator that they came from
@@ -24,25 +25,38 @@ pub fn leap_over(planner: Planner, games: Int) -> Leap {
   Leap(games * (planner.stop_counts.size + 2))
 }
 
-pub fn one_by_one(planner: Planner, count: Size, before: Rng) -> Draws {
-  var stops = List.filled(1 + count + spare, u64(0)), offers = List.filled(stops.size, u8(0))
+// Makes room for this many games.
+pub fn Draws.new(count: Size) -> Draws {
+  items = 1 + count + spare
+  rng = random.new(0)
+  Draws {
+    count,
+    stops: List.filled(items, u64(0)),
+    offers: List.filled(items, u8(0)),
+    before: rng,
+    after: rng,
+  }
+}
+
+pub fn Draws.draw_one_by_one(edit self, planner: Planner, before: Rng) {
   var rng = before
-  for game in 1..=count {
+  @stops.fill(0)
+  @offers.fill(0)
+  for game in 1..=@count {
     for reel, stop_count in planner.stop_counts {
-      stops[game] |= packed.only(reel, u8(rng.below(stop_count)))
+      @stops[game] |= packed.only(reel, u8(rng.below(stop_count)))
     }
 
-    if rng.below(100) < planner.nudge_chance { offers[game] |= gives_nudges }
-    if rng.below(100) < planner.hold_chance { offers[game] |= gives_holds }
+    if rng.below(100) < planner.nudge_chance { @offers[game] |= gives_nudges }
+    if rng.below(100) < planner.hold_chance { @offers[game] |= gives_holds }
   }
 
-  Draws { stops, offers, before, after: rng }
+  (@before, @after) = (before, rng)
 }
 
 // Each lane draws its share of the games, so they have to be that far apart.
-pub simd fn side_by_side(planner: Planner, share: Size, first: Generators) -> Draws {
-  var stops = List.filled(1 + lanes * share + spare, u64(0))
-  var offers = List.filled(stops.size, u8(0))
+pub simd fn Draws.draw_side_by_side(edit self, planner: Planner, first: Generators) {
+  share = @count / lanes
   var source = first, doubts = [u64(0); lanes]
   nudge_chance = u64(planner.nudge_chance)
   hold_chance = u64(planner.hold_chance)
@@ -62,16 +76,13 @@ pub simd fn side_by_side(planner: Planner, share: Size, first: Generators) -> Dr
     }
 
     for k in 0..lanes {
-      stops[k * share + game] = lines[k]
-      offers[k * share + game] = u8.wrap(offered[k])
+      @stops[k * share + game] = lines[k]
+      @offers[k * share + game] = u8.wrap(offered[k])
     }
   }
 
-  if doubts.any(doubt => doubt >> 32 != 0) {
-    return one_by_one(planner, lanes * share, first.lane(0))
-  }
-
-  Draws { stops, offers, before: first.lane(0), after: source.lane(lanes - 1) }
+  (@before, @after) = (first.lane(0), source.lane(lanes - 1))
+  if doubts.any(doubt => doubt >> 32 != 0) { @draw_one_by_one(planner, @before) }
 }
 
 // `Rng.below` takes the whole part of n times a 64-bit fraction, and draws again if the rest is

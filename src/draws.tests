@@ -5,7 +5,8 @@ import ./plain_session
 
 fn expect_plain_draws(machine: Machine, share: Size, first: Rng) {
   rules = planner_for(machine)
-  drawn = side_by_side(rules, share, Generators(first, leap_over(rules, share)))
+  var drawn = Draws(lanes * share)
+  drawn.draw_side_by_side(rules, Generators(first, leap_over(rules, share)))
   var rng = first
   for game in 1..=lanes * share {
     draw = plain_session.plain_draw(machine, edit rng)

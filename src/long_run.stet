@@ -20,6 +20,22 @@ fn Jobs.next(edit self) -> Job? {
   job
 }
 
+// Batches that have been played. If they were freed instead, each core would hoard their memory.
+type Shelf { batches: List<Batch> = [] }
+
+fn Shelf.put(edit self, take batch: Batch) { @batches.push(batch) }
+
+fn Shelf.get(edit self) -> Batch? { @batches.pop() }
+
+locked port Spares = Shelf { put, get }
+
+fn plan(planner: Planner, batch_size: Size, job: Job) -> Batch {
+  var batch = Spares.get() else Batch(planner, batch_size)
+  batch.draws.draw_side_by_side(planner, job.source)
+  batch.plan(planner, job.size)
+  batch
+}
+
 // The generator is as the games so far have left it.
 type Progress { runner: Runner, rng: Rng }
 
@@ -29,11 +45,13 @@ type Jam { runner: Runner }
 fn Progress.play(edit self, planner: Planner, take batch: Batch) {
   // A number is drawn again once in 10^17 or so, which puts all the leaps after it out.
   if batch.draws.before.stand_in() != @rng.stand_in() {
-    batch = Batch(planner, batch.size, draws.one_by_one(planner, batch.size, @rng))
+    batch.draws.draw_one_by_one(planner, @rng)
+    batch.plan(planner, batch.size)
   }
 
   @rng = batch.draws.after
   @runner.play(planner, edit batch)
+  Spares.put(batch)
   if @runner.is_jammed() { fail Jam { runner: @runner } }
 }
 
@@ -47,18 +65,19 @@ pub fn play(
 ) -> Runner {
   require batch_size > 0, batch_size % lanes == 0, not runner.is_jammed()
 
-  share = batch_size / lanes
-  source = Generators(rng, draws.leap_over(planner, share))
-  (progress, _) = cores.fold_stream(
-    Jobs { spins_left: spins, batch_size, source, leap: draws.leap_over(planner, batch_size) },
-    Jobs.next,
-    :in_order,
-    Progress { runner, rng },
-    (take job) => Batch(planner, job.size, draws.side_by_side(planner, share, job.source)),
-    (edit progress, take batch) => progress.play(planner, batch),
-  ) catch jam {
-    return jam.runner
-  }
+  source = Generators(rng, draws.leap_over(planner, batch_size / lanes))
+  with Spares = Shelf {} {
+    (progress, _) = cores.fold_stream(
+      Jobs { spins_left: spins, batch_size, source, leap: draws.leap_over(planner, batch_size) },
+      Jobs.next,
+      :in_order,
+      Progress { runner, rng },
+      (take job) => plan(planner, batch_size, job),
+      (edit progress, take batch) => progress.play(planner, batch),
+    ) catch jam {
+      return jam.runner
+    }
 
-  progress.runner
+    progress.runner
+  }
 }

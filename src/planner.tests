@@ -13,7 +13,9 @@ test "packed lines get the plain prizes and choices" (seed: Int, held: [Bool; 8]
     stops = machine.strips.map(strip => rng.below(strip.size))
     line = packed.line_of(stops)
     outcome = rules.prizes.result(line)
-    expect rules.prizes.results([line; 17]).all(each => each == outcome)
+    var results = [u8(0); 17]
+    rules.prizes.find_results([line; 17], edit results)
+    expect results.all(each => each == outcome)
     expect table.prizes.get(outcome) == helpers.plain_winner(machine, stops)
     expect rules.choose_holds(line)
       == packed.mask_of(plain.choose_holds(table, stops, machine.holds.most))

@@ -40,10 +40,10 @@ pub inline fn PrizeLookup.result(self, line: Line) -> Result {
   panic("every line fits the rule for a loss")
 }
 
-// Returns the result of each line.
-pub simd fn PrizeLookup.results(self, lines: [Line]) -> List<Result> {
+pub simd fn PrizeLookup.find_results(self, lines: [Line], edit results: [Result]) {
+  require results.size == lines.size
+
   simd.enable_gathers()
-  var results = List.filled(lines.size, @loss)
   grouped = lines.size - lines.size % group_size
 
   // The words go from last to first, so that the best prize is the one that's left.
@@ -71,5 +71,4 @@ pub simd fn PrizeLookup.results(self, lines: [Line]) -> List<Result> {
   }
 
   for at in grouped..lines.size { results[at] = @result(lines[at]) }
-  results
 }

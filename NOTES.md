@@ -3,6 +3,9 @@
 ## Open questions
 SPEC.md is silent on these. Each says what the program does for now.
 
+- **How far may the clock go in "jumping between motor pulses"?** Over any pulses that can't be
+  missed or give an unexpected reading, even across many spins. It doesn't stop at each pulse, but
+  prints just what it would if it did.
 - **Which prize pays if several fit?** Only the largest. Of equal ones, the first in the file.
 - **What is the "base game"?** A spin with no reel held, before any nudge. The exact odds cover
   only that. What holds and nudges add depends on the player, so it's only measured.
@@ -35,7 +38,8 @@ SPEC.md is silent on these. Each says what the program does for now.
   then takes no more tokens, and the run ends early.
 - Void spins count toward `--spins`, but not toward the measured return.
 - A seed gives the same draws with and without `--miss`, which affects only the reels' motors.
-- The hopper starts full, and pays 8 tokens a second. Each is simulated, so a run takes longer if
-  prizes are in the billions. An empty hopper is logged and refilled, which takes a minute.
+- The hopper starts full, and pays 8 tokens a second. An empty hopper is logged and refilled, which
+  takes a minute. Each refill is simulated, so a run takes longer if a prize needs millions of them.
+- A run prints the same on any number of cores.
 - A prize that names a symbol which is on no reel is refused as a likely typing mistake. One that
   just can't be won is listed as "never".

@@ -39,43 +39,73 @@ about the motor. It counts its pulses, and compares the count with the sensors a
 they disagree, the reel has slipped: it's driven back to its index, the spin is void, and the token
 is returned.
 
-The simulated clock jumps from one pulse to the next. A million spins of the Orchard are about 470
-million pulses, or two weeks of play, and take about three seconds.
+The simulated clock jumps between the pulses that matter: one that's missed, the readings that
+expose it, a reel reaching its index, the end of a move, and the hopper running empty. The time in
+between comes from the speed ramp. All that's printed is the same as if each pulse were sent alone.
+
+Games are played in one of two ways:
+- **One at a time.** That's the sample spins, a run of under about 4,000, and any machine with over
+  8 reels, 256 symbols on a reel, 255 prizes, or 127 nudges that one reel could use.
+- **In batches,** which is the rest. All the cores plan games as good motors would play them, and
+  the cabinet takes and pays those in order. A motor catches up with its moves in one jump when it's
+  about to miss a step, and the games after that slip are planned again.
+
+| On four cores | A million spins | With `--miss 20000` | A billion | With `--miss 20000` |
+|-|-|-|-|-|
+| machines/orchard.reels, three reels | 10 ms | 13 ms | 5 s | 7 s |
+| machines/harbor.reels, five reels | 14 ms | 21 ms | 7 s | 15 s |
+
+Those take at most 6 MB. With `STET_CORES=1`, a run takes under 3 MB and about three times as long.
+The build uses the branch counts in src/main.counts, which `stet build --profile` makes.
 
 | In src/ | What's there |
 |-|-|
 | machine, machine_file | A machine's design, and its file |
-| paytable, odds | The prizes as bit masks, and the exact count |
+| sieve, paytable, odds | The prizes as bit masks, and the exact count |
 | motor, misses, hopper | The simulated mechanism |
 | cabinet, driver, ramp, payout | The controller |
 | reel | A driver wired to its motor, and the clock |
-| session, game, player, inspector | Playing many games, and checking each |
+| session, game, player, inspector, score | Playing games one at a time, and checking each |
+| batch, draws, generators, moves | Planning a batch |
+| packed, planner, and the three lookups | A machine as tables that a batch can use |
+| long_run, runner, room | Playing batches on the cabinet |
 
 ## What's proved
 
 These hold for every machine, whichever steps the simulated motors miss. The simulated sensors
 never lie, and a motor never gains a step.
 
+In every run:
+- A reel that passes its position check really is where its driver has counted it to be.
+- A game that's voided wins nothing, and gets exactly one token back.
+- The hopper pays out the tokens that were counted as won, and those refunds, and nothing else, even
+  if it runs empty.
+
+For games that are played one at a time, **but not for batches, which are most of a long run:**
 - A held reel gets no pulse during its game, even while other reels are nudged or homed.
 - A reel that spins and passes its position check really is on the symbol that was drawn for it.
 - A nudge moves no other reel. Unless its own reel fails the check, that has turned by exactly one
   symbol.
 - A prize is paid only once every reel has stopped and passed its check, and it's what the paytable
   gives for the symbols that are really showing. The paytable's lookup is only tested.
-- A game is void exactly when a reel fails its check. It then wins nothing, and gets exactly one
-  token back.
-- The hopper pays out the prizes and those refunds, and nothing else, even if it runs empty.
+- A game is void exactly when a reel fails its check.
 
 ## What's checked as it runs
 
-After every game, an inspector looks at the motors and the hopper themselves, and stops the program
-if they disagree with the draw, the holds, the nudges or the prize. It also checks that a game is
-void exactly when a step was missed, and that its last token came out after the last reel pulse.
+After a game that's played by itself, an inspector looks at the motors and the hopper themselves, and
+stops the program if they disagree with the draw, the holds, the nudges or the prize. It also checks
+that a game is void exactly when a step was missed, and that its last token came out after the last
+reel pulse.
+
+In a batch, every move of every reel is checked to end on the line that's paid for, before it's paid.
+Each motor's real position is checked against the plan whenever it slips, and at the end of the run.
 
 ## What's only tested
 
+- That batches keep the rules above. Whole runs are compared with a plain version that plays one
+  game at a time and sends every pulse (src/plain_session.tests).
 - The exact odds, against trying every outcome, and the paytable, against comparing symbols' names.
 - That motors which miss no steps follow the speed ramp and pass their checks, and that games end.
-- That jumping between pulses gives the same as a clock that ticks every microsecond.
+- That jumping gives the same as sending each pulse, and as a clock that ticks every microsecond.
 - That the draws are fair, and when holds and nudges are offered.
 - Reading the file, the player's choices, and all that's printed.

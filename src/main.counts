@@ -8,9 +8,9 @@
 =Batch_count_all#049d28bd b3a9aabd 1024 6e12801b7498fab6980f65801b748c6e128c1b749810dd9838b997e04098e9418ca3b893c25e9354c88cbb348cc95a80
 =Batch_follow#2dae60b1 3880051f 131072 df0a801b7481a403816f2a7c0003770001771b74770001771b747c238d7c1b7482ca8582bb347c1b747ea3b87dd0e37ae0407da3b877764577bb346e000101000177585b01000177000001398a7c1b747c00017c1b74815f2a80a3b87cc0b17c10dd75f552751b74760001751b747acac2791b748410dd8344e78383b883bb34790001751b747fcb107f38b974e0407f10dd75bb34733ae5731b7478d09c77bc937300017310dd75779b731b7478cb1077248d77000001fc7273000173000175aefe7cbb3401000001f080811b74833f7e81948c811b74833f7e810001811b74833f7e81948c811b74833f7e810001811b7486cb10857d97851b7487f287854ee3850001790002854ee385724e851b74851b7486b1d8841b748296bb80bb34850000011b7483e04081a3b8810000016e12811b7483bb34816e12811b7483bb34816e12811b7483ebcd81000281bb347c000080000068
 =Batch_landing#dddd1efb 339196cf 16384 ca0b80
-=Batch_make_choices#6a963383 0c62f5ca 1024 bb34801b748c6e128c1b7498fc479838b991e040986e128c1b749810dd9838b997e04098db5a8ca3b8910e0e901b74910001901b7495cac2951b749e10dd9e44e79e83b89ebb34950001901b749acb109a38b990e0409a10dd90bb348e3ae58e1b7493d09c93bc938e00018e10dd90779b8e1b7493cb1093248d93000001fc728e00018e440c9054c88cbb348c0001801b748c6e128c1b7498fc479838b994e040986e128c1b749810dd9838b997e04098d8778ca3b893fbd493ada1930001931b74930001931b7498238d971b749eca859dbb34971b7499a3b899d0e396e04099a3b893764593bb348a000101000193585b011651931b74930001931b74985f2a97a3b89378409310dd8df5528d1b748e00018d1b7492cac2921b749c10dd9c44e79b83b89cbb349200018d1b7497cb109738b98ae0409710dd8dbb348c3ae5891b748ff1988ebc938900018c10dd8d779b891b748fcb108e248d8e000001fc728900018c00018d000193bb3401000001000001440c9354c88cbb348c000080
+=Batch_make_choices#6a963383 0c62f5ca 1024 bb34801b748c6e128c1b7498fc479838b991e040986e128c1b749810dd9838b997e04098db5a8ca3b8910e0e901b74910001901b7495cac2951b749e10dd9e44e79d83b89ebb34950001901b749acb109a38b990e0409a10dd90bb348e3ae58e1b7493d09c93bc938e00018e10dd90779b8e1b7493cb1093248d93000001fc728e00018e440c9054c88cbb348c0001801b748c6e128c1b7498fc479838b994e040986e128c1b749810dd9838b997e04098d8778ca3b893fbd493ada1930001931b74930001931b7498238d971b749eca859dbb34971b7499a3b899d0e395e04099a3b893764593bb348a000101000193585b011651931b74930001931b74985f2a97a3b89378409310dd8df5528d1b748e00018d1b7492cac2921b749b10dd9b44e79b83b89bbb349200018d1b7497cb109738b98ae0409710dd8dbb348c3ae5891b748ff1988ebc938900018c10dd8d779b891b748fcb108e248d8e000001fc728900018c00018d000193bb3401000001000001440c9354c88cbb348c000080
 =Batch_plan#e35ddfb7 5494aeae 1024 0a7a80
-=Batch_plan_all_moves#e62f6f3e 304b8609 1024 bb34801b74925988921b74983f7e98948c921b74983f7e98948c921b74983f7e98948c921b74983f7e980001921b7497cb10967d97961b749cf2879c4ee39b00019500029c4ee39b724e9c1b74961b749cb1d89b1b749696bb96bb34960000011b7498e04098a3b8920000016e12921b7498bb34986e12921b7498bb34986e12921b7498ebcd9854c892bb3492000080
+=Batch_plan_all_moves#e62f6f3e 304b8609 1024 bb34801b74925988921b74983f7e98948c921b74983f7e98948c921b74983f7e98948c921b74983f7e980001921b7496cb10967d97961b749cf2879c4ee39b00019500029b4ee39b724e9c1b74961b749cb1d89b1b749696bb96bb34960000011b7498e04098a3b8920000016e12921b7498bb34986e12921b7498bb34986e12921b7498ebcd9854c892bb3492000080
 =Batch_void#5c75e8b7 23392027 131072 0001801b7485b40a847fef80
 @./src/cabinet
 =Cabinet_catch_up#cadcbc6c f72cdaed 32768 845080c64780b95b7ece7f80000001
@@ -152,7 +152,7 @@
 =Runner_play#cd596249 7b331657 1024 43af80cb108d75c28d585b0193a28dffa18d00000159d380
 =Runner_play_eventful#8835d2ca c47b4f91 131072 914780e03480000172000280236e8000017810dd805001800001779306803771805ff680000177000280e9dd80000480000101349780585b771b74801b7401186101cb10801b7480186180cb1080cb1080000180000101585b0110dd80dee280bb3480000101000180000101585b0103d68000017695b87f3e8080942980000001457e8079fe80000001000001000001000178000280d8788000017800017800028000008000017b1b747ecb107e2b547e2a3279bb347e0000010001781b747d4ac97c768d78
 =Runner_play_slip#f871450b 3f226bc9 16384 cb10808b5e801b7485aa2285efa485585b82b3c683000285fc7282bb3485000001678680000280ecb9801b748510dd8513a182bb34852a3280ab2d719b8071585b6f9b6f6e6a0f711b7476fa4175000171000001000001
-=Runner_play_uneventful#6a7bf75d d9b4912f 131072 58ae801b748b83218b7b878b0001725ff68b00028ba14c8b0001807aaa80
+=Runner_play_uneventful#6a7bf75d 01f1a26c 131072 d8ce801b748b83218b7b878b0001725ff68b00028ba14c8b0001807aaa80
 @./src/score
 =Score_add#0c06936d 5ab07a5c 1024 495b801b7489c15e89000080
 =Score_add_held_spins#12feb294 ea0621ff 65536 b2a980
@@ -238,20 +238,20 @@
 =Deal_drew#0c069d1d 4f99c18e 1024 2a3280
 =Deal_drew#83b3e5da 8dabef5e 1024 00028013756f2a3280
 =Deal_next#0c069d1d 4f99c18e 4096 2a3280
-=Deal_next#672e15a6 11cf7470 4096 95c680585b7ee4257d585b0100017b00028013757f00028000027f00017b585b7f00028010dd7f10dd7e585b7b10dd80000170000080000001
+=Deal_next#672e15a6 11cf7470 4096 95c680585b7de4257d585b0100017b00028013757f00028000027f00017b585b7f00028010dd7f10dd7e585b7b10dd80000170000080000001
 =Deal_store#1dbdc95f b356655b 1024 0002800001019e6880cb1080d02980000101000101000080
-=Deal_take_turn#065dd74c 75892b6a 2048 10dd80cb10800000760001801b748110dd811b7481da0c8183b87e00018010dd8000007e00007e
+=Deal_take_turn#065dd74c 75892b6a 2048 10dd80cb10800000770001801b748110dd811b7481da0c8183b87e00018010dd8000007e00007e
 =Deal_wake_waiters#21559ed1 9884fc83 4096 000280585b70000080
-=add_results#b7396fa5 c05ef44c 1024 dbd3801b748022737a0001801b7480f0808000010110dd80abc38000018000010110dd8000018000010110dd802a320110dd8000027a585b73585b7a000101000080
+=add_results#b7396fa5 c05ef44c 1024 dbd3801b748022737a0001801b7480f0808000010110dd80abc38000018000010110dd8000018000010110dd802a320110dd8000027a585b76585b7a000101000080
 =compute_item#1ab88f9b bb4f24c1 1024 10dd80abc38000018000010100010100038000000110dd8067458010dd80abc38000018000010100008000006f000001
-=fold_share#796b2ef1 487a95b4 16 00018010dd8f585b8f00018f00028f585b8f84d98f585b8b585b8000018b00038f585b8cabc38d00017c10dd8d10dd8d00018d10dd0110dd01585b0100018d00018d00018f000001000080
+=fold_share#796b2ef1 487a95b4 16 00018010dd8f585b8f00018f00028f585b8f84d98f585b8b585b7f00018b00038f585b8cabc38d00017c10dd8d10dd8d00018d10dd0110dd01585b0100018d00018d00018f000001000080
 =memory_left#7b39e124 7d56c68a 4096 3e808000010100018010dd803e808000010100018010dd80000180c77580000001
 =reset_canceled_waits#7f97f956 c1d04584 2048 3e8080585b01000080
 =yield_to_others#07d5387b 4cd93e65 512 3e808010dd01585b01585b80000080
 @std/cpu/simd
 =enable_gathers#2d6d87bd 00000000 1024 000080
 @std/hint
-=no_inline#bdc64ade 00000000 131072 000080
+=no_inline#bdc64ade 00000000 16384 000080
 @std/prelude
 =Bytes_find#318fd9d7 304e1fde 8192 1b74801b747f10dd7f00016eee007f7fbb7a00017f1b748810dd8738b971e04087cad97f00017fa8bc6f71fc6cae926f00017fbb347e1b748710dd8638b979e040865f7b7e310579f5787e000179bc7f7d70277200017000016f000080
 =Bytes_find_by_lanes#c5cb509b 203b18ad 8 10dd80000001c78a8000000110dd80909d80abc30110dd01cb10011b740110dd013116016a690100010110dd016a6901000101000201000001000001bfb480bb3401cb1080585b01ef2a805da0801b748692fc8638b901e04086f080801b748692fc8638b901e0408662bd801b748692fc8638b901e04086f080801b748692fc8638b901e04086b71580cb10010001011b740192fc0138b901e04001f080011b740192fc0138b901e0400162bd01000101000180a83b80a3b880fa750134500110dd013116016a690100010110dd016a6901000101000201cb1001cb100100010100020110dd010001019a620100018010dd8000010110dd80000180abc301000101000101000080
@@ -262,12 +262,14 @@
 =Int_with_commas#a9b94783 62aef67a 2048 30fd80
 =List_filled_with_copies#f5047634 320fb825 8 0001801b748dbb348d000080
 =List_followed_by#b5509f7a 00000000 2048 000080
-=Map_find#1e80456e 8c3a0502 2048 1b748000017b1b748000027f000179bb347f00017a00007b78a57f10dd7f585b7f43af0100017fabc301585b0143af0178a501abc30100010100010100000124e77fd2607ec93b7e000101a3b87c00016a00017c00047f00007e00007c82516a00010100016a00006a000001
-=Map_find#fab76f25 8c3a0502 4096 1b748000017a1b747d00027d000177bb347d00017800007a78a58010dd80585b8043af01000180abc301585b0143af0178a501abc30100010100010100000124e780d2607bc93b7b000101a3b87f00017000017f00048000007b00007f82517000016a000170000070000001
+=Map_find#1e80456e 8c3a0502 2048 1b748000017b1b748000027f000179bb347f00017a00007b78a57f10dd7f585b7f43af0100017fabc301585b0143af0178a501abc30100010100010100000124e77fd2607ec93b7e000101a3b87c00016c00017c00047f00007e00007c82516c00010100016c00006c000001
+=Map_find#fab76f25 8c3a0502 4096 1b748000017a1b747d00027d000177bb347d00017800007a78a58010dd80585b8043af01000180abc301585b0143af0178a501abc30100010100010100000124e780d2607bc93b7b000101a3b87f00017300017f00048000007b00007f82517300016e000172000073000001
+=Map_find_room_by_probing#1ea809b0 83fbf4f0 128 0f7880585b7f78a580585b8043af014a6d8078a57c46ba7c00007cabc37fabc301585b0143af01585b0100047f00000100007f2a3201000001
 =Map_increment#f2a83a3e 012e393c 2048 abc3801b747f00010100017fdee27fbb347f00010110dd7f00017f00017f585b7d000080
 =Map_position_or_insert#bf4d13f5 3e30ce52 4096 abc38000007c733c7f
-=Map_put#1e44d38e ab9f33e2 4096 cb10802a32011b74800001791b747d00027d000101bb347d00017910dd790001011b747900017978a58010dd80585b8043af0124e780d26001c93b01000101a3b88000017100018010dd8000010110dd801b7480000201c45380645201000280000180a38f750001010001750005800001018cf58000bd75000180000080000001000001
-=Map_set#5a33a1f9 ab9f33e2 1024 cb10802a32011b748000017d1b7481000280000101bb348000017d10dd7d0001011b747d00017c78a57f10dd7f585b7f43af0124e77fd26001c93b01000101a3b87f00016d00017f10dd7f00010110dd7f1b747f000201c4537f64520100027f00017fa38f770001010001770005800001018cf57f00bd77000180000080000001000001
+=Map_probe#d2b54a55 ff391fb3 128 43af801b7480aad68078a5800001011030801b7480000080000001d260783f52783f7e01000001
+=Map_put#1e44d38e ab9f33e2 4096 cb10802a32011b74800001791b747d00027d000101bb347d00017910dd790001011b747900017978a58010dd80585b8043af0124e780d26001c93b01000101a3b88000017300018010dd8000010110dd801b7480000201c45380645201000280000180a38f760001010001760005800001018cf58000bd76000180000080000001000001
+=Map_set#5a33a1f9 ab9f33e2 1024 cb10802a32011b748000017d1b7481000280000101bb348000017d10dd7d0001011b747d00017c78a57f10dd7f585b7f43af0124e77fd26001c93b01000101a3b87f00016f00017f10dd7f00010110dd7f1b747f000201c4537f64520100027f00017fa38f780001010001780005800001018cf57f00bd78000180000080000001000001
 =QuickHasher__visit_items_for_Hasher#96568347 2091a93f 8192 9e688055c50165e501000101331480779b80779b01ec85801b748255c57f65e57fbc937f1b74831b7486a0788555c58365e583000183331485779b83779b8360e185bb3481bb347fb27a801b7486ee438555c58365e583000183331485779b83779b8360e185000080
 =Slice_all#04c582b1 5d486a3b 262144 0001801b74863e8086bb3486000074000080
 =Slice_all#b0f2ad71 5d486a3b 16384 0001801b74833e8083bb3481000080000001
@@ -331,7 +333,7 @@
 =first_index_in_long#efe429f4 64989482 64 f080801b7482bb34811b748bb1178b00028100017ebb347fbb347e1b7488b1178800027e00010100017e10dd8000007ebb34821b748a10dd8a38b97fe0408a5f7b82d5e67ef57881000001319981
 =first_index_in_long#f26f7ff3 7cfafb2c 8 f080801b748bbb348b1b749574619500028b000101bb348bbb34801b748a74618a00028000010100018010dd80000080bb34011b7401af200138b901e040015f7b01d5e601f57801000001319901
 =four_digits_to_ascii#121f4ab4 35a24ced 8192 71f8801b7485719c84000080
-=next_lead#27c4a160 08711906 128 e17b8000010110308010dd800002803bab0120c180000180e76b0199c701fc4701bb3401345001bb34013c8001000101000101cb1d010001801b7483a3b883e8658200028299c701fc4782bb348234507dbb347c3c807900017d0001827a02821b74804e7480000280137575000080
+=next_lead#27c4a160 08711906 128 e17b8000010110308010dd800002803bab0120c180000180e76b0199c701fc4701bb3401345001bb34013c8001000101000101cb1d010001801b7484a3b884e8658300028399c701fc4783bb348334507fbb347e3c807600017f0001837a02831b74804e7480000280137578000080
 =plan_table#f67f095b 57e6c10a 128 98d48000000100000178a58000018058f580253e80000080000001
 =quick_hash_native#ae6b1685 e9cf7ed1 8192 6f7880cb1080c99c7f7c997b65e57b1cd37b000080
 =u64_div_wide#9065de7e 2c9f43ee 1024 cb1080000001858a80
@@ -339,6 +341,7 @@
 =up_to_four_digits#4bbf96c5 61969e46 8192 aa5280
 @std/tasks
 =is_canceled#cc8bc2ca 4f99c18e 4096 2a3280
+=yield_now#a3502bbf 2f671a1d 512 1a7080
 @unicode/unicode
 =cell_width#91701b51 f7ab4e2a 16384 3e808000008030fd01
 =format_table#c05846e3 eee7b587 32 0001801b748c00018b1b7490d15a901b749044e790000184bb3490bb348b0001801b748c00018b1b7490cb10901b74900001901216900001010001902b1f90f0809000010110dd90000190085f901b749010dd90000290a83b8f3e809075c290000190585b0100019042b990a83b8cbb3490bb348b000080

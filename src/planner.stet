@@ -1,5 +1,4 @@
 // A machine's prizes and its player's choices, for lines that are packed into a word.
-import hint
 import ./hold_lookup { HoldLookup }
 import ./machine { Count, Machine, Percent }
 import ./moves { Circle }
@@ -64,7 +63,6 @@ pub inline fn Planner.choose_holds(self, line: Line) -> Line {
 }
 
 fn weigh_holds(player: Player, table: Paytable, line: Line) -> Line {
-  hint.no_inline()
   stops = List.filled_by(table.sieve.stop_counts.size, reel => packed.stop_at(line, reel))
   var holds = List<Int>()
   player.choose_holds(table, stops, edit holds)

@@ -1,6 +1,5 @@
 // Plays batches on the cabinet. The hopper takes and pays each game's tokens, but a motor only gets
 // its pulses, in one jump, when it's about to miss one or the run ends.
-import hint
 import ./batch { Batch, Ending }
 import ./cabinet { Cabinet }
 import ./hardware { steps_per_symbol }
@@ -42,8 +41,6 @@ pub fn Runner.play(edit self, planner: Planner, edit batch: Batch) {
 // Plays until the hopper would run empty or some reel's packed room would run out. Returns the
 // first game that it didn't play.
 fn Runner.play_uneventful(edit self, planner: Planner, batch: Batch, first: Size) -> Size {
-  hint.no_inline()  // The loop needs all the registers.
-
   end = batch.size + 1
   first_four = batch.moves.first_four[first..end]
   last_four = batch.moves.last_four[first..end]

@@ -8,7 +8,7 @@ import ./hopper { Hopper, Turnover }
 import ./machine { Feature, Machine }
 import ./payout
 import ./paytable { Paytable, Rank }
-import ./reel { Reel }
+import ./reel { Reel, has_missed }
 
 // The first reel passes at least this many symbols, and each later one passes at least a few more
 // than the one before, so that they stop from left to right.
@@ -40,7 +40,7 @@ pub type Cabinet {
   pub readonly held: List<Bool>,
   pub readonly holds_left: Int = 0,
   pub readonly nudges_left: Int = 0,
-  loss_gives_holds: Bool = false,
+  pub readonly loss_gives_holds: Bool = false,
   pub readonly spins: Int = 0,
   pub readonly void_spins: Int = 0,
   pub readonly tokens_won: Int = 0,
@@ -52,6 +52,11 @@ pub type Cabinet {
     if @held[i] { each.driver.has_passed() }
   }
   claim @nudges_left == 0 or @phase is :in_play
+  claim @holds_left == 0 or @phase is :ready
+
+  // Holds and nudges stay within the machine's limits.
+  claim @holds_left >= 0 and @held.count_of(true) + @holds_left <= @holds.most
+  claim 0 <= @nudges_left <= @nudges.most
 
   // A reel that passes its check really shows the stop that the prize is looked up by.
   claim @stops.size == @reels.size
@@ -66,7 +71,18 @@ pub type Cabinet {
   claim @hopper.paid_out == @tokens_won + @void_spins
   claim @void_spins + Int(@phase is :in_play) <= @spins
 
-spec fn all_passed(reels: [Reel]) -> Bool {
+  claim every method { @has_design_of(old self) }
+
+// Whether the two have the same prizes, limits and sizes of reel.
+pub spec fn Cabinet.has_design_of(self, other: Cabinet) -> Bool {
+  identical(@table, other.table)
+    and @holds == other.holds
+    and @nudges == other.nudges
+    and @reels.size == other.reels.size
+    and every i, each in @reels { each.driver.stop_count == other.reels[i].driver.stop_count }
+}
+
+pub spec fn all_passed(reels: [Reel]) -> Bool {
   every each in reels { each.driver.has_passed() }
 }
 
@@ -82,6 +98,18 @@ spec fn held_stay(held: [Bool], before: [Reel], after: [Reel]) -> Bool {
   }
 }
 
+spec fn keep_their_misses(before: [Reel], after: [Reel]) -> Bool {
+  after.size == before.size
+    and every i, each in after { each.motor.missed_steps >= before[i].motor.missed_steps }
+}
+
+pub spec fn fail_just_if_missed(before: [Reel], after: [Reel]) -> Bool {
+  after.size == before.size and every i, each in after {
+    each.motor.missed_steps >= before[i].motor.missed_steps
+      and each.driver.has_passed() != has_missed(each, before[i])
+  }
+}
+
 // One token went in, nothing was won, and one token came out.
 spec fn is_one_void_spin(before: Cabinet, after: Cabinet) -> Bool {
   after.hopper.taken_in == before.hopper.taken_in + 1
@@ -92,6 +120,8 @@ spec fn is_one_void_spin(before: Cabinet, after: Cabinet) -> Bool {
 // Turns the cabinet on, which homes its reels.
 pub fn Cabinet.new(machine: Machine, take reels: List<Reel>, take log: FaultLog) -> Cabinet {
   require every each in reels { each.driver.steps_left == 0 }
+  claim result.holds == machine.holds and result.nudges == machine.nudges
+  claim result.holds_left == 0 and not result.held.has(true)
 
   table = Paytable(machine)
   var stops = List.filled(reels.size, 0)
@@ -133,6 +163,7 @@ pub fn Cabinet.hold(edit self, index: Int) -> Bool {
   claim result == (@phase is :ready and old @holds_left != 0 and not (old @held)[index])
   claim @held == if result { (old @held).with_item_at(index, true) } else { old @held }
   claim identical(self, Cabinet { ..old self, held: @held, holds_left: @holds_left })
+  claim @holds_left == old @holds_left - Int(result)
 
   if @phase is not :ready or @holds_left == 0 or @held[index] { return false }
   @held[index] = true
@@ -148,6 +179,19 @@ pub fn Cabinet.spin(edit self, draw: Draw) {
   claim every i, each in @reels {
     if not @held[i] and each.driver.has_passed() { shows(each, draw.stops[i]) }
   }
+
+  // A reel fails its check just if it misses a step.
+  claim fail_just_if_missed(old @reels, @reels)
+
+  // Nudges come only if they were drawn, and the reels have landed on a loss.
+  claim @nudges_left
+    == if draw.gives_nudges and all_passed(@reels) and @prize_showing is none {
+      @nudges.most
+    } else {
+      0
+    }
+
+  claim @loss_gives_holds == draw.gives_holds
 
   @phase = :in_play
   @spins += 1
@@ -165,9 +209,9 @@ pub fn Cabinet.spin(edit self, draw: Draw) {
 fn start_reels(edit reels: [Reel], held: [Bool], stops: [Int], now: Micros) {
   require held.size == reels.size, stops.size == reels.size
   claim held_stay(held, old reels, reels)
-  claim every i, each in reels {
-    held[i] or (each.driver.state is :tracking and each.goal() == stops[i])
-  }
+  claim every i, each in reels { held[i] or (each.is_in_step() and each.goal() == stops[i]) }
+
+  claim every i, each in reels { identical(each.motor, (old reels)[i].motor) }
 
   var fewest_symbols = shortest_spin
   for index, stop in stops {
@@ -187,6 +231,8 @@ pub fn Cabinet.nudge(edit self, index: Int) -> Bool {
   claim @held == old @held and held_stay(@held, old @reels, @reels)
   claim every i, each in @reels { i == index or identical(each, (old @reels)[i]) }
   claim identical(@hopper, old @hopper)
+  claim @nudges_left == old @nudges_left - Int(result)
+  claim if result { fail_just_if_missed(old @reels, @reels) }
 
   // Unless it slips, the reel shows the next symbol, and has turned just that far.
   claim if result and @reels[index].driver.has_passed() {
@@ -213,6 +259,7 @@ pub fn Cabinet.settle(edit self) -> Outcome {
   // the hopper pays what the paytable gives for them.
   claim (result is :void) == not all_passed(old @reels)
   claim result is :void or identical(@reels, old @reels)
+  claim keep_their_misses(old @reels, @reels)
   claim match result {
     :won(rank) => @table.winner(@stops) == rank
     :lost => @table.winner(@stops) is none
@@ -224,6 +271,10 @@ pub fn Cabinet.settle(edit self) -> Outcome {
     :lost => 0
     :void => 1
   }
+
+  // Holds come only if they were drawn, and the game was lost. This game's holds are over.
+  claim @holds_left == if result is :lost and old @loss_gives_holds { @holds.most } else { 0 }
+  claim not @held.has(true)
 
   @nudges_left = 0
   @held.fill(false)
@@ -279,7 +330,7 @@ pub fn Cabinet.catch_up(edit self, index: Int, symbols: Int) {
 // that it slips in, and the rest have 0. From the game's beginning, those moves start at `start`,
 // and all the reels have stopped at `end`.
 pub fn Cabinet.play_slipping(edit self, moves: [u16], start: Int, end: Int) {
-  require @phase is :ready, not @held.has(true)
+  require @phase is :ready, @holds_left == 0, not @held.has(true)
   claim is_one_void_spin(old self, self)
 
   @phase = :in_play
@@ -330,6 +381,7 @@ fn Cabinet.void_spin(edit self) {
   require @phase is :in_play, @nudges_left == 0
   claim @void_spins == old @void_spins + 1 and @spins == old @spins
   claim @tokens_won == old @tokens_won
+  claim keep_their_misses(old @reels, @reels)
 
   slips = find_slips(@reels)
   for (index, slip) in slips {
@@ -358,8 +410,9 @@ fn find_slips(reels: [Reel]) -> List<(Int, Slip)> {
 
 // Homes the reels whose positions aren't known, and leaves the others alone.
 fn Cabinet.home_reels(edit self) {
-  require @nudges_left == 0
+  require @nudges_left == 0, @holds_left == 0
   claim @phase is not :in_play and @spins == old @spins and @void_spins == old @void_spins
+  claim keep_their_misses(old @reels, @reels)
   claim every i, each in old @reels {
     if each.driver.has_passed() { identical(@reels[i], each) }
   }

@@ -1,10 +1,11 @@
 // One game, as the simulated player plays it.
 import random
-import ./cabinet { Cabinet, Draw, Outcome }
+import ./cabinet { Cabinet, Draw, Outcome, all_passed, fail_just_if_missed }
 import ./hardware { Micros }
 import ./machine { Feature }
 import ./paytable { Rank }
 import ./player { Player }
+import ./reel { has_missed }
 
 // One of these is used for game after game, so that playing allocates nothing.
 pub data Game {
@@ -30,6 +31,20 @@ fn is_offered(feature: Feature, edit rng: random.Rng) -> Bool { rng.below(100) <
 
 // Plays the game's draw, and fills in the rest of it.
 pub fn Game.play(edit self, edit cabinet: Cabinet, player: Player) {
+  claim cabinet.has_design_of(old cabinet)
+
+  // A game is void exactly when some motor misses a step in it.
+  claim (@outcome is :void)
+    == any i, reel in cabinet.reels { has_missed(reel, (old cabinet.reels)[i]) }
+
+  // It has no more holds than were on offer, and only a loss puts any on offer for the next.
+  claim @holds.size <= old cabinet.holds_left <= cabinet.holds.most
+  claim if cabinet.holds_left > 0 { @draw.gives_holds and @outcome is :lost }
+
+  // Its nudges are within the limit, and come only after landing on a loss.
+  claim @nudges.size <= cabinet.nudges.most
+  claim if not @nudges.is_empty() { @draw.gives_nudges and @has_landed() and @landed_on is none }
+
   started_at = cabinet.now
   press_holds(edit cabinet, player, edit @holds)
   cabinet.spin(@draw)
@@ -46,6 +61,9 @@ pub fn Game.play(edit self, edit cabinet: Cabinet, player: Player) {
 }
 
 fn press_holds(edit cabinet: Cabinet, player: Player, edit holds: List<Int>) {
+  claim holds.size == old cabinet.holds_left - cabinet.holds_left
+  claim cabinet.has_design_of(old cabinet) and identical(cabinet.reels, old cabinet.reels)
+
   holds.clear()
   if cabinet.holds_left == 0 { return }
   player.choose_holds(cabinet.table, cabinet.stops, edit holds)
@@ -53,6 +71,16 @@ fn press_holds(edit cabinet: Cabinet, player: Player, edit holds: List<Int>) {
 }
 
 fn press_nudges(edit cabinet: Cabinet, player: Player, edit nudges: List<Int>) {
+  claim nudges.size == old cabinet.nudges_left - cabinet.nudges_left
+  claim nudges.is_empty() or not cabinet.reels.is_empty()
+  claim cabinet.has_design_of(old cabinet)
+    and cabinet.loss_gives_holds == old cabinet.loss_gives_holds
+  claim if all_passed(old cabinet.reels) {
+    fail_just_if_missed(old cabinet.reels, cabinet.reels)
+  } else {
+    identical(cabinet, old cabinet)
+  }
+
   nudges.clear()
   if cabinet.nudges_left == 0 { return }
   player.choose_nudges(cabinet.table, cabinet.stops, cabinet.held, edit nudges)

@@ -33,11 +33,23 @@ pub spec fn Reel.final_travel(self) -> Int {
   @motor.pulses - @motor.missed_steps + (@driver.position - @motor.position) + @driver.steps_left
 }
 
-// All that pulses can do to a reel. One at rest gets none. One that's moving keeps to its move or
-// slips, and only homing clears a slip.
+// Whether the motor is just where the driver has counted it to be, and no reading has said
+// otherwise.
+pub spec fn Reel.is_in_step(self) -> Bool {
+  @driver.state is :tracking and @motor.position == @driver.position
+}
+
+pub spec fn has_missed(after: Reel, before: Reel) -> Bool {
+  after.motor.missed_steps > before.motor.missed_steps
+}
+
+// All that pulses can do to a reel. One at rest gets none. One that's in step stays so just until
+// it misses one. One that's moving keeps to its move or slips, and only homing clears a slip.
 pub spec fn follows(after: Reel, before: Reel) -> Bool {
   if before.driver.steps_left == 0 { return identical(after, before) }
   if after.driver.stop_count != before.driver.stop_count { return false }
+  if after.motor.missed_steps < before.motor.missed_steps { return false }
+  if before.is_in_step() and after.is_in_step() == has_missed(after, before) { return false }
   if before.driver.state is :unhomed or after.driver.state is :slipped(_) { return true }
   before.driver.state is :tracking
     and after.driver.state is :tracking

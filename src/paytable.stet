@@ -2,7 +2,7 @@
 //
 // The prizes are ranked from the largest down, and each has the bit of its rank in a sieve. So the
 // first rule that a line fits is the prize that pays.
-import ./machine { Machine, Prize }
+import ./machine { Machine, Prize, Strip }
 import ./sieve { Sieve, word_bits }
 
 // A set of prizes, 64 to a word.
@@ -11,16 +11,74 @@ pub type Mask = List<u64>
 // A prize's index in `Paytable.prizes`.
 pub type Rank = Int
 
-pub type Paytable { pub readonly prizes: List<Prize>, pub readonly sieve: Sieve }
+pub type Paytable {
+  pub readonly prizes: List<Prize>,
+  pub readonly sieve: Sieve,
+  pub readonly strips: ProofOnly<List<Strip>>,
+}
+  claim @sieve.rule_count == @prizes.size and @sieve.stop_counts.size == @strips.size
+  claim every reel, strip in @strips { @sieve.stop_counts[reel] == strip.size }
+  claim every rank, prize in @prizes {
+    every better in 0..rank { @prizes[better].tokens >= prize.tokens }
+  }
+
+  // The masks say just what comparing the symbols' names does.
+  claim every reel, strip in @strips {
+    every stop in 0..strip.size {
+      every rank in 0..@sieve.word_count * word_bits {
+        @sieve.allows(rank, reel, stop)
+          == (rank < @prizes.size and accepts(@prizes[rank], reel, strip[stop]))
+      }
+    }
+  }
+
+// Whether a prize lets this reel show this symbol.
+pub spec fn accepts(prize: Prize, reel: Int, symbol: Text) -> Bool {
+  match prize.patterns.get(reel) {
+    some(:anything) => true
+    some(:one_of(symbols)) => symbols.has(symbol)
+    none => false
+  }
+}
+
+// Whether each of these stops has a symbol that the prize asks for.
+pub spec fn Paytable.shows_prize(self, rank: Int, stops: [Int]) -> Bool {
+  0 <= rank < @prizes.size and every reel, stop in stops {
+    reel < @strips.size
+      and 0 <= stop < @strips[reel].size
+      and accepts(@prizes[rank], reel, @strips[reel][stop])
+  }
+}
+
+// Whether this is the prize that pays: it's showing, and none that ranks above it is.
+pub spec fn Paytable.pays(self, rank: Int, stops: [Int]) -> Bool {
+  @shows_prize(rank, stops) and every better in 0..rank { not @shows_prize(better, stops) }
+}
+
+pub spec fn Paytable.is_loss(self, stops: [Int]) -> Bool {
+  every rank in 0..@prizes.size { not @shows_prize(rank, stops) }
+}
+
+pub proof fn masks_match_names(table: Paytable, stops: [Int]) {
+  require table.sieve.is_line(stops)
+  claim every rank in 0..table.prizes.size {
+    table.sieve.allows_line(rank, stops) == table.shows_prize(rank, stops)
+  }
+}
 
 pub fn Paytable.new(machine: Machine) -> Paytable {
+  claim result.strips == machine.strips and is_permutation(result.prizes, machine.prizes)
+
+  // Equal prizes keep the order that they have in the file.
+  claim keeps_ties(result.prizes, machine.prizes, (a, b) => a.tokens > b.tokens)
+
   // The sort is stable, so of equal prizes the first in the file pays.
   prizes = machine.prizes.sorted_by(prize => -Int(prize.tokens))
   masks = Sieve(machine.strips.map(strip => strip.size), prizes.size, (rank, reel, stop) => {
     prizes[rank].patterns[reel].fits(machine.strips[reel][stop])
   })
 
-  Paytable { prizes, sieve: masks }
+  Paytable { prizes, sieve: masks, strips: proof_only(machine.strips) }
 }
 
 pub fn Paytable.all_prizes(self) -> Mask {
@@ -35,7 +93,21 @@ pub fn Paytable.masks(self, reel: Int) -> List<Mask> {
 }
 
 // Returns the prize that pays when each reel shows its stop.
-pub fn Paytable.winner(self, stops: [Int]) -> Rank? { @sieve.first_fit(reel => stops[reel]) }
+pub fn Paytable.winner(self, stops: [Int]) -> Rank? {
+  claim if @sieve.is_line(stops) {
+    if result is some(rank) { @pays(rank, stops) } else { @is_loss(stops) }
+  }
+
+  // No prize that's showing is larger than the one that's paid.
+  claim every rank, prize in @prizes {
+    if @sieve.is_line(stops) and @shows_prize(rank, stops) {
+      result is some(paid) and @prizes[paid].tokens >= prize.tokens
+    }
+  }
+
+  proof if @sieve.is_line(stops) { masks_match_names(self, stops) }
+  @sieve.first_fit(reel => stops[reel])
+}
 
 pub fn Paytable.fits(self, rank: Rank, reel: Int, stop: Int) -> Bool {
   @sieve.fits(rank, reel, stop)

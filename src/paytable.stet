@@ -3,7 +3,7 @@
 // The prizes are ranked from the largest down, and each has the bit of its rank in a sieve. So the
 // first rule that a line fits is the prize that pays.
 import ./machine { Machine, Prize, Strip }
-import ./sieve { Sieve, word_bits }
+import ./sieve { Sieve, has_rule, word_bits }
 
 // A set of prizes, 64 to a word.
 pub type Mask = List<u64>
@@ -82,6 +82,9 @@ pub fn Paytable.new(machine: Machine) -> Paytable {
 }
 
 pub fn Paytable.all_prizes(self) -> Mask {
+  claim result.size == @sieve.word_count
+  claim every rank in 0..result.size * word_bits { has_rule(result, rank) == (rank < @prizes.size) }
+
   var mask = List.filled(@sieve.word_count, u64.max_value())
   if not @prizes.is_empty() { drop_below(edit mask, @prizes.size - 1) }
   mask
@@ -89,6 +92,9 @@ pub fn Paytable.all_prizes(self) -> Mask {
 
 // Returns the prizes that each stop of a reel fits.
 pub fn Paytable.masks(self, reel: Int) -> List<Mask> {
+  claim result.size == @sieve.stop_counts.get(reel)
+  claim every stop, mask in result { mask == @sieve.mask_at(reel, stop) }
+
   List.filled_by(@sieve.stop_counts[reel], stop => copy @sieve.mask(reel, stop))
 }
 
@@ -113,16 +119,47 @@ pub fn Paytable.fits(self, rank: Rank, reel: Int, stop: Int) -> Bool {
   @sieve.fits(rank, reel, stop)
 }
 
-pub fn intersection(a: Mask, b: Mask) -> Mask { List.filled_by(a.size, i => a[i] & b[i]) }
+pub fn intersection(a: Mask, b: Mask) -> Mask {
+  claim result == both(a, b)
+
+  List.filled_by(a.size, i => a[i] & b[i])
+}
+
+// The prizes that are in both masks.
+pub spec fn both(a: [u64], b: [u64]) -> [u64] {
+  opaque
+
+  claim result.size == a.size
+  claim every rank in 0..a.size * word_bits {
+    has_rule(result, rank) == (has_rule(a, rank) and has_rule(b, rank))
+  }
+
+  range_list(0, a.size).map(index => a[index] & (b.get(index) else 0))
+}
+
+pub spec fn is_best_in(mask: [u64], rank: Int) -> Bool {
+  has_rule(mask, rank) and every better in 0..rank { not has_rule(mask, better) }
+}
 
 // Removes the prizes that rank below this one.
 pub fn drop_below(edit mask: Mask, rank: Rank) {
+  claim mask.size == (old mask).size
+  claim every each in 0..mask.size * word_bits {
+    has_rule(mask, each) == (each <= rank and has_rule(old mask, each))
+  }
+
   mask[rank / word_bits] &= u64.max_value() >> (word_bits - 1 - rank % word_bits)
   mask[rank / word_bits + 1..].fill(0)
 }
 
 // Returns the largest prize in a mask.
 pub fn best_in(mask: Mask) -> Rank? {
+  claim if result is some(rank) {
+    is_best_in(mask, rank)
+  } else {
+    every rank in 0..mask.size * word_bits { not has_rule(mask, rank) }
+  }
+
   index = try mask.find_where(word => word != 0)
   sieve.lowest_rule(index, mask[index])
 }

@@ -28,6 +28,19 @@ pub spec fn Sieve.allows(self, rule: Int, reel: Int, stop: Int) -> Bool {
     and has_bit(word, rule % word_bits)
 }
 
+// What `mask` returns, for any reel and stop.
+pub spec fn Sieve.mask_at(self, reel: Int, stop: Int) -> [u64] {
+  opaque
+
+  claim result.size == @word_count
+  claim every rule in 0..@word_count * word_bits {
+    has_rule(result, rule) == @allows(rule, reel, stop)
+  }
+
+  words = @masks.get(reel) else []
+  range_list(0, @word_count).map(index => words.get(stop * @word_count + index) else 0)
+}
+
 // Whether there's a stop for each reel, and it's on that reel.
 pub spec fn Sieve.is_line(self, stops: [Int]) -> Bool {
   stops.size == @stop_counts.size and every reel, stop in stops { 0 <= stop < @stop_counts[reel] }
@@ -106,10 +119,7 @@ pub fn Sieve.looking_ahead(self, stops: Int) -> Sieve {
 }
 
 pub fn Sieve.mask(self, reel: Int, stop: Int) -> [u64] {
-  claim result.size == @word_count
-  claim every rule in 0..@word_count * word_bits {
-    has_rule(result, rule) == @allows(rule, reel, stop)
-  }
+  claim result == @mask_at(reel, stop)
 
   @masks[reel][stop * @word_count..(stop + 1) * @word_count]
 }

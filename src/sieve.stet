@@ -50,6 +50,13 @@ pub spec fn Sieve.allows_line(self, rule: Int, stops: [Int]) -> Bool {
   every reel, stop in stops { @allows(rule, reel, stop) }
 }
 
+// Whether this is the first rule that the stops fit, or is the number of rules if they fit none.
+pub spec fn Sieve.is_first_fit(self, rule: Int, stops: [Int]) -> Bool {
+  0 <= rule <= @rule_count
+    and (rule == @rule_count or @allows_line(rule, stops))
+    and every earlier in 0..rule { not @allows_line(earlier, stops) }
+}
+
 // `fits` is given a rule, a reel and a stop.
 pub fn Sieve.new(stop_counts: [Int], rule_count: Size, fits: fn(Int, Int, Int) -> Bool) -> Sieve {
   claim result.stop_counts == stop_counts and result.rule_count == rule_count

@@ -1,5 +1,5 @@
 // The player's listed holds, laid out so that a vector tests 512 of them at once.
-import ./packed { Line, stop_at }
+import ./packed { Line, stop_at, holds_at_most }
 import ./sieve { Sieve }
 
 const row_words = 8
@@ -8,11 +8,14 @@ type Row = [u64; row_words]
 
 pub type HoldLookup {
   reel_count: packed.ReelCount,
-  groups: List<List<Row>>,  // each by `packed.slot`
-  held: List<Line>,         // by rule
+  groups: List<List<Row>>,        // each by `packed.slot`
+  pub readonly held: List<Line>,  // by rule
 }
 
 pub fn HoldLookup.new(rules: Sieve, holds: [List<Int>]) -> HoldLookup {
+  claim result.held.size == holds.size
+  claim every rule, mask in result.held { holds_at_most(mask, holds[rule].size) }
+
   groups = List.filled_by(rules.word_count.ceil_div(row_words), group => {
     var rows = List.filled(packed.slot_count(rules.stop_counts), [u64(0); row_words])
     for reel, stop_count in rules.stop_counts {
@@ -34,6 +37,8 @@ pub fn HoldLookup.new(rules: Sieve, holds: [List<Int>]) -> HoldLookup {
 
 // Returns 0xff for each reel that the player holds.
 pub inline fn HoldLookup.choose(self, line: Line) -> Line {
+  claim result == 0 or @held.has(result)
+
   for group, rows in @groups {
     var fitting = [u64.max_value(); row_words]
     for reel in 0..@reel_count {

@@ -29,11 +29,6 @@ pub spec fn byte_sum(line: Line, reel_count: Int) -> Int {
   if reel_count <= 0 { 0 } else { byte_sum(line, reel_count - 1) + byte(line, reel_count - 1) }
 }
 
-// Whether each reel has all of its bits or none.
-pub spec fn is_mask(line: Line) -> Bool {
-  every reel in 0..max_reels { byte(line, reel) == 0 or byte(line, reel) == 0xff }
-}
-
 pub inline fn byte_at(line: Line, reel: ReelIndex) -> u64 {
   claim result == byte(line, reel)
 
@@ -104,8 +99,22 @@ pub fn line_of(stops: [Int]) -> Line {
 
 // Returns the line that has 0xff for these reels.
 pub fn mask_of(reels: [Int]) -> Line {
+  claim holds_at_most(result, reels.size)
+
   var mask: Line = 0
-  for reel in reels { mask |= only(reel, 0xff) }
+  for done, reel in reels {
+    invariant holds_at_most(mask, done)
+
+    spec before = mask
+    mask = with_stop(mask, reel, 0xff)
+    proof count_differs_at(
+      range_list(0, max_reels),
+      reel,
+      each => is_held(mask, each),
+      each => is_held(before, each),
+    )
+  }
+
   mask
 }
 
@@ -144,6 +153,16 @@ pub const max_nudges = 0x7f
 const hold_bits: Presses = 0x8080_8080_8080_8080
 
 pub spec fn is_held(presses: Presses, reel: Int) -> Bool { byte(presses, reel) > max_nudges }
+
+pub spec fn hold_count(presses: Presses) -> Int {
+  range_list(0, max_reels).count(reel => is_held(presses, reel))
+}
+
+// Whether a mask has 0xff for no more than this many reels, and 0 for the rest.
+pub spec fn holds_at_most(mask: Line, most: Int) -> Bool {
+  hold_count(mask) <= most
+    and every reel in 0..max_reels { byte(mask, reel) == 0 or byte(mask, reel) == 0xff }
+}
 
 pub inline fn holds_in(presses: Presses) -> Presses {
   claim every reel in 0..max_reels {

@@ -1,6 +1,7 @@
 // A simulated player, who chooses holds and nudges. It's sensible, but not the best possible.
 //
 // It does its thinking before the first game, so that a choice takes only a few lookups.
+import ./machine { Count }
 import ./paytable { Paytable, Rank }
 import ./sieve { Sieve }
 
@@ -19,7 +20,7 @@ type Aim {
 type Hold { rank: Rank, reels: List<Int>, passed_over: List<Int>, gain: F64 }
 
 pub type Player {
-  most_holds: Int,
+  pub readonly most_holds: Count,
   most_nudges: Int,
   aims: List<Aim>,  // by rank
 
@@ -30,13 +31,16 @@ pub type Player {
   // The prizes that a reel could fit if it got all the nudges.
   in_reach: Sieve,
 }
+  claim every reels in @listed_holds { reels.size <= @most_holds }
 
 pub fn Player.new(
   table: Paytable,
-  most_holds: Int,
+  most_holds: Count,
   most_nudges: Int,
   most_listed: Int = default_most_listed,
 ) -> Player {
+  claim result.most_holds == most_holds
+
   aims = List.filled_by(table.prizes.size, rank => Aim(table, rank))
   holds = list_holds(aims, most_holds, most_listed)
   Player {
@@ -82,7 +86,11 @@ fn Aim.gain(self, holds: [Int]) -> F64 {
 }
 
 // Lists the holds that gain anything, best first. Returns none if there are too many ways to hold.
-fn list_holds(aims: [Aim], most: Int, most_listed: Int) -> List<Hold>? {
+fn list_holds(aims: [Aim], most: Count, most_listed: Int) -> List<Hold>? {
+  claim if result is some(holds) {
+    every hold in holds { hold.reels.size <= most }
+  }
+
   var listed = List<Hold>()
   for rank, aim in aims {
     var holds: List<Hold> = [Hold { rank, reels: [], passed_over: [], gain: 0.0 }]
@@ -119,6 +127,8 @@ fn hold_sieve(table: Paytable, holds: [Hold]) -> Sieve {
 
 // Lists the reels to hold. It aims at the one prize whose expected value holds would raise most.
 pub fn Player.choose_holds(self, table: Paytable, stops: [Int], edit best: List<Int>) {
+  claim best.size <= @most_holds
+
   best.clear()
   if @hold_sieve is some(listed) {
     if listed.first_fit(reel => stops[reel]) is some(index) { best.extend(@listed_holds[index]) }

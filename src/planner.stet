@@ -25,7 +25,7 @@ pub type Planner {
   pub readonly nudges: NudgeLookup,
   holds: Holds,
 }
-  claim @stop_counts == @rules.sieve.stop_counts
+  claim @stop_counts == @rules.sieve.stop_counts and moves.stop_counts_of(@circles) == @stop_counts
   claim @prizes.sieve == @rules.sieve and @nudges.sieve == @rules.sieve
   claim @nudges.most <= @rules.most_nudges
   claim every count in @stop_counts {

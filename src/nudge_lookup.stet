@@ -129,19 +129,22 @@ fn nudges_needed(table: Paytable, rank: Size, reel: Size) -> List<u16> {
   needed
 }
 
+// Whether the nudges are within the limit, turn no reel all the way round, and spare the held ones.
+pub spec fn NudgeLookup.may_give(self, counts: Line, held: Line) -> Bool {
+  byte_sum(counts, max_reels) <= @most and every reel in 0..max_reels {
+    count = byte(counts, reel)
+    count == 0
+      or (reel < @sieve.stop_counts.size
+        and count < @sieve.stop_counts[reel]
+        and count <= @most
+        and byte(held, reel) != 0xff)
+  }
+}
+
 // Finds the largest prize that's within reach of a losing line.
 pub inline fn NudgeLookup.choose(self, line: Line, held: Line) -> Nudges? {
   spec is_line = @sieve.is_line(unpacked(line, @sieve.stop_counts.size))
-  claim if is_line and result is some(chosen) {
-    byte_sum(chosen.counts, max_reels) <= @most and every reel in 0..max_reels {
-      count = byte(chosen.counts, reel)
-      count == 0
-        or (reel < @sieve.stop_counts.size
-          and count < @sieve.stop_counts[reel]
-          and count <= @most
-          and byte(held, reel) != 0xff)
-    }
-  }
+  claim if is_line and result is some(chosen) { @may_give(chosen.counts, held) }
 
   claim if is_line and result is some(chosen) {
     @sieve.is_first_fit(chosen.rank, nudged(@sieve, line, chosen.counts))

@@ -1,12 +1,13 @@
 // Plays batches on the cabinet. The hopper takes and pays each game's tokens, but a motor only gets
 // its pulses, in one jump, when it's about to miss one or the run ends.
-import ./batch { Batch, Ending }
+import ./batch { Batch }
 import ./cabinet { Cabinet }
 import ./hardware { steps_per_symbol }
 import ./moves { Symbols, nudge_time }
 import ./packed { Line, ReelIndex, max_reels }
 import ./planner { Planner }
 import ./room { Room }
+import ./rules { Ending }
 import ./score { Score }
 
 pub type Runner { cabinet: Cabinet, score: Score, ending: Ending, room: Room }

@@ -8,7 +8,7 @@ import ./hopper { Hopper, Turnover }
 import ./machine { Feature, Machine }
 import ./payout
 import ./paytable { Paytable, Rank }
-import ./reel { Reel, has_missed }
+import ./reel { Reel, has_missed, has_turned }
 
 // The first reel passes at least this many symbols, and each later one passes at least a few more
 // than the one before, so that they stop from left to right.
@@ -110,8 +110,24 @@ pub spec fn fail_just_if_missed(before: [Reel], after: [Reel]) -> Bool {
   }
 }
 
+// Some games took their tokens and their time, and paid these prizes. None was void.
+pub spec fn has_only_paid(
+  before: Cabinet,
+  after: Cabinet,
+  games: Int,
+  tokens: Int,
+  duration: Int,
+) -> Bool {
+  after.phase is :ready
+    and identical(after.reels, before.reels)
+    and after.spins == before.spins + games
+    and after.void_spins == before.void_spins
+    and after.hopper.paid_out == before.hopper.paid_out + tokens
+    and after.now >= before.now + duration + tokens * payout.pulse_gap
+}
+
 // One token went in, nothing was won, and one token came out.
-spec fn is_one_void_spin(before: Cabinet, after: Cabinet) -> Bool {
+pub spec fn is_one_void_spin(before: Cabinet, after: Cabinet) -> Bool {
   after.hopper.taken_in == before.hopper.taken_in + 1
     and after.tokens_won == before.tokens_won
     and after.hopper.paid_out == before.hopper.paid_out + 1
@@ -299,6 +315,7 @@ pub fn Cabinet.settle(edit self) -> Outcome {
 // reels take this long. Their moves are left for `catch_up`, and any holds for the plan.
 pub inline fn Cabinet.play_planned(edit self, turnover: Turnover, duration: Int) {
   require @phase is :ready
+  claim has_only_paid(old self, self, turnover.taken_in, turnover.paid_out, duration)
 
   @holds_left = 0
   @spins += turnover.taken_in
@@ -310,6 +327,7 @@ pub inline fn Cabinet.play_planned(edit self, turnover: Turnover, duration: Int)
 // Plays one such game, whose prize may need the hopper to be refilled.
 pub fn Cabinet.play_planned_win(edit self, tokens: Int, duration: Int) {
   require @phase is :ready
+  claim has_only_paid(old self, self, 1, tokens, duration)
 
   @spins += 1
   @hopper.take_token()
@@ -321,6 +339,9 @@ pub fn Cabinet.play_planned_win(edit self, tokens: Int, duration: Int) {
 // Turns a reel by the symbols of all its planned moves since it last had a pulse.
 pub fn Cabinet.catch_up(edit self, index: Int, symbols: Int) {
   require @phase is not :in_play
+  claim has_turned(@reels[index], (old @reels)[index], symbols)
+  claim every i, each in @reels { i == index or identical(each, (old @reels)[i]) }
+  claim identical(self, Cabinet { ..old self, reels: @reels, stops: @stops })
 
   @reels[index].catch_up(@now, symbols)
   @stops[index] = @reels[index].driver.stop()
@@ -330,8 +351,18 @@ pub fn Cabinet.catch_up(edit self, index: Int, symbols: Int) {
 // that it slips in, and the rest have 0. From the game's beginning, those moves start at `start`,
 // and all the reels have stopped at `end`.
 pub fn Cabinet.play_slipping(edit self, moves: [u16], start: Int, end: Int) {
-  require @phase is :ready, @holds_left == 0, not @held.has(true)
+  require @phase is :ready, @holds_left == 0, not @held.has(true), moves.size >= @reels.size
   claim is_one_void_spin(old self, self)
+  claim @phase is not :in_play
+  claim every i, each in @reels {
+    before = (old @reels)[i]
+    @stops[i] == each.driver.stop()
+      and if moves[i] == 0 {
+        identical(each, before)
+      } else {
+        moves[i] <= before.sure_symbols() or has_missed(each, before)
+      }
+  }
 
   @phase = :in_play
   @spins += 1
@@ -360,6 +391,14 @@ pub inline fn Cabinet.play_lone_slip(
 ) -> Bool {
   require @phase is :ready
   claim if result { is_one_void_spin(old self, self) } else { identical(self, old self) }
+  claim if result {
+    has_missed(@reels[index], (old @reels)[index])
+      and symbols > (old @reels)[index].sure_symbols()
+      and @reels[index].driver.stop() == 0
+  }
+
+  claim @phase is :ready
+    and every i, each in @reels { i == index or identical(each, (old @reels)[i]) }
 
   if not @log.is_full() or not @reels[index].motor.will_miss_once(symbols * steps_per_symbol) {
     return false
@@ -380,8 +419,8 @@ pub inline fn Cabinet.play_lone_slip(
 fn Cabinet.void_spin(edit self) {
   require @phase is :in_play, @nudges_left == 0
   claim @void_spins == old @void_spins + 1 and @spins == old @spins
-  claim @tokens_won == old @tokens_won
-  claim keep_their_misses(old @reels, @reels)
+  claim @tokens_won == old @tokens_won and @phase is not :in_play
+  claim keep_their_misses(old @reels, @reels) and @has_homed_only_failures(old @reels)
 
   slips = find_slips(@reels)
   for (index, slip) in slips {
@@ -408,14 +447,19 @@ fn find_slips(reels: [Reel]) -> List<(Int, Slip)> {
   slips.sorted_by(((_, slip)) => slip.at)
 }
 
+spec fn Cabinet.has_homed_only_failures(self, before: [Reel]) -> Bool {
+  before.size == @reels.size and every i, each in @reels {
+    @stops[i] == each.driver.stop()
+      and (identical(each, before[i]) or not before[i].driver.has_passed())
+  }
+}
+
 // Homes the reels whose positions aren't known, and leaves the others alone.
 fn Cabinet.home_reels(edit self) {
   require @nudges_left == 0, @holds_left == 0
   claim @phase is not :in_play and @spins == old @spins and @void_spins == old @void_spins
   claim keep_their_misses(old @reels, @reels)
-  claim every i, each in old @reels {
-    if each.driver.has_passed() { identical(@reels[i], each) }
-  }
+  claim @has_homed_only_failures(old @reels)
 
   @phase = :out_of_service
   for edit each in @reels {

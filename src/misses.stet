@@ -1,14 +1,16 @@
 // Chooses the pulses that a motor fails to follow. Pulses are numbered from 1.
 import random
-import ./machine { Positive }
+import ./machine { Count, Positive }
 
 pub type Misses = no_misses | at_random(Wear) | at_pulses(List<Int>)
 
 // Returns the next pulse to miss. It's drawn ahead, so that other pulses need no random number.
 pub inline fn Misses.next_after(edit self, pulse: Int) -> Int? {
+  claim if result is some(next) { next > pulse }
+
   match edit self {
     :no_misses => none
-    :at_random(wear) => (pulse + 1).checked_add(try wear.take_run().to_int())
+    :at_random(wear) => (pulse + 1).checked_add(Count(try wear.take_run().to_int()))
     :at_pulses(pulses) => first_after(pulses, pulse)
   }
 }

@@ -13,10 +13,13 @@ const max_acceleration = 1000
 // The time between two steps. A slower motor than `starting_gap` is as good as at rest.
 type Gap = Int where shortest_gap <= it <= starting_gap
 
+// The count never gets to the largest Int, so that stands for a miss that never comes.
+pub type Pulses = Int where 0 <= it < Int.max_value()
+
 pub type Motor {
   pub readonly steps_per_turn: Int,
   pub readonly position: Int,  // steps past the index
-  pub readonly pulses: Int = 0,
+  pub readonly pulses: Pulses = 0,
   pub readonly missed_steps: Int = 0,
   pub readonly last_pulse: Micros = 0,
   last_gap: Gap = starting_gap,
@@ -24,6 +27,7 @@ pub type Motor {
   next_miss: Int?,
 }
   claim 0 <= @position < @steps_per_turn
+  claim if @next_miss is some(pulse) { pulse > @pulses }
 
 pub fn Motor.new(stop_count: Size, position: Int, take misses: Misses) -> Motor {
   require 0 <= position < stop_count * steps_per_symbol
@@ -48,6 +52,9 @@ pub inline fn Motor.pulse(edit self, now: Micros) {
   } else {
     @position == old @position and @missed_steps == old @missed_steps + 1
   }
+
+  // The pulse that comes after all the sure ones is missed.
+  claim if @missed_steps == old @missed_steps { @sure_pulses() == (old self).sure_pulses() - 1 }
 
   gap = min(now - @last_pulse, starting_gap)
   is_stalled = gap < @last_gap and not can_speed_up(@last_gap, gap)
@@ -79,6 +86,9 @@ fn can_follow_ramp() -> Bool {
 
 // Returns how many more pulses along the ramp are sure to turn the reel.
 pub fn Motor.sure_pulses(self) -> Int {
+  claim result >= 0
+  claim @pulses + result + 1 == (@next_miss else Int.max_value())
+
   if follows_ramp { (@next_miss else Int.max_value()) - 1 - @pulses } else { 0 }
 }
 
@@ -87,6 +97,7 @@ pub inline fn Motor.follow(edit self, train: PulseTrain) {
   require 1 <= train.count <= @sure_pulses()
   claim @pulses == old @pulses + train.count and @missed_steps == old @missed_steps
   claim @position == (old @position + train.count) % @steps_per_turn
+  claim @sure_pulses() == (old self).sure_pulses() - train.count
 
   @last_gap = min(train.last_gap, starting_gap)
   @last_pulse = train.last_pulse
@@ -107,6 +118,7 @@ pub inline fn Motor.follow_all_but_one(edit self, count: Int) {
 
   @next_miss = @misses.next_after(@next_miss else panic("no miss was due"))
   @pulses += count
+  if @next_miss is some(pulse) and pulse <= @pulses { panic("a second miss was jumped over") }
   @missed_steps += 1
   @position = (@position + count - 1) % @steps_per_turn
 }

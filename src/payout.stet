@@ -12,9 +12,12 @@ pub fn pay(edit hopper: Hopper, tokens: Int, edit now: Micros, edit log: FaultLo
   require tokens >= 0
   claim hopper.paid_out == old hopper.paid_out + tokens
   claim hopper.taken_in == old hopper.taken_in
+  claim now >= old now + tokens * pulse_gap
 
   var tokens_owed = tokens
   while tokens_owed > hopper.level {
+    invariant now >= old now + (tokens - tokens_owed) * pulse_gap
+
     tokens_owed -= hopper.level
     pay_from_bowl(edit hopper, hopper.level, edit now)
     now += pulse_gap

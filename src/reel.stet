@@ -39,6 +39,9 @@ pub spec fn Reel.is_in_step(self) -> Bool {
   @driver.state is :tracking and @motor.position == @driver.position
 }
 
+// The sure pulses that will be left after the move. It's negative if the move will miss a step.
+pub spec fn Reel.spare_pulses(self) -> Int { @motor.sure_pulses() - @driver.steps_left }
+
 pub spec fn has_missed(after: Reel, before: Reel) -> Bool {
   after.motor.missed_steps > before.motor.missed_steps
 }
@@ -50,6 +53,12 @@ pub spec fn follows(after: Reel, before: Reel) -> Bool {
   if after.driver.stop_count != before.driver.stop_count { return false }
   if after.motor.missed_steps < before.motor.missed_steps { return false }
   if before.is_in_step() and after.is_in_step() == has_missed(after, before) { return false }
+  if not has_missed(after, before)
+      and after.spare_pulses() != before.spare_pulses()
+      and before.is_in_step() {
+    return false
+  }
+
   if before.driver.state is :unhomed or after.driver.state is :slipped(_) { return true }
   before.driver.state is :tracking
     and after.driver.state is :tracking
@@ -87,9 +96,20 @@ inline fn Reel.uneventful_pulses(self) -> Int {
 // Returns how many more symbols the reel is sure to turn without missing a step.
 pub fn Reel.sure_symbols(self) -> Int { @motor.sure_pulses() / steps_per_symbol }
 
+// Whether a reel has turned by just these symbols, with no step missed, and has passed its check.
+pub spec fn has_turned(after: Reel, before: Reel, symbols: Int) -> Bool {
+  after.driver.has_passed()
+    and after.driver.stop_count == before.driver.stop_count
+    and after.driver.stop() == (before.driver.stop() + symbols) % before.driver.stop_count
+    and after.motor.pulses == before.motor.pulses + symbols * steps_per_symbol
+    and after.motor.sure_pulses() == before.motor.sure_pulses() - symbols * steps_per_symbol
+    and after.motor.missed_steps == before.motor.missed_steps
+}
+
 // Makes any number of whole moves at once, which add up to these symbols and are over by now.
 pub inline fn Reel.catch_up(edit self, now: Micros, symbols: Int) {
   require @driver.has_passed(), 0 <= symbols <= @sure_symbols()
+  claim has_turned(self, old self, symbols)
 
   if symbols > 0 { @motor.follow(@driver.send_moves(now, symbols)) }
 }
@@ -97,6 +117,11 @@ pub inline fn Reel.catch_up(edit self, now: Micros, symbols: Int) {
 // Catches up with some moves to this stop, in the last of which one step is missed. Then it's
 // homed.
 pub inline fn Reel.slip_and_home(edit self, edit now: Micros, symbols: Int, stop: Int) {
+  claim @driver.has_passed()
+    and @driver.stop() == 0
+    and @driver.stop_count == old @driver.stop_count
+  claim @motor.missed_steps == old @motor.missed_steps + 1
+
   @motor.follow_all_but_one(symbols * steps_per_symbol)
   intended = if stop == 0 { @motor.steps_per_turn } else { stop * steps_per_symbol }
   if @motor.sensors().at_symbol or @motor.position != intended - 1 {

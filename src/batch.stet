@@ -79,8 +79,8 @@ pub fn Batch.new(planner: Planner, capacity: Size) -> Batch {
 // Plans this many of the games that were drawn. The first is planned from a guess, until `follow`
 // says how the one before it ended.
 pub fn Batch.plan(edit self, planner: Planner, size: Size) {
-  require size < @draws.stops.size
-  proved require @draws.are_for(planner.rules, size)
+  require size <= @draws.count < @draws.stops.size
+  proved require @draws.are_for(planner.rules, @draws.count)
   claim @size == size and @is_planned(planner.rules, 1) and identical(@draws, old @draws)
 
   @size = size
@@ -359,11 +359,16 @@ pub simd fn Batch.follow(edit self, planner: Planner, game: Size, ending: Ending
   }
 }
 
+// A void game earns no holds, either.
+pub spec fn Batch.has_voided(self, before: Batch, game: Int) -> Bool {
+  @is_replanned(before, game) and not @end_of(game).offers_holds
+}
+
 // A slip has voided this game, which ended on this line with some of its nudges not made.
 pub fn Batch.void(edit self, planner: Planner, game: Size, line: Line, nudges_left: Line) {
   proved require @is_planned(planner.rules, game + 1), planner.rules.is_line(line)
-  claim @is_planned(planner.rules, game + 1) and @is_replanned(old self, game)
-  claim @end_of(game) == Ending { line, offers_holds: false }
+  claim @is_planned(planner.rules, game + 1) and @has_voided(old self, game)
+  claim @play(game).line == line
 
   @prefetch_after(game)
   has_landed = nudges_left != @nudges(game)

@@ -136,6 +136,10 @@ pub spec fn is_one_void_spin(before: Cabinet, after: Cabinet) -> Bool {
 // Turns the cabinet on, which homes its reels.
 pub fn Cabinet.new(machine: Machine, take reels: List<Reel>, take log: FaultLog) -> Cabinet {
   require every each in reels { each.driver.steps_left == 0 }
+  claim result.table.strips == machine.strips
+    and is_permutation(result.table.prizes, machine.prizes)
+  claim result.reels.size == reels.size
+  claim every i, each in result.reels { each.driver.stop_count == reels[i].driver.stop_count }
   claim result.holds == machine.holds and result.nudges == machine.nudges
   claim result.holds_left == 0 and not result.held.has(true)
 

@@ -5,6 +5,7 @@ import ./batch { Batch }
 import ./draws
 import ./generators { Generators, Leap, lanes }
 import ./planner { Planner }
+import ./rules { Rules }
 import ./runner { Runner }
 
 // What a core needs to plan a batch.
@@ -29,42 +30,49 @@ fn Shelf.get(edit self) -> Batch? { @batches.pop() }
 
 locked port Spares = Shelf { put, get }
 
-fn plan(planner: Planner, batch_size: Size, job: Job) -> Batch {
+// Proofs don't follow a value from one core to another, so its type has to say what's true of it.
+type Planned { rules: Frozen<Rules>, batch: Batch }
+  claim @batch.is_planned(@rules, 1)
+
+fn plan(planner: Planner, batch_size: Size, job: Job) -> Planned {
   var batch = Spares.get() else Batch(planner, batch_size)
   batch.draws.draw_side_by_side(planner, job.source)
   batch.plan(planner, job.size)
-  batch
+  Planned { rules: planner.rules, batch }
 }
 
 // The generator is as the games so far have left it.
 type Progress { runner: Runner, rng: Rng }
+  claim @runner.is_between_batches()
 
 // This ends the run early.
 type Jam { runner: Runner }
+  claim @runner.is_between_batches()
 
-fn Progress.play(edit self, planner: Planner, take batch: Batch) {
+fn Progress.play(edit self, take planned: Planned) {
+  require planned.rules == @runner.planner.rules
+
+  var batch = take planned.batch
+
   // A number is drawn again once in 10^17 or so, which puts all the leaps after it out.
   if batch.draws.before.stand_in() != @rng.stand_in() {
-    batch.draws.draw_one_by_one(planner, @rng)
-    batch.plan(planner, batch.size)
+    batch.draws.draw_one_by_one(@runner.planner, @rng)
+    batch.plan(@runner.planner, batch.size)
   }
 
   @rng = batch.draws.after
-  @runner.play(planner, edit batch)
+  @runner.play(edit batch)
   Spares.put(batch)
   if @runner.is_jammed() { fail Jam { runner: @runner } }
 }
 
 // Plays the spins, or as many as there are before a reel jams.
-pub fn play(
-  take runner: Runner,
-  planner: Planner,
-  spins: Int,
-  batch_size: Size,
-  rng: Rng,
-) -> Runner {
+pub fn play(take runner: Runner, spins: Int, batch_size: Size, rng: Rng) -> Runner {
   require batch_size > 0, batch_size % lanes == 0, not runner.is_jammed()
+  proved require runner.is_between_batches()
+  claim result.is_between_batches()
 
+  planner = copy runner.planner
   source = Generators(rng, draws.leap_over(planner, batch_size / lanes))
   with Spares = Shelf {} {
     (progress, _) = cores.fold_stream(
@@ -73,7 +81,7 @@ pub fn play(
       :in_order,
       Progress { runner, rng },
       (take job) => plan(planner, batch_size, job),
-      (edit progress, take batch) => progress.play(planner, batch),
+      (edit progress, take planned) => progress.play(planned),
     ) catch jam {
       return jam.runner
     }

@@ -118,6 +118,18 @@ pub fn mask_of(reels: [Int]) -> Line {
   mask
 }
 
+// Takes 1 from the first byte that isn't 0, and returns its reel.
+pub inline fn take_first(edit counts: Line) -> ReelIndex {
+  require counts != 0
+  claim every reel in 0..max_reels {
+    byte(counts, reel) == byte(old counts, reel) - Int(reel == result)
+  }
+
+  reel = counts.trailing_zeros() / 8
+  counts -= only(reel, 1)
+  reel
+}
+
 // Adds up a line's bytes.
 pub inline fn total(line: Line) -> Int {
   claim result == byte_sum(line, max_reels) by { unfold byte_sum(line, max_reels) 9 }

@@ -59,6 +59,11 @@ pub spec fn Paytable.is_loss(self, stops: [Int]) -> Bool {
   every rank in 0..@prizes.size { not @shows_prize(rank, stops) }
 }
 
+// The tokens for a rank, or 0 for the one after the last prize, which stands for a loss.
+pub spec fn Paytable.tokens_for(self, rank: Int) -> Int {
+  if @prizes.get(rank) is some(prize) { prize.tokens } else { 0 }
+}
+
 pub proof fn masks_match_names(table: Paytable, stops: [Int]) {
   require table.sieve.is_line(stops)
   claim every rank in 0..table.prizes.size {

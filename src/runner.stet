@@ -1,38 +1,87 @@
 // Plays batches on the cabinet. The hopper takes and pays each game's tokens, but a motor only gets
 // its pulses, in one jump, when it's about to miss one or the run ends.
+part runner_rules, proofs/runner
+
 import ./batch { Batch }
-import ./cabinet { Cabinet }
+import ./cabinet { Cabinet, has_only_paid, is_one_void_spin }
 import ./hardware { steps_per_symbol }
 import ./moves { Symbols, nudge_time }
-import ./packed { Line, ReelIndex, max_reels }
+import ./packed { Line, ReelIndex, byte, is_held, max_reels, unpacked }
 import ./planner { Planner }
+import ./reel { has_missed }
 import ./room { Room }
 import ./rules { Ending }
 import ./score { Score }
+import ./shaft { Shaft }
 
-pub type Runner { cabinet: Cabinet, score: Score, ending: Ending, room: Room }
+pub type Runner {
+  pub readonly planner: Frozen<Planner>,
+  pub readonly cabinet: Cabinet,
+  score: Score,
+  ending: Ending,
+  room: Room,
+}
 
-pub fn Runner.new(take cabinet: Cabinet, take score: Score) -> Runner {
+pub fn Runner.new(take planner: Planner, take cabinet: Cabinet, take score: Score) -> Runner {
+  require cabinet.phase is :ready
+  proved require is_planner_for(planner, cabinet)
+  claim result.is_between_batches() and identical(result.cabinet, cabinet)
+  claim result.ending.offers_holds == (cabinet.holds_left > 0)
+
   var sure = Room()
-  for index, reel in cabinet.reels { sure.set(index, reel.sure_symbols()) }
+  for index, reel in cabinet.reels {
+    invariant index <= max_reels and room.has_top_bits(sure.near)
+    invariant every done in 0..index { sure.left(done) == cabinet.reels[done].sure_symbols() }
+
+    sure.set(index, reel.sure_symbols())
+  }
+
   ending = Ending { line: packed.line_of(cabinet.stops), offers_holds: cabinet.holds_left > 0 }
-  Runner { cabinet, score, ending, room: sure }
+  Runner { planner: Frozen.of(planner), cabinet, score, ending, room: sure }
 }
 
 pub fn Runner.is_jammed(self) -> Bool { @cabinet.phase is :out_of_service }
 
 // Plays all of a batch's games, or as many as there are before a reel jams.
-pub fn Runner.play(edit self, planner: Planner, edit batch: Batch) {
-  batch.follow(planner, 0, @ending)
-  var game = @play_uneventful(planner, batch, 1)
-  while game <= batch.size {
-    @play_eventful(planner, edit batch, game)
+pub fn Runner.play(edit self, edit batch: Batch) {
+  require not @is_jammed()
+  proved require @is_between_batches(), batch.is_planned(@planner.rules, 1)
+  claim @is_between_batches() and @has_design_of(old self)
+
+  // Each game is played once, and the first goes on from where the last batch ended.
+  claim @has_played(old self, batch, batch.size + 1) and @ending == batch.end_of(batch.size)
+  claim @is_jammed() or batch.size == old batch.size
+  claim batch.draws.stops == old batch.draws.stops
+
+  batch.follow(@planner, 0, @ending)
+  var game: Size = 1
+  loop {
+    invariant @is_at(batch, game)
+      and @has_design_of(old self)
+      and @has_played(old self, batch, game)
+    invariant batch.size == old batch.size and batch.draws.stops == old batch.draws.stops
+
+    spec (earlier, first) = (self, game)
+    game = @play_uneventful(batch, game)
+    proof paying_adds_up(old self, earlier, self, batch, first, game)
+    if game > batch.size { break }
+
+    spec (before, planned) = (self, batch)
+    @play_eventful(edit batch, game)
+    proof if before.misses_a_step(planned, game) {
+      voiding_adds_up(old self, before, self, planned, batch, game)
+    } else {
+      paying_adds_up(old self, before, self, batch, game, game + 1)
+    }
+
     if @is_jammed() {
+      spec whole = batch
       batch.cut_short(game)
+      proof same_games_add_up(old self, whole, batch, game + 1)
       break
     }
 
-    game = @play_uneventful(planner, batch, game + 1)
+    game += 1
   }
 
   @ending = batch.ending(batch.size)
@@ -41,43 +90,101 @@ pub fn Runner.play(edit self, planner: Planner, edit batch: Batch) {
 
 // Plays until the hopper would run empty or some reel's packed room would run out. Returns the
 // first game that it didn't play.
-fn Runner.play_uneventful(edit self, planner: Planner, batch: Batch, first: Size) -> Size {
+fn Runner.play_uneventful(edit self, batch: Batch, first: Size) -> Size {
+  proved require @is_at(batch, first)
+  claim first <= result and @is_at(batch, result) and @has_design_of(old self)
+  claim @has_paid(old self, batch, first, result)
+
   end = batch.size + 1
   first_four = batch.moves.first_four[first..end]
   last_four = batch.moves.last_four[first..end]
   durations = batch.moves.durations[first..end]
+  tokens = @planner.tokens[..]
   var turnover = @cabinet.hopper.start_turnover(), duration = 0, near = @room.near
   for game, outcome in batch.results[first..end] {
+    invariant turnover.taken_in == game and duration == time_in(batch, first, first + game)
+    invariant turnover.paid_out == tokens_in(@cabinet.table, batch, first, first + game)
+    invariant room.has_top_bits(near)
+    invariant every reel in 0..max_reels {
+      near.count(reel) == @room.near.count(reel) - symbols_in(batch, reel, first, first + game)
+    }
+
+    proof {
+      moves_are_short(self, batch, first + game)
+      result_is_true(self, batch, first + game)
+    }
+
     after =
       room.count_down(near, Symbols { first_four: first_four[game], last_four: last_four[game] })
-    if room.has_run_out(after) or not turnover.play(planner.tokens[outcome]) { break }
+    if room.has_run_out(after) or not turnover.play(tokens[outcome]) { break }
     near = after
     duration += durations[game]
   }
 
+  proof games_within_room_land(self, batch, first, first + turnover.taken_in)
   @room.near = near
   @cabinet.play_planned(turnover, duration)
   first + turnover.taken_in
 }
 
-fn Runner.play_eventful(edit self, planner: Planner, edit batch: Batch, game: Size) {
-  if @play_lone_slip(planner, edit batch, game) { return }
-  symbols = batch.moves.symbols(game)
-  for reel in 0..planner.stop_counts.size {
-    if @room.of(reel) < symbols.of(reel) { return @play_slip(planner, edit batch, game) }
+fn Runner.play_eventful(edit self, edit batch: Batch, game: Size) {
+  proved require @is_at(batch, game), game <= batch.size
+  claim @is_past(batch, game) and @has_design_of(old self)
+
+  // The game is void exactly when a step is missed in it.
+  claim if (old self).misses_a_step(old batch, game) {
+    @has_voided(old self, old batch, game) and batch.has_voided(old batch, game)
+  } else {
+    @has_paid(old self, batch, game, game + 1) and identical(batch, old batch)
   }
 
-  for reel in 0..planner.stop_counts.size { @room.set(reel, @room.of(reel) - symbols.of(reel)) }
-  @cabinet.play_planned_win(planner.tokens[batch.results[game]], batch.moves.durations[game])
+  if @play_lone_slip(edit batch, game) { return }
+  symbols = batch.moves.symbols(game)
+  for reel in 0..@cabinet.reels.size {
+    if @room.of(reel) < symbols.of(reel) { return @play_slip(edit batch, game) }
+  }
+
+  @play_sure(batch, game)
+}
+
+// Plays one game in which no step is missed, though the hopper or a packed count may run out.
+fn Runner.play_sure(edit self, batch: Batch, game: Size) {
+  proved require @is_at(batch, game), game <= batch.size, not @misses_a_step(batch, game)
+  claim @is_past(batch, game) and @has_design_of(old self)
+  claim @has_paid(old self, batch, game, game + 1)
+
+  proof {
+    result_is_true(self, batch, game)
+    games_within_room_land(self, batch, game, game + 1)
+  }
+
+  symbols = batch.moves.symbols(game)
+  for reel in 0..@cabinet.reels.size {
+    invariant room.has_top_bits(@room.near)
+    invariant every each in 0..max_reels {
+      @room.left(each) == (old @room).left(each) - if each < reel { symbols.count(each) } else { 0 }
+    }
+
+    @room.set(reel, @room.of(reel) - symbols.of(reel))
+  }
+
+  @cabinet.play_planned_win(@planner.tokens[batch.results[game]], batch.moves.durations[game])
 }
 
 // Returns false, and does nothing, unless it's a game without nudges in which one step is missed.
-inline fn Runner.play_lone_slip(
-  edit self,
-  planner: Planner,
-  edit batch: Batch,
-  game: Size,
-) -> Bool {
+inline fn Runner.play_lone_slip(edit self, edit batch: Batch, game: Size) -> Bool {
+  proved require @is_at(batch, game), game <= batch.size
+  claim if result {
+    @has_slipped(old self, batch, old batch, game) and (old self).misses_a_step(old batch, game)
+  }
+
+  claim result or (identical(self, old self) and identical(batch, old batch))
+
+  proof {
+    moves_are_short(self, batch, game)
+    moves_land(self, batch, game)
+  }
+
   symbols = batch.moves.symbols(game)
   after = room.count_down(@room.near, symbols)
   reel = room.only_one_out(after) else return false
@@ -92,46 +199,136 @@ inline fn Runner.play_lone_slip(
 
   @room.near = after
   @room.set(reel, @cabinet.reels[reel].sure_symbols())
-  batch.void(planner, game, packed.with_stop(line, reel, 0), 0)
+  homed = packed.with_stop(line, reel, 0)
+  prove every each in 0..@cabinet.reels.size { @has_ended(old self, batch, game, each, homed, 0) }
+  proof ended_reels_are_void(old self, self, batch, game, homed, 0)
+  batch.void(@planner, game, homed, 0)
   true
 }
 
+// How far a game gets before a motor misses a step.
+type Attempt {
+  line: Line,
+  nudges_left: Line,
+  slipping: [u16; max_reels] = [0; max_reels],  // the symbols of the move that each reel slips in
+  has_slip: Bool = false,
+}
+
 // Plays a game in which some motor misses a step.
-fn Runner.play_slip(edit self, planner: Planner, edit batch: Batch, game: Int) {
+fn Runner.play_slip(edit self, edit batch: Batch, game: Size) {
+  proved require @is_at(batch, game), game <= batch.size
+  claim @has_slipped(old self, batch, old batch, game)
+
+  var attempt = @try_spin(batch, game), start = 0
+  var end = Int(batch.moves.durations[game]) - packed.total(attempt.nudges_left) * nudge_time
+  while not attempt.has_slip {
+    invariant @is_partway(old self, batch, game, attempt)
+
+    (start, end) = (end, end + nudge_time)
+    @try_nudge(edit attempt, proof_only(old self), proof_only(batch), proof_only(game))
+  }
+
+  line = @slip(attempt, start, end, proof_only(old self), proof_only(batch), proof_only(game))
+  proof ended_reels_are_void(old self, self, batch, game, line, attempt.nudges_left)
+  batch.void(@planner, game, line, attempt.nudges_left)
+}
+
+inline fn Runner.try_spin(edit self, batch: Batch, game: Size) -> Attempt {
+  proved require @is_at(batch, game), game <= batch.size
+  claim @is_partway(old self, batch, game, result)
+
+  proof moves_land(self, batch, game)
   nudges = batch.nudges(game)
-  var line = batch.landing(game), slipping = [u16(0); max_reels], has_slip = false
-  for reel in 0..planner.stop_counts.size {
+  var attempt = Attempt { line: batch.landing(game), nudges_left: nudges }
+  for reel in 0..@cabinet.reels.size {
+    invariant @has_only_turned(old self) and attempt.knows_of_slip(reel)
+    invariant every done in 0..reel { @is_reel_partway(old self, batch, game, done, attempt) }
+    invariant every later in reel..@cabinet.reels.size {
+      identical(@shaft(later), (old self).shaft(later)) and attempt.slipping[later] == 0
+    }
+
     symbols = batch.moves.symbols(game).of(reel) - packed.stop_at(nudges, reel)
     if not @turn(reel, symbols, batch.lines[game - 1]) {
-      slipping[reel] = u16(symbols)
-      has_slip = true
+      attempt.slipping[reel] = u16(symbols)
+      attempt.has_slip = true
     }
+
+    prove @is_reel_partway(old self, batch, game, reel, attempt)
   }
 
-  var start = 0, end = Int(batch.moves.durations[game]) - packed.total(nudges) * nudge_time
-  var nudges_left = nudges
-  while not has_slip {
-    reel = nudges_left.trailing_zeros() / 8
-    nudges_left -= packed.only(reel, 1)
-    (start, end) = (end, end + nudge_time)
-    has_slip = not @turn(reel, 1, line)
-    slipping[reel] = u16(has_slip)
-    line = planner.after_nudges(line, packed.only(reel, 1))
-  }
+  attempt
+}
 
-  @cabinet.play_slipping(slipping, start, end)
-  for reel in 0..planner.stop_counts.size {
-    if slipping[reel] == 0 { continue }
+inline fn Runner.try_nudge(
+  edit self,
+  edit attempt: Attempt,
+  before: ProofOnly<Runner>,
+  batch: ProofOnly<Batch>,
+  game: ProofOnly<Size>,
+) {
+  proved require @is_partway(before, batch, game, attempt), not attempt.has_slip
+  claim @is_partway(before, batch, game, attempt)
+
+  reel = packed.take_first(edit attempt.nudges_left)
+  prove (old self).is_reel_partway(before, batch, game, reel, old attempt)
+  attempt.has_slip = not @turn(reel, 1, attempt.line)
+  attempt.slipping[reel] = u16(attempt.has_slip)
+  attempt.line = @planner.after_nudges(attempt.line, packed.only(reel, 1))
+  prove @is_reel_partway(before, batch, game, reel, attempt)
+}
+
+// Gives the motors the moves that they slip in, and returns the line once they've been homed.
+inline fn Runner.slip(
+  edit self,
+  attempt: Attempt,
+  start: Int,
+  end: Int,
+  before: ProofOnly<Runner>,
+  batch: ProofOnly<Batch>,
+  game: ProofOnly<Size>,
+) -> Line {
+  proved require @is_partway(before, batch, game, attempt), attempt.has_slip
+  claim @has_all_ended(before, batch, game, result, attempt.nudges_left)
+
+  @cabinet.play_slipping(attempt.slipping, start, end)
+  var line = attempt.line
+  for reel in 0..@cabinet.reels.size {
+    invariant room.has_top_bits(@room.near)
+    invariant every each in 0..@cabinet.reels.size {
+      if each < reel and attempt.slipping[each] != 0 {
+        @shaft(each).owed() == 0 and byte(line, each) == @cabinet.stops[each]
+      } else {
+        @room.left(each) == (old @room).left(each) and byte(line, each) == byte(attempt.line, each)
+      }
+    }
+
+    if attempt.slipping[reel] == 0 { continue }
     @room.set(reel, @cabinet.reels[reel].sure_symbols())
     line = packed.with_stop(line, reel, @cabinet.stops[reel])
   }
 
-  batch.void(planner, game, line, nudges_left)
+  prove every reel in 0..@cabinet.reels.size {
+    @has_ended(before, batch, game, reel, line, attempt.nudges_left)
+  } by {
+    prove (old self).is_reel_partway(before, batch, game, reel, attempt)
+  }
+
+  line
 }
 
 // Counts a move from this line, and returns true. If the motor is going to miss a step of the move,
 // it's brought up to the move's start instead.
 inline fn Runner.turn(edit self, reel: ReelIndex, symbols: Int, from: Line) -> Bool {
+  proved require @is_wired(), @cabinet.phase is :ready, reel < @cabinet.reels.size
+  spec was = (old self).shaft(reel)
+  claim result == not was.misses_within(symbols)
+  claim @has_only_turned(old self) and @has_other_shafts_of(old self, reel)
+  claim if result {
+    identical(@shaft(reel), Shaft { ..was, room: was.room - symbols })
+  } else {
+    has_caught_up(@shaft(reel), was)
+  }
+
   if symbols > @room.of(reel) {
     @catch_up(reel, from)
     return false
@@ -148,6 +345,10 @@ inline fn Runner.owed(self, reel: ReelIndex) -> Int {
 
 // Gives a motor the pulses that it's owed, and checks that it really is where the plan has it.
 fn Runner.catch_up(edit self, reel: ReelIndex, line: Line) {
+  proved require @is_wired(), reel < @cabinet.reels.size
+  claim @has_only_turned(old self) and @has_other_shafts_of(old self, reel)
+  claim has_caught_up(@shaft(reel), (old self).shaft(reel))
+
   @cabinet.catch_up(reel, @owed(reel))
   if @cabinet.reels[reel].motor.position != packed.stop_at(line, reel) * steps_per_symbol {
     panic("reel {reel + 1} isn't where it should be after spin {@cabinet.spins}")
@@ -155,7 +356,21 @@ fn Runner.catch_up(edit self, reel: ReelIndex, line: Line) {
 }
 
 pub fn Runner.finish(take self) -> (Cabinet, Score) {
+  proved require @is_between_batches()
+
+  // Every motor that isn't jammed really ends on the last game's line.
+  claim every index, reel in result.0.reels {
+    if reel.driver.has_passed() {
+      reel.motor.position == byte(@ending.line, index) * steps_per_symbol
+    }
+  }
+
   for reel in 0..@cabinet.reels.size {
+    invariant @is_between_batches() and @has_design_of(old self) and @ending == old @ending
+    invariant every done in 0..reel {
+      if @cabinet.reels[done].driver.has_passed() { @shaft(done).owed() == 0 }
+    }
+
     if @cabinet.reels[reel].driver.has_passed() { @catch_up(reel, @ending.line) }
   }
 

@@ -49,7 +49,7 @@ pub fn run(machine: Machine, plan: Plan) -> Session {
       and session.cabinet.phase is :ready
       and planner.for_machine(machine, session.cabinet.table, player) is some(rules) {
     Session { cabinet, score, samples } = take session
-    runner = long_run.play(Runner(cabinet, score), rules, spins_left, plan.batch_size, rng)
+    runner = long_run.play(Runner(rules, cabinet, score), spins_left, plan.batch_size, rng)
     (played, final_score) = runner.finish()
     return Session { cabinet: played, score: final_score, samples }
   }
@@ -66,6 +66,8 @@ fn Session.play_singly(
   samples: Int,
   edit rng: random.Rng,
 ) {
+  claim @cabinet.has_design_of(old @cabinet)
+
   var before = Snapshot(@cabinet)
   var played = Game { draw: Draw { stops: List.filled(@cabinet.reels.size, 0) } }
   while @cabinet.spins < last_spin and @cabinet.phase is :ready {
@@ -83,6 +85,9 @@ fn Session.play_singly(
 
 // Each reel has random numbers of its own, for where it was left and for the steps that it misses.
 fn build_reels(machine: Machine, plan: Plan) -> List<Reel> {
+  claim result.size == machine.strips.size
+  claim every index, reel in result { reel.driver.stop_count == machine.strips[index].size }
+
   List.filled_by(machine.strips.size, index => {
     var rng = random.stream(plan.seed, 1 + index)
     stop_count = machine.strips[index].size

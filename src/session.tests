@@ -185,8 +185,8 @@ test "the real machines play as the plain version does" {
 test "batches keep to the generator when it draws a number again" {
   machine = machine_file.parse("reel a b c\nreel a b\nprize 2 a a")
   var session = run(machine, Plan { spins: 0, seed: 1 }), rng = rng_giving(0)
-  runner = Runner(session.cabinet, session.score)
-  (batched, score) = long_run.play(runner, helpers.planner_for(machine), 50, 16, rng).finish()
+  runner = Runner(helpers.planner_for(machine), session.cabinet, session.score)
+  (batched, score) = long_run.play(runner, 50, 16, rng).finish()
   session.play_singly(Player(session.cabinet.table, 0, 0), 50, 0, edit rng)
   expect batched.now == session.cabinet.now and batched.stops == session.cabinet.stops
   expect score == session.score

@@ -46,6 +46,7 @@ pub type Cabinet {
   pub readonly tokens_won: Int = 0,
 }
   claim @held.size == @reels.size
+  claim @table.sieve.stop_counts == @reels.map(each => Int(each.driver.stop_count))
   claim every each in @reels { each.driver.steps_left == 0 }
   claim if @phase is :ready { all_passed(@reels) }
   claim every i, each in @reels {
@@ -61,6 +62,9 @@ pub type Cabinet {
   // A reel that passes its check really shows the stop that the prize is looked up by.
   claim @stops.size == @reels.size
   claim if @phase is :in_play and all_passed(@reels) { @prize_showing == @table.winner(@stops) }
+  claim if @phase is :in_play and all_passed(@reels) {
+    if @prize_showing is some(rank) { @table.pays(rank, @stops) } else { @table.is_loss(@stops) }
+  }
   claim every i, each in @reels {
     if each.driver.has_passed() { shows(each, @stops[i]) }
   }
@@ -136,10 +140,10 @@ pub spec fn is_one_void_spin(before: Cabinet, after: Cabinet) -> Bool {
 // Turns the cabinet on, which homes its reels.
 pub fn Cabinet.new(machine: Machine, take reels: List<Reel>, take log: FaultLog) -> Cabinet {
   require every each in reels { each.driver.steps_left == 0 }
+  proved require reels.size == machine.strips.size
+  proved require every i, each in reels { each.driver.stop_count == machine.strips[i].size }
   claim result.table.strips == machine.strips
     and is_permutation(result.table.prizes, machine.prizes)
-  claim result.reels.size == reels.size
-  claim every i, each in result.reels { each.driver.stop_count == reels[i].driver.stop_count }
   claim result.holds == machine.holds and result.nudges == machine.nudges
   claim result.holds_left == 0 and not result.held.has(true)
 
@@ -281,8 +285,8 @@ pub fn Cabinet.settle(edit self) -> Outcome {
   claim result is :void or identical(@reels, old @reels)
   claim keep_their_misses(old @reels, @reels)
   claim match result {
-    :won(rank) => @table.winner(@stops) == rank
-    :lost => @table.winner(@stops) is none
+    :won(rank) => @table.winner(@stops) == rank and @table.pays(rank, @stops)
+    :lost => @table.winner(@stops) is none and @table.is_loss(@stops)
     :void => true
   }
 

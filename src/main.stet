@@ -2,6 +2,8 @@
 import cli
 import io
 import system
+import ./cabinet { Cabinet }
+import ./runner { Runner }
 import ./machine { Count, Machine, Positive }
 import ./machine_file
 import ./odds
@@ -21,6 +23,10 @@ data Options {
 }
 
 Options is cli.Cli { machine as "MACHINE" }
+
+// The cabinet takes a planned game on trust, so only the runner, which proves it, may give it one.
+claim never uses Cabinet.play_planned except [Runner.play_uneventful]
+claim never uses Cabinet.play_planned_win except [Runner.play_sure]
 
 const exit_jammed: u8 = 1
 const exit_bad_input: u8 = 2
@@ -42,6 +48,13 @@ fn main() -> u8 {
 }
 
 fn print_reports(machine: Machine, options: Options) -> u8 {
+  // The odds are counted for the machine that's played.
+  claim before odds.count(counted) {
+    counted.strips == machine.strips and is_permutation(counted.prizes, machine.prizes)
+  }
+
+  claim before session.run(design, _) { identical(design, machine) }
+
   table = Paytable(machine)
   exact = odds.count(table)
   io.write_stdout(odds_report.text(table.prizes, exact))

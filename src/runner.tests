@@ -1,0 +1,92 @@
+// These put a missed step exactly where a random one seldom falls.
+import random
+import ./cabinet { Draw }
+import ./fault_log { FaultLog }
+import ./game { Game }
+import ./helpers { planner_for }
+import ./long_run
+import ./machine { Machine }
+import ./machine_file
+import ./player { Player }
+import ./reel { Reel }
+
+// Each reel takes one pulse to home. One of them then misses the pulse that's this far on.
+fn cabinet_missing(machine: Machine, worn: Int, pulse: Int) -> Cabinet {
+  reels = List.filled_by(machine.strips.size, index => {
+    stop_count = machine.strips[index].size
+    pulses: List<Int> = if index == worn { [1 + pulse] } else { [] }
+    Reel(stop_count, steps_per_symbol * stop_count - 1, :at_pulses(pulses))
+  })
+
+  Cabinet(machine, reels, FaultLog(99))
+}
+
+fn meters(cabinet: Cabinet) -> List<Int> {
+  [cabinet.now, cabinet.spins, cabinet.void_spins, cabinet.tokens_won, cabinet.hopper.paid_out]
+}
+
+fn motors(cabinet: Cabinet) -> List<(Int, Int, Int)> {
+  cabinet.reels.map(each => (each.motor.position, each.motor.pulses, each.motor.missed_steps))
+}
+
+// Plays the same games in batches and one at a time, and returns them.
+fn expect_same_as_singly(machine: Machine, cabinet: Cabinet, spins: Int) -> List<Game> {
+  runner = Runner(planner_for(machine), cabinet, Score(machine.prizes.size))
+  (batched, _) = long_run.play(runner, spins, 8, random.new(1)).finish()
+
+  player = Player(cabinet.table, machine.holds.most, machine.nudges.most)
+  var single = copy cabinet, rng = random.new(1), games = List<Game>()
+  for _ in 0..spins {
+    var played = Game { draw: Draw { stops: List.filled(machine.strips.size, 0) } }
+    game.redraw(edit played.draw, single, edit rng)
+    played.play(edit single, player)
+    games.push(played)
+  }
+
+  expect meters(batched) == meters(single) and motors(batched) == motors(single)
+  expect batched.log.entries == single.log.entries
+  games
+}
+
+const design = """
+  reel a b c d e
+  reel a b c d
+  prize 5 a a
+  prize 4 b b
+  prize 3 c c
+  prize 6 d d
+  hold 100% 1
+  nudge 50% 3
+  hopper 4
+  """
+
+test "a step that's missed at any pulse of two batches voids just the game that it's in" {
+  machine = machine_file.parse(design)
+  worn = each(0, 1)
+  var voided = List<(Int, Game)>()
+  for pulse in 1..1800 {
+    for index, played in expect_same_as_singly(machine, cabinet_missing(machine, worn, pulse), 16) {
+      if played.outcome is :void { voided.push((index, played)) }
+    }
+  }
+
+  expect voided.any(((_, played)) => not played.nudges.is_empty())
+  expect voided.any(((_, played)) => not played.holds.is_empty())
+  expect voided.any(((index, _)) => index % 8 == 7) and voided.any(((index, _)) => index == 8)
+  expect voided.size < 1799  // so the last misses came after the last game
+}
+
+test "a step that's missed just as the packed room runs out voids one game" {
+  machine = machine_file.parse(design)
+  pulse = steps_per_symbol * (room.most_packed + each(-1, 0, 1, 40)) + each(0, 1)
+  games = expect_same_as_singly(machine, cabinet_missing(machine, 1, pulse), 3000)
+  expect games.count(played => played.outcome is :void) == 1
+}
+
+test "any of eight of the longest reels can slip among the most nudges" {
+  strip = "reel a {"b ".repeat(255)}\n"
+  machine = machine_file.parse(strip.repeat(8) + "prize 9 * * * * * * * a\nnudge 100% 127")
+  games = expect_same_as_singly(machine, cabinet_missing(machine, each(0..8), 9000), 40)
+  expect games.count(played => played.outcome is :void) == 1
+  expect games.any(played => played.nudges.size > 100)
+}

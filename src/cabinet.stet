@@ -360,6 +360,7 @@ pub fn Cabinet.catch_up(edit self, index: Int, symbols: Int) {
 // and all the reels have stopped at `end`.
 pub fn Cabinet.play_slipping(edit self, moves: [u16], start: Int, end: Int) {
   require @phase is :ready, @holds_left == 0, not @held.has(true), moves.size >= @reels.size
+  proved require any i, each in @reels { moves[i] > each.sure_symbols() }
   claim is_one_void_spin(old self, self)
   claim @phase is not :in_play
   claim every i, each in @reels {

@@ -51,6 +51,9 @@ type Jam { runner: Runner }
 
 fn Progress.play(edit self, take planned: Planned) {
   require planned.rules == @runner.planner.rules
+  claim if succeeds {
+    @runner.cabinet.spins == old @runner.cabinet.spins + planned.batch.size
+  }
 
   var batch = take planned.batch
 

@@ -117,7 +117,6 @@ inline fn Batch.choose_nudges(edit self, planner: Planner) {
   claim @all_keep_rules(planner.rules) and @has_draws_of(old self) and @has_no_holds(1)
 
   for first in 1..@size + 1 by 64 {
-    invariant @all_keep_rules(planner.rules) and @has_draws_of(old self)
     invariant @has_no_holds(1) and @has_no_presses(first)
 
     var left = up_to(@size, first, @offered(gives_nudges, first) & @lost(first))
@@ -262,12 +261,7 @@ simd fn Batch.plan_all_moves(edit self, planner: Planner) {
   claim identical(self, Batch { ..old self, moves: @moves })
   claim every game in 1..@size + 1 { @has_moves(planner.rules, game) }
 
-  for game in 1..@size + 1 by 8 {
-    invariant identical(self, Batch { ..old self, moves: @moves })
-    invariant every done in 1..game { @has_moves(planner.rules, done) }
-
-    @plan_moves<8>(planner, game)
-  }
+  for game in 1..@size + 1 by 8 { @plan_moves<8>(planner, game) }
 }
 
 // Plans the moves of n games, from this one on.
@@ -354,7 +348,6 @@ pub simd fn Batch.follow(edit self, planner: Planner, game: Size, ending: Ending
     }
 
     @plan_moves<1>(planner, next)
-    prove if next < @size { (old self).keeps_rules(planner.rules, next + 1) }
     if not has_changed { return }
   }
 }

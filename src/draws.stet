@@ -57,8 +57,6 @@ pub fn Draws.draw_one_by_one(edit self, planner: Planner, before: Rng) {
   var rng = before
   @offers.fill(0)
   for game in 1..=@count {
-    invariant @are_for(planner.rules, game - 1)
-
     var line: Line = 0
     for reel, stop_count in planner.stop_counts {
       invariant has_stops(planner.stop_counts, line, reel)
@@ -103,7 +101,6 @@ pub simd fn Draws.draw_side_by_side(edit self, planner: Planner, first: Generato
       }
     }
 
-    prove every k in 0..lanes { planner.rules.is_line(lines[k]) }
     for_nudges = below(edit source, 100, edit doubts)
     for_holds = below(edit source, 100, edit doubts)
     for k in 0..lanes {
@@ -123,7 +120,6 @@ pub simd fn Draws.draw_side_by_side(edit self, planner: Planner, first: Generato
     }
   }
 
-  prove every k in 0..lanes + 1 { @are_for(planner.rules, k * share) }
   (@before, @after) = (first.lane(0), source.lane(lanes - 1))
   if doubts.any(doubt => doubt >> 32 != 0) { @draw_one_by_one(planner, @before) }
 }

@@ -195,7 +195,6 @@ pub inline fn Moves.plan<n>(edit self, circles: [Circle], game: Size, group: Gro
     reel = ReelIndex(index)
     var turned = [u64(0); n]
     for k in 0..n {
-      invariant every j in k..n { fewest[j] == old_fewest[j] }
       invariant every j in 0..k {
         is_next_move(
           circle,

@@ -59,8 +59,6 @@ fn lay_out(table: Paytable, first: Size) -> List<Row> {
   stop_counts = table.sieve.stop_counts
   var rows = List.filled(packed.slot_count(stop_counts), [out_of_reach; row_prizes])
   for reel in 0..stop_counts.size {
-    invariant has_reels(table.sieve, first, rows, reel)
-
     for stop, row in reel_rows(table, first, reel) {
       invariant has_reels(table.sieve, first, rows, reel)
       invariant every done in 0..stop { has_row(table.sieve, first, rows, reel, done) }

@@ -111,7 +111,6 @@ fn sure_to_fit(table: Paytable) -> List<Mask> {
 
     by_reel.push(sure)
     for stop in 0..stop_count {
-      invariant is_sure(table, reel + 1, sure)
       invariant every rank in 0..sure.size * word_bits {
         if has_rule(sure, rank) {
           every done in 0..stop { table.sieve.allows(rank, reel, done) }

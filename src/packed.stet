@@ -86,7 +86,6 @@ pub fn line_of(stops: [Int]) -> Line {
 
   var line: Line = 0
   for reel, stop in stops {
-    invariant reel <= max_reels
     invariant every each in 0..max_reels {
       byte(line, each) == if each < reel { stops[each] } else { 0 }
     }
@@ -132,7 +131,7 @@ pub inline fn take_first(edit counts: Line) -> ReelIndex {
 
 // Adds up a line's bytes.
 pub inline fn total(line: Line) -> Int {
-  claim result == byte_sum(line, max_reels) by { unfold byte_sum(line, max_reels) 9 }
+  claim result == byte_sum(line, max_reels)
 
   pairs = (line & 0x00ff_00ff_00ff_00ff) + ((line >> 8) & 0x00ff_00ff_00ff_00ff)
   fours = pairs + (pairs >> 32)

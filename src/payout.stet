@@ -16,8 +16,6 @@ pub fn pay(edit hopper: Hopper, tokens: Int, edit now: Micros, edit log: FaultLo
 
   var tokens_owed = tokens
   while tokens_owed > hopper.level {
-    invariant now >= old now + (tokens - tokens_owed) * pulse_gap
-
     tokens_owed -= hopper.level
     pay_from_bowl(edit hopper, hopper.level, edit now)
     now += pulse_gap

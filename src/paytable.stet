@@ -116,7 +116,6 @@ pub fn Paytable.winner(self, stops: [Int]) -> Rank? {
     }
   }
 
-  proof if @sieve.is_line(stops) { masks_match_names(self, stops) }
   @sieve.first_fit(reel => stops[reel])
 }
 

@@ -107,7 +107,6 @@ pub inline fn Planner.after_nudges(self, line: Line, nudges: Line) -> Line {
 
   var after: Line = 0
   for reel, stop_count in @stop_counts {
-    invariant reel <= max_reels
     invariant every each in 0..max_reels {
       byte(after, each)
         == if each < reel {

@@ -131,11 +131,8 @@ pub simd fn PrizeLookup.find_results(self, lines: [Line], edit results: [Result]
 
   // The words go from last to first, so that the best prize is the one that's left.
   for index, by_reel in reverse @words {
-    invariant every i in 0..grouped { @is_best_from(index, lines[i], results[i]) }
-
     last_rule = u32(u8(index * word_bits + word_bits - 1))
     for at in 0..grouped by group_size {
-      invariant at % group_size == 0
       invariant every i in 0..grouped {
         @is_best_from(if i < at { index } else { index + 1 }, lines[i], results[i])
       }

@@ -83,6 +83,5 @@ pub proof fn only_holds_look_back(rules: Rules, a: Ending, b: Ending, play: Play
 
   if not play.has_holds() {
     prove play.landing(a.line) == play.drawn and play.landing(b.line) == play.drawn
-    prove every reel in 0..max_reels { not is_held(play.presses, reel) }
   }
 }

@@ -56,10 +56,10 @@ pub fn Runner.play(edit self, edit batch: Batch) {
   batch.follow(@planner, 0, @ending)
   var game: Size = 1
   loop {
+    // The reels are where the last game left them, and the rest are planned from there.
     invariant @is_at(batch, game)
       and @has_design_of(old self)
       and @has_played(old self, batch, game)
-    invariant batch.size == old batch.size and batch.draws.stops == old batch.draws.stops
 
     spec (earlier, first) = (self, game)
     game = @play_uneventful(batch, game)
@@ -75,9 +75,7 @@ pub fn Runner.play(edit self, edit batch: Batch) {
     }
 
     if @is_jammed() {
-      spec whole = batch
       batch.cut_short(game)
-      proof same_games_add_up(old self, whole, batch, game + 1)
       break
     }
 
@@ -222,6 +220,7 @@ fn Runner.play_slip(edit self, edit batch: Batch, game: Size) {
   var attempt = @try_spin(batch, game), start = 0
   var end = Int(batch.moves.durations[game]) - packed.total(attempt.nudges_left) * nudge_time
   while not attempt.has_slip {
+    // Each reel has made its spin and some of its nudges, or is about to miss a step.
     invariant @is_partway(old self, batch, game, attempt)
 
     (start, end) = (end, end + nudge_time)

@@ -50,14 +50,8 @@ proof fn landing_is_allowed(rules: Rules, before: Ending, play: Play, held: Line
   claim rules.allow(before, play) and play.nudges() == 0
 
   prove play.nudges() == 0
-  prove every reel in 0..max_reels {
-    packed.is_held(play.presses, reel) == packed.is_held(held, reel)
-  }
 
-  prove hold_count(play.presses) == hold_count(held)
   prove rules.is_line(play.line)
-  prove rules.allow_line(before, play)
-  prove rules.allow_holds(before, play)
 }
 
 proof fn nudges_fit_beside_holds(presses: Presses, counts: Line) {

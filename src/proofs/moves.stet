@@ -13,7 +13,8 @@ proof fn fraction_gives_remainder(symbols: Int, stops: Int, reciprocal: Int) {
     prove 0 <= symbols * excess < 1 << 32
     prove symbols * reciprocal == symbols / stops * (1 << 32) + fraction
     prove fraction * stops == symbols % stops * (1 << 32) + symbols * excess
-    prove 0 <= fraction < 1 << 32
+
+    // So the fraction is the product's low half, and the excess is too small to carry out of it.
     prove symbols * reciprocal % (1 << 32) == fraction
   }
 }

@@ -100,11 +100,6 @@ proof fn entries_are_distances(lookup: NudgeLookup, line: Line, rank: Int) {
       entry(lookup.groups[rank / row_prizes], rank % row_prizes, line, reel),
     )
   }
-
-  group = rank / row_prizes
-  prove every reel in 0..lookup.reel_count {
-    has_row(lookup.sieve, group * row_prizes, lookup.groups[group], reel, byte(line, reel))
-  }
 }
 
 proof fn first_in_reach_pays(lookup: NudgeLookup, line: Line, held: Line, rank: Int, counts: Line) {

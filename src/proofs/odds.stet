@@ -58,6 +58,7 @@ proof fn mask_stands_for_stops(table: Paytable, rank: Int, mask: [u64], shown: [
 
   reel = shown.size
   if reel == table.strips.size {
+    // The line is complete, so its mask has just the prizes that are showing.
     paytable.masks_match_names(table, shown)
   } else {
     prove every stop in 0..table.strips[reel].size {

@@ -67,7 +67,5 @@ proof fn finds_first_fit(lookup: PrizeLookup, line: Line) {
       line_has_rule(lookup.words, rule, line, lookup.reel_count)
         == lookup.sieve.allows_line(rule, stops)
     }
-
-    prove lookup.first_from(0, line) is some(rule) and lookup.sieve.is_first_fit(rule, stops)
   }
 }

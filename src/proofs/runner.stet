@@ -165,8 +165,6 @@ proof fn result_is_true(runner: Runner, batch: Batch, game: Int) {
   play = batch.play(game)
   stops = unpacked(play.line, runner.cabinet.reels.size)
   prove prize_lookup.is_result(runner.cabinet.table.sieve, play.line, play.outcome)
-  prove runner.cabinet.table.sieve.is_line(stops)
-  prove runner.cabinet.table.sieve.is_first_fit(play.outcome, stops)
   paytable.masks_match_names(runner.cabinet.table, stops)
 }
 
@@ -266,7 +264,6 @@ proof fn games_within_room_land(runner: Runner, batch: Batch, first: Int, end: I
   if end > first {
     games_within_room_land(runner, batch, first, end - 1)
     result_is_true(runner, batch, end - 1)
-    prove runner.may_pay(batch, first, end - 1)
   }
 }
 

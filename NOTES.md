@@ -25,10 +25,12 @@ SPEC.md is silent on these. Each says what the program does for now.
 5. If a slip is detected, my spin wins nothing, and I get its token back exactly once.
 6. The hopper gives me exactly what I'm owed, even if it runs empty partway.
 7. The printed odds are exactly those of the strips and prizes that the machine plays.
+8. My spin is void only if a motor missed a step in it.
+9. I get holds and nudges only after a loss, and no more of them than the machine's file allows.
 
 ## Other rules
-- Holds come only after a loss, and last for one spin, which may earn holds again. At least one reel
-  always spins. A void spin uses up its holds, and earns none.
+- Holds last for one spin, which may earn holds again. At least one reel always spins. A void spin
+  uses up its holds, and earns none.
 - A game with nudges pays for the line that's showing after the last of them.
 - The simulated player holds toward the one prize that gains most in expected value, and nudges only
   if that reaches a prize, taking the largest within reach.

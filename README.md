@@ -69,26 +69,47 @@ The build uses the branch counts in src/main.counts, which `stet build --profile
 | batch, draws, generators, moves | Planning a batch |
 | packed, planner, and the three lookups | A machine as tables that a batch can use |
 | long_run, runner, room | Playing batches on the cabinet |
+| rules, runner_rules, shaft | The rules of a batched game, as its claims state them |
+| proofs/ | Lemmas |
 
 ## What's proved
 
 These hold for every machine, whichever steps the simulated motors miss. The simulated sensors
-never lie, and a motor never gains a step.
+never lie, and a motor never gains a step. Nothing proves that a run ends, or that it never panics.
 
-In every run:
-- A reel that passes its position check really is where its driver has counted it to be.
-- A game that's voided wins nothing, and gets exactly one token back.
+**Prizes and odds** (paytable, odds)
+- A line pays the largest prize whose symbols it shows, and of equal ones the first in the file. The
+  claims compare the symbols' names, and use no masks.
+- The count of outcomes, each prize's ways to win, the wins and the tokens returned are those of
+  trying every way that the reels can stop, on the machine that's played.
+
+These begin with the machine as it was read, and end with the counts. Reading the file, and printing
+the counts and their percentages, are only tested.
+
+**Games, whether single** (cabinet, game) **or in a batch** (batch, moves, runner). That includes
+games that are planned again, after a slip or at a batch's start.
+- A held reel never moves, even while other reels are nudged or homed.
+- A reel that spins and passes its position check really is on the symbol that was drawn for it.
+- A nudge moves no other reel. Unless its own reel slips, that turns by exactly one symbol.
+- A prize is paid only if every reel stops and passes its check, and it's the one for the symbols
+  that are really showing.
+- A game is void exactly when a step is missed in it. It then wins nothing, earns no holds, and gets
+  exactly one token back.
+- Holds come only after a loss, and nudges only after landing on one. Both have to have been drawn,
+  and stay within the machine's limits.
 - The hopper pays out the tokens that were counted as won, and those refunds, and nothing else, even
   if it runs empty.
 
-For games that are played one at a time, **but not for batches, which are most of a long run:**
-- A held reel gets no pulse during its game, even while other reels are nudged or homed.
-- A reel that spins and passes its position check really is on the symbol that was drawn for it.
-- A nudge moves no other reel. Unless its own reel fails the check, that has turned by exactly one
-  symbol.
-- A prize is paid only once every reel has stopped and passed its check, and it's what the paytable
-  gives for the symbols that are really showing. The paytable's lookup is only tested.
-- A game is void exactly when a reel fails its check.
+In a batch, a motor gets its pulses late. So there the claims are about where its real position and
+the pulses that it's owed put it, and whether it will miss one of those. Catching up is proved to
+take it just there. A reel's nudges are counted together, as one symbol for each.
+
+The proofs stop short of these, which are only tested:
+- That a jump does what its pulses would, one at a time. So it's only tested that a motor can follow
+  the speed ramp, and that the jump over a lone slip and its homing has the right pulses.
+- All times on the clock, including that the reels stop from left to right.
+- That a batch gives the holds and nudges that are due. It's only proved to give no others.
+- That the cores hand over every batch, in order.
 
 ## What's checked as it runs
 
@@ -100,12 +121,15 @@ reel pulse.
 In a batch, every move of every reel is checked to end on the line that's paid for, before it's paid.
 Each motor's real position is checked against the plan whenever it slips, and at the end of the run.
 
-## What's only tested
+The proofs rely on these other checks:
+- A batch that comes from another core was planned with this cabinet's masks and limits. A proof
+  can't follow it there.
+- The jump over a lone slip passes no second miss, and ends with the reel on its index.
 
-- That batches keep the rules above. Whole runs are compared with a plain version that plays one
-  game at a time and sends every pulse (src/plain_session.tests).
-- The exact odds, against trying every outcome, and the paytable, against comparing symbols' names.
-- That motors which miss no steps follow the speed ramp and pass their checks, and that games end.
-- That jumping gives the same as sending each pulse, and as a clock that ticks every microsecond.
-- That the draws are fair, and when holds and nudges are offered.
-- Reading the file, the player's choices, and all that's printed.
+## What else is only tested
+
+- Whole runs, against a plain version that plays one game at a time and sends every pulse
+  (src/plain_session.tests). That also covers the fault log and the counts of prizes seen.
+- That the draws are fair, and how often holds and nudges are offered.
+- That the player chooses well, and that a file can't let every reel be held.
+- All that's printed.

@@ -1,6 +1,6 @@
 // Looks inside the cabinet after each game, as a person with its door open could. It goes by where
 // the motors really are and what really left the hopper, and not by what the controller believes.
-// It sees the games that are played one at a time. Batches are checked in `moves` and `runner`.
+// It sees the games that are played one at a time. Batches are proved in `batch` and `runner`.
 import ./cabinet { Cabinet }
 import ./game { Game }
 import ./hardware { steps_per_symbol }

@@ -129,3 +129,9 @@ test "a jam is logged, and ends the run with exit code 1" with scenarios {
 test "a miss rate of 0 is refused" with scenarios {
   expect run(small_machine, "m --miss 0") == refusal("--miss must be at least 1 (see --help)")
 }
+
+test "a prize that needs billions of refills is paid at once" with scenarios {
+  result = run("reel a\nprize 100000000000 a\nhopper 1", "m --spins 1")
+  expect result.exit_code == 0
+  expect result.stdout.contains("\n99,999,999,987 entries not shown\n")
+}

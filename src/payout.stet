@@ -1,4 +1,5 @@
 // The controller's side of the hopper.
+import cost
 import ./fault_log { Entry, FaultLog }
 import ./hardware { Micros, second }
 import ./hopper { Hopper }
@@ -13,6 +14,16 @@ pub fn pay(edit hopper: Hopper, tokens: Int, edit now: Micros, edit log: FaultLo
   claim hopper.paid_out == old hopper.paid_out + tokens
   claim hopper.taken_in == old hopper.taken_in
   claim now >= old now + tokens * pulse_gap
+
+  // It's refilled only for a token that's owed, and each refill is logged and takes its time.
+  claim hopper.refills == old hopper.refills or hopper.level < hopper.capacity
+  claim log.entries.size + log.omitted - old (log.entries.size + log.omitted)
+    == hopper.refills - old hopper.refills
+  claim now - old now
+    == tokens * pulse_gap + (hopper.refills - old hopper.refills) * (pulse_gap + refill_time)
+
+  // However large the prize, only the refills that the log shows take any work.
+  claim cost.steps() <= log.entries.size - old log.entries.size + 1
 
   var tokens_owed = tokens
   while tokens_owed > hopper.level {

@@ -41,7 +41,7 @@ SPEC.md is silent on these. Each says what the program does for now.
 - Void spins count toward `--spins`, but not toward the measured return.
 - A seed gives the same draws with and without `--miss`, which affects only the reels' motors.
 - The hopper starts full, and pays 8 tokens a second. An empty hopper is logged and refilled, which
-  takes a minute. Each refill is simulated, so a run takes longer if a prize needs millions of them.
+  takes a minute.
 - A run prints the same on any number of cores.
 - A prize that names a symbol which is on no reel is refused as a likely typing mistake. One that
   just can't be won is listed as "never".

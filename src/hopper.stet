@@ -35,12 +35,16 @@ pub fn Hopper.pulse(edit self, now: Micros) -> Bool {
   true
 }
 
-// Turns the disc once for each token, where the last of those pulses is now.
-pub inline fn Hopper.pay_out(edit self, tokens: Int, now: Micros) {
-  require 0 <= tokens <= @level
+// Returns how many times the bowl would run empty with some of these tokens still to pay.
+pub inline fn Hopper.refills_for(self, tokens: Count) -> Count {
+  if tokens <= @level { 0 } else { (tokens - @level).ceil_div(@capacity) }
+}
 
+// Turns the disc until the last of these tokens comes out now, with any refills that they need.
+pub inline fn Hopper.pay_out(edit self, tokens: Count, now: Micros) {
   @last_pulse = if tokens > 0 { now } else { @last_pulse }
-  @level -= tokens
+  @refills += @refills_for(tokens)
+  @level = if tokens <= @level { @level - tokens } else { (@level - tokens).floor_mod(@capacity) }
   @paid_out += tokens
 }
 

@@ -3,6 +3,7 @@ import cost
 import ./fault_log { Entry, FaultLog }
 import ./hardware { Micros, second }
 import ./hopper { Hopper }
+import ./machine { Count }
 
 pub const pulse_gap: Micros = second / 8
 const refill_time: Micros = 60 * second
@@ -26,9 +27,9 @@ pub fn pay(edit hopper: Hopper, tokens: Int, edit now: Micros, edit log: FaultLo
   claim cost.steps() <= log.entries.size - old log.entries.size + 1
 
   var tokens_owed = tokens
-  while tokens_owed > hopper.level {
+  while tokens_owed > hopper.level and not log.is_full() {
     tokens_owed -= hopper.level
-    pay_from_bowl(edit hopper, hopper.level, edit now)
+    pay_at_once(edit hopper, hopper.level, edit now)
     now += pulse_gap
     if hopper.pulse(now) { panic("an empty hopper gave a token") }
     log.add(Entry { at: now, spin, event: :hopper_empty(tokens_owed) })
@@ -36,11 +37,12 @@ pub fn pay(edit hopper: Hopper, tokens: Int, edit now: Micros, edit log: FaultLo
     hopper.refill()
   }
 
-  pay_from_bowl(edit hopper, tokens_owed, edit now)
+  if tokens_owed > hopper.level { log.omit(hopper.refills_for(tokens_owed)) }
+  pay_at_once(edit hopper, tokens_owed, edit now)
 }
 
-// Each of these pulses brings a token, so the clock jumps to the last of them.
-inline fn pay_from_bowl(edit hopper: Hopper, tokens: Int, edit now: Micros) {
-  now += tokens * pulse_gap
+// Jumps to the pulse that brings the last of these tokens.
+inline fn pay_at_once(edit hopper: Hopper, tokens: Count, edit now: Micros) {
+  now += tokens * pulse_gap + hopper.refills_for(tokens) * (pulse_gap + refill_time)
   hopper.pay_out(tokens, now)
 }

@@ -135,3 +135,13 @@ test "a prize that needs billions of refills is paid at once" with scenarios {
   expect result.exit_code == 0
   expect result.stdout.contains("\n99,999,999,987 entries not shown\n")
 }
+
+test "a run that's too long for the clock is refused, after its odds" with scenarios {
+  machine =
+    each("reel a b\nprize 1000000000 a\nhopper 1000000000", "reel a\nprize 9223372036854775807 a")
+
+  expect run(machine, "m --spins 200000") == CommandResult {
+    ..refusal("the run would take over 290,000 years, so try fewer spins or smaller prizes"),
+    stdout: run(machine, "m --spins 0").stdout,
+  }
+}

@@ -8,6 +8,13 @@ pub const end_of_time = Int.max_value()
 
 pub const second: Micros = 1_000_000
 
+// A run may take this long. That leaves the clock over 2,000 years in which to finish a batch's
+// moves and refunds, so only a prize has to be checked before it's paid.
+pub const max_years = 290_000
+pub const closing_time: Micros = max_years * 365 * 24h.micros()
+
+pub data OutOfTime {}
+
 pub const steps_per_symbol = 4
 
 // Some pulses in a row along the speed ramp: when the last came, and how long after the one before.

@@ -3,6 +3,7 @@ import cli
 import io
 import system
 import ./cabinet { Cabinet }
+import ./hardware { OutOfTime }
 import ./runner { Runner }
 import ./machine { Count, Machine, Positive }
 import ./machine_file
@@ -43,7 +44,10 @@ fn main() -> u8 {
   }
 
   print_reports(machine, options) catch e {
-    io.report(exit_output_lost, "reels: the output is incomplete: {e}")
+    match e {
+      io.Error(lost) => io.report(exit_output_lost, "reels: the output is incomplete: {lost}")
+      OutOfTime(_) => report_out_of_time()
+    }
   }
 }
 
@@ -74,6 +78,12 @@ fn print_reports(machine: Machine, options: Options) -> u8 {
   }
 
   0
+}
+
+fn report_out_of_time() -> u8 {
+  years = hardware.max_years.with_commas()
+  message = "the run would take over {years} years, so try fewer spins or smaller prizes"
+  io.report(exit_bad_input, "reels: {system.unquoted_line(message)}")
 }
 
 fn report_mistake(file: cli.File, mistake: machine_file.Mistake) -> u8 {

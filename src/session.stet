@@ -3,7 +3,7 @@ import random
 import ./cabinet { Cabinet, Draw }
 import ./fault_log { FaultLog }
 import ./game { Game }
-import ./hardware { steps_per_symbol }
+import ./hardware { OutOfTime, steps_per_symbol }
 import ./inspector { Snapshot }
 import ./long_run
 import ./machine { Count, Machine, Positive }
@@ -33,7 +33,7 @@ pub type Session {
 }
 
 // Plays the planned spins, or as many as there are before a reel jams.
-pub fn run(machine: Machine, plan: Plan) -> Session {
+pub fn run(machine: Machine, plan: Plan) -> Session fails OutOfTime {
   var session = Session {
     cabinet: Cabinet(machine, build_reels(machine, plan), FaultLog(plan.log_limit)),
     score: Score(machine.prizes.size),

@@ -1,3 +1,4 @@
+import ./hardware { OutOfTime }
 import ./helpers { plain_winner, random_machine, rng_giving, with_random_features }
 import ./hopper { Hopper }
 import ./machine { Feature }
@@ -206,4 +207,55 @@ test "a reel that jams partway through a batch ends the run there" {
   plan = Plan { spins: 400, seed: each(1..=3), miss_one_in: 2, log_limit: 9999, batch_size: 16 }
   expect 0 < run(machine, plan).cabinet.spins < plan.spins
   expect_same_as_plain(machine, plan)
+}
+
+// The size of a lone prize doesn't change how any game is played.
+fn one_prize(tokens: Int, hopper: Int) -> Machine {
+  features = "hold 50% 1\nnudge 30% 1\nhopper {hopper}"
+  machine_file.parse("reel a b c\nreel a b\nprize {tokens} a a\n{features}")
+}
+
+// Returns the time of a run whose prize was 1 token, if that and its hopper were larger.
+fn time_with_prize(plain: plain_session.PlainSession, prize: Int, hopper: Int) -> i128 {
+  var time = i128(plain.now), level = i128(hopper)
+  for played in plain.games {
+    level = min(level + 1, hopper)
+    if played.outcome is :lost { continue }
+    tokens: i128 = if played.outcome is :void { 1 } else { prize }
+    refills = (max(tokens - level, 0) + hopper - 1) / hopper
+    level += refills * hopper - tokens
+    time += (tokens - 1) * 125_000 + refills * 60_125_000
+  }
+
+  time
+}
+
+fn fits_the_clock(micros: i128) -> Bool { micros <= 290_000 * 365 * 86_400 * 1_000_000 }
+
+test "any prize is paid from any hopper, unless the run would pass 290,000 years" (
+  seed: Int,
+  wear: Condition,
+  is_batched: Bool,
+) {
+  batch_size = if is_batched { 8 } else { 4096 }
+  plan = Plan { spins: 20, seed, miss_one_in: wear.miss_one_in, log_limit: 3, batch_size }
+  plain = plain_session.run(one_prize(1, 1), plan.spins, seed, wear.miss_one_in)
+  var rng = random.new(seed)
+  for hopper in [1, rng.between(1, 1 << rng.below(63)), Int.max_value()] {
+    var largest_payable = 0
+    for bit in reverse 0..62 {
+      prize = largest_payable + (1 << bit)
+      if fits_the_clock(time_with_prize(plain, prize, hopper)) { largest_payable = prize }
+    }
+
+    any_size = rng.between(1, 1 << rng.below(63))
+    for prize in [any_size, largest_payable, largest_payable + 1, Int.max_value()] {
+      time = time_with_prize(plain, prize, hopper)
+      if fits_the_clock(time) {
+        expect run(one_prize(prize, hopper), plan).cabinet.now == time
+      } else {
+        expect run(one_prize(prize, hopper), plan) fails OutOfTime {}
+      }
+    }
+  }
 }

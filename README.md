@@ -13,7 +13,8 @@ intended.
 It prints the odds, sample spins, a fault log, the prizes seen beside those expected, and totals.
 `--seed` chooses another run, and `--samples` and `--faults` say how many spins and log entries to
 show. It exits with 1 if a reel jams, 2 for a mistake in the file or the options, and 3 if output
-was lost.
+was lost. A run that would take the cabinet over 290,000 years, as prizes in the billions can, prints
+only its odds and exits with 2.
 
 ## A machine's file
 

@@ -273,6 +273,12 @@ pub fn Cabinet.nudge(edit self, index: Int) -> Bool {
   true
 }
 
+// Whether any prize that `settle` would pay would be out by closing time.
+pub fn Cabinet.has_time_to_settle(self) -> Bool {
+  rank = @prize_showing else return true
+  payout.has_time_for(@hopper, @table.prizes[rank].tokens, @now) or not @has_passed_checks()
+}
+
 // Ends the game, and pays its prize or returns its token.
 pub fn Cabinet.settle(edit self) -> Outcome {
   require @phase is :in_play

@@ -1,7 +1,7 @@
 // One game, as the simulated player plays it.
 import random
 import ./cabinet { Cabinet, Draw, Outcome, all_passed, fail_just_if_missed }
-import ./hardware { Micros }
+import ./hardware { Micros, OutOfTime }
 import ./machine { Feature }
 import ./paytable { Rank }
 import ./player { Player }
@@ -34,8 +34,11 @@ pub fn Game.play(edit self, edit cabinet: Cabinet, player: Player) {
   claim cabinet.has_design_of(old cabinet)
 
   // A game is void exactly when some motor misses a step in it.
-  claim (@outcome is :void)
-    == any i, reel in cabinet.reels { has_missed(reel, (old cabinet.reels)[i]) }
+  claim if succeeds {
+    (@outcome is :void) == any i, reel in cabinet.reels { has_missed(reel, (old cabinet.reels)[i]) }
+  } else {
+    not cabinet.has_time_to_settle()
+  }
 
   // It has no more holds than were on offer, and only a loss puts any on offer for the next.
   claim @holds.size <= old cabinet.holds_left <= cabinet.holds.most
@@ -56,6 +59,7 @@ pub fn Game.play(edit self, edit cabinet: Cabinet, player: Player) {
   }
 
   press_nudges(edit cabinet, player, edit @nudges)
+  if not cabinet.has_time_to_settle() { fail OutOfTime {} }
   @outcome = cabinet.settle()
   @duration = cabinet.now - started_at
 }

@@ -60,18 +60,22 @@ pub fn Hopper.refill(edit self) {
 // so that they fit in registers.
 pub type Turnover {
   capacity: Positive,
+  most_paid: Int,
   level: Int,
   pub readonly taken_in: Int = 0,
   pub readonly paid_out: Int = 0,
 }
   claim 0 <= @level <= @capacity and @taken_in >= 0
 
-pub fn Hopper.start_turnover(self) -> Turnover { Turnover { capacity: @capacity, level: @level } }
+pub fn Hopper.start_turnover(self, most_paid: Int) -> Turnover {
+  Turnover { capacity: @capacity, most_paid, level: @level }
+}
 
-// Takes a token and pays a prize. Returns false, and does neither, if the hopper would run empty.
+// Takes a token and pays a prize. Returns false, and does neither, if the hopper would run empty
+// or pay out more than `most_paid` in all.
 pub inline fn Turnover.play(edit self, tokens: Count) -> Bool {
   level = min(@level, @capacity - 1) + 1
-  if tokens > level { return false }
+  if tokens > level or tokens > @most_paid - @paid_out { return false }
   @level = level - tokens
   @taken_in += 1
   @paid_out += tokens

@@ -4,6 +4,7 @@ import random { Rng }
 import ./batch { Batch }
 import ./draws
 import ./generators { Generators, Leap, lanes }
+import ./hardware { OutOfTime, closing_time }
 import ./planner { Planner }
 import ./rules { Rules }
 import ./runner { Runner }
@@ -64,16 +65,20 @@ fn Progress.play(edit self, take planned: Planned) {
   }
 
   @rng = batch.draws.after
+  games = batch.size
   @runner.play(edit batch)
+  is_cut_short = batch.size < games
   Spares.put(batch)
+  if @runner.cabinet.now > closing_time { fail OutOfTime {} }
   if @runner.is_jammed() { fail Jam { runner: @runner } }
+  if is_cut_short { fail OutOfTime {} }
 }
 
 // Plays the spins, or as many as there are before a reel jams.
 pub fn play(take runner: Runner, spins: Int, batch_size: Size, rng: Rng) -> Runner {
   require batch_size > 0, batch_size % lanes == 0, not runner.is_jammed()
   proved require runner.is_between_batches()
-  claim result.is_between_batches()
+  claim if succeeds { result.is_between_batches() }
 
   planner = copy runner.planner
   source = Generators(rng, draws.leap_over(planner, batch_size / lanes))
@@ -85,7 +90,7 @@ pub fn play(take runner: Runner, spins: Int, batch_size: Size, rng: Rng) -> Runn
       Progress { runner, rng },
       (take job) => plan(planner, batch_size, job),
       (edit progress, take planned) => progress.play(planned),
-    ) catch jam {
+    ) catch Jam(jam) {
       return jam.runner
     }
 

@@ -1,12 +1,21 @@
 // The controller's side of the hopper.
 import cost
 import ./fault_log { Entry, FaultLog }
-import ./hardware { Micros, second }
+import ./hardware { Micros, closing_time, second }
 import ./hopper { Hopper }
 import ./machine { Count }
 
 pub const pulse_gap: Micros = second / 8
 const refill_time: Micros = 60 * second
+
+// Whether a payout that starts now would be over by closing time.
+pub inline fn has_time_for(hopper: Hopper, tokens: Count, now: Micros) -> Bool {
+  time_to_pay(hopper, tokens) + now <= closing_time
+}
+
+inline fn time_to_pay(hopper: Hopper, tokens: Count) -> i128 {
+  tokens * pulse_gap + hopper.refills_for(tokens) * (pulse_gap + refill_time)
+}
 
 // Pulses the hopper until its exit sensor has counted all the tokens. A pulse that brings none
 // means that it's empty, so the payout waits for an attendant, and then goes on where it left off.
@@ -43,6 +52,6 @@ pub fn pay(edit hopper: Hopper, tokens: Int, edit now: Micros, edit log: FaultLo
 
 // Jumps to the pulse that brings the last of these tokens.
 inline fn pay_at_once(edit hopper: Hopper, tokens: Count, edit now: Micros) {
-  now += tokens * pulse_gap + hopper.refills_for(tokens) * (pulse_gap + refill_time)
+  now += Int(time_to_pay(hopper, tokens))
   hopper.pay_out(tokens, now)
 }

@@ -4,9 +4,10 @@ part runner_rules, proofs/runner
 
 import ./batch { Batch }
 import ./cabinet { Cabinet, has_only_paid, is_one_void_spin }
-import ./hardware { steps_per_symbol }
+import ./hardware { closing_time, steps_per_symbol }
 import ./moves { Symbols, nudge_time }
 import ./packed { Line, ReelIndex, byte, is_held, max_reels, unpacked }
+import ./payout
 import ./planner { Planner }
 import ./reel { has_missed }
 import ./room { Room }
@@ -42,7 +43,7 @@ pub fn Runner.new(take planner: Planner, take cabinet: Cabinet, take score: Scor
 
 pub fn Runner.is_jammed(self) -> Bool { @cabinet.phase is :out_of_service }
 
-// Plays all of a batch's games, or as many as there are before a reel jams.
+// Plays all of a batch's games, or as many as there are before a reel jams or time runs out.
 pub fn Runner.play(edit self, edit batch: Batch) {
   require not @is_jammed()
   proved require @is_between_batches(), batch.is_planned(@planner.rules, 1)
@@ -50,7 +51,7 @@ pub fn Runner.play(edit self, edit batch: Batch) {
 
   // Each game is played once, and the first goes on from where the last batch ended.
   claim @has_played(old self, batch, batch.size + 1) and @ending == batch.end_of(batch.size)
-  claim @is_jammed() or batch.size == old batch.size
+  claim batch.size == old batch.size or @is_jammed() or not @has_time_for(batch, batch.size + 1)
   claim batch.draws.stops == old batch.draws.stops
 
   batch.follow(@planner, 0, @ending)
@@ -65,6 +66,10 @@ pub fn Runner.play(edit self, edit batch: Batch) {
     game = @play_uneventful(batch, game)
     proof paying_adds_up(old self, earlier, self, batch, first, game)
     if game > batch.size { break }
+    if not @has_time_for(batch, game) and not @will_slip(batch, game) {
+      batch.cut_short(game - 1)
+      break
+    }
 
     spec (before, planned) = (self, batch)
     @play_eventful(edit batch, game)
@@ -86,7 +91,26 @@ pub fn Runner.play(edit self, edit batch: Batch) {
   @score.add(batch.score)
 }
 
-// Plays until the hopper would run empty or some reel's packed room would run out. Returns the
+// Whether a game's prize would be out by closing time, if its reels took no time.
+inline fn Runner.has_time_for(self, batch: Batch, game: Size) -> Bool {
+  var hopper = copy @cabinet.hopper
+  hopper.take_token()  // This may save a refill.
+  payout.has_time_for(hopper, @planner.tokens[batch.results[game]], @cabinet.now)
+}
+
+fn Runner.will_slip(self, batch: Batch, game: Size) -> Bool {
+  proved require @is_wired()
+  claim result == @misses_a_step(batch, game)
+
+  symbols = batch.moves.symbols(game)
+  for reel in 0..@cabinet.reels.size {
+    if @room.of(reel) < symbols.of(reel) { return true }
+  }
+
+  false
+}
+
+// Plays until the hopper, the time for prizes or some reel's packed room would run out. Returns the
 // first game that it didn't play.
 fn Runner.play_uneventful(edit self, batch: Batch, first: Size) -> Size {
   proved require @is_at(batch, first)
@@ -98,7 +122,8 @@ fn Runner.play_uneventful(edit self, batch: Batch, first: Size) -> Size {
   last_four = batch.moves.last_four[first..end]
   durations = batch.moves.durations[first..end]
   tokens = @planner.tokens[..]
-  var turnover = @cabinet.hopper.start_turnover(), duration = 0, near = @room.near
+  most_paid = (closing_time - @cabinet.now) / payout.pulse_gap
+  var turnover = @cabinet.hopper.start_turnover(most_paid), duration = 0, near = @room.near
   for game, outcome in batch.results[first..end] {
     invariant turnover.taken_in == game and duration == time_in(batch, first, first + game)
     invariant turnover.paid_out == tokens_in(@cabinet.table, batch, first, first + game)
@@ -137,12 +162,7 @@ fn Runner.play_eventful(edit self, edit batch: Batch, game: Size) {
   }
 
   if @play_lone_slip(edit batch, game) { return }
-  symbols = batch.moves.symbols(game)
-  for reel in 0..@cabinet.reels.size {
-    if @room.of(reel) < symbols.of(reel) { return @play_slip(edit batch, game) }
-  }
-
-  @play_sure(batch, game)
+  if @will_slip(batch, game) { @play_slip(edit batch, game) } else { @play_sure(batch, game) }
 }
 
 // Plays one game in which no step is missed, though the hopper or a packed count may run out.

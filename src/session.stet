@@ -33,7 +33,7 @@ pub type Session {
 }
 
 // Plays the planned spins, or as many as there are before a reel jams.
-pub fn run(machine: Machine, plan: Plan) -> Session fails OutOfTime {
+pub fn run(machine: Machine, plan: Plan) -> Session {
   var session = Session {
     cabinet: Cabinet(machine, build_reels(machine, plan), FaultLog(plan.log_limit)),
     score: Score(machine.prizes.size),
@@ -78,6 +78,7 @@ fn Session.play_singly(
       panic("spin {@cabinet.spins} broke a rule: {breach}")
     }
 
+    if @cabinet.now > hardware.closing_time { fail OutOfTime {} }
     @tally(played)
     if @samples.size < samples { @samples.push(played) }
   }

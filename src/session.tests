@@ -232,11 +232,7 @@ fn time_with_prize(plain: plain_session.PlainSession, prize: Int, hopper: Int) -
 
 fn fits_the_clock(micros: i128) -> Bool { micros <= 290_000 * 365 * 86_400 * 1_000_000 }
 
-test "any prize is paid from any hopper, unless the run would pass 290,000 years" (
-  seed: Int,
-  wear: Condition,
-  is_batched: Bool,
-) {
+fn expect_exact_or_out_of_time(seed: Int, wear: Condition, is_batched: Bool) {
   batch_size = if is_batched { 8 } else { 4096 }
   plan = Plan { spins: 20, seed, miss_one_in: wear.miss_one_in, log_limit: 3, batch_size }
   plain = plain_session.run(one_prize(1, 1), plan.spins, seed, wear.miss_one_in)
@@ -258,4 +254,16 @@ test "any prize is paid from any hopper, unless the run would pass 290,000 years
       }
     }
   }
+}
+
+test "any prize is paid from any hopper, unless the run would pass 290,000 years" (
+  seed: Int,
+  wear: Condition,
+  is_batched: Bool,
+) {
+  expect_exact_or_out_of_time(seed, wear, is_batched)
+}
+
+test "so is one that's in time only because its game's own token saves a refill" {
+  expect_exact_or_out_of_time(0, :bad, true)
 }

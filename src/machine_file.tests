@@ -62,3 +62,11 @@ test "a damaged file is read or refused, without a panic" (position: u16, new_by
   if new_byte is some(byte) { bytes[index] = byte } else { bytes.truncate(index) }
   _ = parse(bytes.utf8_lossy()) catch _ { return }
 }
+
+test "a no-break space parts two symbols" {
+  expect parse("reel a b\u{a0}c").strips == [["a", "b", "c"]]
+}
+
+test "a carriage return ends a line, and its comment" {
+  expect parse("reel a b\rreel a c # last\rprize 3 a a") == parse("reel a b\nreel a c\nprize 3 a a")
+}

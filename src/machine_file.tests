@@ -70,3 +70,15 @@ test "a no-break space parts two symbols" {
 test "a carriage return ends a line, and its comment" {
   expect parse("reel a b\rreel a c # last\rprize 3 a a") == parse("reel a b\nreel a c\nprize 3 a a")
 }
+
+test "every kind of space and line break gives the same machine and line numbers" {
+  space = each(
+    "\t \u{a0}\u{1680}\u{2000}\u{2003}\u{2007}\u{2009}\u{200a}\u{202f}\u{205f}\u{3000}".char_list()
+  )
+
+  line_break = each("\n", "\r\n", "\r", "\u{b}", "\u{c}", "\u{85}", "\u{2028}", "\u{2029}")
+  text = orchard.utf8_lossy()
+  respaced = text.replace(" ", "{space}").replace("\n", line_break)
+  expect parse(respaced) == parse(text)
+  expect parse(respaced + "reel") fails Mistake { line_number: 21, problem: :empty_reel }
+}

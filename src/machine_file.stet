@@ -1,4 +1,5 @@
 // Reads a machine from text, in the format that README.md describes.
+import unicode
 import ./machine { Feature, Machine, Pattern, Percent, Positive, Prize, Strip }
 
 pub type Problem =
@@ -72,14 +73,17 @@ pub fn parse(text: Str) -> Machine {
 
 fn split_lines(text: Str) -> List<Line> {
   var lines = List<Line>()
-  for index, line in text.trim_prefix("\u{feff}").lines() {
-    words: List<Text> = line.cut('#').0.words().map(word => copy word)
+  contents = text.trim_prefix("\u{feff}").replace("\r\n", "\n")
+  for index, line in unicode.split_where(contents, is_line_break) {
+    words: List<Text> = unicode.words(line.cut('#').0).map(word => copy word)
     keyword = words.first() else continue
     lines.push(Line { number: index + 1, keyword, values: copy words[1..] })
   }
 
   lines
 }
+
+fn is_line_break(c: Char) -> Bool { c is '\n'..='\r' | '\u{85}' | '\u{2028}' | '\u{2029}' }
 
 fn set_once<T>(edit setting: T?, take value: T, line: Line) {
   if setting is not none { fail line.mistake(:repeated(line.keyword)) }

@@ -145,3 +145,13 @@ test "a run that's too long for the clock is refused, after its odds" with scena
     stdout: run(machine, "m --spins 0").stdout,
   }
 }
+
+test "a symbol with a zero-width space isn't taken for a different one" with scenarios {
+  expect run("reel bar bell bar\u{200b}\nprize 3 bar", "m --spins 0")
+    == refusal("m:1: \"bar\" is written in two ways that look alike, so type each of them again")
+}
+
+test "a zero-width space by itself isn't taken for a stop" with scenarios {
+  expect run("reel bar \u{200b} bell\nprize 3 bar", "m --spins 0")
+    == refusal("m:1: symbol 2 of this reel is invisible")
+}

@@ -1,3 +1,6 @@
+import ./odds
+import ./paytable { Paytable }
+
 test "reads every kind of line, in any order" {
   text = """
     prize 5 a|b *  # A comment.
@@ -81,4 +84,32 @@ test "every kind of space and line break gives the same machine and line numbers
   respaced = text.replace(" ", "{space}").replace("\n", line_break)
   expect parse(respaced) == parse(text)
   expect parse(respaced + "reel") fails Mistake { line_number: 21, problem: :empty_reel }
+}
+
+test "wherever an invisible character is, the file is refused or has the same odds" {
+  text = "reel ab c ab\nreel ab c # two\nprize 5 ab ab\nprize 2 ab|c *\n"
+  hidden = each("\0\u{1a}\u{7f}\u{ad}\u{200b}\u{200d}\u{200e}\u{2060}\u{fe0f}\u{feff}".char_list())
+  at = each(0..=text.size)
+  damaged = parse("{text[..at]}{hidden}{text[at..]}") catch _ { return }
+  expect odds.count(Paytable(damaged)) == odds.count(Paytable(parse(text)))
+}
+
+test "an accent can't be written in two ways" {
+  expect parse("reel caf\u{e9}\nreel cafe\u{301}") fails Mistake { line_number: some(2), .. }
+}
+
+test "symbols that can be told apart may have accents, capitals and any emoji" {
+  symbols: List<Text> = [
+    "cafe",
+    "Cafe",
+    "cafe\u{301}",
+    "7",
+    "7\u{fe0f}\u{20e3}",
+    "\u{1f34b}",
+    "\u{1f34b}\u{200d}\u{1f7e9}",                                       // a lime
+    "\u{1f3f4}\u{e0067}\u{e0062}\u{e0073}\u{e0063}\u{e0074}\u{e007f}",  // Scotland's flag
+    "\u{1f3f4}\u{e0067}\u{e0062}\u{e0077}\u{e006c}\u{e0073}\u{e007f}",  // and Wales's
+  ]
+
+  expect parse("reel {symbols.join(" ")}\n".repeat(2)).strips == [symbols, symbols]
 }

@@ -45,3 +45,6 @@ SPEC.md is silent on these. Each says what the program does for now.
 - A run prints the same on any number of cores.
 - A prize that names a symbol which is on no reel is refused as a likely typing mistake. One that
   just can't be won is listed as "never".
+- Any of Unicode's spaces parts two words, and any of its line breaks ends a line.
+- A symbol that's invisible is refused. So are two that differ only in invisible characters, or in
+  how an accent is encoded. Capitals count, and so does the alphabet that a letter is from.

@@ -8,6 +8,8 @@ pub type Problem =
   | no_reels
   | empty_reel
   | reserved_symbol(Text)
+  | invisible_symbol(position: Int)
+  | look_alikes(Text)
   | bad_prize
   | wrong_pattern_count(reel_count: Int)
   | unknown_symbol(Text)
@@ -22,6 +24,9 @@ pub fn Problem.message(self) -> Text {
     :no_reels => "a machine needs at least one reel line"
     :empty_reel => "a reel needs at least one symbol"
     :reserved_symbol(symbol) => "\"{symbol}\" can't be a symbol, since prizes use * and |"
+    :invisible_symbol(position) => "symbol {position} of this reel is invisible"
+    :look_alikes(symbol) =>
+      "\"{symbol}\" is written in two ways that look alike, so type each of them again"
     :bad_prize => "a prize begins with the tokens that it pays, which is a whole number from 1"
     :wrong_pattern_count(count) => "a prize needs {count.with_noun("symbol")}, one for each reel"
     :unknown_symbol(symbol) => "\"{symbol}\" isn't on any reel"
@@ -46,7 +51,9 @@ pub fn parse(text: Str) -> Machine {
   lines = split_lines(text)
 
   // The other lines are checked against the reels, wherever in the file those are.
-  strips = lines.filter(line => line.keyword == "reel").map(line => parse_strip(line))
+  reel_lines = lines.filter(line => line.keyword == "reel")
+  strips = reel_lines.map(line => parse_strip(line))
+  check_spellings(reel_lines)
   var prizes = List<Prize>(), holds: Feature? = none, nudges: Feature? = none
   var hopper_capacity: Positive? = none
   if strips.is_empty() { fail Mistake { line_number: none, problem: :no_reels } }
@@ -96,6 +103,27 @@ fn parse_strip(line: Line) -> Strip {
   }
 
   Strip.of(line.values) else fail line.mistake(:empty_reel)
+}
+
+// Refuses symbols that would change the odds in a way that the file's reader can't see.
+fn check_spellings(reel_lines: [Line]) {
+  var spellings = Map<Text, Text>()
+  for line in reel_lines {
+    for stop, symbol in line.values {
+      look = appearance(symbol)
+      if look.is_empty() { fail line.mistake(:invisible_symbol(stop + 1)) }
+      if spellings.get_or_insert(look, symbol) != symbol { fail line.mistake(:look_alikes(look)) }
+    }
+  }
+}
+
+fn appearance(symbol: Str) -> Text {
+  unicode.nfc(unicode.split_where(symbol, is_invisible).join(""))
+}
+
+fn is_invisible(c: Char) -> Bool {
+  is_flag_tag = c is '\u{e0020}'..='\u{e007f}'  // These say which flag an emoji shows.
+  c.is_unsafe_to_print() or (unicode.is_default_ignorable(c) and not is_flag_tag)
 }
 
 fn parse_prize(line: Line, strips: [Strip]) -> Prize {

@@ -77,6 +77,9 @@ pub type Cabinet {
 
   claim every method { @has_design_of(old self) }
 
+  // Nothing that the cabinet can be asked to do moves a held reel.
+  claim every method { held_stay(old @held, old @reels, @reels) }
+
 // Whether the two have the same prizes, limits and sizes of reel.
 pub spec fn Cabinet.has_design_of(self, other: Cabinet) -> Bool {
   identical(@table, other.table)
@@ -142,8 +145,7 @@ pub fn Cabinet.new(machine: Machine, take reels: List<Reel>, take log: FaultLog)
   require every each in reels { each.driver.steps_left == 0 }
   proved require reels.size == machine.strips.size
   proved require every i, each in reels { each.driver.stop_count == machine.strips[i].size }
-  claim result.table.strips == machine.strips
-    and is_permutation(result.table.prizes, machine.prizes)
+  claim result.table.is_for(machine)
   claim result.holds == machine.holds and result.nudges == machine.nudges
   claim result.holds_left == 0 and not result.held.has(true)
 
@@ -352,7 +354,7 @@ pub fn Cabinet.play_planned_win(edit self, tokens: Int, duration: Int) {
 
 // Turns a reel by the symbols of all its planned moves since it last had a pulse.
 pub fn Cabinet.catch_up(edit self, index: Int, symbols: Int) {
-  require @phase is not :in_play
+  require @phase is not :in_play, not @held[index]
   claim has_turned(@reels[index], (old @reels)[index], symbols)
   claim every i, each in @reels { i == index or identical(each, (old @reels)[i]) }
   claim identical(self, Cabinet { ..old self, reels: @reels, stops: @stops })
@@ -404,7 +406,8 @@ pub inline fn Cabinet.play_lone_slip(
   stop: Int,
   duration: Int,
 ) -> Bool {
-  require @phase is :ready
+  require @phase is :ready, not @held[index]
+  claim before payout.pay { Reel.slip_and_home returned _ }
   claim if result { is_one_void_spin(old self, self) } else { identical(self, old self) }
   claim if result {
     has_missed(@reels[index], (old @reels)[index])
@@ -433,6 +436,7 @@ pub inline fn Cabinet.play_lone_slip(
 // The token comes back after the reels are homed, and does so even if one of them is jammed.
 fn Cabinet.void_spin(edit self) {
   require @phase is :in_play, @nudges_left == 0
+  claim before payout.pay { Cabinet.home_reels returned _ }
   claim @void_spins == old @void_spins + 1 and @spins == old @spins
   claim @tokens_won == old @tokens_won and @phase is not :in_play
   claim keep_their_misses(old @reels, @reels) and @has_homed_only_failures(old @reels)

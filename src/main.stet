@@ -53,9 +53,7 @@ fn main() -> u8 {
 
 fn print_reports(machine: Machine, options: Options) -> u8 {
   // The odds are counted for the machine that's played.
-  claim before odds.count(counted) {
-    counted.strips == machine.strips and is_permutation(counted.prizes, machine.prizes)
-  }
+  claim before odds.count(counted) { counted.is_for(machine) }
 
   claim before session.run(design, _) { identical(design, machine) }
 

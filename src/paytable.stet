@@ -71,11 +71,15 @@ pub proof fn masks_match_names(table: Paytable, stops: [Int]) {
   }
 }
 
-pub fn Paytable.new(machine: Machine) -> Paytable {
-  claim result.strips == machine.strips and is_permutation(result.prizes, machine.prizes)
+// Whether it has the machine's strips and prizes, with equal prizes in the order of the file.
+pub spec fn Paytable.is_for(self, machine: Machine) -> Bool {
+  @strips == machine.strips
+    and is_permutation(@prizes, machine.prizes)
+    and keeps_ties(@prizes, machine.prizes, (a, b) => a.tokens > b.tokens)
+}
 
-  // Equal prizes keep the order that they have in the file.
-  claim keeps_ties(result.prizes, machine.prizes, (a, b) => a.tokens > b.tokens)
+pub fn Paytable.new(machine: Machine) -> Paytable {
+  claim result.is_for(machine)
 
   // The sort is stable, so of equal prizes the first in the file pays.
   prizes = machine.prizes.sorted_by(prize => -Int(prize.tokens))

@@ -94,12 +94,12 @@ pub spec fn all_passed(reels: [Reel]) -> Bool {
 }
 
 // Whether the motor itself has this stop exactly on the pay line.
-spec fn shows(each: Reel, stop: Int) -> Bool { each.motor.position == stop * steps_per_symbol }
+pub spec fn shows(each: Reel, stop: Int) -> Bool { each.motor.position == stop * steps_per_symbol }
 
 spec fn travel(each: Reel) -> Int { each.motor.pulses - each.motor.missed_steps }
 
 // A motor counts its pulses, so one that's identical hasn't had any.
-spec fn held_stay(held: [Bool], before: [Reel], after: [Reel]) -> Bool {
+pub spec fn held_stay(held: [Bool], before: [Reel], after: [Reel]) -> Bool {
   every i in 0..held.size {
     if held[i] { identical(after[i], before[i]) }
   }

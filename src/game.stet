@@ -1,6 +1,6 @@
 // One game, as the simulated player plays it.
 import random
-import ./cabinet { Cabinet, Draw, Outcome, all_passed, fail_just_if_missed }
+import ./cabinet { Cabinet, Draw, Outcome, all_passed, fail_just_if_missed, held_stay, shows }
 import ./hardware { Micros, OutOfTime }
 import ./machine { Feature }
 import ./paytable { Rank }
@@ -48,6 +48,28 @@ pub fn Game.play(edit self, edit cabinet: Cabinet, player: Player) {
   claim @nudges.size <= cabinet.nudges.most
   claim if not @nudges.is_empty() { @draw.gives_nudges and @has_landed() and @landed_on is none }
 
+  // A held reel gets no pulse. Unless the game is void, each other reel ends on the stop that was
+  // drawn for it, and one further on for each of its own nudges.
+  claim every i, reel in cabinet.reels {
+    if @holds.has(i) or (old cabinet.held)[i] {
+      identical(reel, (old cabinet.reels)[i])
+    } else if succeeds and @outcome is not :void {
+      shows(reel, (@draw.stops[i] + @nudges.count_of(i)) % reel.driver.stop_count)
+    }
+  }
+
+  // One token goes in. What comes out is the prize that's showing, or that token if it's void.
+  claim cabinet.hopper.taken_in == old cabinet.hopper.taken_in + 1 and @draw == old @draw
+  claim if succeeds {
+    paid = cabinet.hopper.paid_out - old cabinet.hopper.paid_out
+    match @outcome {
+      :won(rank) =>
+        cabinet.table.pays(rank, cabinet.stops) and paid == cabinet.table.tokens_for(rank)
+      :lost => cabinet.table.is_loss(cabinet.stops) and paid == 0
+      :void => paid == 1
+    }
+  }
+
   started_at = cabinet.now
   press_holds(edit cabinet, player, edit @holds)
   cabinet.spin(@draw)
@@ -67,11 +89,22 @@ pub fn Game.play(edit self, edit cabinet: Cabinet, player: Player) {
 fn press_holds(edit cabinet: Cabinet, player: Player, edit holds: List<Int>) {
   claim holds.size == old cabinet.holds_left - cabinet.holds_left
   claim cabinet.has_design_of(old cabinet) and identical(cabinet.reels, old cabinet.reels)
+  claim every i, is_held in cabinet.held { is_held == (holds.has(i) or (old cabinet.held)[i]) }
 
   holds.clear()
   if cabinet.holds_left == 0 { return }
   player.choose_holds(cabinet.table, cabinet.stops, edit holds)
   holds.retain(reel => cabinet.hold(reel))
+}
+
+// Whether each reel is one stop further on for each of its nudges, unless some reel has slipped.
+spec fn has_had_nudges(before: Cabinet, after: Cabinet, nudges: [Int]) -> Bool {
+  after.reels.size == before.reels.size
+    and if all_passed(after.reels) {
+      every i, reel in after.reels {
+        after.stops[i] == (before.stops[i] + nudges.count_of(i)) % reel.driver.stop_count
+      }
+    }
 }
 
 fn press_nudges(edit cabinet: Cabinet, player: Player, edit nudges: List<Int>) {
@@ -85,8 +118,37 @@ fn press_nudges(edit cabinet: Cabinet, player: Player, edit nudges: List<Int>) {
     identical(cabinet, old cabinet)
   }
 
+  claim has_had_nudges(old cabinet, cabinet, nudges)
+  claim cabinet.held == old cabinet.held
+    and held_stay(cabinet.held, old cabinet.reels, cabinet.reels)
+
   nudges.clear()
   if cabinet.nudges_left == 0 { return }
   player.choose_nudges(cabinet.table, cabinet.stops, cabinet.held, edit nudges)
-  nudges.retain(reel => cabinet.nudge(reel))  // After a slip, the rest are refused.
+
+  // After a slip, the rest are refused.
+  var made = 0
+  while made < nudges.size {
+    invariant has_had_nudges(old cabinet, cabinet, nudges[..made])
+
+    reel = nudges[made]
+    if not cabinet.nudge(reel) { break }
+    prove every i in 0..cabinet.reels.size {
+      nudges[..made + 1].count_of(i) == nudges[..made].count_of(i) + Int(i == reel)
+    }
+
+    proof next_stop(
+      (old cabinet.stops)[reel] + nudges[..made].count_of(reel),
+      cabinet.reels[reel].driver.stop_count,
+    )
+
+    made += 1
+  }
+
+  nudges.truncate(made)
+}
+
+proof fn next_stop(symbols: Int, stop_count: Int) {
+  require symbols >= 0, stop_count > 0
+  claim (symbols % stop_count + 1) % stop_count == (symbols + 1) % stop_count
 }

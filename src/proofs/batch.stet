@@ -50,8 +50,6 @@ proof fn landing_is_allowed(rules: Rules, before: Ending, play: Play, held: Line
   claim rules.allow(before, play) and play.nudges() == 0
 
   prove play.nudges() == 0
-
-  prove rules.is_line(play.line)
 }
 
 proof fn nudges_fit_beside_holds(presses: Presses, counts: Line) {

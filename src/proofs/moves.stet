@@ -9,9 +9,15 @@ proof fn fraction_gives_remainder(symbols: Int, stops: Int, reciprocal: Int) {
   if stops > 1 {
     excess = reciprocal * stops - (1 << 32)
     fraction = symbols / stops * excess + symbols % stops * reciprocal
+
+    // The reciprocal was rounded up.
     prove 0 <= excess < stops
     prove 0 <= symbols * excess < 1 << 32
+
+    // The product is the whole turns and then the fraction.
     prove symbols * reciprocal == symbols / stops * (1 << 32) + fraction
+
+    // Scaled to the reel, that's the remainder and a little more.
     prove fraction * stops == symbols % stops * (1 << 32) + symbols * excess
 
     // So the fraction is the product's low half, and the excess is too small to carry out of it.

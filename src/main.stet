@@ -28,6 +28,9 @@ Options is cli.Cli { machine as "MACHINE" }
 // The cabinet takes a planned game on trust, so only the runner, which proves it, may give it one.
 claim never uses Cabinet.play_planned except [Runner.play_uneventful]
 claim never uses Cabinet.play_planned_win except [Runner.play_sure]
+claim never uses Cabinet.play_slipping except [Runner.slip]
+claim never uses Cabinet.play_lone_slip except [Runner.play_lone_slip]
+claim never uses Cabinet.catch_up except [Runner.catch_up]
 
 const exit_jammed: u8 = 1
 const exit_bad_input: u8 = 2

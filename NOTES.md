@@ -14,8 +14,18 @@ SPEC.md is silent on these. Each says what the program does for now.
 - **Does a refund count as paying?** It waits until the slipped reels are homed and have passed
   their checks. If one is jammed and can't, the token still comes back once all have stopped.
 - **Should missed steps leave the odds exactly as they are?** The draws stay fair, but a longer move
-  is likelier to slip. So with very worn motors, the spins that aren't void lean a little toward
-  nearer symbols. Nothing corrects for that, and the odds check shows what really landed.
+  is likelier to slip. So the spins that aren't void lean toward nearer symbols. Nothing corrects
+  for that, and the odds check shows what really landed. It's slight at `--miss 20000`, but at
+  `--miss 300` a reel of 100 symbols that should return 90% can return 124%. Playing a void spin's
+  draw again would mend it, but a seed's spins would then differ with `--miss`.
+- **Is a dead motor jammed if it rests on its index?** No. Homing only looks for the index, so it
+  passes, every spin is void and refunded, and the run exits with 0. Homing could instead have to
+  see the reel leave its index and come back.
+- **Should counting the odds have a limit?** It has none. Prizes that pay anywhere on many reels can
+  use up the memory: any 3 alike on 8 reels of 12 symbols takes 600 MB, and a contrived machine of
+  25 reels takes 3 GB. A limit would refuse some machines that a large computer can count.
+- **May a run take the cabinet over 290,000 years?** No, its clock ends there. A wider one would
+  play prizes of any size, at some cost to every run's speed.
 
 ## Rules that must always hold
 1. A reel that I hold never moves.

@@ -99,7 +99,7 @@ games that are planned again, after a slip or at a batch's start.
 - Holds come only after a loss, and nudges only after landing on one. Both have to have been drawn,
   and stay within the machine's limits.
 - The hopper pays out the tokens that were counted as won, and those refunds, and nothing else, even
-  if it runs empty.
+  if it runs empty. It's refilled only for a token that's owed, and each refill is logged or counted.
 
 In a batch, a motor gets its pulses late. So there the claims are about where its real position and
 the pulses that it's owed put it, and whether it will miss one of those. Catching up is proved to
@@ -108,7 +108,8 @@ take it just there. A reel's nudges are counted together, as one symbol for each
 The proofs stop short of these, which are only tested:
 - That a jump does what its pulses would, one at a time. So it's only tested that a motor can follow
   the speed ramp, and that the jump over a lone slip and its homing has the right pulses.
-- All times on the clock, including that the reels stop from left to right.
+- Times on the clock, apart from a payout's. That includes that the reels stop from left to right,
+  and that a run is refused just when it would pass 290,000 years.
 - That a batch gives the holds and nudges that are due. It's only proved to give no others.
 - That the cores hand over every batch, in order.
 
@@ -126,11 +127,13 @@ The proofs rely on these other checks:
 - A batch that comes from another core was planned with this cabinet's masks and limits. A proof
   can't follow it there.
 - The jump over a lone slip passes no second miss, and ends with the reel on its index.
+- No hold from a single game is still on when a batch's moves are sent to a motor.
 
 ## What else is only tested
 
 - Whole runs, against a plain version that plays one game at a time and sends every pulse
-  (src/plain_session.tests). That also covers the fault log and the counts of prizes seen.
+  (src/plain_session.tests). That also covers the fault log and the counts of prizes seen. The two
+  share the code for a single pulse, and for choosing the steps that are missed.
 - That the draws are fair, and how often holds and nudges are offered.
 - That the player chooses well, and that a file can't let every reel be held.
 - All that's printed.

@@ -2,7 +2,8 @@
 //
 // All that matters about the reels so far is the mask of the prizes that they still fit. So the
 // count goes a reel at a time, and keeps only how many ways there are to reach each mask. That's
-// usually a few dozen numbers, however many outcomes the machine has.
+// usually a few dozen numbers, however many outcomes the machine has. But prizes that pay anywhere
+// on the line can double them with each reel.
 part proofs/odds
 
 import big { Integer }

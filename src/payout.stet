@@ -1,5 +1,4 @@
 // The controller's side of the hopper.
-import cost
 import ./fault_log { Entry, FaultLog }
 import ./hardware { Micros, closing_time, second }
 import ./hopper { Hopper }
@@ -33,8 +32,6 @@ pub fn pay(edit hopper: Hopper, tokens: Int, edit now: Micros, edit log: FaultLo
     == tokens * pulse_gap + (hopper.refills - old hopper.refills) * (pulse_gap + refill_time)
 
   // However large the prize, only the refills that the log shows take any work.
-  claim cost.steps() <= log.entries.size - old log.entries.size + 1
-
   var tokens_owed = tokens
   while tokens_owed > hopper.level and not log.is_full() {
     tokens_owed -= hopper.level

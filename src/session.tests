@@ -88,6 +88,39 @@ test "a seed gives the same draws with and without missed steps" {
   expect draws(1, none) == draws(1, 300) and draws(1, none) != draws(2, none)
 }
 
+// Expects the spins that aren't void to be the games that new motors play from the same seed.
+fn expect_games_of_new_motors(machine: Machine, plan: Plan) {
+  worn = run(machine, plan)
+  games = worn.cabinet.spins - worn.cabinet.void_spins
+  ideal = run(machine, Plan { spins: games, seed: plan.seed })
+  expect worn.score == ideal.score and worn.cabinet.tokens_won == ideal.cabinet.tokens_won
+
+  due = run(machine, Plan { spins: plan.samples, seed: plan.seed, samples: plan.samples }).samples
+  var next = 0
+  for played in worn.samples {
+    if played.outcome is :void {
+      expect played.draw == due[next].draw and played.holds == due[next].holds
+    } else {
+      expect played == Game { ..due[next], duration: played.duration }
+      next += 1
+    }
+  }
+}
+
+test "the spins that aren't void are the games of that seed without missed steps" (
+  seed: Int,
+  rarity: u8,
+) {
+  machine = with_random_features(random_machine(seed), seed)
+  miss_one_in = 20 + 10 * Int(rarity)
+
+  // The spins after the samples are batched.
+  for samples in [60, 0, seed.floor_mod(50)] {
+    plan = Plan { spins: 60, seed, miss_one_in, samples, batch_size: 8 }
+    expect_games_of_new_motors(machine, plan)
+  }
+}
+
 test "a cabinet that can't home its reels takes no token" {
   session = run(machine_file.parse(design), Plan { spins: 9, seed: 1, miss_one_in: 1 })
   expect session.cabinet.phase is :out_of_service and session.cabinet.hopper.taken_in == 0

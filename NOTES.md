@@ -13,11 +13,6 @@ SPEC.md is silent on these. Each says what the program does for now.
 - **Does a slip during a nudge void the spin?** Yes, the whole spin, like any other slip.
 - **Does a refund count as paying?** It waits until the slipped reels are homed and have passed
   their checks. If one is jammed and can't, the token still comes back once all have stopped.
-- **Should missed steps leave the odds exactly as they are?** The draws stay fair, but a longer move
-  is likelier to slip. So the spins that aren't void lean toward nearer symbols. Nothing corrects
-  for that, and the odds check shows what really landed. It's slight at `--miss 20000`, but at
-  `--miss 300` a reel of 100 symbols that should return 90% can return 124%. Playing a void spin's
-  draw again would mend it, but a seed's spins would then differ with `--miss`.
 - **Is a dead motor jammed if it rests on its index?** No. Homing only looks for the index, so it
   passes, every spin is void and refunded, and the run exits with 0. Homing could instead have to
   see the reel leave its index and come back.
@@ -28,7 +23,8 @@ SPEC.md is silent on these. Each says what the program does for now.
   play prizes of any size, at some cost to every run's speed.
 
 ## Rules that must always hold
-1. A reel that I hold never moves.
+1. A reel that I hold never moves, however often its game is played again, and a void spin gives me
+   no holds but the ones that it had.
 2. A nudge moves my reel on by exactly one symbol, and moves no other reel.
 3. Nothing pays until all the reels have stopped and passed their position checks.
 4. A reel that passes its check really shows the symbol that was drawn for it.
@@ -37,10 +33,15 @@ SPEC.md is silent on these. Each says what the program does for now.
 7. The printed odds are exactly those of the strips and prizes that the machine plays.
 8. My spin is void only if a motor missed a step in it.
 9. I get holds and nudges only after a loss, and no more of them than the machine's file allows.
+10. If N of my spins aren't void, they're the same games, in order, as the first N of that seed
+    without `--miss`: the same holds, landings, nudges and prizes.
 
 ## Other rules
-- Holds last for one spin, which may earn holds again. At least one reel always spins. A void spin
-  uses up its holds, and earns none.
+- Holds last for one game, which may earn holds again. At least one reel always spins.
+- After a void spin, the next token plays that game again from its beginning, even if the slip came
+  in a nudge. It has the same drawn stops, held reels, and offers of nudges and of later holds. This
+  goes on until the game isn't void, or the run ends.
+- Each try is a spin of its own. It takes a token, and counts toward `--spins` and `--samples`.
 - A game with nudges pays for the line that's showing after the last of them.
 - The simulated player holds toward the one prize that gains most in expected value, and nudges only
   if that reaches a prize, taking the largest within reach.
@@ -48,8 +49,7 @@ SPEC.md is silent on these. Each says what the program does for now.
 - Every reel is homed when the power comes on. After that, only a reel that slipped is.
 - A reel that doesn't reach its index within three turns' worth of pulses is jammed. The cabinet
   then takes no more tokens, and the run ends early.
-- Void spins count toward `--spins`, but not toward the measured return.
-- A seed gives the same draws with and without `--miss`, which affects only the reels' motors.
+- The odds check, "Spins with a hold", "Nudges" and the measured return leave out void spins.
 - The hopper starts full, and pays 8 tokens a second. An empty hopper is logged and refilled, which
   takes a minute.
 - A run prints the same on any number of cores.

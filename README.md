@@ -38,18 +38,19 @@ A symbol is four motor steps wide. Each reel has one sensor that sees when a sym
 the pay line, and one that sees the first symbol, or *index*. The controller knows nothing else
 about the motor. It counts its pulses, and compares the count with the sensors after each one. If
 they disagree, the reel has slipped: it's driven back to its index, the spin is void, and the token
-is returned.
+is returned. The next token plays that same game again, with the same holds, so worn motors cost
+only time.
 
 The simulated clock jumps between the pulses that matter: one that's missed, the readings that
 expose it, a reel reaching its index, the end of a move, and the hopper running empty. The time in
 between comes from the speed ramp. All that's printed is the same as if each pulse were sent alone.
 
 Games are played in one of two ways:
-- **One at a time.** That's the sample spins, a run of under about 4,000, and any machine with over
-  8 reels, 256 symbols on a reel, 255 prizes, or 127 nudges that one reel could use.
+- **One at a time.** That's the games in the sample spins, a run of under about 4,000, and any
+  machine with over 8 reels, 256 symbols on a reel, 255 prizes, or 127 nudges that one reel could use.
 - **In batches,** which is the rest. All the cores plan games as good motors would play them, and
   the cabinet takes and pays those in order. A motor catches up with its moves in one jump when it's
-  about to miss a step, and the games after that slip are planned again.
+  about to miss a step. Only that game's moves are then planned again, from where the reels stopped.
 
 | On four cores | A million spins | With `--miss 20000` | A billion | With `--miss 20000` |
 |-|-|-|-|-|
@@ -88,14 +89,16 @@ These begin with the machine as it was read, and end with the counts. Reading th
 the counts and their percentages, are only tested.
 
 **Games, whether single** (cabinet, game) **or in a batch** (batch, moves, runner). That includes
-games that are planned again, after a slip or at a batch's start.
+games that are played again after a slip, or planned again at a batch's start.
 - A held reel never moves, even while other reels are nudged or homed.
 - A reel that spins and passes its position check really is on the symbol that was drawn for it.
 - A nudge moves no other reel. Unless its own reel slips, that turns by exactly one symbol.
 - A prize is paid only if every reel stops and passes its check, and it's the one for the symbols
   that are really showing.
-- A game is void exactly when a step is missed in it. It then wins nothing, earns no holds, and gets
-  exactly one token back.
+- A game is void exactly when a step is missed in it. It then wins nothing, keeps just the holds
+  that it had, and gets exactly one token back.
+- A slip doesn't change a single game's draw. In a batch, the spins that aren't void are the games
+  that were planned, in order, with their holds, landings, nudges and prizes.
 - Holds come only after a loss, and nudges only after landing on one. Both have to have been drawn,
   and stay within the machine's limits.
 - The hopper pays out the tokens that were counted as won, and those refunds, and nothing else, even
@@ -112,6 +115,7 @@ The proofs stop short of these, which are only tested:
   and that a run is refused just when it would pass 290,000 years.
 - That a batch gives the holds and nudges that are due. It's only proved to give no others.
 - That the cores hand over every batch, in order.
+- That a whole run plays the same games with and without `--miss`.
 
 ## What's checked as it runs
 
@@ -126,6 +130,7 @@ Each motor's real position is checked against the plan whenever it slips, and at
 The proofs rely on these other checks:
 - A batch that comes from another core was planned with this cabinet's masks and limits. A proof
   can't follow it there.
+- A batch starts with the reels where the last finished game left them.
 - The jump over a lone slip passes no second miss, and ends with the reel on its index.
 - No hold from a single game is still on when a batch's moves are sent to a motor.
 

@@ -47,16 +47,47 @@ pub spec fn Batch.keeps_rules(self, rules: Rules, game: Int) -> Bool {
   rules.allow(@end_of(game - 1), @play(game))
 }
 
-pub spec fn Batch.has_moves(self, rules: Rules, game: Int) -> Bool {
+pub spec fn Batch.has_moves_from(self, rules: Rules, game: Int, from: Line) -> Bool {
   (symbols, duration) = @moves.at(game)
   Play { drawn, presses, .. } = @play(game)
-  are_moves_for(rules.sieve.stop_counts, @play(game - 1).line, drawn, presses, symbols, duration)
+  are_moves_for(rules.sieve.stop_counts, from, drawn, presses, symbols, duration)
+}
+
+pub spec fn Batch.has_moves(self, rules: Rules, game: Int) -> Bool {
+  @has_moves_from(rules, game, @play(game - 1).line)
 }
 
 // Whether the games from this one on keep the rules, and have the moves that play them.
 pub spec fn Batch.is_planned(self, rules: Rules, first: Int) -> Bool {
   @loss == rules.sieve.rule_count
     and every game in first..@size + 1 { @keeps_rules(rules, game) and @has_moves(rules, game) }
+}
+
+// Whether the reels that a game holds are, on this line, where the game before left them.
+pub spec fn Batch.may_start_from(self, rules: Rules, game: Int, from: Line) -> Bool {
+  every reel in 0..rules.sieve.stop_counts.size {
+    if packed.is_held(@play(game).presses, reel) {
+      byte(from, reel) == byte(@play(game - 1).line, reel)
+    }
+  }
+}
+
+// Like `is_planned`, but the first game starts from this line, where a void spin may have ended.
+pub spec fn Batch.is_planned_from(self, rules: Rules, first: Int, from: Line) -> Bool {
+  @is_planned(rules, first + 1)
+    and if first > @size {
+      from == @play(@size).line
+    } else {
+      @keeps_rules(rules, first)
+        and @may_start_from(rules, first, from)
+        and @has_moves_from(rules, first, from)
+    }
+}
+
+// Whether each game has the same luck, holds, landing, nudges and prize in both. Only its moves may
+// differ.
+pub spec fn Batch.has_games_of(self, other: Batch) -> Bool {
+  identical(self, Batch { ..other, moves: @moves })
 }
 
 // Makes an empty batch with room for this many games. It can be drawn and planned over and over.
@@ -261,19 +292,19 @@ simd fn Batch.plan_all_moves(edit self, planner: Planner) {
   claim identical(self, Batch { ..old self, moves: @moves })
   claim every game in 1..@size + 1 { @has_moves(planner.rules, game) }
 
-  for game in 1..@size + 1 by 8 { @plan_moves<8>(planner, game) }
+  for game in 1..@size + 1 by 8 { @plan_moves(planner, game, row_at<8>(@lines, game - 1)) }
 }
 
-// Plans the moves of n games, from this one on.
-inline fn Batch.plan_moves<n>(edit self, planner: Planner, game: Size) {
+// Plans the moves of n games from this one on, which start from these lines.
+inline fn Batch.plan_moves<n>(edit self, planner: Planner, game: Size, before: [Line; n]) {
   claim identical(self, Batch { ..old self, moves: @moves })
-  claim every each in game..game + n { @has_moves(planner.rules, each) }
+  claim every each in game..game + n { @has_moves_from(planner.rules, each, before[each - game]) }
   claim every other: Int {
     game <= other < game + n or @moves.at(other) == (old @moves).at(other)
   }
 
   @moves.plan(planner.circles, game, Group {
-    before: row_at<n>(@lines, game - 1),
+    before,
     drawn: row_at<n>(@draws.stops, game),
     presses: row_at<n>(@presses, game),
     after: row_at<n>(@lines, game),
@@ -298,35 +329,28 @@ pub fn Batch.landing(self, game: Size) -> Line {
   packed.blend(packed.held_mask(@presses[game]), @lines[game - 1], @draws.stops[game])
 }
 
-// Whether this game wins nothing, the earlier ones are as they were, and the later ones have the
-// same luck.
-pub spec fn Batch.is_replanned(self, before: Batch, game: Int) -> Bool {
-  @size == before.size
-    and @draws.stops == before.draws.stops
-    and @play(game).outcome == @loss
-    and (every earlier in 0..game {
-      @play(earlier) == before.play(earlier) and @end_of(earlier) == before.end_of(earlier)
-    })
-    and every later in game + 1..@size + 1 {
-      @draws.offers.get(later) == before.draws.offers.get(later)
-    }
+// Whether the two have as many games, with the same stops and offers drawn for each.
+pub spec fn Batch.has_luck_of(self, other: Batch) -> Bool {
+  @size == other.size
+    and @draws.stops == other.draws.stops
+    and every game in 1..@size + 1 { @draws.offers.get(game) == other.draws.offers.get(game) }
 }
 
-// Takes how a game really ended, and plans the next ones again, until one ends as it did before.
-pub simd fn Batch.follow(edit self, planner: Planner, game: Size, ending: Ending) {
-  proved require @is_planned(planner.rules, game + 1), planner.rules.is_line(ending.line)
-  claim @is_planned(planner.rules, game + 1) and @end_of(game) == ending
-  claim @is_replanned(old self, game)
+// Takes how the game before the batch really ended, and plans the first ones again, until one ends
+// as it did before.
+pub simd fn Batch.follow(edit self, planner: Planner, ending: Ending) {
+  proved require @is_planned(planner.rules, 1), planner.rules.is_line(ending.line)
+  claim @is_planned(planner.rules, 1) and @end_of(0) == ending and @has_luck_of(old self)
 
-  @lines[game] = ending.line
-  @results[game] = @loss
-  @draws.offers[game] = gives_holds * u8(ending.offers_holds)
+  @lines[0] = ending.line
+  @results[0] = @loss
+  @draws.offers[0] = gives_holds * u8(ending.offers_holds)
 
-  for next in game + 1..@size + 1 {
+  for next in 1..@size + 1 {
     invariant @loss == planner.rules.sieve.rule_count
-      and @end_of(game) == ending
-      and @is_replanned(old self, game)
-    invariant every done in game + 1..next {
+      and @end_of(0) == ending
+      and @has_luck_of(old self)
+    invariant every done in 1..next {
       @keeps_rules(planner.rules, done) and @has_moves(planner.rules, done)
     }
 
@@ -347,27 +371,19 @@ pub simd fn Batch.follow(edit self, planner: Planner, game: Size, ending: Ending
       has_changed = @ending(next) != planned
     }
 
-    @plan_moves<1>(planner, next)
+    @plan_moves<1>(planner, next, [before.line])
     if not has_changed { return }
   }
 }
 
-// A void game earns no holds, either.
-pub spec fn Batch.has_voided(self, before: Batch, game: Int) -> Bool {
-  @is_replanned(before, game) and not @end_of(game).offers_holds
-}
-
-// A slip has voided this game, which ended on this line with some of its nudges not made.
-pub fn Batch.void(edit self, planner: Planner, game: Size, line: Line, nudges_left: Line) {
-  proved require @is_planned(planner.rules, game + 1), planner.rules.is_line(line)
-  claim @is_planned(planner.rules, game + 1) and @has_voided(old self, game)
-  claim @play(game).line == line
+// A slip has voided this game, and left the reels on this line. Plans the moves of its next try.
+pub simd fn Batch.restart(edit self, planner: Planner, game: Size, from: Line) {
+  proved require game <= @size, @is_planned(planner.rules, game + 1)
+  proved require @keeps_rules(planner.rules, game), @may_start_from(planner.rules, game, from)
+  claim @is_planned_from(planner.rules, game, from) and @has_games_of(old self)
 
   @prefetch_after(game)
-  has_landed = nudges_left != @nudges(game)
-  @score.add_landings(@drawn_results[game], -Int(not (@is_held(game) | has_landed)))
-  @score.add_nudges(-packed.total(nudges_left))
-  @follow(planner, game, Ending { line, offers_holds: false })
+  @plan_moves<1>(planner, game, [from])
 }
 
 // The next slip will read lists that are still in the cache of the core that planned them.

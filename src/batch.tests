@@ -9,8 +9,8 @@ test "plans the games that good motors play" (seed: Int, size: u8) {
   var batch = Batch(rules, size)
   batch.draws.draw_one_by_one(rules, random.new(seed))
   batch.plan(rules, size)
-  batch.follow(rules, 0, Ending { line: 0, offers_holds: true })
-  batch.follow(rules, 0, Ending { line: 0, offers_holds: false })
+  batch.follow(rules, Ending { line: 0, offers_holds: true })
+  batch.follow(rules, Ending { line: 0, offers_holds: false })
 
   for index, played in plain.games {
     expect batch.landing(index + 1) == packed.line_of(played.landing)

@@ -1,6 +1,7 @@
 // The controller, with the reels and the hopper that it runs. A game is any calls of `hold`, one of
-// `spin`, any of `nudge`, and one of `settle`. Each call returns once everything has stopped
-// moving. Games that were planned in a batch go through the `play_` methods instead.
+// `spin`, any of `nudge`, and one of `settle`. If it's void, it starts again at `spin`. Each call
+// returns once everything has stopped moving. Games that were planned in a batch go through the
+// `play_` methods instead.
 import ./driver { Slip }
 import ./fault_log { Entry, Event, FaultLog }
 import ./hardware { Micros, steps_per_symbol }
@@ -183,6 +184,14 @@ inline fn read_line(reels: [Reel], table: Paytable, edit stops: [Int]) -> Rank? 
 
 pub fn Cabinet.has_passed_checks(self) -> Bool { @reels.all(each => each.driver.has_passed()) }
 
+// Returns the games that are done, each of which had one spin that wasn't void.
+pub fn Cabinet.games(self) -> Int { @spins - @void_spins }
+
+// Whether a run is over, because it has had its last spin or a reel has jammed.
+pub fn Cabinet.is_done(self, last_spin: Int) -> Bool {
+  @spins >= last_spin or @phase is :out_of_service
+}
+
 // Holds a reel for the next game. Returns false, and does nothing, if that isn't on offer.
 pub fn Cabinet.hold(edit self, index: Int) -> Bool {
   require 0 <= index < @reels.size
@@ -304,17 +313,19 @@ pub fn Cabinet.settle(edit self) -> Outcome {
     :void => 1
   }
 
-  // Holds come only if they were drawn, and the game was lost. This game's holds are over.
+  // Holds come only if they were drawn, and the game was lost.
   claim @holds_left == if result is :lost and old @loss_gives_holds { @holds.most } else { 0 }
-  claim not @held.has(true)
+
+  // This game's own holds are over, unless it has to be played again.
+  claim if result is :void { @held == old @held } else { not @held.has(true) }
 
   @nudges_left = 0
-  @held.fill(false)
   if not @has_passed_checks() {
     @void_spin()
     return :void
   }
 
+  @held.fill(false)
   @phase = :ready
   rank = @prize_showing else {
     if @loss_gives_holds { @holds_left = @holds.most }

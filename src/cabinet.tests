@@ -116,6 +116,19 @@ test "a held reel stays put while a slipped one is homed" {
   expect cabinet.pulses()[1] == before[1]
 }
 
+test "a void spin keeps its holds for the next try, and gives no more" {
+  var cabinet = cabinet_missing(third: [140, 300])
+  cabinet.earn_holds()
+  before = cabinet.pulses()
+  expect cabinet.hold(1)
+  for _ in 0..2 {
+    expect cabinet.play([0, 3, 0]) == :void and not cabinet.hold(0)
+  }
+
+  expect cabinet.play([0, 3, 0]) == :won(0) and cabinet.pulses()[1] == before[1]
+  expect cabinet.play([0, 3, 0]) == :lost
+}
+
 test "no more reels can be held than were offered" {
   var cabinet = cabinet_missing()
   expect not cabinet.hold(0)

@@ -1,4 +1,4 @@
-// The luck of a batch of games. It's what `game.redraw` would give for each in turn.
+// The luck of a batch of games. It's what `Game.redraw` would give for each in turn.
 import random { Rng }
 import ./generators { Generators, Leap, Row, lanes }
 import ./packed { Line, byte, max_reels }

@@ -20,18 +20,31 @@ pub data Game {
 
 pub fn Game.has_landed(self) -> Bool { not @landing.is_empty() }
 
+// Draws the next game, unless this one was void. A long move is likelier to slip than a short one,
+// so dropping a void game would change the odds.
+//
 // Every game takes the same random numbers, so a seed's draws don't depend on holds or faults.
-pub fn redraw(edit draw: Draw, cabinet: Cabinet, edit rng: random.Rng) {
-  for index, reel in cabinet.reels { draw.stops[index] = rng.below(reel.driver.stop_count) }
-  draw.gives_nudges = is_offered(cabinet.nudges, edit rng)
-  draw.gives_holds = is_offered(cabinet.holds, edit rng)
+pub fn Game.redraw(edit self, cabinet: Cabinet, edit rng: random.Rng) {
+  claim if old @outcome is :void { identical(self, old self) and identical(rng, old rng) }
+
+  if @outcome is :void { return }
+  for index, reel in cabinet.reels { @draw.stops[index] = rng.below(reel.driver.stop_count) }
+  @draw.gives_nudges = is_offered(cabinet.nudges, edit rng)
+  @draw.gives_holds = is_offered(cabinet.holds, edit rng)
 }
 
 fn is_offered(feature: Feature, edit rng: random.Rng) -> Bool { rng.below(100) < feature.chance }
 
-// Plays the game's draw, and fills in the rest of it.
+// Whether the reels that are still held are this game's if it was void, and otherwise none.
+pub spec fn Game.has_left_holds(self, cabinet: Cabinet) -> Bool {
+  every i, is_held in cabinet.held { is_held == (@outcome is :void and @holds.has(i)) }
+}
+
+// Plays the game's draw, and fills in the rest of it. A game that was void keeps its holds.
 pub fn Game.play(edit self, edit cabinet: Cabinet, player: Player) {
+  proved require @has_left_holds(cabinet)
   claim cabinet.has_design_of(old cabinet)
+  claim if succeeds { @has_left_holds(cabinet) }
 
   // A game is void exactly when some motor misses a step in it.
   claim if succeeds {
@@ -40,8 +53,14 @@ pub fn Game.play(edit self, edit cabinet: Cabinet, player: Player) {
     not cabinet.has_time_to_settle()
   }
 
-  // It has no more holds than were on offer, and only a loss puts any on offer for the next.
-  claim @holds.size <= old cabinet.holds_left <= cabinet.holds.most
+  // Its first try has no more holds than were on offer, and the others have those same holds.
+  claim if old @outcome is :void {
+    @holds == old @holds
+  } else {
+    @holds.size <= old cabinet.holds_left <= cabinet.holds.most
+  }
+
+  // Only a loss puts any on offer for the next game.
   claim if cabinet.holds_left > 0 { @draw.gives_holds and @outcome is :lost }
 
   // Its nudges are within the limit, and come only after landing on a loss.
@@ -51,7 +70,7 @@ pub fn Game.play(edit self, edit cabinet: Cabinet, player: Player) {
   // A held reel gets no pulse. Unless the game is void, each other reel ends on the stop that was
   // drawn for it, and one further on for each of its own nudges.
   claim every i, reel in cabinet.reels {
-    if @holds.has(i) or (old cabinet.held)[i] {
+    if @holds.has(i) {
       identical(reel, (old cabinet.reels)[i])
     } else if succeeds and @outcome is not :void {
       shows(reel, (@draw.stops[i] + @nudges.count_of(i)) % reel.driver.stop_count)
@@ -71,7 +90,7 @@ pub fn Game.play(edit self, edit cabinet: Cabinet, player: Player) {
   }
 
   started_at = cabinet.now
-  press_holds(edit cabinet, player, edit @holds)
+  if @outcome is not :void { press_holds(edit cabinet, player, edit @holds) }
   cabinet.spin(@draw)
   @landing.clear()
   @landed_on = none

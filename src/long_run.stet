@@ -46,14 +46,14 @@ fn plan(planner: Planner, batch_size: Size, job: Job) -> Planned {
 type Progress { runner: Runner, rng: Rng }
   claim @runner.is_between_batches()
 
-// This ends the run early.
-type Jam { runner: Runner }
+// This ends the run with games still to play, if a reel jams or void spins have taken their tokens.
+type Done { runner: Runner }
   claim @runner.is_between_batches()
 
-fn Progress.play(edit self, take planned: Planned) {
+fn Progress.play(edit self, take planned: Planned, last_spin: Int) {
   require planned.rules == @runner.planner.rules
   claim if succeeds {
-    @runner.cabinet.spins == old @runner.cabinet.spins + planned.batch.size
+    @runner.cabinet.games() == (old @runner).cabinet.games() + planned.batch.size
   }
 
   var batch = take planned.batch
@@ -66,21 +66,22 @@ fn Progress.play(edit self, take planned: Planned) {
 
   @rng = batch.draws.after
   games = batch.size
-  @runner.play(edit batch)
+  @runner.play(edit batch, last_spin)
   is_cut_short = batch.size < games
   Spares.put(batch)
   if @runner.cabinet.now > closing_time { fail OutOfTime {} }
-  if @runner.is_jammed() { fail Jam { runner: @runner } }
+  if is_cut_short and @runner.cabinet.is_done(last_spin) { fail Done { runner: @runner } }
   if is_cut_short { fail OutOfTime {} }
 }
 
 // Plays the spins, or as many as there are before a reel jams.
 pub fn play(take runner: Runner, spins: Int, batch_size: Size, rng: Rng) -> Runner {
-  require batch_size > 0, batch_size % lanes == 0, not runner.is_jammed()
+  require batch_size > 0, batch_size % lanes == 0, runner.cabinet.phase is :ready
   proved require runner.is_between_batches()
   claim if succeeds { result.is_between_batches() }
 
   planner = copy runner.planner
+  last_spin = runner.cabinet.spins + spins
   source = Generators(rng, draws.leap_over(planner, batch_size / lanes))
   with Spares = Shelf {} {
     (progress, _) = cores.fold_stream(
@@ -89,9 +90,9 @@ pub fn play(take runner: Runner, spins: Int, batch_size: Size, rng: Rng) -> Runn
       :in_order,
       Progress { runner, rng },
       (take job) => plan(planner, batch_size, job),
-      (edit progress, take planned) => progress.play(planned),
-    ) catch Jam(jam) {
-      return jam.runner
+      (edit progress, take planned) => progress.play(planned, last_spin),
+    ) catch Done(done) {
+      return done.runner
     }
 
     progress.runner

@@ -66,9 +66,10 @@ test "prints sample spins, the fault log and the totals" with scenarios {
        3   0.7s  b       b       loses
        4   0.7s  b       b       loses
        5   1.1s  -       -       void, token returned
-       6   0.7s  b       a       loses
-       7   0.6s  b       [a]     loses
-       8  61.3s  b > a   [a]     wins 4
+       6  61.3s  a       a       wins 4
+       7   0.7s  b       a       loses
+       8   0.6s  b       [a]     loses
+       9  61.3s  b > a   [a]     wins 4
 
     FAULT LOG
            Time  Spin  Event
@@ -76,41 +77,42 @@ test "prints sample spins, the fault log and the totals" with scenarios {
     0:01:03.946     5  reel 2 slipped at step 8: expected a symbol, saw a gap
     0:01:04.583     5  reel 2 is back on its index
     0:01:04.708     5  the spin is void, and its token was returned
-    0:01:07.181     8  the hopper needs a refill, with 1 token still to pay
+    0:01:05.861     6  the hopper needs a refill, with 1 token still to pay
+    0:02:08.440     9  the hopper needs a refill, with 1 token still to pay
 
-    ODDS CHECK, on 5 landings with no reel held, before nudges
+    ODDS CHECK, on 6 landings with no reel held, before nudges
     Prize      Expected  Seen  Standard errors
     c c             0.0     0                -
-    a a             0.8     0             -1.0
-    a|b c           1.3     0             -1.3
-    a *             0.4     0             -0.7
-    Any prize       2.5     0             -2.2
+    a a             1.0     1              0.0
+    a|b c           1.5     0             -1.4
+    a *             0.5     0             -0.7
+    Any prize       3.0     1             -1.6
 
     TOTALS
-    Tokens played                            8
-    Spins that landed as intended            7
+    Tokens played                            9
+    Spins that landed as intended            8
     Void spins, each refunded                1
     Spins with a hold                        2
     Nudges                                   2
-    Tokens won                               8
-    Return, with holds and nudges    114.2857%
-    Tokens out of the hopper                 9
-    Hopper refills                           2
-    Reel motor pulses                    1,364
+    Tokens won                              12
+    Return, with holds and nudges    150.0000%
+    Tokens out of the hopper                13
+    Hopper refills                           3
+    Reel motor pulses                    1,544
     Missed steps                             1
-    Time on the cabinet's clock    0:02:07.306
+    Time on the cabinet's clock    0:03:08.565
 
     """
 
-  result = run(small_machine + feature_lines, "m --spins 8 --miss 800")
+  result = run(small_machine + feature_lines, "m --spins 9 --miss 800")
   expect result.exit_code == 0 and result.stdout.cut_text("\n\n").1 == report
 }
 
 test "the samples and the log can be cut short" with scenarios {
   stdout =
-    run(small_machine + feature_lines, "m --spins 8 --miss 800 --samples 0 --faults 1").stdout
+    run(small_machine + feature_lines, "m --spins 9 --miss 800 --samples 0 --faults 1").stdout
   expect not stdout.contains("SAMPLE")
-  expect stdout.contains("still to pay\n4 entries not shown\n")
+  expect stdout.contains("still to pay\n5 entries not shown\n")
 }
 
 test "a run without missed steps has no faults" with scenarios {

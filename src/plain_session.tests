@@ -42,7 +42,11 @@ pub fn run(machine: Machine, spins: Int, seed: Int, miss_one_in: Positive?) -> P
   player = Player(session.table)
   session.home()
   while session.games.size < spins and session.has_passed() {
-    session.play(player, plain_draw(machine, edit rng))
+    if session.games.last() is some(last) and last.outcome is :void {
+      session.play(last.draw, last.holds)
+    } else {
+      session.play(plain_draw(machine, edit rng), session.choose_holds(player))
+    }
   }
 
   session
@@ -56,14 +60,12 @@ pub fn plain_draw(machine: Machine, edit rng: random.Rng) -> Draw {
   }
 }
 
-fn PlainSession.play(edit self, player: Player, draw: Draw) {
-  started_at = @now
-  holds: List<Int> = if @may_hold {
-    player.choose_holds(@table, @stops(), @machine.holds.most)
-  } else {
-    []
-  }
+fn PlainSession.choose_holds(self, player: Player) -> List<Int> {
+  if @may_hold { player.choose_holds(@table, @stops(), @machine.holds.most) } else { [] }
+}
 
+fn PlainSession.play(edit self, draw: Draw, holds: List<Int>) {
+  started_at = @now
   held = List.filled_by(@reels.size, reel => holds.has(reel))
   @hopper.take_token()
   var symbols = 20

@@ -19,7 +19,8 @@ pub type Runner {
   pub readonly planner: Frozen<Planner>,
   pub readonly cabinet: Cabinet,
   score: Score,
-  ending: Ending,
+  ending: Ending,  // of the last batch's last game
+  line: Line,      // where the last spin left the reels, even if it was void
   room: Room,
 }
 
@@ -27,7 +28,7 @@ pub fn Runner.new(take planner: Planner, take cabinet: Cabinet, take score: Scor
   require cabinet.phase is :ready
   proved require is_planner_for(planner, cabinet)
   claim result.is_between_batches() and identical(result.cabinet, cabinet)
-  claim result.ending.offers_holds == (cabinet.holds_left > 0)
+  claim result.ending == Ending { line: result.line, offers_holds: cabinet.holds_left > 0 }
 
   var sure = Room()
   for index, reel in cabinet.reels {
@@ -38,57 +39,64 @@ pub fn Runner.new(take planner: Planner, take cabinet: Cabinet, take score: Scor
   }
 
   ending = Ending { line: packed.line_of(cabinet.stops), offers_holds: cabinet.holds_left > 0 }
-  Runner { planner: Frozen.of(planner), cabinet, score, ending, room: sure }
+  Runner { planner: Frozen.of(planner), cabinet, score, ending, line: ending.line, room: sure }
 }
 
-pub fn Runner.is_jammed(self) -> Bool { @cabinet.phase is :out_of_service }
-
-// Plays all of a batch's games, or as many as there are before a reel jams or time runs out.
-pub fn Runner.play(edit self, edit batch: Batch) {
-  require not @is_jammed()
+// Plays all of a batch's games, and drops any that aren't done when the run is over or out of time.
+pub fn Runner.play(edit self, edit batch: Batch, last_spin: Int) {
+  require @cabinet.phase is :ready, @cabinet.spins <= last_spin
+  require @line == @ending.line  // A batch ends on a void spin only if the run does.
   proved require @is_between_batches(), batch.is_planned(@planner.rules, 1)
-  claim @is_between_batches() and @has_design_of(old self)
+  claim @is_between_batches() and @has_design_of(old self) and @cabinet.spins <= last_spin
 
-  // Each game is played once, and the first goes on from where the last batch ended.
-  claim @has_played(old self, batch, batch.size + 1) and @ending == batch.end_of(batch.size)
-  claim batch.size == old batch.size or @is_jammed() or not @has_time_for(batch, batch.size + 1)
+  // Each game is paid once, and the first goes on from where the last batch ended.
+  claim @has_played(old self, batch, batch.size + 1)
+  claim batch.end_of(0) == old @ending and @ending == batch.end_of(batch.size)
+  claim batch.size == old batch.size
+    or @cabinet.is_done(last_spin)
+    or not @has_time_for(batch, batch.size + 1)
   claim batch.draws.stops == old batch.draws.stops
 
-  batch.follow(@planner, 0, @ending)
-  var game: Size = 1
-  loop {
-    // The reels are where the last game left them, and the rest are planned from there.
-    invariant @is_at(batch, game)
-      and @has_design_of(old self)
-      and @has_played(old self, batch, game)
-
-    spec (earlier, first) = (self, game)
-    game = @play_uneventful(batch, game)
-    proof paying_adds_up(old self, earlier, self, batch, first, game)
-    if game > batch.size { break }
-    if not @has_time_for(batch, game) and not @will_slip(batch, game) {
-      batch.cut_short(game - 1)
-      break
-    }
-
-    spec (before, planned) = (self, batch)
-    @play_eventful(edit batch, game)
-    proof if before.misses_a_step(planned, game) {
-      voiding_adds_up(old self, before, self, planned, batch, game)
-    } else {
-      paying_adds_up(old self, before, self, batch, game, game + 1)
-    }
-
-    if @is_jammed() {
-      batch.cut_short(game)
-      break
-    }
-
-    game += 1
-  }
-
+  batch.follow(@planner, @ending)
+  end = @play_games(edit batch, last_spin)
+  batch.cut_short(end - 1)
   @ending = batch.ending(batch.size)
   @score.add(batch.score)
+}
+
+// Plays each game until it isn't void. Returns the first one that isn't done.
+fn Runner.play_games(edit self, edit batch: Batch, last_spin: Int) -> Size {
+  proved require @is_at(batch, 1), @cabinet.spins <= last_spin
+  claim @is_between_batches() and @has_design_of(old self) and @cabinet.spins <= last_spin
+  claim 1 <= result <= batch.size + 1
+  claim result > batch.size or @cabinet.is_done(last_spin) or not @has_time_for(batch, result)
+
+  // Whichever steps are missed, the spins that aren't void are the games that were planned.
+  claim batch.has_games_of(old batch) and @has_played(old self, old batch, result)
+
+  var game: Size = 1
+  loop {
+    // The reels are where the last spin left them, and the games are planned from there.
+    invariant @is_at(batch, game) and @has_design_of(old self) and @cabinet.spins <= last_spin
+    invariant batch.has_games_of(old batch) and @has_played(old self, old batch, game)
+
+    spec (earlier, first) = (self, game)
+    game = @play_uneventful(batch, game, last_spin - @cabinet.spins)
+    proof paying_adds_up(old self, earlier, self, old batch, batch, first, game)
+    if game > batch.size or @cabinet.is_done(last_spin) { return game }
+    if not @has_time_for(batch, game) {
+      // A void spin pays no prize, but a game may be void any number of times.
+      if not @will_slip(batch, game) or @cabinet.now > closing_time { return game }
+    }
+
+    spec before = self
+    if @play_eventful(edit batch, game) {
+      proof paying_adds_up(old self, before, self, old batch, batch, game, game + 1)
+      game += 1
+    }
+
+    if @cabinet.is_done(last_spin) { return game }
+  }
 }
 
 // Whether a game's prize would be out by closing time, if its reels took no time.
@@ -110,14 +118,14 @@ fn Runner.will_slip(self, batch: Batch, game: Size) -> Bool {
   false
 }
 
-// Plays until the hopper, the time for prizes or some reel's packed room would run out. Returns the
-// first game that it didn't play.
-fn Runner.play_uneventful(edit self, batch: Batch, first: Size) -> Size {
-  proved require @is_at(batch, first)
-  claim first <= result and @is_at(batch, result) and @has_design_of(old self)
+// Plays until the spins, the hopper, the time for prizes or some reel's packed room would run out.
+// Returns the first game that it didn't play.
+fn Runner.play_uneventful(edit self, batch: Batch, first: Size, spins_left: Int) -> Size {
+  proved require @is_at(batch, first), spins_left >= 0
+  claim first <= result <= first + spins_left and @is_at(batch, result) and @has_design_of(old self)
   claim @has_paid(old self, batch, first, result)
 
-  end = batch.size + 1
+  end = first + min(batch.size + 1 - first, spins_left)
   first_four = batch.moves.first_four[first..end]
   last_four = batch.moves.last_four[first..end]
   durations = batch.moves.durations[first..end]
@@ -144,31 +152,41 @@ fn Runner.play_uneventful(edit self, batch: Batch, first: Size) -> Size {
     duration += durations[game]
   }
 
-  proof games_within_room_land(self, batch, first, first + turnover.taken_in)
+  next = first + turnover.taken_in
+  proof games_within_room_land(self, batch, first, next)
   @room.near = near
   @cabinet.play_planned(turnover, duration)
-  first + turnover.taken_in
+  if next > first { @line = batch.lines[next - 1] }
+  next
 }
 
-fn Runner.play_eventful(edit self, edit batch: Batch, game: Size) {
+// Tries a game once, and returns false if it's void.
+fn Runner.play_eventful(edit self, edit batch: Batch, game: Size) -> Bool {
   proved require @is_at(batch, game), game <= batch.size
-  claim @is_past(batch, game) and @has_design_of(old self)
+  claim @is_before(batch, game + Int(result)) and @has_design_of(old self)
 
   // The game is void exactly when a step is missed in it.
-  claim if (old self).misses_a_step(old batch, game) {
-    @has_voided(old self, old batch, game) and batch.has_voided(old batch, game)
-  } else {
+  claim result != (old self).misses_a_step(old batch, game)
+  claim if result {
     @has_paid(old self, batch, game, game + 1) and identical(batch, old batch)
+  } else {
+    @has_voided(old self, old batch, game) and batch.has_games_of(old batch)
   }
 
-  if @play_lone_slip(edit batch, game) { return }
-  if @will_slip(batch, game) { @play_slip(edit batch, game) } else { @play_sure(batch, game) }
+  if @play_lone_slip(edit batch, game) { return false }
+  if @will_slip(batch, game) {
+    @play_slip(edit batch, game)
+    return false
+  }
+
+  @play_sure(batch, game)
+  true
 }
 
 // Plays one game in which no step is missed, though the hopper or a packed count may run out.
 fn Runner.play_sure(edit self, batch: Batch, game: Size) {
   proved require @is_at(batch, game), game <= batch.size, not @misses_a_step(batch, game)
-  claim @is_past(batch, game) and @has_design_of(old self)
+  claim @is_before(batch, game + 1) and @has_design_of(old self)
   claim @has_paid(old self, batch, game, game + 1)
 
   proof {
@@ -187,6 +205,7 @@ fn Runner.play_sure(edit self, batch: Batch, game: Size) {
   }
 
   @cabinet.play_planned_win(@planner.tokens[batch.results[game]], batch.moves.durations[game])
+  @line = batch.lines[game]
 }
 
 // Returns false, and does nothing, unless it's a game without nudges in which one step is missed.
@@ -220,7 +239,8 @@ inline fn Runner.play_lone_slip(edit self, edit batch: Batch, game: Size) -> Boo
   homed = packed.with_stop(line, reel, 0)
   prove every each in 0..@cabinet.reels.size { @has_ended(old self, batch, game, each, homed, 0) }
   proof ended_reels_are_void(old self, self, batch, game, homed, 0)
-  batch.void(@planner, game, homed, 0)
+  @line = homed
+  batch.restart(@planner, game, homed)
   true
 }
 
@@ -249,7 +269,8 @@ fn Runner.play_slip(edit self, edit batch: Batch, game: Size) {
 
   line = @slip(attempt, start, end, proof_only(old self), proof_only(batch), proof_only(game))
   proof ended_reels_are_void(old self, self, batch, game, line, attempt.nudges_left)
-  batch.void(@planner, game, line, attempt.nudges_left)
+  @line = line
+  batch.restart(@planner, game, line)
 }
 
 inline fn Runner.try_spin(edit self, batch: Batch, game: Size) -> Attempt {
@@ -267,7 +288,7 @@ inline fn Runner.try_spin(edit self, batch: Batch, game: Size) -> Attempt {
     }
 
     symbols = batch.moves.symbols(game).of(reel) - packed.stop_at(nudges, reel)
-    if not @turn(reel, symbols, batch.lines[game - 1]) {
+    if not @turn(reel, symbols, @line) {
       attempt.slipping[reel] = u16(symbols)
       attempt.has_slip = true
     }
@@ -377,20 +398,18 @@ fn Runner.catch_up(edit self, reel: ReelIndex, line: Line) {
 pub fn Runner.finish(take self) -> (Cabinet, Score) {
   proved require @is_between_batches()
 
-  // Every motor that isn't jammed really ends on the last game's line.
+  // Every motor that isn't jammed really ends on the last spin's line.
   claim every index, reel in result.0.reels {
-    if reel.driver.has_passed() {
-      reel.motor.position == byte(@ending.line, index) * steps_per_symbol
-    }
+    if reel.driver.has_passed() { reel.motor.position == byte(@line, index) * steps_per_symbol }
   }
 
   for reel in 0..@cabinet.reels.size {
-    invariant @is_between_batches() and @has_design_of(old self) and @ending == old @ending
+    invariant @is_between_batches() and @has_design_of(old self) and @line == old @line
     invariant every done in 0..reel {
       if @cabinet.reels[done].driver.has_passed() { @shaft(done).owed() == 0 }
     }
 
-    if @cabinet.reels[reel].driver.has_passed() { @catch_up(reel, @ending.line) }
+    if @cabinet.reels[reel].driver.has_passed() { @catch_up(reel, @line) }
   }
 
   (@cabinet, @score)

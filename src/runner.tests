@@ -3,10 +3,12 @@ import random
 import ./cabinet { Draw }
 import ./fault_log { FaultLog }
 import ./game { Game }
+import ./hardware { OutOfTime }
 import ./helpers { planner_for }
 import ./long_run
 import ./machine { Machine }
 import ./machine_file
+import ./misses { Wear }
 import ./player { Player }
 import ./reel { Reel }
 
@@ -36,9 +38,9 @@ fn expect_same_as_singly(machine: Machine, cabinet: Cabinet, spins: Int) -> List
 
   player = Player(cabinet.table, machine.holds.most, machine.nudges.most)
   var single = copy cabinet, rng = random.new(1), games = List<Game>()
+  var played = Game { draw: Draw { stops: List.filled(machine.strips.size, 0) } }
   for _ in 0..spins {
-    var played = Game { draw: Draw { stops: List.filled(machine.strips.size, 0) } }
-    game.redraw(edit played.draw, single, edit rng)
+    played.redraw(single, edit rng)
     played.play(edit single, player)
     games.push(played)
   }
@@ -89,4 +91,13 @@ test "any of eight of the longest reels can slip among the most nudges" {
   games = expect_same_as_singly(machine, cabinet_missing(machine, each(0..8), 9000), 40)
   expect games.count(played => played.outcome is :void) == 1
   expect games.any(played => played.nudges.size > 100)
+}
+
+test "a game that's always void ends the run at closing time" {
+  machine = machine_file.parse("reel a b c d e f g h i j")
+  reels: List<Reel> = [Reel(10, 1, :at_random(Wear(4, random.new(1))))]
+  var cabinet = Cabinet(machine, reels, FaultLog(0))
+  cabinet.play_planned_win(0, closing_time - 1m.micros())
+  runner = Runner(planner_for(machine), cabinet, Score(0))
+  expect long_run.play(runner, 1 << 60, 8, random.new(1)) fails OutOfTime {}
 }

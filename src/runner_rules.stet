@@ -36,16 +36,16 @@ pub spec fn Runner.stands_on(self, line: Line) -> Bool {
   }
 }
 
-pub spec fn Runner.is_between_batches(self) -> Bool { @stands_on(@ending.line) }
+pub spec fn Runner.is_between_batches(self) -> Bool { @stands_on(@line) }
 
-// Whether the reels are where this game left them, and the games after it are planned from there.
-spec fn Runner.is_past(self, batch: Batch, game: Int) -> Bool {
-  @stands_on(batch.play(game).line) and batch.is_planned(@planner.rules, game + 1)
+// Whether this game and the later ones are planned from where the last spin left the reels.
+spec fn Runner.is_before(self, batch: Batch, game: Int) -> Bool {
+  @stands_on(@line) and batch.is_planned_from(@planner.rules, game, @line)
 }
 
 // Whether this is the next game to play.
 spec fn Runner.is_at(self, batch: Batch, game: Int) -> Bool {
-  1 <= game <= batch.size + 1 and @cabinet.phase is :ready and @is_past(batch, game - 1)
+  1 <= game <= batch.size + 1 and @cabinet.phase is :ready and @is_before(batch, game)
 }
 
 spec fn symbols_of(batch: Batch, reel: Int, game: Int) -> Int { batch.moves.at(game).0.count(reel) }
@@ -130,24 +130,13 @@ spec fn Runner.has_voided(self, before: Runner, batch: Batch, game: Int) -> Bool
     }
 }
 
-// The games before the end that aren't as the rules would have them.
-spec fn rewritten(rules: Rules, batch: Batch, end: Int) -> Int {
-  if end <= 1 {
-    0
-  } else {
-    rewritten(rules, batch, end - 1) + Int(not batch.keeps_rules(rules, end - 1))
-  }
-}
-
-// Whether the games before this one have each taken a token and won their prize, and all but the
-// void ones have kept the rules. A void game has been rewritten as a loss.
+// Whether the games before this one have each kept the rules, had one spin that wasn't void, and
+// won their prize.
 pub spec fn Runner.has_played(self, before: Runner, batch: Batch, end: Int) -> Bool {
-  batch.end_of(0) == before.ending
-    and @cabinet.spins == before.cabinet.spins + end - 1
+  @cabinet.games() == before.cabinet.games() + end - 1
     and @cabinet.tokens_won
       == before.cabinet.tokens_won + tokens_in(before.cabinet.table, batch, 1, end)
-    and rewritten(before.planner.rules, batch, end)
-      <= @cabinet.void_spins - before.cabinet.void_spins
+    and every game in 1..end { batch.keeps_rules(before.planner.rules, game) }
 }
 
 // Whether a motor has had just the pulses that it was owed, and is where they were said to take it.

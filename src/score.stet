@@ -1,4 +1,4 @@
-// What a session counts besides the cabinet's own meters.
+// What a session counts besides the cabinet's own meters. It leaves out void spins.
 import ./paytable { Rank }
 
 pub type Score {

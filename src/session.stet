@@ -43,7 +43,7 @@ pub fn run(machine: Machine, plan: Plan) -> Session {
   most_listed = min(plan.spins / 8, default_most_listed)
   player = Player(session.cabinet.table, machine.holds.most, machine.nudges.most, most_listed)
   var rng = random.stream(plan.seed, 0)
-  session.play_singly(player, min(plan.spins, plan.samples), plan.samples, edit rng)
+  session.play_singly(player, plan, plan.samples, edit rng)
   spins_left = plan.spins - session.cabinet.spins
   if spins_left >= plan.batch_size
       and session.cabinet.phase is :ready
@@ -54,25 +54,31 @@ pub fn run(machine: Machine, plan: Plan) -> Session {
     return Session { cabinet: played, score: final_score, samples }
   }
 
-  session.play_singly(player, plan.spins, plan.samples, edit rng)
+  session.play_singly(player, plan, plan.spins, edit rng)
   session
 }
 
-// Plays one game at a time up to this spin, and inspects the mechanism after each.
+// Plays one game at a time, and inspects the mechanism after each. It stops after this spin, or if
+// that's void, once its game is done.
 fn Session.play_singly(
   edit self,
   player: Player,
+  plan: Plan,
   last_spin: Int,
-  samples: Int,
   edit rng: random.Rng,
 ) {
+  proved require @cabinet.is_done(plan.spins) or not @cabinet.held.has(true)
+  claim if succeeds { @cabinet.is_done(plan.spins) or not @cabinet.held.has(true) }
   claim @cabinet.has_design_of(old @cabinet)
 
   var before = Snapshot(@cabinet)
   var played = Game { draw: Draw { stops: List.filled(@cabinet.reels.size, 0) } }
-  while @cabinet.spins < last_spin and @cabinet.phase is :ready {
+  while not @cabinet.is_done(plan.spins)
+      and (@cabinet.spins < last_spin or played.outcome is :void) {
+    invariant @cabinet.is_done(plan.spins) or played.has_left_holds(@cabinet)
+
     before.retake(@cabinet)
-    game.redraw(edit played.draw, @cabinet, edit rng)
+    played.redraw(@cabinet, edit rng)
     played.play(edit @cabinet, player)
     if inspector.find_breach(before, played, @cabinet) is some(breach) {
       panic("spin {@cabinet.spins} broke a rule: {breach}")
@@ -80,7 +86,7 @@ fn Session.play_singly(
 
     if @cabinet.now > hardware.closing_time { fail OutOfTime {} }
     @tally(played)
-    if @samples.size < samples { @samples.push(played) }
+    if @samples.size < plan.samples { @samples.push(played) }
   }
 }
 
@@ -99,10 +105,11 @@ fn build_reels(machine: Machine, plan: Plan) -> List<Reel> {
 }
 
 fn Session.tally(edit self, played: Game) {
+  if played.outcome is :void { return }
   @score.add_nudges(played.nudges.size)
   if not played.holds.is_empty() {
     @score.add_held_spins(1)
-  } else if played.has_landed() {
+  } else {
     @score.add_landings(played.landed_on else @cabinet.table.prizes.size, 1)
   }
 }

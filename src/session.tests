@@ -81,17 +81,20 @@ test "holds and nudges are offered as often as the file says" {
 
 fn draws(seed: Int, miss_one_in: Positive?) -> List<cabinet.Draw> {
   plan = Plan { spins: 30, seed, miss_one_in, samples: 30 }
-  run(machine_file.parse(design), plan).samples.map(played => played.draw)
+  games = run(machine_file.parse(design), plan).samples
+  games.filter(played => played.outcome is not :void).map(played => played.draw)
 }
 
 test "a seed gives the same draws with and without missed steps" {
-  expect draws(1, none) == draws(1, 300) and draws(1, none) != draws(2, none)
+  worn = draws(1, 300)
+  expect 0 < worn.size < 30 and worn == draws(1, none)[..worn.size]
+  expect draws(1, none) != draws(2, none)
 }
 
 // Expects the spins that aren't void to be the games that new motors play from the same seed.
 fn expect_games_of_new_motors(machine: Machine, plan: Plan) {
   worn = run(machine, plan)
-  games = worn.cabinet.spins - worn.cabinet.void_spins
+  games = worn.cabinet.games()
   ideal = run(machine, Plan { spins: games, seed: plan.seed })
   expect worn.score == ideal.score and worn.cabinet.tokens_won == ideal.cabinet.tokens_won
 
@@ -151,11 +154,11 @@ fn expect_same_as_plain(machine: Machine, plan: Plan) {
     }
   }
 
-  unheld = plain.games.filter(each => each.holds.is_empty())
-  landings = unheld.filter(each => each.has_landed())
+  counted = plain.games.filter(each => each.outcome is not :void)
+  landings = counted.filter(each => each.holds.is_empty())
   ranks = landings.filter_map(each => each.landed_on)
-  expect session.score.held_spins == plain.games.size - unheld.size
-  expect session.score.nudges == plain.games.sum(each => each.nudges.size)
+  expect session.score.held_spins == counted.size - landings.size
+  expect session.score.nudges == counted.sum(each => each.nudges.size)
   expect session.score.base_spins() == landings.size
   for rank, wins in session.score.base_wins() { expect wins == ranks.count(won => won == rank) }
 }
@@ -221,7 +224,12 @@ test "batches keep to the generator when it draws a number again" {
   var session = run(machine, Plan { spins: 0, seed: 1 }), rng = rng_giving(0)
   runner = Runner(helpers.planner_for(machine), session.cabinet, session.score)
   (batched, score) = long_run.play(runner, 50, 16, rng).finish()
-  session.play_singly(Player(session.cabinet.table, 0, 0), 50, 0, edit rng)
+  session.play_singly(
+    Player(session.cabinet.table, 0, 0),
+    Plan { spins: 50, seed: 1 },
+    50,
+    edit rng,
+  )
   expect batched.now == session.cabinet.now and batched.stops == session.cabinet.stops
   expect score == session.score
 }

@@ -131,7 +131,7 @@ fn comparison_row(
 
 fn totals(session: Session) -> Text {
   cabinet = session.cabinet
-  completed = cabinet.spins - cabinet.void_spins
+  completed = cabinet.games()
   paid_back = figures.percent(Integer.from_int(cabinet.tokens_won), Integer.from_int(completed))
   rows: List<List<Text>> = [
     ["Tokens played", cabinet.hopper.taken_in.with_commas()],

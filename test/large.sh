@@ -33,6 +33,12 @@ expect_equal 'refunds in the log' "$(grep -c 'its token was returned' out)" "$vo
 expect_equal 'paid out' "$(total 'Tokens out')" $(($(total 'Tokens won') + void))
 expect_odds_to_agree
 
+# The spins that weren't void were the games that good motors play.
+games() { sed -n '/^ODDS CHECK/,/^$/p; /^Spins with a hold/,/^Return/p' out | tr -s ' '; }
+worn_games=$(games)
+"$PROGRAM" "$orchard" --spins $((1000000 - void)) > out
+expect_equal 'games' "$worn_games" "$(games)"
+
 # Ten reels of 100 symbols, and 900 prizes for runs of 2 to 10 from the left. A run of two or more
 # comes up in 1 of 100 outcomes.
 awk 'BEGIN {
@@ -50,7 +56,7 @@ awk 'BEGIN {
 expect_equal 'wins' "$(grep -m 1 '^Any prize' out | awk '{ print $3 }')" 1,000,000,000,000,000,000
 expect_equal 'landings' "$(total 'Spins that landed')" 2000
 
-# These checksums are of all that the program printed when it simulated every pulse on its own.
+# These checksums are of all that a build printed which sent every reel pulse on its own.
 expect_checksum() {
   checksum=$1
   shift
@@ -59,14 +65,14 @@ expect_checksum() {
 }
 
 expect_checksum 2141656678 "$orchard" --faults 999999
-expect_checksum 444001389 "$orchard" --faults 999999 --miss 20000
+expect_checksum 2666844406 "$orchard" --faults 999999 --miss 20000
 expect_checksum 3847941365 "$harbor" --faults 999999
-expect_checksum 1433064480 "$harbor" --faults 999999 --miss 20000
-expect_checksum 1886478202 "$harbor" --spins 50001 --seed 7 --miss 300 --samples 9000
-expect_checksum 2361936367 wide.reels --spins 20000 --miss 100000
+expect_checksum 2126291493 "$harbor" --faults 999999 --miss 20000
+expect_checksum 2132636732 "$harbor" --spins 50001 --seed 7 --miss 300 --samples 9000
+expect_checksum 3658831818 wide.reels --spins 20000 --miss 100000
 
 # The cores plan batches at the same time, and take turns at the cabinet.
 for cores in 1 2 7; do
   export STET_CORES=$cores
-  expect_checksum 977161923 "$harbor" --spins 300000 --miss 20000
+  expect_checksum 3763428097 "$harbor" --spins 300000 --miss 20000
 done

@@ -4,16 +4,16 @@ part of runner
 import ../prize_lookup
 
 spec fn Runner.has_slipped(self, before: Runner, batch: Batch, planned: Batch, game: Int) -> Bool {
-  @is_past(batch, game)
+  @is_before(batch, game)
     and @has_design_of(before)
     and @has_voided(before, planned, game)
-    and batch.has_voided(planned, game)
+    and batch.has_games_of(planned)
 }
 
 spec fn Runner.has_only_turned(self, before: Runner) -> Bool {
   @is_wired()
     and @has_design_of(before)
-    and @ending == before.ending
+    and @line == before.line
     and @cabinet.phase == before.cabinet.phase
     and identical(@cabinet.hopper, before.cabinet.hopper)
     and @cabinet.tokens_won == before.cabinet.tokens_won
@@ -153,6 +153,7 @@ spec fn Runner.has_all_ended(
 // So no packed count borrows from the next.
 proof fn moves_are_short(runner: Runner, batch: Batch, game: Int) {
   require batch.has_moves(runner.planner.rules, game)
+    or batch.has_moves_from(runner.planner.rules, game, runner.line)
   claim every reel in 0..max_reels { symbols_of(batch, reel, game) <= room.most_packed }
 }
 
@@ -169,13 +170,14 @@ proof fn result_is_true(runner: Runner, batch: Batch, game: Int) {
 }
 
 // What the rules and the moves say of one reel.
-proof fn part_is_fair(rules: Rules, batch: Batch, game: Int, reel: ReelIndex) {
+proof fn part_is_fair(rules: Rules, batch: Batch, game: Int, start: Line, reel: ReelIndex) {
   spec play = batch.play(game)
   spec part = part_of(batch, reel, game)
-  spec from = byte(batch.play(game - 1).line, reel)
+  spec from = byte(start, reel)
 
   require reel < rules.sieve.stop_counts.size, from < rules.sieve.stop_counts[reel]
-  require batch.keeps_rules(rules, game), batch.has_moves(rules, game)
+  require batch.keeps_rules(rules, game)
+  require batch.may_start_from(rules, game, start), batch.has_moves_from(rules, game, start)
 
   claim part.spun >= 0 and (from + part.spun) % rules.sieve.stop_counts[reel] == part.landing
   claim (part.landing + part.nudges) % rules.sieve.stop_counts[reel] == byte(play.line, reel)
@@ -215,9 +217,14 @@ proof fn moves_land(runner: Runner, batch: Batch, game: Int) {
       and runner.shaft(reel).stop_after(part.spun) == part.landing
       and (part.nudges > 0 or part.landing == stop)
   } by {
-    part_is_fair(runner.planner.rules, batch, game, reel)
+    part_is_fair(runner.planner.rules, batch, game, runner.line, reel)
     moves_add_up(runner.shaft(reel), 0, part_of(batch, reel, game).spun)
   }
+}
+
+// The line that the reels are on once the games from the first until the end have been paid.
+spec fn Runner.line_at(self, batch: Batch, first: Int, end: Int) -> Line {
+  if end > first { batch.play(end - 1).line } else { @line }
 }
 
 proof fn reel_follows_plan(runner: Runner, batch: Batch, first: Int, end: Int, reel: ReelIndex) {
@@ -227,13 +234,13 @@ proof fn reel_follows_plan(runner: Runner, batch: Batch, first: Int, end: Int, r
   decreases end - first
   claim symbols_in(batch, reel, first, end) >= 0
   claim runner.shaft(reel).stop_after(symbols_in(batch, reel, first, end))
-    == byte(batch.play(end - 1).line, reel)
+    == byte(runner.line_at(batch, first, end), reel)
 
   if end > first {
     part = part_of(batch, reel, end - 1)
     so_far = symbols_in(batch, reel, first, end - 1)
     reel_follows_plan(runner, batch, first, end - 1, reel)
-    part_is_fair(runner.planner.rules, batch, end - 1, reel)
+    part_is_fair(runner.planner.rules, batch, end - 1, runner.line_at(batch, first, end - 1), reel)
     moves_add_up(runner.shaft(reel), so_far, part.spun)
     moves_add_up(runner.shaft(reel), so_far + part.spun, part.nudges)
   }
@@ -249,14 +256,14 @@ proof fn games_within_room_land(runner: Runner, batch: Batch, first: Int, end: I
   claim every game in first..end { runner.may_pay(batch, first, game) }
   claim every reel in 0..runner.cabinet.reels.size {
     runner.shaft(reel)
-      .lands_on(byte(batch.play(end - 1).line, reel), symbols_in(batch, reel, first, end))
+      .lands_on(byte(runner.line_at(batch, first, end), reel), symbols_in(batch, reel, first, end))
   }
 
-  claim runner.planner.rules.is_line(batch.play(end - 1).line)
+  claim runner.planner.rules.is_line(runner.line_at(batch, first, end))
 
   prove every reel in 0..runner.cabinet.reels.size {
     runner.shaft(reel)
-      .lands_on(byte(batch.play(end - 1).line, reel), symbols_in(batch, reel, first, end))
+      .lands_on(byte(runner.line_at(batch, first, end), reel), symbols_in(batch, reel, first, end))
   } by {
     reel_follows_plan(runner, batch, first, end, reel)
   }
@@ -279,6 +286,7 @@ proof fn ended_reels_are_void(
     game <= batch.size,
     after.has_all_ended(before, batch, game, line, nudges_left)
   claim after.stands_on(line) and after.has_voided(before, batch, game)
+  claim batch.may_start_from(before.planner.rules, game, line)
 
   prove every reel in 0..after.cabinet.reels.size {
     part = part_of(batch, reel, game)
@@ -289,7 +297,7 @@ proof fn ended_reels_are_void(
       part.landing == byte(play.drawn, reel)
     }
   } by {
-    part_is_fair(before.planner.rules, batch, game, reel)
+    part_is_fair(before.planner.rules, batch, game, before.line, reel)
   }
 
   prove every index, reel in after.cabinet.reels {
@@ -304,46 +312,13 @@ proof fn paying_adds_up(
   start: Runner,
   before: Runner,
   after: Runner,
+  planned: Batch,
   batch: Batch,
   first: Int,
   end: Int,
 ) {
-  require before.has_design_of(start),
-    before.has_played(start, batch, first),
-    1 <= first <= end <= batch.size + 1
-  require batch.is_planned(start.planner.rules, first), after.has_paid(before, batch, first, end)
-  claim after.has_played(start, batch, end)
-
-  prove every game in first..end + 1 {
-    rewritten(start.planner.rules, batch, game) == rewritten(start.planner.rules, batch, first)
-  }
-}
-
-proof fn same_games_add_up(start: Runner, a: Batch, b: Batch, end: Int) {
-  require end >= 1,
-    every game in 0..end {
-      a.play(game) == b.play(game) and a.end_of(game) == b.end_of(game)
-    }
-
-  claim tokens_in(start.cabinet.table, a, 1, end) == tokens_in(start.cabinet.table, b, 1, end)
-  claim rewritten(start.planner.rules, a, end) == rewritten(start.planner.rules, b, end)
-
-  if end > 1 { same_games_add_up(start, a, b, end - 1) }
-}
-
-proof fn voiding_adds_up(
-  start: Runner,
-  before: Runner,
-  after: Runner,
-  planned: Batch,
-  batch: Batch,
-  game: Int,
-) {
-  require game >= 1,
-    before.has_played(start, planned, game),
-    is_one_void_spin(before.cabinet, after.cabinet)
-  require batch.has_voided(planned, game), batch.loss == start.cabinet.table.prizes.size
-  claim after.has_played(start, batch, game + 1)
-
-  same_games_add_up(start, planned, batch, game)
+  require before.has_design_of(start), before.has_played(start, planned, first)
+  require batch.has_games_of(planned), first <= end <= batch.size + 1
+  require before.is_at(batch, first), after.has_paid(before, batch, first, end)
+  claim after.has_played(start, planned, end)
 }

@@ -405,3 +405,75 @@ test "a game that slips in a nudge is played again from its beginning" with scen
   machine = bars_and_bells + "\nnudge 100% 3"
   expect_report(machine, "m --miss 500 --spins 8 --faults 0 --seed 56", report)
 }
+
+const coin = "reel a b\nprize 1 a"
+
+// Seed 16 leaves the reel on its index, and seed 1 doesn't.
+test "a dead motor is jammed at power-on, even if it rests on its index" with scenarios {
+  stdout = """
+    EXACT ODDS, without holds or nudges
+    Prize      Pays  Ways  One in    Return
+    a             1     1    2.00  50.0000%
+    Any prize           1    2.00  50.0000%
+    Equally likely outcomes: 2
+    Tokens paid per token played: 1 / 2
+
+    FAULT LOG
+           Time  Spin  Event
+    0:00:00.480     -  reel 1 can't reach its index, so the cabinet is out of service
+
+    TOTALS
+    Tokens played                            0
+    Spins that landed as intended            0
+    Void spins, each refunded                0
+    Spins with a hold                        0
+    Nudges                                   0
+    Tokens won                               0
+    Return, with holds and nudges            -
+    Tokens out of the hopper                 0
+    Hopper refills                           0
+    Reel motor pulses                       24
+    Missed steps                            24
+    Time on the cabinet's clock    0:00:00.480
+
+    """
+
+  stderr = "reels: a reel jammed, so the cabinet is out of service\n"
+  expect run(coin, "m --miss 1 --spins 9 --seed {each(1, 16)}")
+    == CommandResult { exit_code: 1, stdout, stderr }
+}
+
+test "a worn reel that's on its index has to go all the way around to be homed" with scenarios {
+  report = """
+    SAMPLE SPINS, with [held] reels and > nudges
+    Spin  Took  Reel 1  Result
+       1  0.9s  -       void, token returned
+       2  0.8s  -       void, token returned
+
+    FAULT LOG
+           Time  Spin  Event
+    0:00:00.200     1  reel 1 slipped at step 4: expected a symbol, saw a gap
+    0:00:00.934     1  reel 1 is back on its index
+    0:00:01.059     1  the spin is void, and its token was returned
+    0:00:01.120     2  reel 1 slipped at step 4: expected a symbol, saw a gap
+    0:00:01.714     2  reel 1 is back on its index
+    0:00:01.839     2  the spin is void, and its token was returned
+
+    TOTALS
+    Tokens played                            2
+    Spins that landed as intended            0
+    Void spins, each refunded                2
+    Spins with a hold                        0
+    Nudges                                   0
+    Tokens won                               0
+    Return, with holds and nudges            -
+    Tokens out of the hopper                 2
+    Hopper refills                           0
+    Reel motor pulses                      190
+    Missed steps                            47
+    Time on the cabinet's clock    0:00:01.839
+
+    """
+
+  expect_report(coin, "m --miss 4 --spins 2 --seed 25", report)
+}

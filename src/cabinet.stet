@@ -9,7 +9,7 @@ import ./hopper { Hopper, Turnover }
 import ./machine { Feature, Machine }
 import ./payout
 import ./paytable { Paytable, Rank }
-import ./reel { Reel, has_missed, has_turned }
+import ./reel { Reel, has_missed, has_moved_onto_index, has_turned, travel }
 
 // The first reel passes at least this many symbols, and each later one passes at least a few more
 // than the one before, so that they stop from left to right.
@@ -96,8 +96,6 @@ pub spec fn all_passed(reels: [Reel]) -> Bool {
 
 // Whether the motor itself has this stop exactly on the pay line.
 pub spec fn shows(each: Reel, stop: Int) -> Bool { each.motor.position == stop * steps_per_symbol }
-
-spec fn travel(each: Reel) -> Int { each.motor.pulses - each.motor.missed_steps }
 
 // A motor counts its pulses, so one that's identical hasn't had any.
 pub spec fn held_stay(held: [Bool], before: [Reel], after: [Reel]) -> Bool {
@@ -490,6 +488,12 @@ fn Cabinet.home_reels(edit self) {
   claim @phase is not :in_play and @spins == old @spins and @void_spins == old @void_spins
   claim keep_their_misses(old @reels, @reels)
   claim @has_homed_only_failures(old @reels)
+  claim every i, each in @reels {
+    before = (old @reels)[i]
+    if each.driver.has_passed() and not before.driver.has_passed() {
+      has_moved_onto_index(each, before)
+    }
+  }
 
   @phase = :out_of_service
   for edit each in @reels {

@@ -23,6 +23,20 @@ pub type Reel { pub readonly driver: Driver, pub readonly motor: Motor }
   // A reel that passes its check is at rest just where the controller believes.
   claim if @driver.has_passed() { @motor.position == @driver.stop() * steps_per_symbol }
 
+  claim every method {
+    if (old self).driver.state is :unhomed and @driver.state is not :unhomed {
+      has_moved_onto_index(self, old self)
+    }
+  }
+
+// What it takes for a reel to count as homed.
+pub spec fn has_moved_onto_index(after: Reel, before: Reel) -> Bool {
+  after.motor.position == 0 and travel(after) > travel(before)
+}
+
+// The steps that the motor has ever turned.
+pub spec fn travel(reel: Reel) -> Int { reel.motor.pulses - reel.motor.missed_steps }
+
 // The stop that the reel's move ends on.
 pub spec fn Reel.goal(self) -> Int {
   (@driver.position + @driver.steps_left) / steps_per_symbol % @driver.stop_count
@@ -120,7 +134,7 @@ pub inline fn Reel.slip_and_home(edit self, edit now: Micros, symbols: Int, stop
   claim @driver.has_passed()
     and @driver.stop() == 0
     and @driver.stop_count == old @driver.stop_count
-  claim @motor.missed_steps == old @motor.missed_steps + 1
+  claim @motor.missed_steps == old @motor.missed_steps + 1 and has_moved_onto_index(self, old self)
 
   @motor.follow_all_but_one(symbols * steps_per_symbol)
   intended = if stop == 0 { @motor.steps_per_turn } else { stop * steps_per_symbol }

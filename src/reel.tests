@@ -95,6 +95,25 @@ test "homing gives up on a reel that doesn't turn" {
   expect reel.home().size == 60 and not reel.driver.has_passed()
 }
 
+test "a reel is homed just if three turns' worth of pulses move it onto its index" (seed: Int) {
+  var rng = random.new(seed)
+  stop_count = rng.between(1, 3)
+  turn = 4 * stop_count
+  chance = rng.float()
+  pulses = List.filled_by(3 * turn, n => n + 1)
+  is_missed = pulses.map(_ => rng.chance(chance))
+  followed = pulses.filter(pulse => not is_missed[pulse - 1])
+  for position in 0..turn {
+    misses = Misses.at_pulses(pulses.filter(pulse => is_missed[pulse - 1]))
+    var reel = Reel(stop_count, position, misses)
+    reel.start_homing(0)
+    reel.finish_move()
+    arrival = followed.get(turn - position - 1)
+    expect reel.driver.has_passed() == (arrival is not none)
+    expect reel.motor.pulses == (arrival else pulses.size)
+  }
+}
+
 // The plain version of `run`, whose clock ticks through every microsecond.
 fn run_by_ticks(edit reels: [Reel], edit now: Micros) {
   while reels.any(reel => reel.driver.steps_left > 0) {

@@ -13,9 +13,6 @@ SPEC.md is silent on these. Each says what the program does for now.
 - **Does a slip during a nudge void the spin?** Yes, the whole spin, like any other slip.
 - **Does a refund count as paying?** It waits until the slipped reels are homed and have passed
   their checks. If one is jammed and can't, the token still comes back once all have stopped.
-- **Is a dead motor jammed if it rests on its index?** No. Homing only looks for the index, so it
-  passes, every spin is void and refunded, and the run exits with 0. Homing could instead have to
-  see the reel leave its index and come back.
 - **Should counting the odds have a limit?** It has none. Prizes that pay anywhere on many reels can
   use up the memory: any 3 alike on 8 reels of 12 symbols takes 600 MB, and a contrived machine of
   25 reels takes 3 GB. A limit would refuse some machines that a large computer can count.
@@ -35,6 +32,7 @@ SPEC.md is silent on these. Each says what the program does for now.
 9. I get holds and nudges only after a loss, and no more of them than the machine's file allows.
 10. If N of my spins aren't void, they're the same games, in order, as the first N of that seed
     without `--miss`: the same holds, landings, nudges and prizes.
+11. No reel counts as homed unless it really moved onto its index.
 
 ## Other rules
 - Holds last for one game, which may earn holds again. At least one reel always spins.
@@ -49,6 +47,8 @@ SPEC.md is silent on these. Each says what the program does for now.
 - Every reel is homed when the power comes on. After that, only a reel that slipped is.
 - A reel that doesn't reach its index within three turns' worth of pulses is jammed. The cabinet
   then takes no more tokens, and the run ends early.
+- A reel that's on its index when homing starts must be seen to leave it and come back, within those
+  same three turns.
 - The odds check, "Spins with a hold", "Nudges" and the measured return leave out void spins.
 - The hopper starts full, and pays 8 tokens a second. An empty hopper is logged and refilled, which
   takes a minute.

@@ -88,6 +88,10 @@ never lie, and a motor never gains a step. Nothing proves that a run ends, or th
 These begin with the machine as it was read, and end with the counts. Reading the file, and printing
 the counts and their percentages, are only tested.
 
+**Homing** (reel, cabinet)
+- No reel counts as homed unless it really moved onto its index, at power-on or after a slip. That a
+  reel is jammed only if three turns' worth of pulses don't get it there is only tested.
+
 **Games, whether single** (cabinet, game) **or in a batch** (batch, moves, runner). That includes
 games that are played again after a slip, or planned again at a batch's start.
 - A held reel never moves, even while other reels are nudged or homed.

@@ -10,7 +10,7 @@ pub data Slip { at: Micros, position: Int, expected: Sensors, seen: Sensors }
 const max_homing_turns = 3
 
 pub type State =
-  | unhomed   // The index hasn't been seen yet, so the count means nothing.
+  | unhomed   // The reel hasn't been seen to reach its index yet, so the count means nothing.
   | tracking  // Every reading since the index has agreed with the count.
   | slipped(Slip)
 
@@ -20,6 +20,7 @@ pub type Driver {
   pub readonly position: Int = 0,  // steps past the index, if none were missed
   pub readonly steps_left: Int = 0,
   pub readonly due: Int = end_of_time,
+  pub readonly must_leave_index: Bool = false,  // Homing began there, and has seen nothing else.
   level: ramp.Level = 0,
 }
   claim 0 <= @position < @stop_count * steps_per_symbol
@@ -57,8 +58,10 @@ pub fn Driver.start(edit self, now: Micros, symbols: Int) {
 }
 
 // Starts to look for the index. It goes at the lowest speed, so that it can stop there at once.
-pub fn Driver.start_homing(edit self, now: Micros) {
+// A reel that's there already has to leave and come back, or a dead motor could pass.
+pub fn Driver.start_homing(edit self, now: Micros, seen: Sensors) {
   @state = :unhomed
+  @must_leave_index = seen.at_index
   @steps_left = max_homing_turns * @stop_count * steps_per_symbol
   @level = 0
   @due = pulse_after(now, 0)
@@ -74,7 +77,8 @@ pub inline fn Driver.after_pulse(edit self, seen: Sensors) {
 fn Driver.after_homing_pulse(edit self, seen: Sensors) {
   require @state is :unhomed, @steps_left > 0
 
-  if seen.at_index {
+  if not seen.at_index { @must_leave_index = false }
+  if seen.at_index and not @must_leave_index {
     @state = :tracking
     @position = 0
     @steps_left = 0

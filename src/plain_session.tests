@@ -132,7 +132,7 @@ fn PlainSession.void(edit self) -> Outcome {
 
 fn PlainSession.home(edit self) {
   for edit reel in @reels {
-    if not reel.driver.has_passed() { reel.driver.start_homing(@now) }
+    if not reel.driver.has_passed() { reel.driver.start_homing(@now, reel.motor.sensors()) }
   }
 
   @run_reels()

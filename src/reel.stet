@@ -23,6 +23,11 @@ pub type Reel { pub readonly driver: Driver, pub readonly motor: Motor }
   // A reel that passes its check is at rest just where the controller believes.
   claim if @driver.has_passed() { @motor.position == @driver.stop() * steps_per_symbol }
 
+  // Why a reel that doesn't move can't be homed.
+  claim if @driver.state is :unhomed and @driver.steps_left > 0 {
+    @driver.must_leave_index == (@motor.position == 0)
+  }
+
   claim every method {
     if (old self).driver.state is :unhomed and @driver.state is not :unhomed {
       has_moved_onto_index(self, old self)
@@ -87,7 +92,7 @@ pub fn Reel.new(stop_count: Size, position: Int, take misses: Misses) -> Reel {
 
 pub fn Reel.start(edit self, now: Micros, symbols: Int) { @driver.start(now, symbols) }
 
-pub fn Reel.start_homing(edit self, now: Micros) { @driver.start_homing(now) }
+pub fn Reel.start_homing(edit self, now: Micros) { @driver.start_homing(now, @motor.sensors()) }
 
 inline fn Reel.pulse(edit self) {
   require @driver.steps_left > 0
@@ -103,6 +108,7 @@ inline fn Reel.uneventful_pulses(self) -> Int {
   match @driver.state {
     :tracking => if @motor.position == @driver.position { sure } else { 0 }
     :slipped(_) => sure
+    :unhomed if @driver.must_leave_index => 0
     :unhomed => min(sure, @motor.steps_per_turn - 1 - @motor.position)
   }
 }
@@ -153,6 +159,11 @@ inline fn Reel.finish_move(edit self) {
   claim @driver.steps_left == 0 and follows(self, old self)
 
   while @driver.steps_left > 0 {
+    invariant travel(self) >= travel(old self)
+    invariant if (old self).driver.state is :unhomed and @driver.state is not :unhomed {
+      @driver.steps_left == 0 and has_moved_onto_index(self, old self)
+    }
+
     count = @uneventful_pulses()
     if count > 0 { @motor.follow(@driver.send(count)) } else { @pulse() }
   }

@@ -477,3 +477,32 @@ test "a worn reel that's on its index has to go all the way around to be homed" 
 
   expect_report(coin, "m --miss 4 --spins 2 --seed 25", report)
 }
+
+test "a count that's just under the expected one is 0.0 standard errors off" with scenarios {
+  report = """
+    FAULT LOG
+    No faults
+
+    ODDS CHECK, on 1,000 landings with no reel held, before nudges
+    Prize      Expected  Seen  Standard errors
+    a             333.3   333              0.0
+    Any prize     333.3   333              0.0
+
+    TOTALS
+    Tokens played                        1,000
+    Spins that landed as intended        1,000
+    Void spins, each refunded                0
+    Spins with a hold                        0
+    Nudges                                   0
+    Tokens won                             333
+    Return, with holds and nudges     33.3000%
+    Tokens out of the hopper               333
+    Hopper refills                           0
+    Reel motor pulses                   83,957
+    Missed steps                             0
+    Time on the cabinet's clock    0:10:16.127
+
+    """
+
+  expect_report("reel a b c\nprize 1 a", "m --spins 1000 --samples 0 --seed 3", report)
+}

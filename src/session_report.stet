@@ -121,12 +121,17 @@ fn comparison_row(
   expected = chance * F64(spins)
   standard_error = (expected * (1.0 - chance)).sqrt()
   distance = if standard_error > 0.0 {
-    ((F64(seen) - expected) / standard_error).to_fixed(1)
+    distance_text((F64(seen) - expected) / standard_error)
   } else {
     "-"
   }
 
   [name, figures.quotient(ways.mul_int(spins), outcomes, 1), seen.with_commas(), distance]
+}
+
+fn distance_text(standard_errors: F64) -> Text {
+  text = standard_errors.to_fixed(1)
+  if text == "-0.0" { "0.0" } else { text }
 }
 
 fn totals(session: Session) -> Text {

@@ -68,8 +68,8 @@ expect_checksum 2141656678 "$orchard" --faults 999999
 expect_checksum 2666844406 "$orchard" --faults 999999 --miss 20000
 expect_checksum 3847941365 "$harbor" --faults 999999
 expect_checksum 2126291493 "$harbor" --faults 999999 --miss 20000
-expect_checksum 2201269467 "$harbor" --spins 50001 --seed 7 --miss 300 --samples 9000
-expect_checksum 3658831818 wide.reels --spins 20000 --miss 100000
+expect_checksum 3319380402 "$harbor" --spins 50001 --seed 7 --miss 300 --samples 9000
+expect_checksum 1720317774 wide.reels --spins 20000 --miss 100000
 
 # The cores plan batches at the same time, and take turns at the cabinet.
 for cores in 1 2 7; do

@@ -1,23 +1,7 @@
 # Notes
 
 ## Open questions
-SPEC.md is silent on these. Each says what the program does for now.
-
-- **How far may the clock go in "jumping between motor pulses"?** Over any pulses that can't be
-  missed or give an unexpected reading, even across many spins. It doesn't stop at each pulse, but
-  prints just what it would if it did.
-- **Which prize pays if several fit?** Only the largest. Of equal ones, the first in the file.
-- **What is the "base game"?** A spin with no reel held, before any nudge. The exact odds cover
-  only that. What holds and nudges add depends on the player, so it's only measured.
-- **Can a held reel be nudged?** No, since "a held reel never moves".
-- **Does a slip during a nudge void the spin?** Yes, the whole spin, like any other slip.
-- **Does a refund count as paying?** It waits until the slipped reels are homed and have passed
-  their checks. If one is jammed and can't, the token still comes back once all have stopped.
-- **Should counting the odds have a limit?** It has none. Prizes that pay anywhere on many reels can
-  use up the memory: any 3 alike on 8 reels of 12 symbols takes 600 MB, and a contrived machine of
-  25 reels takes 3 GB. A limit would refuse some machines that a large computer can count.
-- **May a run take the cabinet over 290,000 years?** No, its clock ends there. A wider one would
-  play prizes of any size, at some cost to every run's speed.
+None.
 
 ## Rules that must always hold
 1. A reel that I hold never moves, however often its game is played again, and a void spin gives me
@@ -35,11 +19,16 @@ SPEC.md is silent on these. Each says what the program does for now.
 11. No reel counts as homed unless it really moved onto its index.
 
 ## Other rules
+- Only the largest prize that fits is paid, and of equal ones the first in the file.
+- The base game has no holds or nudges, and the exact odds cover only that. What holds and nudges
+  add depends on the player, so it's only measured.
+- No machine is refused for the memory that its odds take.
 - Holds last for one game, which may earn holds again. At least one reel always spins.
 - After a void spin, the next token plays that game again from its beginning, even if the slip came
   in a nudge. It has the same drawn stops, held reels, and offers of nudges and of later holds. This
   goes on until the game isn't void, or the run ends.
 - Each try is a spin of its own. It takes a token, and counts toward `--spins` and `--samples`.
+- A held reel can't be nudged, and a slip in a nudge voids the whole spin.
 - A game with nudges pays for the line that's showing after the last of them.
 - The simulated player holds toward the one prize that gains most in expected value, and nudges only
   if that reaches a prize, taking the largest within reach.
@@ -49,9 +38,14 @@ SPEC.md is silent on these. Each says what the program does for now.
   then takes no more tokens, and the run ends early.
 - A reel that's on its index when homing starts must be seen to leave it and come back, within those
   same three turns.
+- A refund waits until the slipped reels are homed. If one is jammed, the token still comes back
+  once all the reels have stopped.
 - The odds check, "Spins with a hold", "Nudges" and the measured return leave out void spins.
+- The odds check prints "0.0", with no sign, for a distance that rounds to zero.
 - The hopper starts full, and pays 8 tokens a second. An empty hopper is logged and refilled, which
   takes a minute.
+- The clock may jump over any pulses, so long as the output is that of sending each. It ends at
+  290,000 years.
 - A run prints the same on any number of cores.
 - A prize that names a symbol which is on no reel is refused as a likely typing mistake. One that
   just can't be won is listed as "never".

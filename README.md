@@ -32,6 +32,22 @@ only its odds and exits with 2.
 
 Only `reel` is required. A spin costs one token, and pays only the largest prize that fits.
 
+### Machines that take a lot of memory
+
+Counting the odds keeps a number for each set of prizes that the reels so far could still win. That
+takes a few MB for most machines, including large ones whose prizes run from the left. But prizes
+that pay anywhere on the line, or that wait for the last reel, multiply those sets with each reel.
+
+| Prizes | Reels | Memory | Time |
+|-|-|-|-|
+| Any 3 alike, of 12 symbols | 7 | 50 MB | 0.2 s |
+| | 8 | 625 MB | 5 s |
+| `a` on the last reel and on any other, of 2 symbols | 20 | 100 MB | 0.3 s |
+| | 24 | 1.5 GB | 8 s |
+
+Each further reel takes about twelve times the memory for the first kind, and twice for the second.
+No machine is refused for this, so one can use up all the memory that there is.
+
 ## The mechanism
 
 A symbol is four motor steps wide. Each reel has one sensor that sees when a symbol is exactly on
@@ -47,7 +63,8 @@ between comes from the speed ramp. All that's printed is the same as if each pul
 
 Games are played in one of two ways:
 - **One at a time.** That's the games in the sample spins, a run of under about 4,000, and any
-  machine with over 8 reels, 256 symbols on a reel, 255 prizes, or 127 nudges that one reel could use.
+  machine with over 8 reels, 256 symbols on a reel, 255 prizes, or 127 nudges that one reel could
+  use.
 - **In batches,** which is the rest. All the cores plan games as good motors would play them, and
   the cabinet takes and pays those in order. A motor catches up with its moves in one jump when it's
   about to miss a step. Only that game's moves are then planned again, from where the reels stopped.
@@ -119,7 +136,8 @@ The proofs stop short of these, which are only tested:
   and that a run is refused just when it would pass 290,000 years.
 - That a batch gives the holds and nudges that are due. It's only proved to give no others.
 - That the cores hand over every batch, in order.
-- That a whole run plays the same games with and without `--miss`.
+- That a whole run plays the same games with and without `--miss`. The claims are about one try or
+  one batch.
 
 ## What's checked as it runs
 

@@ -152,9 +152,6 @@ fn press_nudges(edit cabinet: Cabinet, player: Player, edit nudges: List<Int>) {
 
     reel = nudges[made]
     if not cabinet.nudge(reel) { break }
-    prove every i in 0..cabinet.reels.size {
-      nudges[..made + 1].count_of(i) == nudges[..made].count_of(i) + Int(i == reel)
-    }
 
     proof next_stop(
       (old cabinet.stops)[reel] + nudges[..made].count_of(reel),

@@ -87,6 +87,8 @@ pub spec fn follows(after: Reel, before: Reel) -> Bool {
 
 // The driver isn't told the position that the reel was left in.
 pub fn Reel.new(stop_count: Size, position: Int, take misses: Misses) -> Reel {
+  claim result.driver.state is :unhomed
+
   Reel { driver: Driver(stop_count), motor: Motor(stop_count, position, misses) }
 }
 

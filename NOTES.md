@@ -17,11 +17,15 @@ None.
 10. If N of my spins aren't void, they're the same games, in order, as the first N of that seed
     without `--miss`: the same holds, landings, nudges and prizes.
 11. No reel counts as homed unless it really moved onto its index.
+12. No way of holding and nudging returns more in the long run than the best-play return that's
+    printed, and the best player's own choices earn just that, to the places shown.
+13. The best player's choices never depend on a draw or an offer that it hasn't seen yet.
+14. Rules 1 to 11 hold for the best player too.
 
 ## Other rules
 - Only the largest prize that fits is paid, and of equal ones the first in the file.
 - The base game has no holds or nudges, and the exact odds cover only that. What holds and nudges
-  add depends on the player, so it's only measured.
+  add depends on the player. It's calculated for the best one, and only measured for the usual one.
 - No machine is refused for the memory that its odds take.
 - Holds last for one game, which may earn holds again. At least one reel always spins.
 - After a void spin, the next token plays that game again from its beginning, even if the slip came
@@ -30,8 +34,22 @@ None.
 - Each try is a spin of its own. It takes a token, and counts toward `--spins` and `--samples`.
 - A held reel can't be nudged, and a slip in a nudge voids the whole spin.
 - A game with nudges pays for the line that's showing after the last of them.
-- The simulated player holds toward the one prize that gains most in expected value, and nudges only
-  if that reaches a prize, taking the largest within reach.
+- The usual player holds toward the one prize that gains most in expected value, and nudges only if
+  that reaches a prize, taking the largest within reach.
+- With `--best`, the player wins the most tokens per game in the long run, from the same draws. It
+  knows the file, where the reels stand, which are held and what's on offer now. While nudging, it
+  doesn't know whether holds will follow. It may nudge to a loss, or past a prize, to set up a hold.
+- Of equal holds, it takes the fewest reels, and then the leftmost: 1 and 4 before 2 and 3. Of equal
+  ways to nudge, it takes the fewest nudges, then the most on reel 1, then on reel 2, and so on. It
+  makes them from left to right. A difference under a billionth of a token may count as none.
+- Best play's odds follow the exact odds, and no other option changes them. Each is right to its
+  last place, though one that's all but halfway may round either way.
+- "This machine can be beaten." is printed if best play's return, as printed, is over 100.0000%. It
+  doesn't change the exit code.
+- The best play check comes just before the totals. It counts the prizes paid in every spin that
+  isn't void, and is left out if there's no such spin.
+- With `--best`, a machine with over 6 reels or 50,000,000 outcomes prints only its exact odds, and
+  exits with 2, even if it has no holds or nudges.
 - The reels stop from left to right.
 - Every reel is homed when the power comes on. After that, only a reel that slipped is.
 - A reel that doesn't reach its index within three turns' worth of pulses is jammed. The cabinet

@@ -1,11 +1,11 @@
-// One game, as the simulated player plays it.
+// One game, as a simulated player plays it.
 import random
 import ./cabinet { Cabinet, Draw, Outcome, all_passed, fail_just_if_missed, held_stay, shows }
 import ./hardware { Micros, OutOfTime }
 import ./machine { Feature }
 import ./paytable { Rank }
-import ./player { Player }
 import ./reel { has_missed }
+import ./strategy { Strategy }
 
 // One of these is used for game after game, so that playing allocates nothing.
 pub data Game {
@@ -41,7 +41,7 @@ pub spec fn Game.has_left_holds(self, cabinet: Cabinet) -> Bool {
 }
 
 // Plays the game's draw, and fills in the rest of it. A game that was void keeps its holds.
-pub fn Game.play(edit self, edit cabinet: Cabinet, player: Player) {
+pub fn Game.play(edit self, edit cabinet: Cabinet, player: any Strategy) {
   proved require @has_left_holds(cabinet)
   claim cabinet.has_design_of(old cabinet)
   claim if succeeds { @has_left_holds(cabinet) }
@@ -105,7 +105,7 @@ pub fn Game.play(edit self, edit cabinet: Cabinet, player: Player) {
   @duration = cabinet.now - started_at
 }
 
-fn press_holds(edit cabinet: Cabinet, player: Player, edit holds: List<Int>) {
+fn press_holds(edit cabinet: Cabinet, player: any Strategy, edit holds: List<Int>) {
   claim holds.size == old cabinet.holds_left - cabinet.holds_left
   claim cabinet.has_design_of(old cabinet) and identical(cabinet.reels, old cabinet.reels)
   claim every i, is_held in cabinet.held { is_held == (holds.has(i) or (old cabinet.held)[i]) }
@@ -126,7 +126,7 @@ spec fn has_had_nudges(before: Cabinet, after: Cabinet, nudges: [Int]) -> Bool {
     }
 }
 
-fn press_nudges(edit cabinet: Cabinet, player: Player, edit nudges: List<Int>) {
+fn press_nudges(edit cabinet: Cabinet, player: any Strategy, edit nudges: List<Int>) {
   claim nudges.size == old cabinet.nudges_left - cabinet.nudges_left
   claim nudges.is_empty() or not cabinet.reels.is_empty()
   claim cabinet.has_design_of(old cabinet)

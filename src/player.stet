@@ -4,6 +4,7 @@
 import ./machine { Count }
 import ./paytable { Paytable, Rank }
 import ./sieve { Sieve }
+import ./strategy { Strategy }
 
 // The ways to hold double with each reel. Past this many, they're weighed game by game instead.
 pub const default_most_listed = 2048
@@ -125,15 +126,38 @@ fn hold_sieve(table: Paytable, holds: [Hold]) -> Sieve {
   })
 }
 
-// Lists the reels to hold. It aims at the one prize whose expected value holds would raise most.
-pub fn Player.choose_holds(self, table: Paytable, stops: [Int], edit best: List<Int>) {
-  claim best.size <= @most_holds
+pub Player is Strategy {
+  // Lists the reels to hold. It aims at the one prize whose expected value holds would raise most.
+  fn choose_holds(self, table: Paytable, stops: [Int], edit best: List<Int>) {
+    claim best.size <= @most_holds
 
-  best.clear()
-  if @hold_sieve is some(listed) {
-    if listed.first_fit(reel => stops[reel]) is some(index) { best.extend(@listed_holds[index]) }
-  } else {
-    @weigh_holds(table, stops, edit best)
+    best.clear()
+    if @hold_sieve is some(listed) {
+      if listed.first_fit(reel => stops[reel]) is some(index) { best.extend(@listed_holds[index]) }
+    } else {
+      @weigh_holds(table, stops, edit best)
+    }
+  }
+
+  // Lists the reel to nudge each time, to reach the largest prize that's within reach.
+  fn choose_nudges(self, table: Paytable, stops: [Int], held: [Bool], edit nudges: List<Int>) {
+    for index in 0..@in_reach.word_count {
+      var candidates = u64.max_value()
+      for reel, stop in stops {
+        candidates &= if held[reel] {
+          table.sieve.word(reel, stop, index)
+        } else {
+          @in_reach.word(reel, stop, index)
+        }
+      }
+
+      while candidates != 0 {
+        if @plan_nudges(table, sieve.lowest_rule(index, candidates), stops, edit nudges) { return }
+        candidates &= candidates - 1
+      }
+    }
+
+    nudges.clear()
   }
 }
 
@@ -153,33 +177,6 @@ fn Player.weigh_holds(self, table: Paytable, stops: [Int], edit best: List<Int>)
       swap(edit best, edit holds)
     }
   }
-}
-
-// Lists the reel to nudge each time, to reach the largest prize that's within reach.
-pub fn Player.choose_nudges(
-  self,
-  table: Paytable,
-  stops: [Int],
-  held: [Bool],
-  edit nudges: List<Int>,
-) {
-  for index in 0..@in_reach.word_count {
-    var candidates = u64.max_value()
-    for reel, stop in stops {
-      candidates &= if held[reel] {
-        table.sieve.word(reel, stop, index)
-      } else {
-        @in_reach.word(reel, stop, index)
-      }
-    }
-
-    while candidates != 0 {
-      if @plan_nudges(table, sieve.lowest_rule(index, candidates), stops, edit nudges) { return }
-      candidates &= candidates - 1
-    }
-  }
-
-  nudges.clear()
 }
 
 // Each reel can reach the prize by itself. Returns whether there are nudges enough for them all.

@@ -13,6 +13,7 @@ import ./player { Player, default_most_listed }
 import ./reel { Reel }
 import ./runner { Runner }
 import ./score { Score }
+import ./strategy { Strategy }
 
 pub data Plan {
   spins: Count,
@@ -62,7 +63,7 @@ pub fn run(machine: Machine, plan: Plan) -> Session {
 // that's void, once its game is done.
 fn Session.play_singly(
   edit self,
-  player: Player,
+  player: any Strategy,
   plan: Plan,
   last_spin: Int,
   edit rng: random.Rng,

@@ -1,0 +1,95 @@
+// The ways that a game can end, from the best down, and which of them each line is.
+import parallel
+import ./grid { Cell, Grid, no_hold }
+import ./machine { Percent, Prize }
+import ./paytable { Rank }
+
+// Tokens, with this many bits after the point. Equal worths are a tie.
+pub type Worth = i128
+pub const worth_bits = 56
+
+// A loss goes by the hold that the player takes after it, if holds are offered.
+pub type Ending = prize(Rank) | loss(hold: Cell)
+
+// An ending's index in `Ranking.endings`.
+pub type Place = Int
+
+// A hold, and how much more it wins in the long run than holding nothing.
+pub data GoodHold { hold: Cell, gain: Worth } where gain > 0
+
+pub type Ranking {
+  pub readonly endings: List<Ending>,  // The last is the loss with no hold.
+  pub readonly tiers: List<u32>,       // by place, and the same for endings of equal worth
+  places: List<u32>,                   // by cell
+}
+
+type Entry { ending: Ending, hundredfold_worth: Worth }
+
+// Of holds that gain equally, the player takes the one that's listed first.
+pub fn Ranking.new(
+  grid: Grid,
+  prizes: [Prize],
+  hold_chance: Percent,
+  holds: [GoodHold],
+) -> Ranking {
+  var entries = holds.map(good => {
+    Entry { ending: :loss(good.hold), hundredfold_worth: good.gain * hold_chance }
+  })
+
+  for rank, prize in prizes {
+    worth = i128(prize.tokens) * (1 << worth_bits)
+    entries.push(Entry { ending: :prize(rank), hundredfold_worth: worth * 100 })
+  }
+
+  entries.push(Entry { ending: :loss(no_hold), hundredfold_worth: 0 })
+  parallel.sort_by(edit entries, entry => -entry.hundredfold_worth)
+
+  // A hold is never taken if a part of it does as well.
+  var places = List.filled(grid.size(), u32(0))
+  place_best_holds(grid, entries, edit places)
+  var kept = List<Entry>()
+  for place, entry in entries {
+    if entry.ending is :loss(hold) and places[hold] != place { continue }
+    kept.push(entry)
+  }
+
+  place_best_holds(grid, kept, edit places)
+  place_prizes(grid, kept, prizes.size, edit places)
+  grid.gather_from_lines(edit places)
+  Ranking { endings: kept.map(entry => entry.ending), tiers: tiers_of(kept), places }
+}
+
+fn place_best_holds(grid: Grid, entries: [Entry], edit places: [u32]) {
+  places.fill(u32.max_value())
+  for place, entry in entries {
+    if entry.ending is :loss(hold) { places[hold] = u32(place) }
+  }
+
+  grid.spread_from_holds(edit places)
+}
+
+fn place_prizes(grid: Grid, entries: [Entry], prize_count: Size, edit places: [u32]) {
+  var by_rank = List.filled(prize_count, u32(0))
+  for place, entry in entries {
+    if entry.ending is :prize(rank) { by_rank[rank] = u32(place) }
+  }
+
+  for cell, edit place in places {
+    if grid.winner(cell) is some(rank) { place = by_rank[rank] }
+  }
+}
+
+fn tiers_of(entries: [Entry]) -> List<u32> {
+  var tiers = List<u32>()
+  for place, entry in entries {
+    is_tied = place > 0 and entry.hundredfold_worth == entries[place - 1].hundredfold_worth
+    tiers.push(if is_tied { tiers[place - 1] } else { u32(place) })
+  }
+
+  tiers
+}
+
+// Returns the place of a line's ending. If some reels are left to spin, it's the best of any line.
+pub fn Ranking.place_of(self, cell: Cell) -> Place { @places[cell] }
+
+pub fn Ranking.tier_of(self, cell: Cell) -> u32 { @tiers[@places[cell]] }

@@ -1,0 +1,44 @@
+import ./machine_file
+import ./paytable { Paytable }
+
+const token: Worth = 1 << worth_bits
+
+type Example { grid: Grid, ranking: Ranking, left: Cell, middle: Cell }
+
+// Holding a on the left reel, on the middle one and on both gains these tokens.
+fn example(left_gain: Int, middle_gain: Int, both_gain: Int) -> Example {
+  table = Paytable(machine_file.parse("reel a b\n".repeat(3) + "prize 9 a a a\nprize 1 a b b"))
+  grid = Grid(table)
+  (left, middle) = (grid.axes[0].offset(0), grid.axes[1].offset(0))
+  holds = [(left, left_gain), (middle, middle_gain), (left + middle, both_gain)].map(
+    ((hold, gain)) => GoodHold { hold, gain: token * gain }
+  )
+
+  Example { ranking: Ranking(grid, table.prizes, 25, holds), grid, left, middle }
+}
+
+fn Example.ending(self, stops: [Int]) -> Ending {
+  @ranking.endings[@ranking.place_of(@grid.line_at(stops))]
+}
+
+fn Example.tier(self, stops: [Int]) -> u32 { @ranking.tier_of(@grid.line_at(stops)) }
+
+test "a loss ends in its best hold, and a win in its prize even if that's worth less" {
+  shown = example(5, 6, 7)
+  expect shown.ending([0, 0, 1]) == :loss(shown.left + shown.middle)
+  expect shown.ending([0, 1, 0]) == :loss(shown.left)
+  expect shown.ending([1, 1, 0]) == :loss(no_hold)
+  expect shown.ending([0, 1, 1]) == :prize(1) and shown.tier([0, 1, 1]) > shown.tier([0, 1, 0])
+}
+
+test "of equal holds the first is taken, and one that's no better than its part is dropped" {
+  shown = example(5, 5, 5)
+  expect shown.ending([0, 0, 1]) == :loss(shown.left)
+  expect not shown.ranking.endings.has(:loss(shown.left + shown.middle))
+}
+
+test "a hold counts for as much as it's likely to be offered" {
+  shown = example(4, 3, 7)
+  expect shown.tier([0, 1, 0]) == shown.tier([0, 1, 1])
+    and shown.tier([0, 1, 1]) < shown.tier([1, 0, 0])
+}

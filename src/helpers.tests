@@ -1,9 +1,11 @@
 // Machines for tests, and a plain model of which prize pays.
 import random
+import ./best_player { BestPlayer }
 import ./machine { Feature, Machine, Pattern, Prize, Strip }
 import ./paytable { Paytable }
 import ./planner { Planner }
 import ./player { Player }
+import ./ranking { GoodHold, Ranking, worth_bits }
 
 const symbols: List<Text> = ["a", "b", "c", "d", "e"]
 
@@ -93,6 +95,17 @@ pub fn planner_for(machine: Machine) -> Planner {
   table = Paytable(machine)
   player = Player(table, machine.holds.most, machine.nudges.most)
   planner.for_machine(machine, table, player) else panic("the machine is too large to pack")
+}
+
+// Makes a player whose holds gain a few whole tokens at random, so that many of them tie.
+pub fn player_with_random_ranking(machine: Machine, seed: Int) -> BestPlayer {
+  table = Paytable(machine)
+  var player = BestPlayer(table, machine.nudges), rng = random.stream(seed, 98)
+  holds = player.grid.holds(machine.holds.most)[1..]
+    .map(hold => { GoodHold { hold, gain: rng.between(1, 12) << worth_bits } })
+
+  player.ranking = Ranking(player.grid, table.prizes, 50, holds)
+  player
 }
 
 // Returns a generator whose next number is this one. The constants undo multiplying by 9 and by 5.

@@ -22,6 +22,10 @@ pub data Prize { tokens: Positive, patterns: List<Pattern> }
 // Holds or nudges: how often they're offered, and the most reels or nudges that an offer is for.
 pub data Feature { chance: Percent, most: Count }
 
+pub fn Feature.most_offered(self) -> Count {
+  if @chance == 0 { 0 } else { @most }
+}
+
 pub const no_feature = Feature { chance: 0, most: 0 }
 
 pub data Machine {

@@ -1,0 +1,158 @@
+// Counts exactly how a game with a given hold ends, over all of its landings.
+//
+// Searching each landing's nudges, as the player does, would take too long. So this stops the
+// spinning reels one at a time, from the right. It keeps the best way to nudge the stopped ones,
+// for each number of nudges that they may use and each set of kinds that the others may end on. All
+// the landings that agree on the stopped reels share that work.
+import ./best_player { BestPlayer }
+import ./grid { Cell }
+import ./machine { Percent }
+import ./ranking { Place }
+import ./reach { Move, Reach }
+
+// Each landing counts for 100 ways, of which some have nudges on offer.
+pub data Prospects { all_ways: Int, ways: Map<Place, Int> }
+
+// A way to nudge, and the index of the line that it ends on. The cost is that line's tier, and
+// below that the nudges used.
+type Choice { cost: Int, line: Int }
+
+const tier_cost = 1 << 32
+
+// The numbers of nudges that are worth telling apart, for the stopped reels. The others can't take
+// so many as to leave fewer, and these have no use for more.
+type Budgets { fewest: Int, most: Int }
+
+fn Budgets.size(self) -> Int { @most - @fewest + 1 }
+
+fn Budgets.index(self, nudges: Int) -> Int { min(nudges, @most) - @fewest }
+
+// A spinning reel, with the budgets before and after it's stopped.
+type Stage { reel: Int, before: Budgets, after: Budgets }
+
+type Tally { nudge_chance: Percent, is_win: List<Bool>, ways: List<Int> }  // by line
+
+pub fn count(player: BestPlayer, nudge_chance: Percent, hold: Cell) -> Prospects {
+  lines = player.grid.lines_from(hold)
+  unnudged = List.filled_by(lines.size, line => {
+    Choice { cost: tier_cost * Int(player.ranking.tier_of(lines[line])), line }
+  })
+
+  var tally = Tally {
+    nudge_chance,
+    is_win: lines.map(line => player.grid.winner(line) is not none),
+    ways: List.filled(lines.size, 0),
+  }
+
+  tally.stop_reels(player, list_stages(player, hold), unnudged, 0, 1)
+
+  var ways = Map<Place, Int>()
+  for index, line in lines {
+    ways.get_or_insert(player.ranking.place_of(line), 0) += tally.ways[index]
+  }
+
+  Prospects { all_ways: tally.ways.sum(), ways }
+}
+
+fn list_stages(player: BestPlayer, hold: Cell) -> List<Stage> {
+  var spinning = List<Int>()
+  for reel, axis in reverse player.grid.axes {
+    if not axis.is_held_in(hold) { spinning.push(reel) }
+  }
+
+  whole_reach = spinning.sum(reel => player.reaches[reel].farthest)
+  var stages = List<Stage>(), before = Budgets { fewest: 0, most: 0 }, stopped_reach = 0
+  for reel in spinning {
+    stopped_reach += player.reaches[reel].farthest
+    most = min(stopped_reach, player.most_nudges)
+    always_left = max(player.most_nudges - (whole_reach - stopped_reach), 0)
+    after = Budgets { fewest: min(always_left, most), most }
+    stages.push(Stage { reel, before, after })
+    before = after
+  }
+
+  stages
+}
+
+// Counts each way for these stages' reels to stop. The choices are by budget, and then by the kinds
+// of those reels. The stopped reels' kinds add `line` to a line's index, in this many landings.
+fn Tally.stop_reels(
+  edit self,
+  player: BestPlayer,
+  stages: [Stage],
+  choices: [Choice],
+  line: Int,
+  landings: Int,
+) {
+  stage = stages[0]
+  reach = player.reaches[stage.reel]
+  kind_count = player.grid.axes[stage.reel].kind_count()
+  if stages.size == 1 {
+    @stop_last_reel(reach, stage, kind_count, choices, line, landings)
+    return
+  }
+
+  width = choices.size / (stage.before.size() * kind_count)
+  var next = List.filled(stage.after.size() * width, choices[0])
+  for outlook in reach.outlooks {
+    choose_moves(outlook.moves, stage, kind_count, width, choices, edit next)
+    landed = line + outlook.moves[0].kind * width
+    @stop_reels(player, stages[1..], next, landed, landings * outlook.stop_count)
+  }
+}
+
+// Picks the reel's best move for each budget, and each of `width` sets of kinds on its left.
+fn choose_moves(
+  moves: [Move],
+  stage: Stage,
+  kind_count: Int,
+  width: Int,
+  choices: [Choice],
+  edit next: [Choice],
+) {
+  for budget in stage.after.fewest..=stage.after.most {
+    edit bests = next[stage.after.index(budget) * width..][..width]
+    for move in moves {
+      if move.nudges > budget { break }
+      start = (stage.before.index(budget - move.nudges) * kind_count + move.kind) * width
+      rests = choices[start..][..width]
+      if move.nudges == 0 {
+        bests.copy_from(rests)
+      } else {
+        for at, edit best in bests { best = better(best, move, rests[at]) }
+      }
+    }
+  }
+}
+
+// Weighs a move, with the choice for the reels on its right, against the best of the shorter moves.
+// It wins a tie, since it has more nudges on the left.
+inline fn better(best: Choice, move: Move, rest: Choice) -> Choice {
+  cost = rest.cost + move.nudges
+  if cost <= best.cost { Choice { cost, line: rest.line } } else { best }
+}
+
+fn Tally.stop_last_reel(
+  edit self,
+  reach: Reach,
+  stage: Stage,
+  kind_count: Int,
+  choices: [Choice],
+  line: Int,
+  landings: Int,
+) {
+  for outlook in reach.outlooks {
+    landed = line + outlook.moves[0].kind
+    var best = Choice { cost: Int.max_value(), line: landed }
+    if not @is_win[landed] {
+      for move in outlook.moves {
+        budget = stage.before.index(stage.after.most - move.nudges)
+        best = better(best, move, choices[budget * kind_count + move.kind])
+      }
+    }
+
+    alike = landings * outlook.stop_count
+    @ways[landed] += alike * (100 - @nudge_chance)
+    @ways[best.line] += alike * @nudge_chance
+  }
+}

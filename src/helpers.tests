@@ -45,6 +45,38 @@ pub fn random_cabinet(seed: Int) -> Machine {
   with_random_features(Machine { strips, prizes }, seed)
 }
 
+// Makes a machine that's small enough for the plain version of best play. Its reels may all be
+// alike, which makes for ties, and its prizes are these multiples of a few tokens.
+pub fn tiny_machine(seed: Int, multiples: [Int]) -> Machine {
+  var rng = random.new(seed)
+  reel_count = [1, 2, 2, 3, 3, 3, 4][rng.below(7)]
+  longest = [6, 5, 3, 2][reel_count - 1]
+  var strips: List<Strip> = List.filled_by(reel_count, _ => {
+    var strip = List.filled_by(longest, stop => copy symbols[stop % 4])
+    rng.shuffle(edit strip)
+    if rng.chance(0.2) { strip.truncate(rng.between(1, longest)) }
+    strip
+  })
+
+  if rng.chance(0.3) { strips = List.filled(reel_count, strips[0]) }
+  prizes = List.filled_by(rng.below(5), _ => Prize {
+    tokens: [1, 2, 2, 4, 9][rng.below(5)] * multiples[rng.below(multiples.size)],
+    patterns: strips.map(strip => if rng.chance(0.2) {
+      random_pattern(edit rng)
+    } else {
+      Pattern.one_of([strip[rng.below(strip.size)]])
+    }),
+  })
+
+  chances = [0, 25, 50, 99, 100, 100]
+  Machine {
+    holds: Feature { chance: chances[rng.below(6)], most: min(rng.between(1, 3), reel_count - 1) },
+    nudges: Feature { chance: chances[rng.below(6)], most: [0, 1, 1, 2, 3, 999][rng.below(6)] },
+    strips,
+    prizes,
+  }
+}
+
 // Gives a machine holds and nudges, which may come never or always, and a hopper that runs empty.
 pub fn with_random_features(machine: Machine, seed: Int) -> Machine {
   var rng = random.stream(seed, 99)

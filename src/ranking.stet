@@ -93,3 +93,8 @@ fn tiers_of(entries: [Entry]) -> List<u32> {
 pub fn Ranking.place_of(self, cell: Cell) -> Place { @places[cell] }
 
 pub fn Ranking.tier_of(self, cell: Cell) -> u32 { @tiers[@places[cell]] }
+
+// Lists the holds that the player may take, from the best down to no hold.
+pub fn Ranking.holds(self) -> List<Cell> {
+  @endings.filter_map(ending => if ending is :loss(hold) { hold } else { none })
+}

@@ -1,0 +1,53 @@
+import ./helpers { tiny_machine }
+import ./machine_file
+import ./plain_best { presses }
+
+fn expect_plain_choices(machine: Machine) {
+  table = Paytable(machine)
+  player = find(machine, table)
+  (plain, _) = plain_best.find(machine)
+  var chosen = List<Int>()
+  for stops, holds in plain.holds {
+    player.choose_holds(table, stops, edit chosen)
+    expect chosen == holds
+  }
+
+  for (stops, held), way in plain.nudges {
+    player.choose_nudges(table, stops, held, edit chosen)
+    expect chosen == presses(way)
+  }
+}
+
+test "every choice is the plain version's, ties included" (seed: Int) {
+  expect_plain_choices(tiny_machine(seed, [1, 1, 10]))
+}
+
+test "a few tokens still count beside the largest prizes" (seed: Int) {
+  expect_plain_choices(tiny_machine(seed, [1, Int.max_value() / 9, Int.max_value() / 9 - 1]))
+}
+
+fn holds_at(design: Str, stops: [Int]) -> List<Int> {
+  machine = machine_file.parse(design)
+  table = Paytable(machine)
+  var holds = List<Int>()
+  find(machine, table).choose_holds(table, stops, edit holds)
+  holds
+}
+
+test "reels 1 and 4 are held before 2 and 3" {
+  design = "reel a b\n".repeat(4) + "prize 9 b b b b\nprize 9 a a a a\nhold 50% 2"
+  expect holds_at(design, each([0, 1, 1, 0], [1, 0, 0, 1])) == [0, 3]
+}
+
+test "nothing is held if nothing can be won, though holds are always on offer" {
+  expect holds_at("reel a b\nreel b c\nprize 9 a a\nhold 100% 1", [0, 0]) == []
+}
+
+test "a small prize within reach is passed up, to set up a hold" {
+  design = "reel x c a\nreel x y z a\nprize 99 a a\nprize 1 c *\nhold 100% 1\nnudge 10% 2"
+  machine = machine_file.parse(design)
+  table = Paytable(machine)
+  var nudges = List<Int>()
+  find(machine, table).choose_nudges(table, [0, 0], [false, false], edit nudges)
+  expect nudges == [0, 0]
+}

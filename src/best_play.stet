@@ -12,8 +12,8 @@ import ./best_player { BestPlayer }
 import ./grid { Cell, no_hold }
 import ./machine { Machine, Prize }
 import ./paytable { Paytable }
-import ./prospects { Prospects }
 import ./ranking { Ending, GoodHold, Ranking, Worth, worth_bits }
+import ./sequels { Sequels }
 
 // Sums have this many bits after the point. That's so many more than a Worth that equal gains round
 // to the same one, even with the largest prizes and holds that last for millions of games.
@@ -21,8 +21,6 @@ const fraction_bits = 192
 
 // The average tokens and games from one game up to the next that has no hold.
 type Stretch { tokens: Integer, games: Integer }
-
-type Study { machine: read Machine, prizes: [Prize], player: read BestPlayer }
 
 pub fn find(machine: Machine, table: Paytable) -> BestPlayer {
   var player = BestPlayer(table, machine.nudges)
@@ -35,25 +33,29 @@ pub fn find(machine: Machine, table: Paytable) -> BestPlayer {
     order = (copy player.ranking.endings, copy player.ranking.tiers)
     if tried.has(order) { return player }
     tried.push(order)
-    good = Study { machine, prizes: table.prizes, player }.good_holds(holds)
+    good = good_holds(machine, table.prizes, player, holds)
     player.ranking = Ranking(player.grid, table.prizes, machine.holds.chance, good)
   }
 }
 
 // Lists the holds that gain anything, if the player goes on by its ranking.
-fn Study.good_holds(self, holds: [Cell]) -> List<GoodHold> {
+fn good_holds(
+  machine: Machine,
+  prizes: [Prize],
+  player: BestPlayer,
+  holds: [Cell],
+) -> List<GoodHold> {
   var taken = Map<Cell, Stretch>()
-  prospects.count_each(@player, @machine.nudges.chance, @player.ranking.holds(), (hold, ends) => {
-    taken[hold] = @stretch_from(hold, ends, taken)
+  sequels.count_each(machine, player, player.ranking.holds(), (hold, next) => {
+    taken[hold] = Stretch(next, prizes, taken)
   })
 
   unheld = taken.get(no_hold) else panic("every ranking has the loss with no hold")
   var good = List<GoodHold>()
-  for group in holds.chunks(prospects.group_size) {
+  for group in holds.chunks(sequels.group_size) {
     gains = parallel.map(group, hold => {
       if taken.get(hold) is some(known) { return known.gain_over(unheld) }
-      ends = prospects.count(@player, @machine.nudges.chance, hold)
-      @stretch_from(hold, ends, taken).gain_over(unheld)
+      Stretch(sequels.count(machine, player, hold), prizes, taken).gain_over(unheld)
     })
 
     for at, gain in gains {
@@ -64,33 +66,20 @@ fn Study.good_holds(self, holds: [Cell]) -> List<GoodHold> {
   good
 }
 
-// `taken` has the stretches from the other holds that this one can lead to.
-fn Study.stretch_from(self, hold: Cell, ends: Prospects, taken: Map<Cell, Stretch>) -> Stretch {
-  // Each way is split in 100 again, for the offer of holds.
-  all_ways = 100 * ends.all_ways
-  var won = i128(0), ways_out = all_ways
-  var tokens = Integer.from_int(0), games = Integer.from_int(all_ways).shl(fraction_bits)
-  for place, ways in ends.ways {
-    offered = ways * @machine.holds.chance
-    match @player.ranking.endings[place] {
-      :prize(rank) => won += i128(100 * ways) * @prizes[rank].tokens
-      :loss(next) if next == no_hold => {}
-      :loss(next) if next == hold => ways_out -= offered
-      :loss(next) => {
-        rest = taken.get(next) else panic("a hold leads only to better ones")
-        tokens = tokens.add(rest.tokens.mul_int(offered))
-        games = games.add(rest.games.mul_int(offered))
-      }
-    }
+// `taken` has the stretches from the new holds that the first game can lead to.
+fn Stretch.new(next: Sequels, prizes: [Prize], taken: Map<Cell, Stretch>) -> Stretch {
+  var won = i128(0)
+  for (rank, ways) in next.wins { won += i128(ways) * prizes[rank].tokens }
+
+  var tokens = Integer.from_i128(won).shl(fraction_bits)
+  var games = Integer.from_int(next.all_ways).shl(fraction_bits)
+  for (hold, ways) in next.new_holds {
+    rest = taken.get(hold) else panic("a hold leads only to better ones")
+    tokens = tokens.add(rest.tokens.mul_int(ways))
+    games = games.add(rest.games.mul_int(ways))
   }
 
-  tokens = tokens.add(Integer.from_i128(won).shl(fraction_bits))
-  Stretch { tokens: per_way_out(tokens, ways_out), games: per_way_out(games, ways_out) }
-}
-
-fn per_way_out(sum: Integer, ways_out: Int) -> Integer {
-  sum.div_rounded(Integer.from_int(ways_out), :half_up)
-    else panic("a hold that could only lose forever is never taken")
+  Stretch { tokens: next.per_way_out(tokens), games: next.per_way_out(games) }
 }
 
 // Returns what a stretch wins beyond the long-run return for its games, or 0 if it falls short.

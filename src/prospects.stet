@@ -4,7 +4,6 @@
 // spinning reels one at a time, from the right. It keeps the best way to nudge the stopped ones,
 // for each number of nudges that they may use and each set of kinds that the others may end on. All
 // the landings that agree on the stopped reels share that work.
-import parallel
 import ./best_player { BestPlayer }
 import ./grid { Cell }
 import ./machine { Percent }
@@ -53,22 +52,6 @@ pub fn count(player: BestPlayer, nudge_chance: Percent, hold: Cell) -> Prospects
   }
 
   Prospects { all_ways: tally.ways.sum(), ways }
-}
-
-// The cores share this many holds at a time. It changes only the speed and the memory.
-pub const group_size = 4096
-
-// Counts on all the cores, and hands over the holds in order.
-pub fn count_each(
-  player: BestPlayer,
-  nudge_chance: Percent,
-  holds: [Cell],
-  visit: fn(Cell, Prospects),
-) {
-  for group in holds.chunks(group_size) {
-    counted = parallel.map(group, hold => count(player, nudge_chance, hold))
-    for at, hold in group { visit(hold, counted[at]) }
-  }
 }
 
 fn list_stages(player: BestPlayer, hold: Cell) -> List<Stage> {

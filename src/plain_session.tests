@@ -13,6 +13,7 @@ import ./misses { Misses, Wear }
 import ./motor { Motor }
 import ./paytable { Paytable, Rank }
 import ./plain_player { Player }
+import ./strategy { Strategy }
 
 pub data PlainReel { driver: Driver, motor: Motor }
 
@@ -27,7 +28,35 @@ pub data PlainSession {
   log: List<Entry> = [],
 }
 
+type UsualPlayer { player: Player, most_holds: Int, most_nudges: Int }
+
+UsualPlayer is Strategy {
+  fn choose_holds(self, table: Paytable, stops: [Int], edit holds: List<Int>) {
+    holds = @player.choose_holds(table, stops, @most_holds)
+  }
+
+  fn choose_nudges(self, table: Paytable, stops: [Int], held: [Bool], edit nudges: List<Int>) {
+    nudges = plain_player.choose_nudges(table, stops, held, @most_nudges)
+  }
+}
+
 pub fn run(machine: Machine, spins: Int, seed: Int, miss_one_in: Positive?) -> PlainSession {
+  player = UsualPlayer {
+    player: Player(Paytable(machine)),
+    most_holds: machine.holds.most,
+    most_nudges: machine.nudges.most,
+  }
+
+  run_with(player, machine, spins, seed, miss_one_in)
+}
+
+pub fn run_with(
+  player: any Strategy,
+  machine: Machine,
+  spins: Int,
+  seed: Int,
+  miss_one_in: Positive?,
+) -> PlainSession {
   reels = List.filled_by(machine.strips.size, index => {
     var rng = random.stream(seed, 1 + index)
     stop_count = machine.strips[index].size
@@ -39,13 +68,12 @@ pub fn run(machine: Machine, spins: Int, seed: Int, miss_one_in: Positive?) -> P
   hopper = Hopper(machine.hopper_capacity)
   var session = PlainSession { machine, table: Paytable(machine), reels, hopper }
   var rng = random.stream(seed, 0)
-  player = Player(session.table)
   session.home()
   while session.games.size < spins and session.has_passed() {
     if session.games.last() is some(last) and last.outcome is :void {
-      session.play(last.draw, last.holds)
+      session.play(player, last.draw, last.holds)
     } else {
-      session.play(plain_draw(machine, edit rng), session.choose_holds(player))
+      session.play(player, plain_draw(machine, edit rng), session.choose_holds(player))
     }
   }
 
@@ -60,11 +88,13 @@ pub fn plain_draw(machine: Machine, edit rng: random.Rng) -> Draw {
   }
 }
 
-fn PlainSession.choose_holds(self, player: Player) -> List<Int> {
-  if @may_hold { player.choose_holds(@table, @stops(), @machine.holds.most) } else { [] }
+fn PlainSession.choose_holds(self, player: any Strategy) -> List<Int> {
+  var holds = List<Int>()
+  if @may_hold { player.choose_holds(@table, @stops(), edit holds) }
+  holds
 }
 
-fn PlainSession.play(edit self, draw: Draw, holds: List<Int>) {
+fn PlainSession.play(edit self, player: any Strategy, draw: Draw, holds: List<Int>) {
   started_at = @now
   held = List.filled_by(@reels.size, reel => holds.has(reel))
   @hopper.take_token()
@@ -81,7 +111,9 @@ fn PlainSession.play(edit self, draw: Draw, holds: List<Int>) {
   landing = if @has_passed() { @stops() } else { none }
   var nudges = List<Int>()
   if draw.gives_nudges and landing is some(stops) and @winner(stops) is none {
-    for reel in plain_player.choose_nudges(@table, stops, held, @machine.nudges.most) {
+    var chosen = List<Int>()
+    player.choose_nudges(@table, stops, held, edit chosen)
+    for reel in chosen {
       if not @has_passed() { break }
       @reels[reel].driver.start(@now, 1)
       @run_reels()

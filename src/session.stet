@@ -1,5 +1,6 @@
 // Turns a cabinet on and plays many games on it, keeping score.
 import random
+import ./best_player { BestPlayer }
 import ./cabinet { Cabinet, Draw }
 import ./fault_log { FaultLog }
 import ./game { Game }
@@ -31,14 +32,21 @@ pub type Session {
   pub readonly cabinet: Cabinet,
   pub readonly samples: List<Game> = [],
   pub readonly score: Score,
+
+  // How often each prize was paid, by rank. It's only counted for the best player.
+  pub readonly best_wins: List<Int>? = none,
+}
+
+fn Session.new(machine: Machine, plan: Plan) -> Session {
+  Session {
+    cabinet: Cabinet(machine, build_reels(machine, plan), FaultLog(plan.log_limit)),
+    score: Score(machine.prizes.size),
+  }
 }
 
 // Plays the planned spins, or as many as there are before a reel jams.
 pub fn run(machine: Machine, plan: Plan) -> Session {
-  var session = Session {
-    cabinet: Cabinet(machine, build_reels(machine, plan), FaultLog(plan.log_limit)),
-    score: Score(machine.prizes.size),
-  }
+  var session = Session(machine, plan)
 
   // Listing a way to hold takes about as long as it saves in eight spins.
   most_listed = min(plan.spins / 8, default_most_listed)
@@ -49,12 +57,21 @@ pub fn run(machine: Machine, plan: Plan) -> Session {
   if spins_left >= plan.batch_size
       and session.cabinet.phase is :ready
       and planner.for_machine(machine, session.cabinet.table, player) is some(rules) {
-    Session { cabinet, score, samples } = take session
+    Session { cabinet, score, samples, best_wins: _ } = take session
     runner = long_run.play(Runner(rules, cabinet, score), spins_left, plan.batch_size, rng)
     (played, final_score) = runner.finish()
     return Session { cabinet: played, score: final_score, samples }
   }
 
+  session.play_singly(player, plan, plan.spins, edit rng)
+  session
+}
+
+// Does the same for the best player, with the same draws. Only the usual player's games are
+// batched.
+pub fn run_best(machine: Machine, plan: Plan, player: BestPlayer) -> Session {
+  var session = Session(machine, plan), rng = random.stream(plan.seed, 0)
+  session.best_wins = List.filled(machine.prizes.size, 0)
   session.play_singly(player, plan, plan.spins, edit rng)
   session
 }
@@ -107,6 +124,7 @@ fn build_reels(machine: Machine, plan: Plan) -> List<Reel> {
 
 fn Session.tally(edit self, played: Game) {
   if played.outcome is :void { return }
+  if edit @best_wins is some(wins) and played.outcome is :won(rank) { wins[rank] += 1 }
   @score.add_nudges(played.nudges.size)
   if not played.holds.is_empty() {
     @score.add_held_spins(1)

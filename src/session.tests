@@ -1,10 +1,13 @@
+import ./best_play
 import ./hardware { OutOfTime }
-import ./helpers { plain_winner, random_machine, rng_giving, with_random_features }
+import ./helpers { plain_winner, random_machine, rng_giving, tiny_machine, with_random_features }
 import ./hopper { Hopper }
 import ./machine { Feature }
 import ./machine_file
 import ./motor { Motor }
 import ./odds
+import ./paytable { Paytable }
+import ./plain_best
 import ./plain_session
 
 table Condition | miss_one_in: Positive? {
@@ -92,13 +95,14 @@ test "a seed gives the same draws with and without missed steps" {
 }
 
 // Expects the spins that aren't void to be the games that new motors play from the same seed.
-fn expect_games_of_new_motors(machine: Machine, plan: Plan) {
-  worn = run(machine, plan)
+fn expect_games_of_new_motors(plan: Plan, play: fn(Plan) -> Session fails OutOfTime) {
+  worn = play(plan)
   games = worn.cabinet.games()
-  ideal = run(machine, Plan { spins: games, seed: plan.seed })
+  ideal = play(Plan { spins: games, seed: plan.seed })
   expect worn.score == ideal.score and worn.cabinet.tokens_won == ideal.cabinet.tokens_won
+  expect worn.best_wins == ideal.best_wins
 
-  due = run(machine, Plan { spins: plan.samples, seed: plan.seed, samples: plan.samples }).samples
+  due = play(Plan { spins: plan.samples, seed: plan.seed, samples: plan.samples }).samples
   var next = 0
   for played in worn.samples {
     if played.outcome is :void {
@@ -120,8 +124,15 @@ test "the spins that aren't void are the games of that seed without missed steps
   // The spins after the samples are batched.
   for samples in [60, 0, seed.floor_mod(50)] {
     plan = Plan { spins: 60, seed, miss_one_in, samples, batch_size: 8 }
-    expect_games_of_new_motors(machine, plan)
+    expect_games_of_new_motors(plan, planned => run(machine, planned))
   }
+}
+
+test "missed steps change none of the best player's games either" (seed: Int, rarity: u8) {
+  machine = tiny_machine(seed, [1, 10])
+  player = best_play.find(machine, Paytable(machine))
+  plan = Plan { spins: 60, seed, miss_one_in: 20 + 10 * Int(rarity), samples: 60 }
+  expect_games_of_new_motors(plan, planned => run_best(machine, planned, player))
 }
 
 test "a cabinet that can't home its reels takes no token" {
@@ -130,8 +141,11 @@ test "a cabinet that can't home its reels takes no token" {
 }
 
 fn expect_same_as_plain(machine: Machine, plan: Plan) {
-  session = run(machine, plan)
   plain = plain_session.run(machine, plan.spins, plan.seed, plan.miss_one_in)
+  expect_same_session(run(machine, plan), plain, plan)
+}
+
+fn expect_same_session(session: Session, plain: plain_session.PlainSession, plan: Plan) {
   expect session.samples == plain.games.first_items(plan.samples)
 
   played = session.cabinet
@@ -199,6 +213,18 @@ test "so do the largest that can be batched, and the smallest that can't" (
   }
 
   expect_same_as_plain(helpers.random_cabinet(seed), plan)
+}
+
+test "the best player plays as its plain version does" (seed: Int, wear: Condition) {
+  machine = Machine { ..tiny_machine(seed, [1, 10]), hopper_capacity: 30 }
+  plan = Plan { spins: 40, seed, miss_one_in: wear.miss_one_in, samples: 20, log_limit: 200 }
+  session = run_best(machine, plan, best_play.find(machine, Paytable(machine)))
+  (player, _) = plain_best.find(machine)
+  plain = plain_session.run_with(player, machine, plan.spins, seed, wear.miss_one_in)
+  expect_same_session(session, plain, plan)
+  expect session.best_wins == List.filled_by(machine.prizes.size, rank => {
+    plain.games.count(played => played.outcome == :won(rank))
+  })
 }
 
 const orchard: [u8] = embed "../machines/orchard.reels"

@@ -15,6 +15,13 @@ import ./paytable { Paytable }
 import ./ranking { Ending, GoodHold, Ranking, Worth, worth_bits }
 import ./sequels { Sequels }
 
+pub const max_reels = 6
+pub const max_outcomes = 50_000_000
+
+pub fn is_too_large(reel_count: Int, outcomes: Integer) -> Bool {
+  reel_count > max_reels or outcomes.compare(Integer.from_int(max_outcomes)) > 0
+}
+
 // Sums have this many bits after the point. That's so many more than a Worth that equal gains round
 // to the same one, even with the largest prizes and holds that last for millions of games.
 const fraction_bits = 192

@@ -26,6 +26,11 @@ test "a few tokens still count beside the largest prizes" (seed: Int) {
   expect_plain_choices(tiny_machine(seed, [1, Int.max_value() / 9, Int.max_value() / 9 - 1]))
 }
 
+expect not is_too_large(6, Integer.from_int(50_000_000))
+expect is_too_large(6, Integer.from_int(50_000_001))
+expect is_too_large(6, Integer.from_int(10).pow(30))
+expect is_too_large(7, Integer.from_int(1))
+
 fn holds_at(design: Str, stops: [Int]) -> List<Int> {
   machine = machine_file.parse(design)
   table = Paytable(machine)

@@ -23,3 +23,8 @@ pub fn quotient(dividend: Integer, divisor: Integer, places: Size) -> Text {
 pub fn percent(part: Integer, whole: Integer) -> Text {
   if whole.is_zero() { "-" } else { "{quotient(part.mul_int(100), whole, 4)}%" }
 }
+
+// Whether `percent` gives more than 100.0000%, which it does from 100.00005% up.
+pub fn shows_over_100_percent(part: Integer, whole: Integer) -> Bool {
+  part.mul_int(2_000_000).compare(whole.mul_int(2_000_001)) >= 0
+}

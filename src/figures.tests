@@ -10,3 +10,9 @@ expect quotient(of(1999), of(200), 2) == "10.00"
 expect quotient(of(1), of(0), 2) == "-"
 expect percent(of(1), of(8000)) == "0.0125%"
 expect percent(of(0), of(0)) == "-"
+
+test "a share is over 100% just if it's printed that way" {
+  (part, whole) = (of(each(9_999_980..10_000_020)), of(10_000_000))
+  printed = percent(part, whole).trim_suffix("%").replace(".", "").to_int() else panic("no digits")
+  expect shows_over_100_percent(part, whole) == (printed > 1_000_000)
+}

@@ -2,15 +2,17 @@
 import cli
 import io
 import system
+import ./best_odds
+import ./best_play
 import ./cabinet { Cabinet }
 import ./hardware { OutOfTime }
 import ./runner { Runner }
 import ./machine { Count, Machine, Positive }
 import ./machine_file
-import ./odds
+import ./odds { Odds }
 import ./odds_report
 import ./paytable { Paytable }
-import ./session { Plan }
+import ./session { Plan, Session }
 import ./session_report
 
 // Prints a token reel machine's exact odds, and then plays it on a simulated cabinet.
@@ -21,6 +23,7 @@ data Options {
   miss: Positive?,           // have the reel motors miss one step in N, at random
   samples: Count = 12,       // how many spins to show
   faults: Count = 12,        // how many entries of the fault log to show
+  best: Bool,                // give the odds with the best holds and nudges, and play that way
 }
 
 Options is cli.Cli { machine as "MACHINE" }
@@ -59,26 +62,49 @@ fn print_reports(machine: Machine, options: Options) -> u8 {
   claim before odds.count(counted) { counted.is_for(machine) }
 
   claim before session.run(design, _) { identical(design, machine) }
+  claim before session.run_best(design, _, _) { identical(design, machine) }
 
   table = Paytable(machine)
   exact = odds.count(table)
   io.write_stdout(odds_report.text(table.prizes, exact))
-  if options.spins == 0 { return 0 }
-
-  played = session.run(machine, Plan {
+  plan = Plan {
     spins: options.spins,
     seed: options.seed,
     miss_one_in: options.miss,
     samples: options.samples,
     log_limit: options.faults,
-  })
+  }
 
-  for section in session_report.sections(machine, exact, played) { io.write_stdout("\n{section}") }
+  if options.best { return print_best_play(machine, table, exact, plan) }
+  if plan.spins == 0 { return 0 }
+  print_session(machine, exact, none, session.run(machine, plan))
+}
+
+fn print_best_play(machine: Machine, table: Paytable, exact: Odds, plan: Plan) -> u8 {
+  if best_play.is_too_large(machine.strips.size, exact.outcomes) { return report_too_large() }
+  player = best_play.find(machine, table)
+  best = best_odds.count(machine, table, player)
+  io.write_stdout("\n{odds_report.best_play_text(table.prizes, best)}")
+  if plan.spins == 0 { return 0 }
+  print_session(machine, exact, best.odds, session.run_best(machine, plan, player))
+}
+
+fn print_session(machine: Machine, exact: Odds, best: Odds?, played: Session) -> u8 {
+  for section in session_report.sections(machine, exact, best, played) {
+    io.write_stdout("\n{section}")
+  }
+
   if played.cabinet.phase is :out_of_service {
     return io.report(exit_jammed, "reels: a reel jammed, so the cabinet is out of service")
   }
 
   0
+}
+
+fn report_too_large() -> u8 {
+  limits = "{best_play.max_reels} reels and {best_play.max_outcomes.with_commas()} outcomes"
+  message = "this machine is too large for best play, which takes at most {limits}"
+  io.report(exit_bad_input, "reels: {system.unquoted_line(message)}")
 }
 
 fn report_out_of_time() -> u8 {

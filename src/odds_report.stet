@@ -1,6 +1,7 @@
-// The table of exact odds.
+// The tables of exact odds and of best play's.
 import big { Integer }
 import unicode
+import ./best_odds { BestOdds }
 import ./figures
 import ./machine { Pattern, Prize }
 import ./odds { Odds }
@@ -22,8 +23,38 @@ pub fn text(prizes: [Prize], odds: Odds) -> Text {
 }
 
 fn row(name: Str, pays: Str, ways: Integer, returned: Integer, outcomes: Integer) -> List<Text> {
-  one_in = if ways.is_zero() { "never" } else { figures.quotient(outcomes, ways, 2) }
-  [name, pays, figures.with_commas(ways), one_in, figures.percent(returned, outcomes)]
+  [
+    name,
+    pays,
+    figures.with_commas(ways),
+    one_in(ways, outcomes),
+    figures.percent(returned, outcomes),
+  ]
+}
+
+fn one_in(ways: Integer, outcomes: Integer) -> Text {
+  if ways.is_zero() { "never" } else { figures.quotient(outcomes, ways, 2) }
+}
+
+pub fn best_play_text(prizes: [Prize], best: BestOdds) -> Text {
+  games = best.odds.outcomes
+  var rows: List<List<Text>> = [["Prize", "Pays", "One in", "Return"]]
+  for rank, prize in prizes {
+    wins = best.odds.ways[rank]
+    returned = figures.percent(wins.mul_int(prize.tokens), games)
+    rows.push([prize_name(prize), prize.tokens.with_commas(), one_in(wins, games), returned])
+  }
+
+  tokens = best.odds.tokens_returned
+  rows.push(["Any prize", "", one_in(best.odds.wins, games), figures.percent(tokens, games)])
+  "BEST PLAY, with holds and nudges\n"
+    + unicode.format_table(rows, [:left, :right, :right, :right])
+    + "Games with a hold: {figures.percent(best.held_games, games)}\n"
+    + if figures.shows_over_100_percent(tokens, games) {
+      "This machine can be beaten.\n"
+    } else {
+      ""
+    }
 }
 
 // Names a prize as the machine's file does.

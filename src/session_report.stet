@@ -10,11 +10,15 @@ import ./odds { Odds }
 import ./odds_report
 import ./session { Session }
 
-pub fn sections(machine: Machine, odds: Odds, session: Session) -> List<Text> {
+pub fn sections(machine: Machine, odds: Odds, best: Odds?, session: Session) -> List<Text> {
   var texts = List<Text>()
   if not session.samples.is_empty() { texts.push(sample_spins(machine, session)) }
   texts.push(fault_log_text(session.cabinet.log))
-  if session.score.base_spins() > 0 { texts.push(comparison(odds, session)) }
+  if session.score.base_spins() > 0 { texts.push(odds_check(odds, session)) }
+  if best is some(expected) and session.cabinet.games() > 0 {
+    texts.push(best_play_check(expected, session))
+  }
+
   texts.push(totals(session))
   texts
 }
@@ -93,21 +97,28 @@ fn clock_time(time: Micros) -> Text {
   "{whole}.{(ms % 1000).zero_pad(3)}"
 }
 
-fn comparison(odds: Odds, session: Session) -> Text {
+fn odds_check(odds: Odds, session: Session) -> Text {
   spins = session.score.base_spins()
+  "ODDS CHECK, on {spins.with_noun("landing")} with no reel held, before nudges\n"
+    + comparison(session.cabinet.table.prizes, odds, session.score.base_wins(), spins)
+}
+
+fn best_play_check(best: Odds, session: Session) -> Text {
+  games = session.cabinet.games()
+  seen = session.best_wins else panic("best play's odds are for the best player's session")
+  "BEST PLAY CHECK, on {games.with_noun("game")}\n"
+    + comparison(session.cabinet.table.prizes, best, seen, games)
+}
+
+fn comparison(prizes: [Prize], odds: Odds, seen: [Int], spins: Int) -> Text {
   var rows: List<List<Text>> = [["Prize", "Expected", "Seen", "Standard errors"]]
-  for rank, prize in session.cabinet.table.prizes {
+  for rank, prize in prizes {
     name = odds_report.prize_name(prize)
-    rows.push(
-      comparison_row(name, odds.ways[rank], odds.outcomes, session.score.base_wins()[rank], spins)
-    )
+    rows.push(comparison_row(name, odds.ways[rank], odds.outcomes, seen[rank], spins))
   }
 
-  rows.push(
-    comparison_row("Any prize", odds.wins, odds.outcomes, session.score.base_wins().sum(), spins)
-  )
-  "ODDS CHECK, on {spins.with_noun("landing")} with no reel held, before nudges\n"
-    + unicode.format_table(rows, [:left, :right, :right, :right])
+  rows.push(comparison_row("Any prize", odds.wins, odds.outcomes, seen.sum(), spins))
+  unicode.format_table(rows, [:left, :right, :right, :right])
 }
 
 fn comparison_row(

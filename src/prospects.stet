@@ -13,11 +13,16 @@ import ./reach { Move, Reach }
 // Each landing counts for 100 ways, of which some have nudges on offer.
 pub data Prospects { all_ways: Int, ways: Map<Place, Int> }
 
-// A way to nudge, and the index of the line that it ends on. The cost is that line's tier, and
-// below that the nudges used.
-type Choice { cost: Int, line: Int }
+// Ways to nudge: the index of the line that each ends on, and its cost, which is that line's tier
+// and below that the nudges used. They're in two lists so that they can be weighed side by side.
+//
+// A reel's moves are weighed from the shortest up, after the reels on its right. So the later one
+// wins a tie, as it has more nudges on the left.
+type Choices { costs: List<Cost>, lines: List<Int> }
+type Cost = Int where 0 <= it <= no_choice
 
 const tier_cost = 1 << 32
+const no_choice = 1 << 62
 
 // The numbers of nudges that are worth telling apart, for the stopped reels. The others can't take
 // so many as to leave fewer, and these have no use for more.
@@ -34,9 +39,10 @@ type Tally { nudge_chance: Percent, is_win: List<Bool>, ways: List<Int> }  // by
 
 pub fn count(player: BestPlayer, nudge_chance: Percent, hold: Cell) -> Prospects {
   lines = player.grid.lines_from(hold)
-  unnudged = List.filled_by(lines.size, line => {
-    Choice { cost: tier_cost * Int(player.ranking.tier_of(lines[line])), line }
-  })
+  unnudged = Choices {
+    costs: lines.map(line => Cost(tier_cost * Int(player.ranking.tier_of(line)))),
+    lines: List.filled_by(lines.size, index => index),
+  }
 
   var tally = Tally {
     nudge_chance,
@@ -80,7 +86,7 @@ fn Tally.stop_reels(
   edit self,
   player: BestPlayer,
   stages: [Stage],
-  choices: [Choice],
+  choices: Choices,
   line: Int,
   landings: Int,
 ) {
@@ -92,8 +98,9 @@ fn Tally.stop_reels(
     return
   }
 
-  width = choices.size / (stage.before.size() * kind_count)
-  var next = List.filled(stage.after.size() * width, choices[0])
+  width = choices.costs.size / (stage.before.size() * kind_count)
+  size = stage.after.size() * width
+  var next = Choices { costs: List.filled(size, Cost(0)), lines: List.filled(size, 0) }
   for outlook in reach.outlooks {
     choose_moves(outlook.moves, stage, kind_count, width, choices, edit next)
     landed = line + outlook.moves[0].kind * width
@@ -102,34 +109,32 @@ fn Tally.stop_reels(
 }
 
 // Picks the reel's best move for each budget, and each of `width` sets of kinds on its left.
-fn choose_moves(
+simd fn choose_moves(
   moves: [Move],
   stage: Stage,
   kind_count: Int,
   width: Int,
-  choices: [Choice],
-  edit next: [Choice],
+  choices: Choices,
+  edit next: Choices,
 ) {
   for budget in stage.after.fewest..=stage.after.most {
-    edit bests = next[stage.after.index(budget) * width..][..width]
+    row = stage.after.index(budget) * width
+    edit costs = next.costs[row..][..width]
+    edit lines = next.lines[row..][..width]
+    costs.fill(no_choice)
     for move in moves {
       if move.nudges > budget { break }
       start = (stage.before.index(budget - move.nudges) * kind_count + move.kind) * width
-      rests = choices[start..][..width]
-      if move.nudges == 0 {
-        bests.copy_from(rests)
-      } else {
-        for at, edit best in bests { best = better(best, move, rests[at]) }
+      rest_costs = choices.costs[start..][..width]
+      rest_lines = choices.lines[start..][..width]
+      nudges = u32(move.nudges)
+      for at in 0..width {
+        (cost, rest, kept) = (rest_costs[at] + nudges, rest_lines[at], lines[at])
+        lines[at] = if cost <= costs[at] { rest } else { kept }
+        costs[at] = min(cost, costs[at])
       }
     }
   }
-}
-
-// Weighs a move, with the choice for the reels on its right, against the best of the shorter moves.
-// It wins a tie, since it has more nudges on the left.
-inline fn better(best: Choice, move: Move, rest: Choice) -> Choice {
-  cost = rest.cost + move.nudges
-  if cost <= best.cost { Choice { cost, line: rest.line } } else { best }
 }
 
 fn Tally.stop_last_reel(
@@ -137,22 +142,24 @@ fn Tally.stop_last_reel(
   reach: Reach,
   stage: Stage,
   kind_count: Int,
-  choices: [Choice],
+  choices: Choices,
   line: Int,
   landings: Int,
 ) {
   for outlook in reach.outlooks {
     landed = line + outlook.moves[0].kind
-    var best = Choice { cost: Int.max_value(), line: landed }
+    var nudged = landed, least = no_choice
     if not @is_win[landed] {
       for move in outlook.moves {
-        budget = stage.before.index(stage.after.most - move.nudges)
-        best = better(best, move, choices[budget * kind_count + move.kind])
+        at = stage.before.index(stage.after.most - move.nudges) * kind_count + move.kind
+        (cost, rest) = (choices.costs[at] + move.nudges, choices.lines[at])
+        nudged = if cost <= least { rest } else { nudged }
+        least = min(cost, least)
       }
     }
 
     alike = landings * outlook.stop_count
     @ways[landed] += alike * (100 - @nudge_chance)
-    @ways[best.line] += alike * @nudge_chance
+    @ways[nudged] += alike * @nudge_chance
   }
 }

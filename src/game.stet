@@ -1,9 +1,12 @@
 // One game, as a simulated player plays it.
+part proofs/game
+
 import random
+import ./best_player { BestPlayer }
 import ./cabinet { Cabinet, Draw, Outcome, all_passed, fail_just_if_missed, held_stay, shows }
 import ./hardware { Micros, OutOfTime }
 import ./machine { Feature }
-import ./paytable { Rank }
+import ./paytable { Paytable, Rank }
 import ./reel { has_missed }
 import ./strategy { Strategy }
 
@@ -140,6 +143,16 @@ fn press_nudges(edit cabinet: Cabinet, player: any Strategy, edit nudges: List<I
   claim has_had_nudges(old cabinet, cabinet, nudges)
   claim cabinet.held == old cabinet.held
     and held_stay(cabinet.held, old cabinet.reels, cabinet.reels)
+
+  // They go by the line and the held reels alone, and not by whether holds will follow. They stop
+  // early only at one that the cabinet refuses.
+  claim if old cabinet.nudges_left > 0 {
+    wanted = nudges_on_sight(player, old cabinet.table, old cabinet.stops, old cabinet.held)
+    nudges == wanted.first_items(nudges.size)
+      and if wanted.get(nudges.size) is some(reel) {
+        cabinet.nudges_left == 0 or cabinet.held.get(reel) == true or not all_passed(cabinet.reels)
+      }
+  }
 
   nudges.clear()
   if cabinet.nudges_left == 0 { return }

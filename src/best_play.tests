@@ -31,8 +31,7 @@ expect is_too_large(6, Integer.from_int(50_000_001))
 expect is_too_large(6, Integer.from_int(10).pow(30))
 expect is_too_large(7, Integer.from_int(1))
 
-fn holds_at(design: Str, stops: [Int]) -> List<Int> {
-  machine = machine_file.parse(design)
+fn holds_at(machine: Machine, stops: [Int]) -> List<Int> {
   table = Paytable(machine)
   var holds = List<Int>()
   find(machine, table).choose_holds(table, stops, edit holds)
@@ -41,11 +40,12 @@ fn holds_at(design: Str, stops: [Int]) -> List<Int> {
 
 test "reels 1 and 4 are held before 2 and 3" {
   design = "reel a b\n".repeat(4) + "prize 9 b b b b\nprize 9 a a a a\nhold 50% 2"
-  expect holds_at(design, each([0, 1, 1, 0], [1, 0, 0, 1])) == [0, 3]
+  expect holds_at(machine_file.parse(design), each([0, 1, 1, 0], [1, 0, 0, 1])) == [0, 3]
 }
 
 test "nothing is held if nothing can be won, though holds are always on offer" {
-  expect holds_at("reel a b\nreel b c\nprize 9 a a\nhold 100% 1", [0, 0]) == []
+  machine = machine_file.parse("reel a b\nreel b c\nprize 9 a a\nhold 100% 1")
+  expect holds_at(machine, [0, 0]) == []
 }
 
 test "a small prize within reach is passed up, to set up a hold" {

@@ -10,7 +10,7 @@ import big { Integer }
 import parallel
 import ./best_player { BestPlayer }
 import ./grid { Cell, no_hold }
-import ./machine { Machine, Prize }
+import ./machine { Machine, Percent, Prize }
 import ./paytable { Paytable }
 import ./ranking { Ending, GoodHold, Ranking, Worth, worth_bits }
 import ./sequels { Sequels }
@@ -41,7 +41,7 @@ pub fn find(machine: Machine, table: Paytable) -> BestPlayer {
     if tried.has(order) { return player }
     tried.push(order)
     good = good_holds(machine, table.prizes, player, holds)
-    player.ranking = Ranking(player.grid, table.prizes, machine.holds.chance, good)
+    player.ranking = Ranking(player.grid, table.prizes, good)
   }
 }
 
@@ -58,15 +58,16 @@ fn good_holds(
   })
 
   unheld = taken.get(no_hold) else panic("every ranking has the loss with no hold")
+  chance = machine.holds.chance
   var good = List<GoodHold>()
   for group in holds.chunks(sequels.group_size) {
-    gains = parallel.map(group, hold => {
-      if taken.get(hold) is some(known) { return known.gain_over(unheld) }
-      Stretch(sequels.count(machine, player, hold), prizes, taken).gain_over(unheld)
+    worths = parallel.map(group, hold => {
+      if taken.get(hold) is some(known) { return known.worth(unheld, chance) }
+      Stretch(sequels.count(machine, player, hold), prizes, taken).worth(unheld, chance)
     })
 
-    for at, gain in gains {
-      if gain > 0 { good.push(GoodHold { hold: group[at], gain }) }
+    for at, worth in worths {
+      if worth > 0 { good.push(GoodHold { hold: group[at], worth }) }
     }
   }
 
@@ -89,12 +90,14 @@ fn Stretch.new(next: Sequels, prizes: [Prize], taken: Map<Cell, Stretch>) -> Str
   Stretch { tokens: next.per_way_out(tokens), games: next.per_way_out(games) }
 }
 
-// Returns what a stretch wins beyond the long-run return for its games, or 0 if it falls short.
-fn Stretch.gain_over(self, unheld: Stretch) -> Worth {
+// Returns the chance of an offer times what a stretch wins beyond the long-run return for its
+// games, or 0 if it falls short. It's rounded only at the end, or it could miss a tie with a prize.
+fn Stretch.worth(self, unheld: Stretch, hold_chance: Percent) -> Worth {
   excess = @tokens.mul(unheld.games).sub(unheld.tokens.mul(@games))
   if excess.sign() <= 0 { return 0 }
-  gain = excess.div_rounded(unheld.games.shl(fraction_bits - worth_bits), :half_up)
+  divisor = unheld.games.mul_int(100).shl(fraction_bits - worth_bits)
+  worth = excess.mul_int(hold_chance).div_rounded(divisor, :half_up)
     else panic("a stretch has at least one game")
 
-  gain.to_i128() else panic("a stretch wins at most one prize")
+  worth.to_i128() else panic("a stretch wins at most one prize")
 }

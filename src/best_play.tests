@@ -56,3 +56,11 @@ test "a small prize within reach is passed up, to set up a hold" {
   find(machine, table).choose_nudges(table, [0, 0], [false, false], edit nudges)
   expect nudges == [0, 0]
 }
+
+// A gain such as 4/3 has no exact binary form, though 75% of it does.
+test "a prize ties with a hold that's worth just as much" {
+  prizes = "prize {each(2..20)} a a\nprize {each(1, 2)} c *"
+  features = "hold {each(30, 60, 75)}% 1\nnudge 100% {each(1, 2)}"
+  reels = "reel x {each("c a", "a c")}\nreel x {each("a", "x a")}"
+  expect_plain_choices(machine_file.parse("{reels}\n{prizes}\n{features}"))
+}

@@ -20,7 +20,7 @@ pub fn BestPlayer.new(table: Paytable, nudges: Feature) -> BestPlayer {
   BestPlayer {
     most_nudges,
     reaches: grid.axes.map(axis => Reach(axis.kinds, most_nudges)),
-    ranking: Ranking(grid, table.prizes, 0, []),
+    ranking: Ranking(grid, table.prizes, []),
     grid,
   }
 }

@@ -68,10 +68,10 @@ pub fn tiny_machine(seed: Int, multiples: [Int]) -> Machine {
     }),
   })
 
-  chances = [0, 25, 50, 99, 100, 100]
+  chances = [0, 25, 50, 60, 75, 99, 100, 100]
   Machine {
-    holds: Feature { chance: chances[rng.below(6)], most: min(rng.between(1, 3), reel_count - 1) },
-    nudges: Feature { chance: chances[rng.below(6)], most: [0, 1, 1, 2, 3, 999][rng.below(6)] },
+    holds: Feature { chance: chances[rng.below(8)], most: min(rng.between(1, 3), reel_count - 1) },
+    nudges: Feature { chance: chances[rng.below(8)], most: [0, 1, 1, 2, 3, 999][rng.below(6)] },
     strips,
     prizes,
   }
@@ -129,14 +129,14 @@ pub fn planner_for(machine: Machine) -> Planner {
   planner.for_machine(machine, table, player) else panic("the machine is too large to pack")
 }
 
-// Makes a player whose holds gain a few whole tokens at random, so that many of them tie.
+// Makes a player whose holds are worth a few whole tokens at random, so that many of them tie.
 pub fn player_with_random_ranking(machine: Machine, seed: Int) -> BestPlayer {
   table = Paytable(machine)
   var player = BestPlayer(table, machine.nudges), rng = random.stream(seed, 98)
   holds = player.grid.holds(machine.holds.most)[1..]
-    .map(hold => { GoodHold { hold, gain: rng.between(1, 12) << worth_bits } })
+    .map(hold => { GoodHold { hold, worth: rng.between(1, 9) << worth_bits } })
 
-  player.ranking = Ranking(player.grid, table.prizes, 50, holds)
+  player.ranking = Ranking(player.grid, table.prizes, holds)
   player
 }
 

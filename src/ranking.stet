@@ -1,7 +1,7 @@
 // The ways that a game can end, from the best down, and which of them each line is.
 import parallel
 import ./grid { Cell, Grid, no_hold }
-import ./machine { Percent, Prize }
+import ./machine { Prize }
 import ./paytable { Rank }
 
 // Tokens, with this many bits after the point. Equal worths are a tie.
@@ -14,8 +14,9 @@ pub type Ending = prize(Rank) | loss(hold: Cell)
 // An ending's index in `Ranking.endings`.
 pub type Place = Int
 
-// A hold, and how much more it wins in the long run than holding nothing.
-pub data GoodHold { hold: Cell, gain: Worth } where gain > 0
+// A hold's worth is how much more it wins in the long run than holding nothing, times the chance
+// that it's offered.
+pub data GoodHold { hold: Cell, worth: Worth } where worth > 0
 
 pub type Ranking {
   pub readonly endings: List<Ending>,  // The last is the loss with no hold.
@@ -23,26 +24,18 @@ pub type Ranking {
   places: List<u32>,                   // by cell
 }
 
-type Entry { ending: Ending, hundredfold_worth: Worth }
+type Entry { ending: Ending, worth: Worth }
 
 // Of holds that gain equally, the player takes the one that's listed first.
-pub fn Ranking.new(
-  grid: Grid,
-  prizes: [Prize],
-  hold_chance: Percent,
-  holds: [GoodHold],
-) -> Ranking {
-  var entries = holds.map(good => {
-    Entry { ending: :loss(good.hold), hundredfold_worth: good.gain * hold_chance }
-  })
-
+pub fn Ranking.new(grid: Grid, prizes: [Prize], holds: [GoodHold]) -> Ranking {
+  var entries = holds.map(good => Entry { ending: :loss(good.hold), worth: good.worth })
   for rank, prize in prizes {
     worth = i128(prize.tokens) * (1 << worth_bits)
-    entries.push(Entry { ending: :prize(rank), hundredfold_worth: worth * 100 })
+    entries.push(Entry { ending: :prize(rank), worth })
   }
 
-  entries.push(Entry { ending: :loss(no_hold), hundredfold_worth: 0 })
-  parallel.sort_by(edit entries, entry => -entry.hundredfold_worth)
+  entries.push(Entry { ending: :loss(no_hold), worth: 0 })
+  parallel.sort_by(edit entries, entry => -entry.worth)
 
   // A hold is never taken if a part of it does as well.
   var places = List.filled(grid.size(), u32(0))
@@ -82,7 +75,7 @@ fn place_prizes(grid: Grid, entries: [Entry], prize_count: Size, edit places: [u
 fn tiers_of(entries: [Entry]) -> List<u32> {
   var tiers = List<u32>()
   for place, entry in entries {
-    is_tied = place > 0 and entry.hundredfold_worth == entries[place - 1].hundredfold_worth
+    is_tied = place > 0 and entry.worth == entries[place - 1].worth
     tiers.push(if is_tied { tiers[place - 1] } else { u32(place) })
   }
 

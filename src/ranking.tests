@@ -5,16 +5,16 @@ const token: Worth = 1 << worth_bits
 
 type Example { grid: Grid, ranking: Ranking, left: Cell, middle: Cell }
 
-// Holding a on the left reel, on the middle one and on both gains these tokens.
-fn example(left_gain: Int, middle_gain: Int, both_gain: Int) -> Example {
+// Holding a on the left reel, on the middle one and on both is worth these quarters of a token.
+fn example(left_worth: Int, middle_worth: Int, both_worth: Int) -> Example {
   table = Paytable(machine_file.parse("reel a b\n".repeat(3) + "prize 9 a a a\nprize 1 a b b"))
   grid = Grid(table)
   (left, middle) = (grid.axes[0].offset(0), grid.axes[1].offset(0))
-  holds = [(left, left_gain), (middle, middle_gain), (left + middle, both_gain)].map(
-    ((hold, gain)) => GoodHold { hold, gain: token * gain }
+  holds = [(left, left_worth), (middle, middle_worth), (left + middle, both_worth)].map(
+    ((hold, worth)) => GoodHold { hold, worth: token * worth / 4 }
   )
 
-  Example { ranking: Ranking(grid, table.prizes, 25, holds), grid, left, middle }
+  Example { ranking: Ranking(grid, table.prizes, holds), grid, left, middle }
 }
 
 fn Example.ending(self, stops: [Int]) -> Ending {
@@ -37,7 +37,7 @@ test "of equal holds the first is taken, and one that's no better than its part 
   expect not shown.ranking.endings.has(:loss(shown.left + shown.middle))
 }
 
-test "a hold counts for as much as it's likely to be offered" {
+test "a hold and a prize of equal worth share a tier" {
   shown = example(4, 3, 7)
   expect shown.tier([0, 1, 0]) == shown.tier([0, 1, 1])
     and shown.tier([0, 1, 1]) < shown.tier([1, 0, 0])

@@ -9,6 +9,7 @@ intended.
     tmp/main machines/orchard.reels                # the odds, and a million spins
     tmp/main machines/orchard.reels --miss 20000   # with motors that miss one step in 20,000
     tmp/main machines/orchard.reels --spins 0      # just the odds
+    tmp/main machines/orchard.reels --best         # with the best holds and nudges
 
 It prints the odds, sample spins, a fault log, the prizes seen beside those expected, and totals.
 `--seed` chooses another run, and `--samples` and `--faults` say how many spins and log entries to
@@ -48,6 +49,35 @@ that pay anywhere on the line, or that wait for the last reel, multiply those se
 Each further reel takes about twelve times the memory for the first kind, and twice for the second.
 No machine is refused for this, so one can use up all the memory that there is.
 
+## Best play
+
+The exact odds leave out holds and nudges, and the usual simulated player doesn't make the most of
+them. `--best` works out the way of holding and nudging that wins the most tokens per game in the
+long run. It prints that way's odds, which are calculated and never sampled, and has the simulated
+player follow it, with the same draws. If the return is over 100%, it says that the machine can be
+beaten. The Orchard returns 88.6577% this way, and the Harbor 108.3798%.
+
+The best play check compares the prizes that were paid, after nudges, with those odds. Its standard
+errors are only a guide, since holds link one game to the next.
+
+With `--best`, a machine with over 6 reels or over 50,000,000 outcomes prints only its exact odds,
+and exits with 2. Inside those limits, the time grows with the outcomes, the holds and the nudges.
+The memory grows with the number of different lines, where symbols that fit the same prizes count as
+one.
+
+| With a million spins, on four cores | Time | Memory |
+|-|-|-|
+| The Orchard | 0.1 s | 3 MB |
+| The Harbor | 3 s | 11 MB |
+| The Harbor, with `hold 100% 4` and `nudge 100% 30` | 27 s | 15 MB |
+| Six reels of 19 stops and 9 different symbols, with 5 holds and 3 nudges | 10 s | 50 MB |
+| The same, with 20 nudges | 54 s | 65 MB |
+| Six reels of 19 different symbols, with 2 holds and 3 nudges | 66 s | 2.5 GB |
+| The same, with 5 holds | 132 s | 2.5 GB |
+
+Nearly all of that goes to finding best play. The best player's games are then played one at a time,
+which takes 0.1 s for each million on the Orchard.
+
 ## The mechanism
 
 A symbol is four motor steps wide. Each reel has one sensor that sees when a symbol is exactly on
@@ -62,9 +92,9 @@ expose it, a reel reaching its index, the end of a move, and the hopper running 
 between comes from the speed ramp. All that's printed is the same as if each pulse were sent alone.
 
 Games are played in one of two ways:
-- **One at a time.** That's the games in the sample spins, a run of under about 4,000, and any
-  machine with over 8 reels, 256 symbols on a reel, 255 prizes, or 127 nudges that one reel could
-  use.
+- **One at a time.** That's the games in the sample spins, a run of under about 4,000, a run with
+  `--best`, and any machine with over 8 reels, 256 symbols on a reel, 255 prizes, or 127 nudges that
+  one reel could use.
 - **In batches,** which is the rest. All the cores plan games as good motors would play them, and
   the cabinet takes and pays those in order. A motor catches up with its moves in one jump when it's
   about to miss a step. Only that game's moves are then planned again, from where the reels stopped.
@@ -84,7 +114,9 @@ The build uses the branch counts in src/main.counts, which `stet build --profile
 | motor, misses, hopper | The simulated mechanism |
 | cabinet, driver, ramp, payout | The controller |
 | reel | A driver wired to its motor, and the clock |
-| session, game, player, inspector, score | Playing games one at a time, and checking each |
+| session, game, strategy, player, inspector, score | Playing games one at a time, and checking each |
+| best_player, grid, ranking, reach | The best player's choices |
+| best_play, best_odds, sequels, prospects | Finding best play, and its odds |
 | batch, draws, generators, moves | Planning a batch |
 | packed, planner, and the three lookups | A machine as tables that a batch can use |
 | long_run, runner, room | Playing batches on the cabinet |
@@ -110,7 +142,8 @@ the counts and their percentages, are only tested.
   reel is jammed only if three turns' worth of pulses don't get it there is only tested.
 
 **Games, whether single** (cabinet, game) **or in a batch** (batch, moves, runner). That includes
-games that are played again after a slip, or planned again at a batch's start.
+games that are played again after a slip, or planned again at a batch's start, and the best
+player's as well as the usual one's.
 - A held reel never moves, even while other reels are nudged or homed.
 - A reel that spins and passes its position check really is on the symbol that was drawn for it.
 - A nudge moves no other reel. Unless its own reel slips, that turns by exactly one symbol.
@@ -128,6 +161,12 @@ games that are played again after a slip, or planned again at a batch's start.
 In a batch, a motor gets its pulses late. So there the claims are about where its real position and
 the pulses that it's owed put it, and whether it will miss one of those. Catching up is proved to
 take it just there. A reel's nudges are counted together, as one symbol for each.
+
+**The best player** (game)
+- Its holds are the same whatever is drawn for the game that they're for.
+- Its nudges go by where the reels stand and which are held, and not by whether holds will follow.
+
+That its choices are the best, and that their odds are right, is only tested.
 
 The proofs stop short of these, which are only tested:
 - That a jump does what its pulses would, one at a time. So it's only tested that a motor can follow
@@ -162,5 +201,8 @@ The proofs rely on these other checks:
   (src/plain_session.tests). That also covers the fault log and the counts of prizes seen. The two
   share the code for a single pulse, and for choosing the steps that are missed.
 - That the draws are fair, and how often holds and nudges are offered.
-- That the player chooses well, and that a file can't let every reel be held.
+- Best play, on small machines, against a plain version that tries every choice at every stop and
+  works in exact fractions (src/plain_best.tests). Every choice has to match, ties included, and every
+  chance to 40 places. A few large machines are checked against known returns (test/best.sh).
+- That the usual player chooses well, and that a file can't let every reel be held.
 - All that's printed.

@@ -1,11 +1,14 @@
 # Notes
 
 ## Open questions
-None.
+- Should a service home a reel that's held? The ticket for `--service` has the cabinet home its
+  reels as at power-on, "not only those that slipped". But SPEC.md says that a held reel never
+  moves, and a void game keeps its holds (rules 1 and 10). Those rules are kept, so a service homes
+  every reel but the held ones. They have passed their checks, so their positions are still known.
 
 ## Rules that must always hold
-1. A reel that I hold never moves, however often its game is played again, and a void spin gives me
-   no holds but the ones that it had.
+1. A reel that I hold never moves, however often its game is played again or the cabinet is
+   serviced, and a void spin gives me no holds but the ones that it had.
 2. A nudge moves my reel on by exactly one symbol, and moves no other reel.
 3. Nothing pays until all the reels have stopped and passed their position checks.
 4. A reel that passes its check really shows the symbol that was drawn for it.
@@ -20,7 +23,10 @@ None.
 12. No way of holding and nudging returns more in the long run than the best-play return that's
     printed, and the best player's own choices earn just that, to the places shown.
 13. The best player's choices never depend on a draw or an offer that it hasn't seen yet.
-14. Rules 1 to 11 hold for the best player too.
+14. Rules 1 to 11, and 15 to 17, hold for the best player too.
+15. A new motor never misses a step.
+16. A service takes no token and pays none.
+17. With `--service N`, I never get more than N void spins in a row without a service among them.
 
 ## Other rules
 - Only the largest prize that fits is paid, and of equal ones the first in the file.
@@ -51,13 +57,24 @@ None.
 - With `--best`, a machine with over 6 reels or 50,000,000 outcomes prints only its exact odds, and
   exits with 2, even if it has no holds or nudges.
 - The reels stop from left to right.
-- Every reel is homed when the power comes on. After that, only a reel that slipped is.
+- Every reel is homed when the power comes on. After that, only a reel that slipped is, except in a
+  service.
 - A reel that doesn't reach its index within three turns' worth of pulses is jammed. The cabinet
   then takes no more tokens, and the run ends early.
 - A reel that's on its index when homing starts must be seen to leave it and come back, within those
   same three turns.
 - A refund waits until the slipped reels are homed. If one is jammed, the token still comes back
   once all the reels have stopped.
+- With `--service N`, the cabinet is serviced straight after the refund of the Nth void spin in a
+  row, even on the run's last spin, but not if a reel has jammed. The count then starts from zero.
+- A service gives a new motor to each reel that slipped in that last spin, and leaves it where it
+  stood. That takes ten minutes in all, and then each is logged, from left to right.
+- The cabinet then homes every reel that isn't held, and logs that it's back in service, unless one
+  jams. A step that's missed in that homing is counted, but voids no spin and earns no new motor.
+- A service's log entries carry the last spin's number, and count toward `--faults`. Its time is on
+  the cabinet's clock, but isn't part of what any spin "Took". It doesn't refill the hopper.
+- "Motors replaced" is in the totals just if `--service` is given. The pulses and missed steps
+  include those of the old motors.
 - The odds check, "Spins with a hold", "Nudges" and the measured return leave out void spins.
 - The odds check prints "0.0", with no sign, for a distance that rounds to zero.
 - The hopper starts full, and pays 8 tokens a second. An empty hopper is logged and refilled, which

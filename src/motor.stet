@@ -36,6 +36,12 @@ pub fn Motor.new(stop_count: Size, position: Int, take misses: Misses) -> Motor 
   Motor { steps_per_turn: stop_count * steps_per_symbol, position, misses, next_miss }
 }
 
+// Puts in a motor that has no wear. The reel stays where it is, and the counts go on.
+pub fn Motor.renew(edit self) {
+  @misses = :no_misses
+  @next_miss = none
+}
+
 // Returns the steps that the reel has ever turned.
 pub fn Motor.travel(self) -> Int { @pulses - @missed_steps }
 

@@ -92,6 +92,11 @@ pub fn Reel.new(stop_count: Size, position: Int, take misses: Misses) -> Reel {
   Reel { driver: Driver(stop_count), motor: Motor(stop_count, position, misses) }
 }
 
+pub fn Reel.fit_new_motor(edit self) { @motor.renew() }
+
+// Leaves the driver as it is at power-on, so that the reel has to be homed.
+pub fn Reel.restart(edit self) { @driver = Driver(@driver.stop_count) }
+
 pub fn Reel.start(edit self, now: Micros, symbols: Int) { @driver.start(now, symbols) }
 
 pub fn Reel.start_homing(edit self, now: Micros) { @driver.start_homing(now, @motor.sensors()) }

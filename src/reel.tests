@@ -114,6 +114,24 @@ test "a reel is homed just if three turns' worth of pulses move it onto its inde
   }
 }
 
+test "a new motor starts where the old one stood, keeps its counts, and misses no step" {
+  var reel = Reel(5, 7, :at_random(Wear(1, random.new(0))))
+  _ = reel.home()
+  reel.fit_new_motor()
+  expect reel.motor.position == 7 and reel.motor.pulses == 60 and reel.motor.missed_steps == 60
+  expect reel.home().size == 13
+  _ = reel.turn(each(1..60))
+  expect reel.driver.has_passed() and reel.motor.missed_steps == 60
+}
+
+test "a restart leaves a reel where it is, but it has to be homed again" {
+  var reel = reel_missing([])
+  _ = reel.turn(2)
+  reel.restart()
+  expect reel.motor.position == 8 and not reel.driver.has_passed()
+  expect reel.home().size == 12 and reel.driver.has_passed()
+}
+
 // The plain version of `run`, whose clock ticks through every microsecond.
 fn run_by_ticks(edit reels: [Reel], edit now: Micros) {
   while reels.any(reel => reel.driver.steps_left > 0) {

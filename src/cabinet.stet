@@ -1,12 +1,12 @@
 // The controller, with the reels and the hopper that it runs. A game is any calls of `hold`, one of
-// `spin`, any of `nudge`, and one of `settle`. If it's void, it starts again at `spin`. Each call
-// returns once everything has stopped moving. Games that were planned in a batch go through the
-// `play_` methods instead.
+// `spin`, any of `nudge`, and one of `settle`. If it's void, it starts again at `spin`, after a
+// `service` if one is due. Each call returns once everything has stopped moving. Games that were
+// planned in a batch go through the `play_` methods instead.
 import ./driver { Slip }
 import ./fault_log { Entry, Event, FaultLog }
 import ./hardware { Micros, steps_per_symbol }
 import ./hopper { Hopper, Turnover }
-import ./machine { Feature, Machine }
+import ./machine { Feature, Machine, Positive }
 import ./payout
 import ./paytable { Paytable, Rank }
 import ./reel { Reel, has_missed, has_moved_onto_index, has_turned, travel }
@@ -16,7 +16,9 @@ import ./reel { Reel, has_missed, has_moved_onto_index, has_turned, travel }
 pub const shortest_spin = 20
 pub const stagger = 4
 
-pub type Phase = ready | in_play | out_of_service
+const service_time: Micros = 10m.micros()
+
+pub type Phase = ready | in_play | needs_service | out_of_service
 
 // All the luck of one game, which is drawn before the reels start.
 pub data Draw {
@@ -45,6 +47,10 @@ pub type Cabinet {
   pub readonly spins: Int = 0,
   pub readonly void_spins: Int = 0,
   pub readonly tokens_won: Int = 0,
+  pub readonly service_after: Positive?,  // this many void spins in a row
+  pub readonly voids_in_a_row: Int = 0,
+  pub readonly motors_to_replace: List<Int> = [],  // by reel, while a service is due
+  pub readonly motors_replaced: Int = 0,
 }
   claim @held.size == @reels.size
   claim @table.sieve.stop_counts == @reels.map(each => Int(each.driver.stop_count))
@@ -140,7 +146,12 @@ pub spec fn is_one_void_spin(before: Cabinet, after: Cabinet) -> Bool {
 }
 
 // Turns the cabinet on, which homes its reels.
-pub fn Cabinet.new(machine: Machine, take reels: List<Reel>, take log: FaultLog) -> Cabinet {
+pub fn Cabinet.new(
+  machine: Machine,
+  take reels: List<Reel>,
+  take log: FaultLog,
+  service_after: Positive? = none,
+) -> Cabinet {
   require every each in reels { each.driver.steps_left == 0 }
   proved require reels.size == machine.strips.size
   proved require every i, each in reels { each.driver.stop_count == machine.strips[i].size }
@@ -161,6 +172,7 @@ pub fn Cabinet.new(machine: Machine, take reels: List<Reel>, take log: FaultLog)
     reels,
     hopper: Hopper(machine.hopper_capacity),
     log,
+    service_after,
   }
 
   cabinet.home_reels()
@@ -324,6 +336,7 @@ pub fn Cabinet.settle(edit self) -> Outcome {
   }
 
   @held.fill(false)
+  @voids_in_a_row = 0
   @phase = :ready
   rank = @prize_showing else {
     if @loss_gives_holds { @holds_left = @holds.most }
@@ -343,6 +356,7 @@ pub inline fn Cabinet.play_planned(edit self, turnover: Turnover, duration: Int)
   claim has_only_paid(old self, self, turnover.taken_in, turnover.paid_out, duration)
 
   @holds_left = 0
+  if turnover.taken_in > 0 { @voids_in_a_row = 0 }
   @spins += turnover.taken_in
   @tokens_won += turnover.paid_out
   @now += duration + turnover.paid_out * payout.pulse_gap
@@ -354,6 +368,7 @@ pub fn Cabinet.play_planned_win(edit self, tokens: Int, duration: Int) {
   require @phase is :ready
   claim has_only_paid(old self, self, 1, tokens, duration)
 
+  @voids_in_a_row = 0
   @spins += 1
   @hopper.take_token()
   @now += duration
@@ -406,8 +421,8 @@ pub fn Cabinet.play_slipping(edit self, moves: [u16], start: Int, end: Int) {
 }
 
 // A quicker `catch_up` and `play_slipping` for the usual slip, in which one reel misses one step on
-// its way to this stop. Returns false, and does nothing, if that's not all that the reel does, or
-// if the log has room to say just when it slipped.
+// its way to this stop. Returns false, and does nothing, if that's not all that the reel does, if
+// the log has room to say just when it slipped, or if a service would follow.
 pub inline fn Cabinet.play_lone_slip(
   edit self,
   index: Int,
@@ -427,6 +442,7 @@ pub inline fn Cabinet.play_lone_slip(
   claim @phase is :ready
     and every i, each in @reels { i == index or identical(each, (old @reels)[i]) }
 
+  if @voids_in_a_row + 1 == @service_after { return false }
   if not @log.is_full() or not @reels[index].motor.will_miss_once(symbols * steps_per_symbol) {
     return false
   }
@@ -438,6 +454,7 @@ pub inline fn Cabinet.play_lone_slip(
   @stops[index] = 0
   payout.pay(edit @hopper, 1, edit @now, edit @log, @spins)
   @void_spins += 1
+  @voids_in_a_row += 1
   @log.omit(3)  // the slip, the homing and the refund
   true
 }
@@ -463,6 +480,35 @@ fn Cabinet.void_spin(edit self) {
   payout.pay(edit @hopper, 1, edit @now, edit @log, @spins)
   @void_spins += 1
   @record(:refunded)
+  @voids_in_a_row += 1
+  if @voids_in_a_row == @service_after and @phase is :ready {
+    @phase = :needs_service
+    @motors_to_replace = slips.map(((index, _)) => index)
+  }
+}
+
+// Gives each reel that slipped in the last spin a new motor, and restarts the cabinet. The reels
+// that the void game holds are left alone, as it has to be played again with them.
+pub fn Cabinet.service(edit self, holds: [Int]) {
+  require @phase is :needs_service
+
+  @phase = :out_of_service
+  @voids_in_a_row = 0
+  @now += service_time
+  for index, edit each in @reels {
+    if holds.has(index) { continue }
+    if @motors_to_replace.has(index) {
+      each.fit_new_motor()
+      @motors_replaced += 1
+      @log.add(Entry { at: @now, spin: @spins, event: :new_motor(index) })
+    }
+
+    each.restart()
+  }
+
+  @motors_to_replace.clear()
+  @home_reels()
+  if @phase is :ready { @record(:back_in_service) }
 }
 
 // Lists the reels that slipped, in the order that they did.

@@ -8,6 +8,8 @@ pub type Event =
   | homed(reel: Int)
   | jammed(reel: Int)
   | hopper_empty(tokens_owed: Int)
+  | new_motor(reel: Int)
+  | back_in_service
 
 pub data Entry { at: Micros, spin: Int, event: Event }
 

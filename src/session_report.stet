@@ -80,6 +80,8 @@ fn event_text(event: Event) -> Text {
     :jammed(reel) => "reel {reel + 1} can't reach its index, so the cabinet is out of service"
     :refunded => "the spin is void, and its token was returned"
     :hopper_empty(owed) => "the hopper needs a refill, with {owed.with_noun("token")} still to pay"
+    :new_motor(reel) => "reel {reel + 1} has a new motor"
+    :back_in_service => "the cabinet is back in service"
   }
 }
 

@@ -322,6 +322,17 @@ inline fn Batch.is_held(self, game: Size) -> Bool { packed.holds_in(@presses[gam
 
 pub inline fn Batch.nudges(self, game: Size) -> Line { packed.nudges_in(@presses[game]) }
 
+// Returns the reels that a game holds.
+pub fn Batch.holds(self, game: Size) -> List<Int> {
+  held = packed.holds_in(@presses[game])
+  var reels = List<Int>()
+  for reel in 0..max_reels {
+    if packed.byte_at(held, reel) != 0 { reels.push(reel) }
+  }
+
+  reels
+}
+
 // Returns a game's stops before any nudge.
 pub fn Batch.landing(self, game: Size) -> Line {
   claim result == @play(game).landing(@play(game - 1).line)

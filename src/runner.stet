@@ -1,5 +1,5 @@
 // Plays batches on the cabinet. The hopper takes and pays each game's tokens, but a motor only gets
-// its pulses, in one jump, when it's about to miss one or the run ends.
+// its pulses, in one jump, when it's about to miss one, a service is due or the run ends.
 part runner_rules, proofs/runner
 
 import ./batch { Batch }
@@ -30,6 +30,13 @@ pub fn Runner.new(take planner: Planner, take cabinet: Cabinet, take score: Scor
   claim result.is_between_batches() and identical(result.cabinet, cabinet)
   claim result.ending == Ending { line: result.line, offers_holds: cabinet.holds_left > 0 }
 
+  sure = room_of(cabinet)
+  ending = Ending { line: packed.line_of(cabinet.stops), offers_holds: cabinet.holds_left > 0 }
+  Runner { planner: Frozen.of(planner), cabinet, score, ending, line: ending.line, room: sure }
+}
+
+// Returns the room of motors that are owed no pulses.
+fn room_of(cabinet: Cabinet) -> Room {
   var sure = Room()
   for index, reel in cabinet.reels {
     invariant index <= max_reels and room.has_top_bits(sure.near)
@@ -38,8 +45,7 @@ pub fn Runner.new(take planner: Planner, take cabinet: Cabinet, take score: Scor
     sure.set(index, reel.sure_symbols())
   }
 
-  ending = Ending { line: packed.line_of(cabinet.stops), offers_holds: cabinet.holds_left > 0 }
-  Runner { planner: Frozen.of(planner), cabinet, score, ending, line: ending.line, room: sure }
+  sure
 }
 
 // Plays all of a batch's games, and drops any that aren't done when the run is over or out of time.
@@ -93,6 +99,8 @@ fn Runner.play_games(edit self, edit batch: Batch, last_spin: Int) -> Size {
     if @play_eventful(edit batch, game) {
       proof paying_adds_up(old self, before, self, old batch, batch, game, game + 1)
       game += 1
+    } else if @cabinet.phase is :needs_service {
+      @service(edit batch, game)
     }
 
     if @cabinet.is_done(last_spin) { return game }
@@ -356,6 +364,16 @@ inline fn Runner.slip(
   line
 }
 
+// Services the cabinet after this game was void, and plans its next try from where that leaves the
+// reels.
+fn Runner.service(edit self, edit batch: Batch, game: Size) {
+  @catch_up_all()
+  @cabinet.service(batch.holds(game))
+  @room = room_of(@cabinet)
+  @line = packed.line_of(@cabinet.stops)
+  batch.restart(@planner, game, @line)
+}
+
 // Counts a move from this line, and returns true. If the motor is going to miss a step of the move,
 // it's brought up to the move's start instead.
 inline fn Runner.turn(edit self, reel: ReelIndex, symbols: Int, from: Line) -> Bool {
@@ -403,6 +421,13 @@ pub fn Runner.finish(take self) -> (Cabinet, Score) {
     if reel.driver.has_passed() { reel.motor.position == byte(@line, index) * steps_per_symbol }
   }
 
+  @catch_up_all()
+  (@cabinet, @score)
+}
+
+fn Runner.catch_up_all(edit self) {
+  proved require @is_between_batches()
+
   for reel in 0..@cabinet.reels.size {
     invariant @is_between_batches() and @has_design_of(old self) and @line == old @line
     invariant every done in 0..reel {
@@ -411,6 +436,4 @@ pub fn Runner.finish(take self) -> (Cabinet, Score) {
 
     if @cabinet.reels[reel].driver.has_passed() { @catch_up(reel, @line) }
   }
-
-  (@cabinet, @score)
 }

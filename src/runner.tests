@@ -6,21 +6,26 @@ import ./game { Game }
 import ./hardware { OutOfTime }
 import ./helpers { planner_for }
 import ./long_run
-import ./machine { Machine }
+import ./machine { Machine, Positive }
 import ./machine_file
 import ./misses { Wear }
 import ./player { Player }
 import ./reel { Reel }
 
 // Each reel takes one pulse to home. One of them then misses the pulse that's this far on.
-fn cabinet_missing(machine: Machine, worn: Int, pulse: Int) -> Cabinet {
+fn cabinet_missing(
+  machine: Machine,
+  worn: Int,
+  pulse: Int,
+  service_after: Positive? = none,
+) -> Cabinet {
   reels = List.filled_by(machine.strips.size, index => {
     stop_count = machine.strips[index].size
     pulses: List<Int> = if index == worn { [1 + pulse] } else { [] }
     Reel(stop_count, steps_per_symbol * stop_count - 1, :at_pulses(pulses))
   })
 
-  Cabinet(machine, reels, FaultLog(99))
+  Cabinet(machine, reels, FaultLog(99), service_after)
 }
 
 fn meters(cabinet: Cabinet) -> List<Int> {
@@ -40,13 +45,15 @@ fn expect_same_as_singly(machine: Machine, cabinet: Cabinet, spins: Int) -> List
   var single = copy cabinet, rng = random.new(1), games = List<Game>()
   var played = Game { draw: Draw { stops: List.filled(machine.strips.size, 0) } }
   for _ in 0..spins {
+    if single.phase is :out_of_service { break }
     played.redraw(single, edit rng)
     played.play(edit single, player)
+    if single.phase is :needs_service { single.service(played.holds) }
     games.push(played)
   }
 
   expect meters(batched) == meters(single) and motors(batched) == motors(single)
-  expect batched.log.entries == single.log.entries
+  expect batched.log.entries == single.log.entries and batched.phase == single.phase
   games
 }
 
@@ -65,9 +72,11 @@ const design = """
 test "a step that's missed at any pulse of two batches voids just the game that it's in" {
   machine = machine_file.parse(design)
   worn = each(0, 1)
+  service_after: Positive? = each(none, 1)
   var voided = List<(Int, Game)>()
   for pulse in 1..1800 {
-    for index, played in expect_same_as_singly(machine, cabinet_missing(machine, worn, pulse), 16) {
+    cabinet = cabinet_missing(machine, worn, pulse, service_after)
+    for index, played in expect_same_as_singly(machine, cabinet, 16) {
       if played.outcome is :void { voided.push((index, played)) }
     }
   }
@@ -91,6 +100,16 @@ test "any of eight of the longest reels can slip among the most nudges" {
   games = expect_same_as_singly(machine, cabinet_missing(machine, each(0..8), 9000), 40)
   expect games.count(played => played.outcome is :void) == 1
   expect games.any(played => played.nudges.size > 100)
+}
+
+// The second reel lands after as many pulses as a good one takes, and then never turns again.
+test "a reel that jams in a service ends the batch there" {
+  machine = machine_file.parse("reel a b c\nreel a b c")
+  var good = cabinet_missing(machine, 0, 9999)
+  good.spin(expect_same_as_singly(machine, good, 1)[0].draw)
+  dead = List.filled_by(99, n => good.reels[1].motor.pulses + 1 + n)
+  reels: List<Reel> = [Reel(3, 11, :at_pulses([9])), Reel(3, 11, :at_pulses(dead))]
+  expect expect_same_as_singly(machine, Cabinet(machine, reels, FaultLog(99), 1), 16).size == 1
 }
 
 test "a game that's always void ends the run at closing time" {

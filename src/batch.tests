@@ -4,7 +4,7 @@ import ./plain_session
 
 test "plans the games that good motors play" (seed: Int, size: u8) {
   machine = with_random_features(random_machine(seed), seed)
-  plain = plain_session.run(machine, size, seed, none)
+  plain = plain_session.run(machine, size, seed, none, none)
   rules = planner_for(machine)
   var batch = Batch(rules, size)
   batch.draws.draw_one_by_one(rules, random.new(seed))

@@ -26,6 +26,7 @@ pub data PlainSession {
   may_hold: Bool = false,
   games: List<Game> = [],
   log: List<Entry> = [],
+  last_serviced: Int = 0,  // after this spin
 }
 
 type UsualPlayer { player: Player, most_holds: Int, most_nudges: Int }
@@ -40,14 +41,20 @@ UsualPlayer is Strategy {
   }
 }
 
-pub fn run(machine: Machine, spins: Int, seed: Int, miss_one_in: Positive?) -> PlainSession {
+pub fn run(
+  machine: Machine,
+  spins: Int,
+  seed: Int,
+  miss_one_in: Positive?,
+  service_after: Positive?,
+) -> PlainSession {
   player = UsualPlayer {
     player: Player(Paytable(machine)),
     most_holds: machine.holds.most,
     most_nudges: machine.nudges.most,
   }
 
-  run_with(player, machine, spins, seed, miss_one_in)
+  run_with(player, machine, spins, seed, miss_one_in, service_after)
 }
 
 pub fn run_with(
@@ -56,6 +63,7 @@ pub fn run_with(
   spins: Int,
   seed: Int,
   miss_one_in: Positive?,
+  service_after: Positive?,
 ) -> PlainSession {
   reels = List.filled_by(machine.strips.size, index => {
     var rng = random.stream(seed, 1 + index)
@@ -74,6 +82,10 @@ pub fn run_with(
       session.play(player, last.draw, last.holds)
     } else {
       session.play(player, plain_draw(machine, edit rng), session.choose_holds(player))
+    }
+
+    if service_after is some(n) and session.has_had_void_spins(n) and session.has_passed() {
+      session.service()
     }
   }
 
@@ -160,6 +172,32 @@ fn PlainSession.void(edit self) -> Outcome {
   @pay(1)
   @record(:refunded)
   :void
+}
+
+// Whether the last n spins were all void, with no service among them.
+fn PlainSession.has_had_void_spins(self, n: Int) -> Bool {
+  @games[@last_serviced..].last_items(n).count(played => played.outcome is :void) == n
+}
+
+fn PlainSession.service(edit self) {
+  spin = @games.size
+  @last_serviced = spin
+  @now += 600 * second
+  for index in 0..@reels.size {
+    if @log.any(
+      entry => entry.spin == spin and entry.event is :slipped(reel, _) and reel == index
+    ) {
+      @reels[index].motor.renew()
+      @record(:new_motor(index))
+    }
+  }
+
+  for index, strip in @machine.strips {
+    if not @games[spin - 1].holds.has(index) { @reels[index].driver = Driver(strip.size) }
+  }
+
+  @home()
+  if @has_passed() { @record(:back_in_service) }
 }
 
 fn PlainSession.home(edit self) {

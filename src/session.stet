@@ -20,6 +20,7 @@ pub data Plan {
   spins: Count,
   seed: Int,
   miss_one_in: Positive? = none,
+  service_after: Positive? = none,
   samples: Count = 0,
   log_limit: Count = 0,
 
@@ -38,8 +39,9 @@ pub type Session {
 }
 
 fn Session.new(machine: Machine, plan: Plan) -> Session {
+  reels = build_reels(machine, plan)
   Session {
-    cabinet: Cabinet(machine, build_reels(machine, plan), FaultLog(plan.log_limit)),
+    cabinet: Cabinet(machine, reels, FaultLog(plan.log_limit), plan.service_after),
     score: Score(machine.prizes.size),
   }
 }
@@ -102,6 +104,7 @@ fn Session.play_singly(
       panic("spin {@cabinet.spins} broke a rule: {breach}")
     }
 
+    if @cabinet.phase is :needs_service { @cabinet.service(played.holds) }
     if @cabinet.now > hardware.closing_time { fail OutOfTime {} }
     @tally(played)
     if @samples.size < plan.samples { @samples.push(played) }

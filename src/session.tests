@@ -17,6 +17,13 @@ table Condition | miss_one_in: Positive? {
   broken        | 3
 }
 
+table Upkeep | service_after: Positive? {
+  neglected  | none
+  prompt     | 1
+  patient    | 2
+  slow       | 4
+}
+
 // `run` panics if the inspector finds a broken rule, so this tries those as well.
 test "the tokens add up on any machine, however worn" (seed: Int, wear: Condition, capacity: u8) {
   plain = random_machine(seed)
@@ -117,21 +124,41 @@ fn expect_games_of_new_motors(plan: Plan, play: fn(Plan) -> Session fails OutOfT
 test "the spins that aren't void are the games of that seed without missed steps" (
   seed: Int,
   rarity: u8,
+  upkeep: Upkeep,
 ) {
   machine = with_random_features(random_machine(seed), seed)
   miss_one_in = 20 + 10 * Int(rarity)
 
   // The spins after the samples are batched.
   for samples in [60, 0, seed.floor_mod(50)] {
-    plan = Plan { spins: 60, seed, miss_one_in, samples, batch_size: 8 }
+    plan = Plan {
+      spins: 60,
+      seed,
+      miss_one_in,
+      service_after: upkeep.service_after,
+      samples,
+      batch_size: 8,
+    }
+
     expect_games_of_new_motors(plan, planned => run(machine, planned))
   }
 }
 
-test "missed steps change none of the best player's games either" (seed: Int, rarity: u8) {
+test "missed steps change none of the best player's games either" (
+  seed: Int,
+  rarity: u8,
+  upkeep: Upkeep,
+) {
   machine = tiny_machine(seed, [1, 10])
   player = best_play.find(machine, Paytable(machine))
-  plan = Plan { spins: 60, seed, miss_one_in: 20 + 10 * Int(rarity), samples: 60 }
+  plan = Plan {
+    spins: 60,
+    seed,
+    miss_one_in: 20 + 10 * Int(rarity),
+    service_after: upkeep.service_after,
+    samples: 60,
+  }
+
   expect_games_of_new_motors(plan, planned => run_best(machine, planned, player))
 }
 
@@ -141,7 +168,7 @@ test "a cabinet that can't home its reels takes no token" {
 }
 
 fn expect_same_as_plain(machine: Machine, plan: Plan) {
-  plain = plain_session.run(machine, plan.spins, plan.seed, plan.miss_one_in)
+  plain = plain_session.run(machine, plan.spins, plan.seed, plan.miss_one_in, plan.service_after)
   expect_same_session(run(machine, plan), plain, plan)
 }
 
@@ -157,6 +184,7 @@ fn expect_same_session(session: Session, plain: plain_session.PlainSession, plan
   expect (played.phase is :ready) == plain.has_passed()
   expect played.log.entries == plain.log.first_items(plan.log_limit)
   expect played.log.entries.size + played.log.omitted == plain.log.size
+  expect played.motors_replaced == plain.log.count(entry => entry.event is :new_motor(_))
   expect played.spins == plain.games.size
   expect played.void_spins == plain.games.count(each => each.outcome is :void)
   expect played.tokens_won == plain.hopper.paid_out - played.void_spins
@@ -186,6 +214,7 @@ fn counts(motor: Motor) -> List<Int> { [motor.position, motor.pulses, motor.miss
 test "any machine plays as the plain version does" (
   seed: Int,
   wear: Condition,
+  upkeep: Upkeep,
   spins: u8,
   is_batched: Bool,
 ) {
@@ -193,6 +222,7 @@ test "any machine plays as the plain version does" (
     spins,
     seed,
     miss_one_in: wear.miss_one_in,
+    service_after: upkeep.service_after,
     samples: seed.floor_mod(20),
     log_limit: 200,
     batch_size: if is_batched { 16 } else { 4096 },
@@ -202,11 +232,13 @@ test "any machine plays as the plain version does" (
 test "so do the largest that can be batched, and the smallest that can't" (
   seed: Int,
   wear: Condition,
+  upkeep: Upkeep,
 ) {
   plan = Plan {
     spins: 20,
     seed,
     miss_one_in: wear.miss_one_in,
+    service_after: upkeep.service_after,
     samples: 1,
     log_limit: 200,
     batch_size: 8,
@@ -215,12 +247,25 @@ test "so do the largest that can be batched, and the smallest that can't" (
   expect_same_as_plain(helpers.random_cabinet(seed), plan)
 }
 
-test "the best player plays as its plain version does" (seed: Int, wear: Condition) {
+test "the best player plays as its plain version does" (
+  seed: Int,
+  wear: Condition,
+  upkeep: Upkeep,
+) {
   machine = Machine { ..tiny_machine(seed, [1, 10]), hopper_capacity: 30 }
-  plan = Plan { spins: 40, seed, miss_one_in: wear.miss_one_in, samples: 20, log_limit: 200 }
+  plan = Plan {
+    spins: 40,
+    seed,
+    miss_one_in: wear.miss_one_in,
+    service_after: upkeep.service_after,
+    samples: 20,
+    log_limit: 200,
+  }
+
   session = run_best(machine, plan, best_play.find(machine, Paytable(machine)))
   (player, _) = plain_best.find(machine)
-  plain = plain_session.run_with(player, machine, plan.spins, seed, wear.miss_one_in)
+  plain =
+    plain_session.run_with(player, machine, plan.spins, seed, wear.miss_one_in, plan.service_after)
   expect_same_session(session, plain, plan)
   expect session.best_wins == List.filled_by(machine.prizes.size, rank => {
     plain.games.count(played => played.outcome == :won(rank))
@@ -263,10 +308,18 @@ test "batches keep to the generator when it draws a number again" {
 test "so do batches whose log is full, where most slips take a quicker path" (
   seed: Int,
   rarity: u8,
+  upkeep: Upkeep,
 ) {
   machine = with_random_features(random_machine(seed), seed)
   miss_one_in = 100 + 10 * Int(rarity)
-  expect_same_as_plain(machine, Plan { spins: 80, seed, miss_one_in, log_limit: 2, batch_size: 72 })
+  expect_same_as_plain(machine, Plan {
+    spins: 80,
+    seed,
+    miss_one_in,
+    service_after: upkeep.service_after,
+    log_limit: 2,
+    batch_size: 72,
+  })
 }
 
 test "a reel that jams partway through a batch ends the run there" {
@@ -274,6 +327,31 @@ test "a reel that jams partway through a batch ends the run there" {
   plan = Plan { spins: 400, seed: each(1..=3), miss_one_in: 2, log_limit: 9999, batch_size: 16 }
   expect 0 < run(machine, plan).cabinet.spins < plan.spins
   expect_same_as_plain(machine, plan)
+}
+
+test "services among holds and quicker slips go as they do in the plain version" {
+  machine =
+    machine_file.parse("reel a b c\n".repeat(4) + "prize 9 a a a a\nhold 100% 3\nnudge 30% 1")
+  common = Plan {
+    spins: 400,
+    seed: 0,
+    miss_one_in: 1000,
+    service_after: each(1..=3),
+    log_limit: each(0, 999),
+    batch_size: each(8, 4096),
+  }
+
+  var services_with_holds = 0
+  for seed in 1..=4 {
+    plan = Plan { ..common, seed }
+    plain = plain_session.run(machine, plan.spins, seed, plan.miss_one_in, plan.service_after)
+    expect_same_session(run(machine, plan), plain, plan)
+    services_with_holds += plain.log.count(entry => {
+      entry.event is :back_in_service and not plain.games[entry.spin - 1].holds.is_empty()
+    })
+  }
+
+  expect services_with_holds > 0
 }
 
 // The size of a lone prize doesn't change how any game is played.
@@ -299,10 +377,18 @@ fn time_with_prize(plain: plain_session.PlainSession, prize: Int, hopper: Int) -
 
 fn fits_the_clock(micros: i128) -> Bool { micros <= 290_000 * 365 * 86_400 * 1_000_000 }
 
-fn expect_exact_or_out_of_time(seed: Int, wear: Condition, is_batched: Bool) {
+fn expect_exact_or_out_of_time(seed: Int, wear: Condition, upkeep: Upkeep, is_batched: Bool) {
   batch_size = if is_batched { 8 } else { 4096 }
-  plan = Plan { spins: 20, seed, miss_one_in: wear.miss_one_in, log_limit: 3, batch_size }
-  plain = plain_session.run(one_prize(1, 1), plan.spins, seed, wear.miss_one_in)
+  plan = Plan {
+    spins: 20,
+    seed,
+    miss_one_in: wear.miss_one_in,
+    service_after: upkeep.service_after,
+    log_limit: 3,
+    batch_size,
+  }
+
+  plain = plain_session.run(one_prize(1, 1), plan.spins, seed, wear.miss_one_in, plan.service_after)
   var rng = random.new(seed)
   for hopper in [1, rng.between(1, 1 << rng.below(63)), Int.max_value()] {
     var largest_payable = 0
@@ -326,11 +412,12 @@ fn expect_exact_or_out_of_time(seed: Int, wear: Condition, is_batched: Bool) {
 test "any prize is paid from any hopper, unless the run would pass 290,000 years" (
   seed: Int,
   wear: Condition,
+  upkeep: Upkeep,
   is_batched: Bool,
 ) {
-  expect_exact_or_out_of_time(seed, wear, is_batched)
+  expect_exact_or_out_of_time(seed, wear, upkeep, is_batched)
 }
 
 test "so is one that's in time only because its game's own token saves a refill" {
-  expect_exact_or_out_of_time(0, :bad, true)
+  expect_exact_or_out_of_time(0, :bad, :neglected, true)
 }

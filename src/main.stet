@@ -21,6 +21,7 @@ data Options {
   spins: Count = 1_000_000,  // how many spins to play, or 0 for just the odds
   seed: Int = 1,             // the same seed repeats a run
   miss: Positive?,           // have the reel motors miss one step in N, at random
+  service: Positive?,        // after N void spins in a row, replace the motors that slipped
   samples: Count = 12,       // how many spins to show
   faults: Count = 12,        // how many entries of the fault log to show
   best: Bool,                // give the odds with the best holds and nudges, and play that way
@@ -71,6 +72,7 @@ fn print_reports(machine: Machine, options: Options) -> u8 {
     spins: options.spins,
     seed: options.seed,
     miss_one_in: options.miss,
+    service_after: options.service,
     samples: options.samples,
     log_limit: options.faults,
   }

@@ -151,7 +151,7 @@ fn totals(session: Session) -> Text {
   cabinet = session.cabinet
   completed = cabinet.games()
   paid_back = figures.percent(Integer.from_int(cabinet.tokens_won), Integer.from_int(completed))
-  rows: List<List<Text>> = [
+  var rows: List<List<Text>> = [
     ["Tokens played", cabinet.hopper.taken_in.with_commas()],
     ["Spins that landed as intended", completed.with_commas()],
     ["Void spins, each refunded", cabinet.void_spins.with_commas()],
@@ -163,8 +163,12 @@ fn totals(session: Session) -> Text {
     ["Hopper refills", cabinet.hopper.refills.with_commas()],
     ["Reel motor pulses", cabinet.reels.sum(reel => reel.motor.pulses).with_commas()],
     ["Missed steps", cabinet.reels.sum(reel => reel.motor.missed_steps).with_commas()],
-    ["Time on the cabinet's clock", clock_time(cabinet.now)],
   ]
 
+  if cabinet.service_after is not none {
+    rows.push(["Motors replaced", cabinet.motors_replaced.with_commas()])
+  }
+
+  rows.push(["Time on the cabinet's clock", clock_time(cabinet.now)])
   "TOTALS\n" + unicode.format_table(rows, [:left, :right])
 }

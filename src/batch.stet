@@ -324,6 +324,10 @@ pub inline fn Batch.nudges(self, game: Size) -> Line { packed.nudges_in(@presses
 
 // Returns the reels that a game holds.
 pub fn Batch.holds(self, game: Size) -> List<Int> {
+  claim every reel in 0..max_reels {
+    result.has(reel) == packed.is_held(@play(game).presses, reel)
+  }
+
   held = packed.holds_in(@presses[game])
   var reels = List<Int>()
   for reel in 0..max_reels {

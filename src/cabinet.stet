@@ -55,7 +55,7 @@ pub type Cabinet {
   claim @held.size == @reels.size
   claim @table.sieve.stop_counts == @reels.map(each => Int(each.driver.stop_count))
   claim every each in @reels { each.driver.steps_left == 0 }
-  claim if @phase is :ready { all_passed(@reels) }
+  claim if @phase is :ready | :needs_service { all_passed(@reels) }
   claim every i, each in @reels {
     if @held[i] { each.driver.has_passed() }
   }
@@ -491,11 +491,39 @@ fn Cabinet.void_spin(edit self) {
 // that the void game holds are left alone, as it has to be played again with them.
 pub fn Cabinet.service(edit self, holds: [Int]) {
   require @phase is :needs_service
+  proved require every i, is_held in @held {
+    if is_held { holds.has(i) }
+  }
+
+  claim @phase is :ready | :out_of_service and @held == old @held and @holds_left == 0
+
+  // It takes no token and pays none.
+  claim identical(@hopper, old @hopper) and @tokens_won == old @tokens_won
+
+  // A held reel gets no pulse. Each other reel really moves onto its index, unless it jams.
+  claim every i, each in @reels {
+    before = (old @reels)[i]
+    @stops[i] == each.driver.stop()
+      and if holds.has(i) {
+        identical(each, before)
+      } else {
+        has_moved_onto_index(each, before) or not each.driver.has_passed()
+      }
+  }
 
   @phase = :out_of_service
   @voids_in_a_row = 0
   @now += service_time
   for index, edit each in @reels {
+    invariant every i in 0..@reels.size {
+      before = (old @reels)[i]
+      if i >= index or holds.has(i) {
+        identical(@reels[i], before)
+      } else {
+        travel(@reels[i]) == travel(before) and not @reels[i].driver.has_passed()
+      }
+    }
+
     if holds.has(index) { continue }
     if @motors_to_replace.has(index) {
       each.fit_new_motor()
@@ -531,7 +559,9 @@ spec fn Cabinet.has_homed_only_failures(self, before: [Reel]) -> Bool {
 // Homes the reels whose positions aren't known, and leaves the others alone.
 fn Cabinet.home_reels(edit self) {
   require @nudges_left == 0, @holds_left == 0
-  claim @phase is not :in_play and @spins == old @spins and @void_spins == old @void_spins
+  claim @phase is :ready | :out_of_service
+    and @spins == old @spins
+    and @void_spins == old @void_spins
   claim keep_their_misses(old @reels, @reels)
   claim @has_homed_only_failures(old @reels)
   claim every i, each in @reels {

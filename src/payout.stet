@@ -5,7 +5,7 @@ import ./hopper { Hopper }
 import ./machine { Count }
 
 pub const pulse_gap: Micros = second / 8
-const refill_time: Micros = 60 * second
+pub const refill_time: Micros = 60 * second
 
 // Whether a payout that starts now would be over by closing time.
 pub inline fn has_time_for(hopper: Hopper, tokens: Count, now: Micros) -> Bool {

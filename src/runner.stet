@@ -37,6 +37,9 @@ pub fn Runner.new(take planner: Planner, take cabinet: Cabinet, take score: Scor
 
 // Returns the room of motors that are owed no pulses.
 fn room_of(cabinet: Cabinet) -> Room {
+  claim room.has_top_bits(result.near)
+  claim every index, reel in cabinet.reels { result.left(index) == reel.sure_symbols() }
+
   var sure = Room()
   for index, reel in cabinet.reels {
     invariant index <= max_reels and room.has_top_bits(sure.near)
@@ -60,7 +63,7 @@ pub fn Runner.play(edit self, edit batch: Batch, last_spin: Int) {
   claim batch.end_of(0) == old @ending and @ending == batch.end_of(batch.size)
   claim batch.size == old batch.size
     or @cabinet.is_done(last_spin)
-    or not @has_time_for(batch, batch.size + 1)
+    or not @pays_in_time(batch, batch.size + 1)
   claim batch.draws.stops == old batch.draws.stops
 
   batch.follow(@planner, @ending)
@@ -75,7 +78,7 @@ fn Runner.play_games(edit self, edit batch: Batch, last_spin: Int) -> Size {
   proved require @is_at(batch, 1), @cabinet.spins <= last_spin
   claim @is_between_batches() and @has_design_of(old self) and @cabinet.spins <= last_spin
   claim 1 <= result <= batch.size + 1
-  claim result > batch.size or @cabinet.is_done(last_spin) or not @has_time_for(batch, result)
+  claim result > batch.size or @cabinet.is_done(last_spin) or not @pays_in_time(batch, result)
 
   // Whichever steps are missed, the spins that aren't void are the games that were planned.
   claim batch.has_games_of(old batch) and @has_played(old self, old batch, result)
@@ -109,6 +112,8 @@ fn Runner.play_games(edit self, edit batch: Batch, last_spin: Int) -> Size {
 
 // Whether a game's prize would be out by closing time, if its reels took no time.
 inline fn Runner.has_time_for(self, batch: Batch, game: Size) -> Bool {
+  claim result == @pays_in_time(batch, game)
+
   var hopper = copy @cabinet.hopper
   hopper.take_token()  // This may save a refill.
   payout.has_time_for(hopper, @planner.tokens[batch.results[game]], @cabinet.now)
@@ -367,6 +372,19 @@ inline fn Runner.slip(
 // Services the cabinet after this game was void, and plans its next try from where that leaves the
 // reels.
 fn Runner.service(edit self, edit batch: Batch, game: Size) {
+  proved require @is_before(batch, game), 1 <= game <= batch.size
+  claim @is_before(batch, game) and @has_design_of(old self) and batch.has_games_of(old batch)
+  claim @cabinet.phase is :ready | :out_of_service
+  claim identical(@cabinet.hopper, old @cabinet.hopper)
+    and @cabinet.tokens_won == old @cabinet.tokens_won
+
+  // A held reel gets only the pulses that it was owed from earlier games.
+  claim every reel in 0..@cabinet.reels.size {
+    if is_held(batch.play(game).presses, reel) {
+      has_caught_up(@shaft(reel), (old self).shaft(reel))
+    }
+  }
+
   @catch_up_all()
   @cabinet.service(batch.holds(game))
   @room = room_of(@cabinet)
@@ -426,12 +444,22 @@ pub fn Runner.finish(take self) -> (Cabinet, Score) {
 }
 
 fn Runner.catch_up_all(edit self) {
-  proved require @is_between_batches()
+  proved require @stands_on(@line)
+  claim @stands_on(@line) and @has_only_turned(old self)
+  claim every index, reel in @cabinet.reels {
+    if reel.driver.has_passed() { has_caught_up(@shaft(index), (old self).shaft(index)) }
+  }
 
   for reel in 0..@cabinet.reels.size {
-    invariant @is_between_batches() and @has_design_of(old self) and @line == old @line
+    invariant @stands_on(@line) and @has_only_turned(old self)
+    invariant every later in reel..@cabinet.reels.size {
+      identical(@shaft(later), (old self).shaft(later))
+    }
+
     invariant every done in 0..reel {
-      if @cabinet.reels[done].driver.has_passed() { @shaft(done).owed() == 0 }
+      if @cabinet.reels[done].driver.has_passed() {
+        has_caught_up(@shaft(done), (old self).shaft(done))
+      }
     }
 
     if @cabinet.reels[reel].driver.has_passed() { @catch_up(reel, @line) }

@@ -36,7 +36,9 @@ pub spec fn Runner.stands_on(self, line: Line) -> Bool {
   }
 }
 
-pub spec fn Runner.is_between_batches(self) -> Bool { @stands_on(@line) }
+pub spec fn Runner.is_between_batches(self) -> Bool {
+  @stands_on(@line) and @cabinet.phase is not :needs_service
+}
 
 // Whether this game and the later ones are planned from where the last spin left the reels.
 spec fn Runner.is_before(self, batch: Batch, game: Int) -> Bool {
@@ -102,6 +104,15 @@ spec fn Runner.has_paid(self, before: Runner, batch: Batch, first: Int, end: Int
     and every reel in 0..@cabinet.reels.size {
       @room.left(reel) == before.room.left(reel) - symbols_in(batch, reel, first, end)
     }
+}
+
+// Whether a game's prize, with its refills, would be out by closing time if it were paid now.
+spec fn Runner.pays_in_time(self, batch: Batch, game: Int) -> Bool {
+  hopper = @cabinet.hopper
+  tokens = @planner.tokens.get(batch.play(game).outcome) else 0
+  refills = max(tokens - min(hopper.level + 1, hopper.capacity), 0).ceil_div(hopper.capacity)
+  time = tokens * payout.pulse_gap + refills * (payout.pulse_gap + payout.refill_time)
+  @cabinet.now + time <= closing_time
 }
 
 spec fn Runner.misses_a_step(self, batch: Batch, game: Int) -> Bool {

@@ -82,6 +82,18 @@ pub type Cabinet {
   claim @hopper.paid_out == @tokens_won + @void_spins
   claim @void_spins + Int(@phase is :in_play) <= @spins
 
+  // No spin can start once the void ones in a row have reached the limit. A service is due only
+  // then.
+  claim @voids_in_a_row >= 0
+  claim if @service_after is some(limit) {
+    @voids_in_a_row + Int(@phase is :ready | :in_play) <= limit
+  }
+  claim if @phase is :needs_service { @voids_in_a_row == @service_after }
+  claim every pub method { counts_void_spins(old self, self) }
+  claim every method except [service] {
+    if old @phase is :needs_service { @phase is :needs_service }
+  }
+
   claim every method { @has_design_of(old self) }
 
   // Nothing that the cabinet can be asked to do moves a held reel.
@@ -92,9 +104,23 @@ pub spec fn Cabinet.has_design_of(self, other: Cabinet) -> Bool {
   identical(@table, other.table)
     and @holds == other.holds
     and @nudges == other.nudges
+    and @service_after == other.service_after
     and @reels.size == other.reels.size
     and every i, each in @reels { each.driver.stop_count == other.reels[i].driver.stop_count }
 }
+
+// Each void spin adds to the row. Only a spin that ends well, or a service, starts a new one.
+spec fn counts_void_spins(before: Cabinet, after: Cabinet) -> Bool {
+  voided = after.void_spins - before.void_spins
+  is_serviced = before.phase is :needs_service and after.phase is not :needs_service
+  if after.good_spins() > before.good_spins() or is_serviced {
+    after.voids_in_a_row == 0 and voided == 0
+  } else {
+    after.voids_in_a_row == before.voids_in_a_row + voided
+  }
+}
+
+spec fn Cabinet.good_spins(self) -> Int { @spins - @void_spins - Int(@phase is :in_play) }
 
 pub spec fn all_passed(reels: [Reel]) -> Bool {
   every each in reels { each.driver.has_passed() }
@@ -157,6 +183,7 @@ pub fn Cabinet.new(
   proved require every i, each in reels { each.driver.stop_count == machine.strips[i].size }
   claim result.table.is_for(machine)
   claim result.holds == machine.holds and result.nudges == machine.nudges
+  claim result.service_after == service_after and result.voids_in_a_row == 0
   claim result.holds_left == 0 and not result.held.has(true)
 
   table = Paytable(machine)
@@ -559,6 +586,7 @@ spec fn Cabinet.has_homed_only_failures(self, before: [Reel]) -> Bool {
 // Homes the reels whose positions aren't known, and leaves the others alone.
 fn Cabinet.home_reels(edit self) {
   require @nudges_left == 0, @holds_left == 0
+  proved require @voids_in_a_row != @service_after
   claim @phase is :ready | :out_of_service
     and @spins == old @spins
     and @void_spins == old @void_spins

@@ -94,6 +94,13 @@ pub type Cabinet {
     if old @phase is :needs_service { @phase is :needs_service }
   }
 
+  // A new motor stays on its reel, and only a service fits one.
+  claim every method except [service] {
+    every i, each in @reels {
+      each.motor.missed_when_renewed == (old @reels)[i].motor.missed_when_renewed
+    }
+  }
+
   claim every method { @has_design_of(old self) }
 
   // Nothing that the cabinet can be asked to do moves a held reel.
@@ -527,6 +534,11 @@ pub fn Cabinet.service(edit self, holds: [Int]) {
   // It takes no token and pays none.
   claim identical(@hopper, old @hopper) and @tokens_won == old @tokens_won
 
+  claim every i, each in @reels {
+    is_due = (old @motors_to_replace).has(i) and not holds.has(i)
+    each.motor.is_new() == (is_due or (old @reels)[i].motor.is_new())
+  }
+
   // A held reel gets no pulse. Each other reel really moves onto its index, unless it jams.
   claim every i, each in @reels {
     before = (old @reels)[i]
@@ -547,7 +559,9 @@ pub fn Cabinet.service(edit self, holds: [Int]) {
       if i >= index or holds.has(i) {
         identical(@reels[i], before)
       } else {
-        travel(@reels[i]) == travel(before) and not @reels[i].driver.has_passed()
+        travel(@reels[i]) == travel(before)
+          and not @reels[i].driver.has_passed()
+          and @reels[i].motor.is_new() == (@motors_to_replace.has(i) or before.motor.is_new())
       }
     }
 

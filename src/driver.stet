@@ -25,6 +25,7 @@ pub type Driver {
 }
   claim 0 <= @position < @stop_count * steps_per_symbol
   claim @steps_left >= 0 and (@steps_left == 0) == (@due == end_of_time)
+  claim if @state is :unhomed { @level == 0 }
 
   // Every move ends with a symbol on the pay line.
   claim @state is :unhomed or (@position + @steps_left) % steps_per_symbol == 0

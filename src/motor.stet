@@ -25,9 +25,16 @@ pub type Motor {
   last_gap: Gap = starting_gap,
   misses: Misses,
   next_miss: Int?,
+
+  // Once the motor is a new one, the steps that the old one missed.
+  pub readonly missed_when_renewed: ProofOnly<Int?> = proof_only(none),
 }
   claim 0 <= @position < @steps_per_turn
   claim if @next_miss is some(pulse) { pulse > @pulses }
+  claim if @missed_when_renewed is not none { @misses is :no_misses and @next_miss is none }
+  claim every method except [renew] { @missed_when_renewed == old @missed_when_renewed }
+
+pub spec fn Motor.is_new(self) -> Bool { @missed_when_renewed is not none }
 
 pub fn Motor.new(stop_count: Size, position: Int, take misses: Misses) -> Motor {
   require 0 <= position < stop_count * steps_per_symbol
@@ -38,6 +45,10 @@ pub fn Motor.new(stop_count: Size, position: Int, take misses: Misses) -> Motor 
 
 // Puts in a motor that has no wear. The reel stays where it is, and the counts go on.
 pub fn Motor.renew(edit self) {
+  claim @missed_when_renewed == @missed_steps
+  claim @position == old @position and @pulses == old @pulses and @missed_steps == old @missed_steps
+
+  @missed_when_renewed = proof_only(@missed_steps)
   @misses = :no_misses
   @next_miss = none
 }
@@ -61,6 +72,9 @@ pub inline fn Motor.pulse(edit self, now: Micros) {
 
   // The pulse that comes after all the sure ones is missed.
   claim if @missed_steps == old @missed_steps { @sure_pulses() == (old self).sure_pulses() - 1 }
+
+  // A new motor can only miss a pulse that comes too soon.
+  claim if @is_new() and now - old @last_pulse >= ramp.gap(0) { @missed_steps == old @missed_steps }
 
   gap = min(now - @last_pulse, starting_gap)
   is_stalled = gap < @last_gap and not can_speed_up(@last_gap, gap)

@@ -28,6 +28,15 @@ pub type Reel { pub readonly driver: Driver, pub readonly motor: Motor }
     @driver.must_leave_index == (@motor.position == 0)
   }
 
+  // A new motor never misses a step.
+  claim if @motor.is_new() { @motor.missed_steps == @motor.missed_when_renewed }
+
+  // Why not. It keeps in step, so its only single pulses are those of homing, which are slow.
+  claim if @motor.is_new() and @driver.state is :tracking { @motor.position == @driver.position }
+  claim if @driver.state is :unhomed and @driver.steps_left > 0 {
+    @driver.due - @motor.last_pulse >= ramp.gap(0)
+  }
+
   claim every method {
     if (old self).driver.state is :unhomed and @driver.state is not :unhomed {
       has_moved_onto_index(self, old self)
@@ -70,6 +79,7 @@ pub spec fn has_missed(after: Reel, before: Reel) -> Bool {
 pub spec fn follows(after: Reel, before: Reel) -> Bool {
   if before.driver.steps_left == 0 { return identical(after, before) }
   if after.driver.stop_count != before.driver.stop_count { return false }
+  if after.motor.missed_when_renewed != before.motor.missed_when_renewed { return false }
   if after.motor.missed_steps < before.motor.missed_steps { return false }
   if before.is_in_step() and after.is_in_step() == has_missed(after, before) { return false }
   if not has_missed(after, before)
@@ -92,17 +102,26 @@ pub fn Reel.new(stop_count: Size, position: Int, take misses: Misses) -> Reel {
   Reel { driver: Driver(stop_count), motor: Motor(stop_count, position, misses) }
 }
 
-pub fn Reel.fit_new_motor(edit self) { @motor.renew() }
+pub fn Reel.fit_new_motor(edit self) {
+  require @driver.steps_left == 0
+
+  @motor.renew()
+}
 
 // Leaves the driver as it is at power-on, so that the reel has to be homed.
 pub fn Reel.restart(edit self) { @driver = Driver(@driver.stop_count) }
 
 pub fn Reel.start(edit self, now: Micros, symbols: Int) { @driver.start(now, symbols) }
 
-pub fn Reel.start_homing(edit self, now: Micros) { @driver.start_homing(now, @motor.sensors()) }
+pub fn Reel.start_homing(edit self, now: Micros) {
+  require now >= @motor.last_pulse
+
+  @driver.start_homing(now, @motor.sensors())
+}
 
 inline fn Reel.pulse(edit self) {
   require @driver.steps_left > 0
+  proved require if @motor.is_new() { @driver.state is :unhomed or @motor.sure_pulses() == 0 }
   claim follows(self, old self)
 
   @motor.pulse(@driver.due)
@@ -166,6 +185,7 @@ inline fn Reel.finish_move(edit self) {
   claim @driver.steps_left == 0 and follows(self, old self)
 
   while @driver.steps_left > 0 {
+    invariant follows(self, old self)
     invariant travel(self) >= travel(old self)
     invariant if (old self).driver.state is :unhomed and @driver.state is not :unhomed {
       @driver.steps_left == 0 and has_moved_onto_index(self, old self)

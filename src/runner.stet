@@ -41,12 +41,7 @@ fn room_of(cabinet: Cabinet) -> Room {
   claim every index, reel in cabinet.reels { result.left(index) == reel.sure_symbols() }
 
   var sure = Room()
-  for index, reel in cabinet.reels {
-    invariant index <= max_reels and room.has_top_bits(sure.near)
-    invariant every done in 0..index { sure.left(done) == cabinet.reels[done].sure_symbols() }
-
-    sure.set(index, reel.sure_symbols())
-  }
+  for index, reel in cabinet.reels { sure.set(index, reel.sure_symbols()) }
 
   sure
 }

@@ -39,6 +39,26 @@ worn_games=$(games)
 "$PROGRAM" "$orchard" --spins $((1000000 - void)) > out
 expect_equal 'games' "$worn_games" "$(games)"
 
+# Services put an end to the void spins, and change no game.
+"$PROGRAM" "$orchard" --miss 20 --service 5 > out
+expect_equal 'void spins' "$(total 'Void spins')" 5
+expect_equal 'motors' "$(total 'Motors replaced')" 3
+serviced_games=$(games)
+"$PROGRAM" "$orchard" --spins 999995 > out
+expect_equal 'games' "$serviced_games" "$(games)"
+
+# Sample spins are played one at a time, so this compares those with batches, over rare services.
+serviced_harbor() {
+  "$PROGRAM" "$harbor" --spins 100000 --miss 20000 --service 3 --faults 999999 --samples "$1" > out
+  expect_equal 'motors' "$(total 'Motors replaced')" "$(grep -c 'has a new motor' out)"
+  grep -q 'back in service' out
+  sed -n '/^FAULT LOG/,$p' out > "$2"
+}
+
+serviced_harbor 0 batched
+serviced_harbor 100000 singly
+cmp batched singly
+
 # Ten reels of 100 symbols, and 900 prizes for runs of 2 to 10 from the left. A run of two or more
 # comes up in 1 of 100 outcomes.
 awk 'BEGIN {

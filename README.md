@@ -78,6 +78,25 @@ one.
 Nearly all of that goes to finding best play. The best player's games are then played one at a time,
 which takes 0.1 s for each million on the Orchard.
 
+## Servicing
+
+    tmp/main machines/orchard.reels --miss 20 --service 5
+
+With `--service N`, where N is at least 1, the cabinet is serviced once N spins in a row have been
+void. That comes straight after the last one's refund, even on the run's last spin, but not if a reel
+has jammed.
+
+1. Each reel that slipped in that last spin gets a new motor, which never misses a step. That takes
+   ten minutes on the cabinet's clock, however many there are.
+2. The cabinet restarts, and homes its reels as at power-on. A held reel is left alone, since the
+   void game is played again with its holds. An old motor can jam here, which ends the run.
+3. Play goes on, and the count of void spins in a row starts from zero.
+
+The fault log lists each new motor and the return to service, under that last spin's number. The
+service is no part of the time that the spin took. The totals gain a row, "Motors replaced", and
+their pulses and missed steps include those of the old motors. It works with `--best`, and a long run
+is as quick with it as without.
+
 ## The mechanism
 
 A symbol is four motor steps wide. Each reel has one sensor that sees when a symbol is exactly on
@@ -97,7 +116,8 @@ Games are played in one of two ways:
   one reel could use.
 - **In batches,** which is the rest. All the cores plan games as good motors would play them, and
   the cabinet takes and pays those in order. A motor catches up with its moves in one jump when it's
-  about to miss a step. Only that game's moves are then planned again, from where the reels stopped.
+  about to miss a step, or a service is due. Only that game's moves are then planned again, from
+  where the reels stopped.
 
 | On four cores | A million spins | With `--miss 20000` | A billion | With `--miss 20000` |
 |-|-|-|-|-|
@@ -138,8 +158,19 @@ These begin with the machine as it was read, and end with the counts. Reading th
 the counts and their percentages, are only tested.
 
 **Homing** (reel, cabinet)
-- No reel counts as homed unless it really moved onto its index, at power-on or after a slip. That a
-  reel is jammed only if three turns' worth of pulses don't get it there is only tested.
+- No reel counts as homed unless it really moved onto its index, at power-on, after a slip or in a
+  service. That a reel is jammed only if three turns' worth of pulses don't get it there is only
+  tested.
+
+**Services** (reel, cabinet, runner)
+- A new motor never misses a step, and stays on its reel.
+- A service takes no token and pays none.
+- No more than N spins in a row are void without a service among them, and none is due any sooner.
+- A service moves no held reel.
+
+It's only tested that the cabinet gets the option's N, that the motors replaced are those that
+slipped in the last spin, that all the reels but the held ones are restarted, and that a service
+which is due after the run's last spin takes place.
 
 **Games, whether single** (cabinet, game) **or in a batch** (batch, moves, runner). That includes
 games that are played again after a slip, or planned again at a batch's start, and the best
@@ -170,7 +201,7 @@ That its choices are the best, and that their odds are right, is only tested.
 
 The proofs stop short of these, which are only tested:
 - That a jump does what its pulses would, one at a time. So it's only tested that a motor can follow
-  the speed ramp, and that the jump over a lone slip and its homing has the right pulses.
+  the speed ramp, new or old, and that the jump over a lone slip and its homing has the right pulses.
 - Times on the clock, apart from a payout's. That includes that the reels stop from left to right,
   and that a run is refused just when it would pass 290,000 years.
 - That a batch gives the holds and nudges that are due. It's only proved to give no others.
@@ -186,7 +217,8 @@ that a game is void exactly when a step was missed, and that its last token came
 reel pulse.
 
 In a batch, every move of every reel is checked to end on the line that's paid for, before it's paid.
-Each motor's real position is checked against the plan whenever it slips, and at the end of the run.
+Each motor's real position is checked against the plan whenever it slips, before a service, and at the
+end of the run.
 
 The proofs rely on these other checks:
 - A batch that comes from another core was planned with this cabinet's masks and limits. A proof
@@ -194,12 +226,14 @@ The proofs rely on these other checks:
 - A batch starts with the reels where the last finished game left them.
 - The jump over a lone slip passes no second miss, and ends with the reel on its index.
 - No hold from a single game is still on when a batch's moves are sent to a motor.
+- No spin starts while a service is due, and no service starts unless one is.
+- No reel starts homing before the time of its last pulse.
 
 ## What else is only tested
 
 - Whole runs, against a plain version that plays one game at a time and sends every pulse
   (src/plain_session.tests). That also covers the fault log and the counts of prizes seen. The two
-  share the code for a single pulse, and for choosing the steps that are missed.
+  share the code for a single pulse, for choosing the steps that are missed, and for a new motor.
 - That the draws are fair, and how often holds and nudges are offered.
 - Best play, on small machines, against a plain version that tries every choice at every stop and
   works in exact fractions (src/plain_best.tests). Every choice has to match, ties included, and every

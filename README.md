@@ -165,46 +165,49 @@ the counts and their percentages, are only tested.
 **Services** (reel, cabinet, runner)
 - A new motor never misses a step, and stays on its reel.
 - A service takes no token and pays none.
-- No more than N spins in a row are void without a service among them, and none is due any sooner.
+- No more than N spins in a row are void without a service among them. It's proved that a service
+  falls due after the Nth, unless a reel has jammed, and never sooner. That play waits for it is
+  checked as the program runs.
 - A service moves no held reel.
 
-It's only tested that the cabinet gets the option's N, that the motors replaced are those that
+It's only tested that N is the number given to `--service`, that the motors replaced are those that
 slipped in the last spin, that all the reels but the held ones are restarted, and that a service
 which is due after the run's last spin takes place.
 
-**Games, whether single** (cabinet, game) **or in a batch** (batch, moves, runner). That includes
-games that are played again after a slip, or planned again at a batch's start, and the best
-player's as well as the usual one's.
+**Games** (cabinet, game, batch, moves, runner). These hold for both players, whether a game is
+played by itself or in a batch, and when it's played again after a slip.
 - A held reel never moves, even while other reels are nudged or homed.
 - A reel that spins and passes its position check really is on the symbol that was drawn for it.
-- A nudge moves no other reel. Unless its own reel slips, that turns by exactly one symbol.
+- A nudge turns its reel by exactly one symbol, unless that reel slips. It moves no other reel.
 - A prize is paid only if every reel stops and passes its check, and it's the one for the symbols
   that are really showing.
 - A game is void exactly when a step is missed in it. It then wins nothing, keeps just the holds
   that it had, and gets exactly one token back.
-- A slip doesn't change a single game's draw. In a batch, the spins that aren't void are the games
-  that were planned, in order, with their holds, landings, nudges and prizes.
+- A void game is played again with the same draw. In a batch, the spins that aren't void are the
+  games that were planned, in order, with their holds, landings, nudges and prizes.
 - Holds come only after a loss, and nudges only after landing on one. Both have to have been drawn,
   and stay within the machine's limits.
 - The hopper pays out the tokens that were counted as won, and those refunds, and nothing else, even
   if it runs empty. It's refilled only for a token that's owed, and each refill is logged or counted.
 
-In a batch, a motor gets its pulses late. So there the claims are about where its real position and
-the pulses that it's owed put it, and whether it will miss one of those. Catching up is proved to
-take it just there. A reel's nudges are counted together, as one symbol for each.
+In a batch, a motor gets the pulses of many games at once, after those games are paid. So there the
+rules are proved of where each reel will be once it has had its pulses, and it's proved to get just
+there. A reel's nudges are counted together, as one symbol for each.
 
 **The best player** (game)
 - Its holds are the same whatever is drawn for the game that they're for.
-- Its nudges go by where the reels stand and which are held, and not by whether holds will follow.
+- Its nudges don't depend on whether holds will follow. It's proved to choose them only by where the
+  reels stand and which are held. That it gets its turn to nudge either way is only tested.
 
 That its choices are the best, and that their odds are right, is only tested.
 
-The proofs stop short of these, which are only tested:
+**Where the proofs stop.** The rules above leave out these things, which are only tested:
 - That a jump does what its pulses would, one at a time. So it's only tested that a motor can follow
   the speed ramp, new or old, and that the jump over a lone slip and its homing has the right pulses.
-- Times on the clock, apart from a payout's. That includes that the reels stop from left to right,
-  and that a run is refused just when it would pass 290,000 years.
-- That a batch gives the holds and nudges that are due. It's only proved to give no others.
+- Times on the clock, apart from how long a payout takes. So it's only tested that the clock puts a
+  payout after the last reel has stopped, that the reels stop from left to right, and that a run is
+  refused just when it would pass 290,000 years.
+- That a player gets all the holds and nudges that are due. It's only proved to get no others.
 - That the cores hand over every batch, in order.
 - That a whole run plays the same games with and without `--miss`. The claims are about one try or
   one batch.

@@ -45,3 +45,76 @@ One small bug, in reading a machine's file. None in the odds, best play, the mec
 
 You've already settled that no machine is refused for its memory. "Any 3 alike" on 8 reels took
 about 600 MB and 5 s, as README.md says.
+
+## 2027-01-08, again, at e0d2fd9
+
+Two bugs: holds make a machine with many prizes very slow, and another blank character is read as a
+symbol. I found no wrong odds, choices or payouts for a machine as it was read. The bug above is
+still there.
+
+### What I tried
+- 6,000 random machines with the usual player, with up to 12 reels and 70 prizes, against a separate
+  model. The landings, holds, nudges and prizes agreed in each of 200 samples that wasn't void. Two
+  runs in three had `--miss`, and half of those `--service`.
+- 6,000 small ones with `--best`, against a model in exact fractions, with many ties, offers of up
+  to 100% and prizes up to the largest allowed. Each prize's odds, "Games with a hold" and "can be
+  beaten" agreed. So did the samples, which I ran where no prize was over a million.
+- Machines that a collector might copy: reels of 52 to 368 stops, a raffle wheel of 10,000, and
+  poker. On four, ten million best-play games fitted the printed odds. The slowest `--best` took
+  90 s and 2 GB, for four reels of 84 different symbols, which is in line with README.md.
+- The fairness of the draws on 500 seeds, and the rate of missed steps on 200.
+- The Orchard cut off at every byte, given twice over, piped in, and replaced during a run. Also the
+  program's output as its input, emoji and escape codes as symbols, and odd forms of the options.
+
+I didn't get a jam during a service through the command either. It takes a motor that misses nothing
+in a whole spin and then most of its homing, so only the tests that plant their misses reach it.
+
+### Bugs
+1. **With holds, a poker machine's million spins take from half a minute to over two.** Poker's
+   hands pay anywhere on the line, so they take thousands of prize lines. Save this as poker.py:
+
+       import itertools, sys
+       reels, cards = int(sys.argv[1]), "A23456789TJQK"
+       pays = {(2, 2): 2, (3,): 3, (2, 3): 9, (4,): 25, (5,): 500}
+       prizes = {}
+       for hand in itertools.product(cards, repeat=reels):
+           shape = tuple(sorted(n for n in map(hand.count, cards) if n > 1))
+           if shape in pays:
+               prizes[" ".join(c if hand.count(c) > 1 else "*" for c in hand)] = pays[shape]
+       for _ in range(reels): print("reel", *cards)
+       for line, tokens in prizes.items(): print("prize", tokens, line)
+       print("hold 100% 4")
+
+   Then run `python3 poker.py 5 > poker.reels`, or the same with 6.
+
+   | On four cores | 5 reels, 4,108 prizes | 6 reels, 16,913 prizes |
+   |-|-|-|
+   | `tmp/main poker.reels` | **33 s** | **130 s** |
+   | With `--best` | 1.2 s | 13 s |
+   | Without the `hold` line | 0.6 s | 5 s |
+   | With `--spins 0` | 0.06 s | 2 s |
+
+   It should take seconds. SPEC.md asks for a million spins to be checked quickly, and `--best`
+   both finds best play and plays as many spins in a tenth of the time or less. README.md says that
+   such a machine's games are played one at a time, but so are those of `--best`. I saw nothing
+   wrong in what the slow runs print.
+
+2. **A blank Braille character is accepted as a symbol.** U+2800 shows as a space, and is used as
+   one in text from chats and forums.
+
+       printf 'reel bar \342\240\200 x\nprize 1 bar\n' > blank.reels
+       tmp/main blank.reels --spins 0
+
+   The reel reads as `bar   x`. It should be refused with exit code 2, since NOTES.md says that "a
+   symbol that's invisible is refused". The program exits with 0, and counts 3 outcomes where a
+   reader sees 2. With `reel bar bar\342\240\200 x`, it gives `bar` 1 way where a reader sees 2.
+   U+1D159 and U+FFF9 are accepted in both places too. This is as small as the bug with U+E007F, and
+   breaks the same rule.
+
+### For the owner to decide
+1. **Should the program show the strips as it read them?** Any word on a `reel` line is a symbol,
+   and the output never lists them. Typing the Orchard's first `cherry` as `chery` takes its return
+   from 62.7625% to 54.6875%, without warning. Likewise, `reel a b // note` has four stops,
+   `"double bar"` is two symbols, and `reel a, b, a` has only one `a`. A symbol that no prize names
+   may be a real blank, so I wouldn't refuse it. A count of each reel's symbols would show all of
+   these, and the `#` and the capitals of the last review too.

@@ -158,6 +158,35 @@ test "a zero-width space by itself isn't taken for a stop" with scenarios {
     == refusal("m:1: symbol 2 of this reel is invisible")
 }
 
+test "a # straight after part of a word is refused" with scenarios {
+  message = "a symbol can't contain #, and a comment needs a space before it"
+  expect run("reel C C# D D# E\nprize 4 C#\n", "m --spins 0") == refusal("m:1: {message}")
+  expect run("reel a b\nprize 1 a\n\nhopper 30# a small one\n", "m --spins 0")
+    == refusal("m:4: {message}")
+}
+
+test "a comment may follow a byte-order mark or any space, and hold anything" with scenarios {
+  scale = """
+    \u{feff}#The scale, without C# or D#
+    reel C D E\t#three notes
+    reel C D\u{a0}## two\u{2800}notes
+    prize 4 C C #
+
+    """
+
+  stdout = """
+    EXACT ODDS, without holds or nudges
+    Prize      Pays  Ways  One in    Return
+    C C           4     1    6.00  66.6667%
+    Any prize           1    6.00  66.6667%
+    Equally likely outcomes: 6
+    Tokens paid per token played: 4 / 6
+
+    """
+
+  expect run(scale, "m --spins 0") == CommandResult { stdout }
+}
+
 // Expects a run to succeed, and to print its machine's odds and then this.
 fn expect_report(machine: Str, arguments: Str, report: Str) {
   exact_odds = run(machine, "m --spins 0").stdout

@@ -113,3 +113,42 @@ test "symbols that can be told apart may have accents, capitals and any emoji" {
 
   expect parse("reel {symbols.join(" ")}\n".repeat(2)).strips == [symbols, symbols]
 }
+
+// The plain way to drop a comment. It takes whole words, up to the first that begins with #.
+fn words_before_comment(line: Str) -> Text {
+  words = unicode.words(line)
+  words[..words.find_where(word => word.starts_with("#")) else words.size].join(" ")
+}
+
+fn machine_in(text: Str) -> Machine? {
+  parse(text) catch _ { return none }
+}
+
+fn line_refused(text: Str) -> Int? {
+  _ = parse(text) catch mistake { return mistake.line_number }
+  none
+}
+
+const every_kind_of_line = """
+  # two reels
+  reel ab c ab a
+  reel ab c # no c#
+
+  prize 15 ab ab
+  prize 2 ab|c *
+  hold 20% 1
+  nudge 5% 12
+  hopper 30
+  """
+
+test "wherever a # is, every word is read whole or its line is refused" {
+  at = each(0..=every_kind_of_line.size)
+  added = each("#", " #", "\u{3000}#", "\u{200b}#", "\u{e0}#")
+  text = "{every_kind_of_line[..at]}{added}{every_kind_of_line[at..]}"
+  lines = text.lines().map(line => words_before_comment(line))
+  if lines.find_where(line => line.has('#')) is some(index) {
+    expect line_refused(text) == index + 1
+  } else {
+    expect machine_in(text) == machine_in(lines.join("\n"))
+  }
+}

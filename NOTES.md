@@ -27,6 +27,7 @@
 15. A new motor never misses a step.
 16. A service takes no token and pays none.
 17. With `--service N`, I never get more than N void spins in a row without a service among them.
+18. No word in my file is ever cut short by a `#`.
 
 ## Other rules
 - Only the largest prize that fits is paid, and of equal ones the first in the file.

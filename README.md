@@ -33,6 +33,10 @@ only its odds and exits with 2.
 
 Only `reel` is required. A spin costs one token, and pays only the largest prize that fits.
 
+A `#` starts a comment only at the start of a line or after any kind of space, and anything may
+follow it. A symbol can't contain `#`, so a line whose first `#` comes straight after part of a word,
+as in `C#` or `30# note`, is refused.
+
 ### Machines that take a lot of memory
 
 Counting the odds keeps a number for each set of prizes that the reels so far could still win. That

@@ -3,6 +3,7 @@ import unicode
 import ./machine { Feature, Machine, Pattern, Percent, Positive, Prize, Strip }
 
 pub type Problem =
+  | hash_in_word
   | unknown_keyword(Text)
   | repeated(keyword: Text)
   | no_reels
@@ -19,6 +20,7 @@ pub type Problem =
 
 pub fn Problem.message(self) -> Text {
   match self {
+    :hash_in_word => "a symbol can't contain #, and a comment needs a space before it"
     :unknown_keyword(word) => "expected reel, prize, hold, nudge or hopper, but found \"{word}\""
     :repeated(keyword) => "there's already a {keyword} line"
     :no_reels => "a machine needs at least one reel line"
@@ -82,12 +84,26 @@ fn split_lines(text: Str) -> List<Line> {
   var lines = List<Line>()
   contents = text.trim_prefix("\u{feff}").replace("\r\n", "\n")
   for index, line in unicode.split_where(contents, is_line_break) {
-    words: List<Text> = unicode.words(line.cut('#').0).map(word => copy word)
+    words = split_words(line) catch problem { fail Mistake { line_number: index + 1, problem } }
     keyword = words.first() else continue
     lines.push(Line { number: index + 1, keyword, values: copy words[1..] })
   }
 
   lines
+}
+
+// Returns the words before a line's comment.
+fn split_words(line: Str) -> List<Text> {
+  var words = List<Text>()
+  for word in unicode.words(line) {
+    if word.starts_with("#") { break }
+
+    // Nothing can tell whether this is a sharp, as in C#, or the start of a comment.
+    if word.has('#') { fail Problem.hash_in_word }
+    words.push(word)
+  }
+
+  words
 }
 
 fn is_line_break(c: Char) -> Bool { c is '\n'..='\r' | '\u{85}' | '\u{2028}' | '\u{2029}' }

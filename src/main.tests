@@ -1,4 +1,5 @@
 // These tests run the real main on a simulated computer.
+import crc
 import server/scenarios { CommandResult, run_command }
 
 // Runs the command, with `machine` in the file m.
@@ -1267,4 +1268,65 @@ test "--service refuses what --miss does, in the same words" with scenarios {
   refused = run(two_bells, "m --service {value}")
   stderr = run(two_bells, "m --miss {value}").stderr.replace("--miss", "--service")
   expect refused == CommandResult { exit_code: 2, stderr } and stderr.contains("service")
+}
+
+// Poker that pays only for three to five of a high card.
+fn high_card_poker() -> Text {
+  hands = [
+    (500, "ccccc"),
+    (25, "cccc* ccc*c cc*cc c*ccc *cccc"),
+    (3, "ccc** cc*c* cc**c c*cc* c*c*c c**cc *ccc* *cc*c *c*cc **ccc"),
+  ]
+
+  var text = "reel A 2 3 4 5 6 7 8 9 T J Q K\n".repeat(5)
+  for (tokens, shapes) in hands {
+    for card in "A K Q J T".words() {
+      for shape in shapes.words() {
+        text.add("prize {tokens}{shape.replace("c", " {card}").replace("*", " *")}\n")
+      }
+    }
+  }
+
+  text + "hold 100% 4\n"
+}
+
+test "the usual player holds toward poker hands, and settles their ties" with scenarios {
+  samples = """
+    SAMPLE SPINS, with [held] reels and > nudges
+    Spin  Took  Reel 1  Reel 2  Reel 3  Reel 4  Reel 5  Result
+       1  1.4s  T       7       8       6       T       loses
+       2  1.1s  [T]     Q       8       K       [T]     loses
+       3  1.1s  [T]     Q       2       7       [T]     loses
+       4  0.9s  [T]     8       5       6       [T]     loses
+       5  1.0s  [T]     K       A       Q       [T]     loses
+       6  1.0s  [T]     4       J       5       [T]     loses
+       7  1.2s  [T]     9       5       6       [T]     loses
+       8  1.0s  [T]     3       9       Q       [T]     loses
+       9  1.2s  [T]     3       7       J       [T]     loses
+      10  1.1s  [T]     8       Q       8       [T]     loses
+      11  1.1s  [T]     9       6       4       [T]     loses
+      12  1.2s  [T]     K       8       6       [T]     loses
+      13  1.0s  [T]     J       5       7       [T]     loses
+      14  1.4s  [T]     T       Q       J       [T]     wins 3
+      15  1.3s  T       8       3       A       4       loses
+      16  1.2s  8       2       4       [A]     4       loses
+      17  1.3s  T       T       8       [A]     J       loses
+      18  1.1s  [T]     [T]     A       4       8       loses
+      19  0.8s  [T]     [T]     8       2       A       loses
+      20  1.6s  [T]     [T]     T       2       2       wins 3
+      21  1.6s  Q       A       J       Q       8       loses
+      22  1.1s  [Q]     4       7       [Q]     4       loses
+      23  1.1s  [Q]     3       2       [Q]     2       loses
+      24  1.2s  [Q]     8       2       [Q]     3       loses
+      25  1.0s  [Q]     J       K       [Q]     5       loses
+      26  0.8s  [Q]     5       K       [Q]     T       loses
+      27  1.3s  [Q]     9       7       [Q]     2       loses
+      28  1.0s  [Q]     5       9       [Q]     4       loses
+      29  1.0s  [Q]     7       7       [Q]     6       loses
+      30  1.1s  [Q]     T       9       [Q]     4       loses
+    """
+
+  played = run(high_card_poker(), "m --spins 2000 --samples 30")
+  expect played.exit_code == 0 and played.stdout.contains(samples)
+  expect crc.crc32(0, played.stdout) == 1034721875
 }

@@ -131,6 +131,10 @@ Games are played in one of two ways:
 Those take at most 6 MB. With `STET_CORES=1`, a run takes under 3 MB and about three times as long.
 The build uses the branch counts in src/main.counts, which `stet build --profile` makes.
 
+The usual player looks up its holds in a list. If there are too many ways to hold, it uses the masks
+to rule out most prizes, 64 at a time, and weighs only the rest. So with holds after every loss, a
+million spins of poker take 1 s for five reels and 4,108 prizes, and 5 s for six reels and 16,913.
+
 | In src/ | What's there |
 |-|-|
 | machine, machine_file | A machine's design, and its file |
@@ -245,5 +249,7 @@ The proofs rely on these other checks:
 - Best play, on small machines, against a plain version that tries every choice at every stop and
   works in exact fractions (src/plain_best.tests). Every choice has to match, ties included, and every
   chance to 40 places. A few large machines are checked against known returns (test/best.sh).
-- That the usual player chooses well, and that a file can't let every reel be held.
+- The usual player's choices, ties included, against a plain version that weighs every prize
+  (src/plain_player.tests), and that they're quick with thousands of prizes (test/many_prizes.py).
+- That no `#` cuts a word short, and that a file can't let every reel be held.
 - All that's printed.

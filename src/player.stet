@@ -3,7 +3,7 @@
 // It does its thinking before the first game, so that a choice takes only a few lookups.
 import ./machine { Count }
 import ./paytable { Paytable, Rank }
-import ./sieve { Sieve }
+import ./sieve { Sieve, word_bits }
 import ./strategy { Strategy }
 
 // The ways to hold double with each reel. Past this many, they're weighed game by game instead.
@@ -20,6 +20,10 @@ type Aim {
 // The reels to hold for a prize, if those fit it and the ones that were passed over don't.
 type Hold { rank: Rank, reels: List<Int>, passed_over: List<Int>, gain: F64 }
 
+// The most that holds could gain for a prize, by the number of "misfits", or reels that don't fit
+// it. They never rise, and they leave out a line of nothing but misfits.
+type Ceilings = List<F64>
+
 pub type Player {
   pub readonly most_holds: Count,
   most_nudges: Int,
@@ -28,6 +32,10 @@ pub type Player {
   // Every way to hold, from the greatest gain down, and the lines that each is for.
   pub readonly listed_holds: List<List<Int>>,
   pub readonly hold_sieve: Sieve?,
+
+  // If the holds aren't listed, these rule out most prizes without weighing them.
+  prize_ceilings: List<Ceilings>,  // by rank
+  word_ceilings: List<Ceilings>,   // the highest of those, for each word of a mask
 
   // The prizes that a reel could fit if it got all the nudges.
   in_reach: Sieve,
@@ -44,12 +52,16 @@ pub fn Player.new(
 
   aims = List.filled_by(table.prizes.size, rank => Aim(table, rank))
   holds = list_holds(aims, most_holds, most_listed)
+  var ceilings = List<Ceilings>()
+  if holds is none { ceilings = aims.map(aim => aim.ceilings(most_holds)) }
   Player {
     most_holds,
     most_nudges,
     aims,
     listed_holds: if holds is some(listed) { listed.map(hold => hold.reels) } else { [] },
     hold_sieve: holds.map(listed => hold_sieve(table, listed)),
+    word_ceilings: ceilings.chunks(word_bits).map(word => highest_of(word)),
+    prize_ceilings: ceilings,
     in_reach: table.sieve.looking_ahead(most_nudges),
   }
 }
@@ -84,6 +96,33 @@ fn chance_of_prize(chances: [F64], holds: [Int]) -> F64 {
 // Returns what these holds add to the prize's expected value.
 fn Aim.gain(self, holds: [Int]) -> F64 {
   (chance_of_prize(@chances, holds) - @unheld_chance) * @tokens
+}
+
+// This multiplies in the same order as `gain`, so that it rounds the same way. A ceiling that was a
+// little low would change a choice, and one that was a little high would have every tie weighed.
+fn Aim.ceilings(self, most_holds: Count) -> Ceilings {
+  // The best chance that the reels so far all fit, by how many of them may be held.
+  var best = List.filled(min(most_holds, @worth_holding.size) + 1, 1.0)
+  for chance in @chances {
+    for held in reverse 0..best.size {
+      best[held] *= chance
+      if held > 0 and chance > 0.0 { best[held] = max(best[held], best[held - 1]) }
+    }
+  }
+
+  List.filled_by(@chances.size, misfits => {
+    held = min(@worth_holding.size - misfits, most_holds)
+    if held > 0 { (best[held] - @unheld_chance) * @tokens } else { 0.0 }
+  })
+}
+
+fn highest_of(prizes: [Ceilings]) -> Ceilings {
+  var highest = copy prizes[0]
+  for ceilings in prizes {
+    for misfits, ceiling in ceilings { highest[misfits] = max(highest[misfits], ceiling) }
+  }
+
+  highest
 }
 
 // Lists the holds that gain anything, best first. Returns none if there are too many ways to hold.
@@ -161,20 +200,54 @@ pub Player is Strategy {
   }
 }
 
+// The prize whose holds gain most, of those weighed so far. A gain of 0 never takes the lead.
+type Leader { rank: Rank = 0, gain: F64 = 0.0 }
+
+// Of equal gains, the one for the prize that ranks higher wins.
+fn Leader.loses_to(self, rank: Rank, gain: F64) -> Bool {
+  gain > @gain or (gain == @gain and rank < @rank)
+}
+
 fn Player.weigh_holds(self, table: Paytable, stops: [Int], edit best: List<Int>) {
-  var holds = List<Int>(), best_gain = 0.0
-  for rank, aim in @aims {
+  var holds = List<Int>()
+  @each_contender(table, stops, (rank, edit leader) => {
     // Of the reels that fit already, those least likely to fit again are the ones to keep.
+    aim = @aims[rank]
     holds.clear()
     for reel in aim.worth_holding {
       if holds.size < @most_holds and table.fits(rank, reel, stops[reel]) { holds.push(reel) }
     }
 
-    if holds.is_empty() { continue }
+    if holds.is_empty() { return }
     gain = aim.gain(holds)
-    if gain > best_gain {
-      best_gain = gain
+    if leader.loses_to(rank, gain) {
+      leader = Leader { rank, gain }
       swap(edit best, edit holds)
+    }
+  })
+}
+
+// Calls `weigh` for each prize that might take the lead. In each word of a mask, those with the
+// fewest misfits come first, since they're likely to rule out the rest.
+inline fn Player.each_contender(self, table: Paytable, stops: [Int], weigh: fn(Rank, edit Leader)) {
+  var leader = Leader {}
+
+  // With more reels than a word has prizes, counting misfits can take longer than it saves.
+  if stops.size > min(@aims.size, word_bits) {
+    for rank in 0..@aims.size { weigh(rank, edit leader) }
+    return
+  }
+
+  var partial = List.filled(stops.size, u64(0))
+  for index, ceilings in @word_ceilings {
+    for misfits, ceiling in ceilings {
+      if not leader.loses_to(index * word_bits, ceiling) { break }
+      var prizes = table.sieve.with_misfits(misfits, stops, index, edit partial)
+      while prizes != 0 {
+        rank = sieve.lowest_rule(index, prizes)
+        if leader.loses_to(rank, @prize_ceilings[rank][misfits]) { weigh(rank, edit leader) }
+        prizes &= prizes - 1
+      }
     }
   }
 }

@@ -1,4 +1,6 @@
+import random
 import ./helpers { every_line, plain_winner, random_machine }
+import ./machine { Machine, Pattern, Prize, Strip }
 import ./machine_file
 import ./plain_player
 
@@ -67,5 +69,40 @@ test "chooses as the plain player does" (seed: Int, held: [Bool; 4], most: u8, i
     expect chosen == plain.choose_holds(table, stops, allowed)
     player.choose_nudges(table, stops, held, edit chosen)
     expect chosen == plain_player.choose_nudges(table, stops, held, allowed)
+  }
+}
+
+// Makes a machine with hundreds of prizes. If its reels are alike, many gains tie, or differ only
+// in how they're rounded. Some prizes can't be won.
+fn crowded_machine(edit rng: random.Rng) -> Machine {
+  var strips: List<Strip> = List.filled_by(rng.between(2, 9), _ => {
+    List.filled_by(rng.between(1, 23), _ => "{rng.below(7)}")
+  })
+
+  if rng.chance(0.5) { strips = List.filled(strips.size, strips[0]) }
+  most_tokens = [1, 3, 500][rng.below(3)]
+  prizes = List.filled_by(rng.between(120, 330), _ => Prize {
+    tokens: rng.between(1, most_tokens),
+    patterns: strips.map(_ => if rng.chance(0.3) {
+      Pattern.anything
+    } else {
+      Pattern.one_of(["{rng.below(7)}"])
+    }),
+  })
+
+  Machine { strips, prizes }
+}
+
+test "no prize that's ruled out would have changed the holds" (seed: Int) {
+  var rng = random.new(seed), chosen = List<Int>()
+  machine = crowded_machine(edit rng)
+  table = Paytable(machine)
+  most = rng.between(1, machine.strips.size - 1)
+  player = Player(table, most, 0, most_listed: 0)
+  plain = plain_player.Player(table)
+  for _ in 0..20 {
+    stops = machine.strips.map(strip => rng.below(strip.size))
+    player.choose_holds(table, stops, edit chosen)
+    expect chosen == plain.choose_holds(table, stops, most)
   }
 }

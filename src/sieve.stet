@@ -172,6 +172,28 @@ pub inline fn Sieve.first_fit(self, stop_of: fn(Int) -> Int) -> Int? {
   none
 }
 
+// Returns the rules in one word that just this many of a line's stops don't fit.
+//
+// Ask for a count of 0 first, then 1 and so on, since each answer builds on the last. For each
+// reel, `partial` keeps what the answer was for the reels before it.
+pub inline fn Sieve.with_misfits(
+  self,
+  count: Int,
+  stops: [Int],
+  index: Int,
+  edit partial: [u64],
+) -> u64 {
+  var rules = if count == 0 { u64.max_value() } else { 0 }
+  for reel, stop in stops {
+    fitting = @word(reel, stop, index)
+    with_one_fewer = if count == 0 { 0 } else { partial[reel] }
+    partial[reel] = rules
+    rules = (rules & fitting) | (with_one_fewer & ~fitting)
+  }
+
+  rules
+}
+
 pub fn lowest_rule(word_index: Int, word: u64) -> Int {
   word_index * word_bits + word.trailing_zeros()
 }

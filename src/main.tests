@@ -159,6 +159,41 @@ test "a zero-width space by itself isn't taken for a stop" with scenarios {
     == refusal("m:1: symbol 2 of this reel is invisible")
 }
 
+fn blank_refusal(line_number: Int, code: Str) -> CommandResult {
+  refusal("m:{line_number}: this line has the blank character U+{code}, so type it again")
+}
+
+test "a blank character is refused, with its code" with scenarios {
+  (strip, code) = each(
+    ("bar bar\u{e007f} x", "E007F"),
+    ("bar bar\u{2800} x", "2800"),
+    ("bar \u{e007f} x", "E007F"),
+    ("bar \u{2800} x", "2800"),
+    ("bar bar\u{2800}x", "2800"),
+    ("bar bar\u{3164}x", "3164"),
+  )
+
+  expect run("reel {strip}\nprize 1 bar\n", "m --spins 0") == blank_refusal(1, code)
+  expect run("reel bar x\nreel {strip}\nprize 1 bar bar\n", "m --spins 0") == blank_refusal(2, code)
+}
+
+test "flags, Braille letters and capitals make good symbols" with scenarios {
+  scotland = "\u{1f3f4}\u{e0067}\u{e0062}\u{e0073}\u{e0063}\u{e0074}\u{e007f}"
+  wales = "\u{1f3f4}\u{e0067}\u{e0062}\u{e0077}\u{e006c}\u{e0073}\u{e007f}"
+  flags = "reel {scotland} {wales} {scotland} \u{1f3f4} \u{2801} bar Bar x\nprize 2 bar\n"
+  stdout = """
+    EXACT ODDS, without holds or nudges
+    Prize      Pays  Ways  One in    Return
+    bar           2     1    8.00  25.0000%
+    Any prize           1    8.00  25.0000%
+    Equally likely outcomes: 8
+    Tokens paid per token played: 2 / 8
+
+    """
+
+  expect run(flags, "m --spins 0") == CommandResult { stdout }
+}
+
 test "a # straight after part of a word is refused" with scenarios {
   message = "a symbol can't contain #, and a comment needs a space before it"
   expect run("reel C C# D D# E\nprize 4 C#\n", "m --spins 0") == refusal("m:1: {message}")

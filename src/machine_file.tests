@@ -152,3 +152,39 @@ test "wherever a # is, every word is read whole or its line is refused" {
     expect machine_in(text) == machine_in(lines.join("\n"))
   }
 }
+
+const blanks = "\u{2800}\u{1d159}\u{fff9}\u{fffa}\u{fffb}\u{115f}\u{1160}\u{3164}\u{ffa0}"
+const some_tags = "\u{e0020}\u{e007e}\u{e007f}"
+
+test "wherever a blank is added or replaces a space, its line is refused or it's in a comment" {
+  blank = each((blanks + some_tags).char_list())
+  for at in 0..=every_kind_of_line.size {
+    (before, after) = (every_kind_of_line[..at], every_kind_of_line[at..])
+    lines = before.split('\n').list()
+    for rest in [after, after.trim_prefix(" ")] {
+      text = "{before}{blank}{rest}"
+      if lines[lines.size - 1].has('#') {
+        expect parse(text) == parse(every_kind_of_line)
+      } else {
+        expect line_refused(text) == lines.size
+      }
+    }
+  }
+}
+
+// Each letter stands for a character: a black flag, a tag, the tag that ends a flag, or another.
+test "a symbol may have tags just if they're all in whole flags" {
+  var shape = ""
+  for _ in 0..each(1..=6) { shape.add(each("F", "t", "e", "x")) }
+  var without_flags = copy shape
+  for count in 1..shape.size {
+    without_flags = without_flags.replace("F{"t".repeat(count)}e", "x")
+  }
+
+  symbol = shape.replace("F", "\u{1f3f4}").replace("t", "\u{e0067}").replace("e", "\u{e007f}")
+  if without_flags.has('t') or without_flags.has('e') {
+    expect line_refused("reel {symbol}") == 1
+  } else {
+    expect parse("reel {symbol}\nprize 1 {symbol}|{symbol}").strips == [[symbol]]
+  }
+}

@@ -28,6 +28,8 @@
 16. A service takes no token and pays none.
 17. With `--service N`, I never get more than N void spins in a row without a service among them.
 18. No word in my file is ever cut short by a `#`.
+19. Wherever one of the blank characters that README.md lists slips into my file, the file is refused
+    or has the same odds. Only a tag inside a flag is excepted.
 
 ## Other rules
 - Only the largest prize that fits is paid, and of equal ones the first in the file.
@@ -88,3 +90,5 @@
 - Any of Unicode's spaces parts two words, and any of its line breaks ends a line.
 - A symbol that's invisible is refused. So are two that differ only in invisible characters, or in
   how an accent is encoded. Capitals count, and so does the alphabet that a letter is from.
+- A blank character or a `#` in a word is reported before any other mistake in the file. Of several,
+  it's the first, so a blank just before a `#` is named by its code.

@@ -37,6 +37,16 @@ A `#` starts a comment only at the start of a line or after any kind of space, a
 follow it. A symbol can't contain `#`, so a line whose first `#` comes straight after part of a word,
 as in `C#` or `30# note`, is refused.
 
+A line is also refused if it has one of these blank characters outside its comment, and the message
+gives the character's code:
+- U+2800, U+1D159, and U+FFF9 to U+FFFB.
+- The fillers U+115F, U+1160, U+3164 and U+FFA0.
+- A tag, U+E0020 to U+E007F, that's no part of a whole flag. A flag is U+1F3F4, one or more tags
+  below U+E007F, and one U+E007F.
+
+Flags and Braille letters are good symbols. Not every character that a font shows as blank can be
+caught.
+
 ### Machines that take a lot of memory
 
 Counting the odds keeps a number for each set of prizes that the reels so far could still win. That
@@ -251,5 +261,6 @@ The proofs rely on these other checks:
   chance to 40 places. A few large machines are checked against known returns (test/best.sh).
 - The usual player's choices, ties included, against a plain version that weighs every prize
   (src/plain_player.tests), and that they're quick with thousands of prizes (test/many_prizes.py).
-- That no `#` cuts a word short, and that a file can't let every reel be held.
+- That no `#` cuts a word short, that blank characters are refused, and that a file can't let every
+  reel be held.
 - All that's printed.

@@ -4,6 +4,7 @@ import ./machine { Feature, Machine, Pattern, Percent, Positive, Prize, Strip }
 
 pub type Problem =
   | hash_in_word
+  | blank_in_word(Char)
   | unknown_keyword(Text)
   | repeated(keyword: Text)
   | no_reels
@@ -21,6 +22,8 @@ pub type Problem =
 pub fn Problem.message(self) -> Text {
   match self {
     :hash_in_word => "a symbol can't contain #, and a comment needs a space before it"
+    :blank_in_word(blank) =>
+      "this line has the blank character U+{Int(blank).hex(4).upper_ascii()}, so type it again"
     :unknown_keyword(word) => "expected reel, prize, hold, nudge or hopper, but found \"{word}\""
     :repeated(keyword) => "there's already a {keyword} line"
     :no_reels => "a machine needs at least one reel line"
@@ -98,6 +101,9 @@ fn split_words(line: Str) -> List<Text> {
   for word in unicode.words(line) {
     if word.starts_with("#") { break }
 
+    // This comes first, since a blank before a # looks like the space that a comment needs.
+    if find_blank(word.cut('#').0) is some(blank) { fail Problem.blank_in_word(blank) }
+
     // Nothing can tell whether this is a sharp, as in C#, or the start of a comment.
     if word.has('#') { fail Problem.hash_in_word }
     words.push(word)
@@ -105,6 +111,36 @@ fn split_words(line: Str) -> List<Text> {
 
   words
 }
+
+const black_flag = "\u{1f3f4}"
+const end_of_flag = "\u{e007f}"
+
+// Returns the first blank character that's no part of a whole flag.
+fn find_blank(word: Str) -> Char? {
+  for index, piece in word.split_text(black_flag) {
+    rest = if index == 0 { piece } else { skip_flag_tags(piece) }
+    for c in rest.chars {
+      if is_blank(c) { return c }
+    }
+  }
+
+  none
+}
+
+// Takes what follows a black flag, and drops its tags if they make that a whole flag.
+fn skip_flag_tags(text: Str) -> Str {
+  (tags, rest) = unicode.split_prefix_where(text, c => c is '\u{e0020}'..='\u{e007e}')
+  if tags.is_empty() { text } else { rest.strip_prefix(end_of_flag) else text }
+}
+
+// These show as a space or as nothing, but don't part two words.
+fn is_blank(c: Char) -> Bool {
+  is_filler = c is '\u{115f}' | '\u{1160}' | '\u{3164}' | '\u{ffa0}'
+  is_filler or is_tag(c) or c is '\u{2800}' | '\u{1d159}' | '\u{fff9}'..='\u{fffb}'
+}
+
+// Tags say which flag an emoji shows.
+fn is_tag(c: Char) -> Bool { c is '\u{e0020}'..='\u{e007f}' }
 
 fn is_line_break(c: Char) -> Bool { c is '\n'..='\r' | '\u{85}' | '\u{2028}' | '\u{2029}' }
 
@@ -137,9 +173,9 @@ fn appearance(symbol: Str) -> Text {
   unicode.nfc(unicode.split_where(symbol, is_invisible).join(""))
 }
 
+// A symbol's tags are all in whole flags, where they can be seen.
 fn is_invisible(c: Char) -> Bool {
-  is_flag_tag = c is '\u{e0020}'..='\u{e007f}'  // These say which flag an emoji shows.
-  c.is_unsafe_to_print() or (unicode.is_default_ignorable(c) and not is_flag_tag)
+  c.is_unsafe_to_print() or (unicode.is_default_ignorable(c) and not is_tag(c))
 }
 
 fn parse_prize(line: Line, strips: [Strip]) -> Prize {

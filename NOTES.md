@@ -1,10 +1,7 @@
 # Notes
 
 ## Open questions
-- Should a service home a reel that's held? The ticket for `--service` has the cabinet home its
-  reels as at power-on, "not only those that slipped". But SPEC.md says that a held reel never
-  moves, and a void game keeps its holds (rules 1 and 10). Those rules are kept, so a service homes
-  every reel but the held ones. They have passed their checks, so their positions are still known.
+None.
 
 ## Rules that must always hold
 1. A reel that I hold never moves, however often its game is played again or the cabinet is
@@ -89,6 +86,6 @@
   just can't be won is listed as "never".
 - Any of Unicode's spaces parts two words, and any of its line breaks ends a line.
 - A symbol that's invisible is refused. So are two that differ only in invisible characters, or in
-  how an accent is encoded. Capitals count, and so does the alphabet that a letter is from.
+  how an accent is encoded. Letters that look alike but are from different alphabets are different.
 - A blank character or a `#` in a word is reported before any other mistake in the file. Of several,
   it's the first, so a blank just before a `#` is named by its code.

@@ -44,8 +44,13 @@ gives the character's code:
 - A tag, U+E0020 to U+E007F, that's no part of a whole flag. A flag is U+1F3F4, one or more tags
   below U+E007F, and one U+E007F.
 
-Flags and Braille letters are good symbols. Not every character that a font shows as blank can be
-caught.
+Flags and Braille letters are good symbols. A symbol can't be `*`, contain `|`, be invisible, or
+differ from another only in invisible characters or in how an accent is encoded.
+
+Every other word on a reel line is a symbol just as it's typed, so a misspelling makes a new one and
+changes the odds without warning. Capitals count, so `bar` and `Bar` are two symbols. The strips
+aren't printed, and a symbol that no prize names is allowed, since it may be a real blank. Not every
+character that a font shows as blank can be caught.
 
 ### Machines that take a lot of memory
 

@@ -21,7 +21,8 @@ type Aim {
 type Hold { rank: Rank, reels: List<Int>, passed_over: List<Int>, gain: F64 }
 
 // The most that holds could gain for a prize, by the number of "misfits", or reels that don't fit
-// it. They never rise, and they leave out a line of nothing but misfits.
+// it. More misfits never raise it. There's none for a misfit on every reel, which gains nothing,
+// and is what the spare bits in a mask's last word have.
 type Ceilings = List<F64>
 
 pub type Player {

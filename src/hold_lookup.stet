@@ -1,6 +1,7 @@
 // The player's listed holds, laid out so that a vector tests 512 of them at once.
+import ./hold_list { HoldList }
 import ./packed { Line, stop_at, holds_at_most }
-import ./sieve { Sieve }
+import ./sieve
 
 const row_words = 8
 
@@ -12,15 +13,15 @@ pub type HoldLookup {
   pub readonly held: List<Line>,  // by rule
 }
 
-pub fn HoldLookup.new(rules: Sieve, holds: [List<Int>]) -> HoldLookup {
-  claim result.held.size == holds.size
-  claim every rule, mask in result.held { holds_at_most(mask, holds[rule].size) }
+pub fn HoldLookup.new(list: HoldList) -> HoldLookup {
+  claim result.held.size == list.holds.size
+  claim every rule, mask in result.held { holds_at_most(mask, list.holds[rule].size) }
 
-  groups = List.filled_by(rules.word_count.ceil_div(row_words), group => {
-    var rows = List.filled(packed.slot_count(rules.stop_counts), [u64(0); row_words])
-    for reel, stop_count in rules.stop_counts {
+  groups = List.filled_by(list.sieve.word_count.ceil_div(row_words), group => {
+    var rows = List.filled(packed.slot_count(list.sieve.stop_counts), [u64(0); row_words])
+    for reel, stop_count in list.sieve.stop_counts {
       for stop in 0..stop_count {
-        words = rules.mask(reel, stop)[group * row_words..].first_items(row_words)
+        words = list.sieve.mask(reel, stop)[group * row_words..].first_items(row_words)
         rows[packed.slot(reel, stop)][..words.size].copy_from(words)
       }
     }
@@ -29,9 +30,9 @@ pub fn HoldLookup.new(rules: Sieve, holds: [List<Int>]) -> HoldLookup {
   })
 
   HoldLookup {
-    reel_count: rules.stop_counts.size,
+    reel_count: list.sieve.stop_counts.size,
     groups,
-    held: holds.map(reels => packed.mask_of(reels)),
+    held: list.holds.map(reels => packed.mask_of(reels)),
   }
 }
 

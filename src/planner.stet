@@ -1,4 +1,5 @@
 // A machine's prizes and its player's choices, for lines that are packed into a word.
+import ./hold_chooser { HoldChooser }
 import ./hold_lookup { HoldLookup }
 import ./machine { Count, Machine, Percent }
 import ./moves { Circle }
@@ -12,8 +13,6 @@ import ./rules { Rules }
 // A result is a byte, and one value of it is a loss.
 const max_prizes = 255
 
-type Holds = listed(HoldLookup) | weighed(Player, Paytable)
-
 pub type Planner {
   pub readonly rules: Frozen<Rules>,
   pub readonly stop_counts: List<Int>,
@@ -23,7 +22,9 @@ pub type Planner {
   pub readonly prizes: PrizeLookup,
   pub readonly tokens: [Count; max_prizes + 1],  // by result
   pub readonly nudges: NudgeLookup,
-  holds: Holds,
+  table: Paytable,
+  holds: HoldChooser,
+  hold_lookup: HoldLookup?,  // a quicker way to the same holds, if they're listed
 }
   claim @stop_counts == @rules.sieve.stop_counts and moves.stop_counts_of(@circles) == @stop_counts
   claim @prizes.sieve == @rules.sieve and @nudges.sieve == @rules.sieve
@@ -31,9 +32,9 @@ pub type Planner {
   claim every count in @stop_counts {
     count <= max_stops and min(Int(@nudges.most), count - 1) <= max_nudges
   }
-  claim match @holds {
-    :listed(lookup) => every mask in lookup.held { holds_at_most(mask, @rules.most_holds) }
-    :weighed(player, _) => player.most_holds <= @rules.most_holds
+  claim @holds.most_holds() <= @rules.most_holds
+  claim if @hold_lookup is some(lookup) {
+    every mask in lookup.held { holds_at_most(mask, @rules.most_holds) }
   }
 
 // Whether it has this paytable's masks, and gives each result the same tokens.
@@ -45,7 +46,7 @@ pub spec fn Planner.is_for(self, table: Paytable) -> Bool {
 
 // Returns none if the machine is too large to pack. Its games are then played one at a time.
 pub fn for_machine(machine: Machine, table: Paytable, player: Player) -> Planner? {
-  require machine.holds.most < machine.strips.size, player.most_holds <= machine.holds.most
+  require machine.holds.most < machine.strips.size, player.holds.most_holds() <= machine.holds.most
   claim if result is some(planner) {
     planner.is_for(table)
       and planner.rules.most_holds == machine.holds.most
@@ -73,11 +74,9 @@ pub fn for_machine(machine: Machine, table: Paytable, player: Player) -> Planner
     prizes: PrizeLookup(table),
     tokens,
     nudges: NudgeLookup(table, machine.nudges.most),
-    holds: if player.hold_sieve is some(rules) {
-      :listed(HoldLookup(rules, player.listed_holds))
-    } else {
-      :weighed(player, table)
-    },
+    table,
+    holds: player.holds,
+    hold_lookup: if player.holds is :listed(list) { HoldLookup(list) } else { none },
   }
 }
 
@@ -85,18 +84,15 @@ pub fn for_machine(machine: Machine, table: Paytable, player: Player) -> Planner
 pub inline fn Planner.choose_holds(self, line: Line) -> Line {
   claim holds_at_most(result, @rules.most_holds)
 
-  match @holds {
-    :listed(lookup) => lookup.choose(line)
-    :weighed(player, table) => weigh_holds(player, table, line)
-  }
+  if @hold_lookup is some(lookup) { lookup.choose(line) } else { @choose_holds_unpacked(line) }
 }
 
-fn weigh_holds(player: Player, table: Paytable, line: Line) -> Line {
-  claim holds_at_most(result, player.most_holds)
+fn Planner.choose_holds_unpacked(self, line: Line) -> Line {
+  claim holds_at_most(result, @holds.most_holds())
 
-  stops = List.filled_by(table.sieve.stop_counts.size, reel => packed.stop_at(line, reel))
+  stops = List.filled_by(@stop_counts.size, reel => packed.stop_at(line, reel))
   var holds = List<Int>()
-  player.choose_holds(table, stops, edit holds)
+  @holds.choose(@table, stops, edit holds)
   packed.mask_of(holds)
 }
 

@@ -5,12 +5,13 @@ import ./cabinet { Cabinet, Draw }
 import ./fault_log { FaultLog }
 import ./game { Game }
 import ./hardware { OutOfTime, steps_per_symbol }
+import ./hold_chooser { default_most_listed }
 import ./inspector { Snapshot }
 import ./long_run
 import ./machine { Count, Machine, Positive }
 import ./misses { Misses, Wear }
 import ./planner { Planner }
-import ./player { Player, default_most_listed }
+import ./player { Player }
 import ./reel { Reel }
 import ./runner { Runner }
 import ./score { Score }

@@ -29,7 +29,8 @@ data Options {
 
 Options is cli.Cli { machine as "MACHINE" }
 
-// The cabinet takes a planned game on trust, so only the runner, which proves it, may give it one.
+// The methods in cabinet_batches.stet take a planned game on trust, so only the runner, which
+// proves it, may give them one.
 claim never uses Cabinet.play_planned except [Runner.play_uneventful]
 claim never uses Cabinet.play_planned_win except [Runner.play_sure]
 claim never uses Cabinet.play_slipping except [Runner.slip]

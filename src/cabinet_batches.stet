@@ -108,9 +108,7 @@ pub inline fn Cabinet.play_lone_slip(
   @now += duration
   @reels[index].slip_and_home(edit @now, symbols, stop)
   @stops[index] = 0
-  payout.pay(edit @hopper, 1, edit @now, edit @log, @spins)
-  @void_spins += 1
-  @voids_in_a_row += 1
-  @log.omit(3)  // the slip, the homing and the refund
+  @log.omit(2)  // the slip and the homing
+  @refund()
   true
 }

@@ -172,14 +172,22 @@ fn Cabinet.void_spin(edit self) {
     if @reels[index].driver.has_passed() { @record(:homed(index)) }
   }
 
+  @refund()
+  if @phase is :needs_service { @motors_to_replace = slips.map(((index, _)) => index) }
+}
+
+// Returns a void spin's token, and counts the spin toward a service.
+inline fn Cabinet.refund(edit self) {
+  proved require @phase is :ready | :out_of_service,
+    @void_spins < @spins,
+    @voids_in_a_row != @service_after
+  proved require if @voids_in_a_row + 1 == @service_after { @holds_left == 0 }
+
   payout.pay(edit @hopper, 1, edit @now, edit @log, @spins)
   @void_spins += 1
   @record(:refunded)
   @voids_in_a_row += 1
-  if @voids_in_a_row == @service_after and @phase is :ready {
-    @phase = :needs_service
-    @motors_to_replace = slips.map(((index, _)) => index)
-  }
+  if @voids_in_a_row == @service_after and @phase is :ready { @phase = :needs_service }
 }
 
 // Lists the reels that slipped, in the order that they did.

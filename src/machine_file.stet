@@ -1,4 +1,7 @@
-// Reads a machine from text, in the format that README.md describes.
+// Reads a machine from text, in the format that README.md describes. The rules for the characters
+// of a word are in its part, `spelling`.
+part spelling
+
 import unicode
 import ./machine { Feature, Machine, Pattern, Percent, Positive, Prize, Strip }
 
@@ -100,47 +103,12 @@ fn split_words(line: Str) -> List<Text> {
   var words = List<Text>()
   for word in unicode.words(line) {
     if word.starts_with("#") { break }
-
-    // This comes first, since a blank before a # looks like the space that a comment needs.
-    if find_blank(word.cut('#').0) is some(blank) { fail Problem.blank_in_word(blank) }
-
-    // Nothing can tell whether this is a sharp, as in C#, or the start of a comment.
-    if word.has('#') { fail Problem.hash_in_word }
+    check_word(word)
     words.push(word)
   }
 
   words
 }
-
-const black_flag = "\u{1f3f4}"
-const end_of_flag = "\u{e007f}"
-
-// Returns the first blank character that's no part of a whole flag.
-fn find_blank(word: Str) -> Char? {
-  for index, piece in word.split_text(black_flag) {
-    rest = if index == 0 { piece } else { skip_flag_tags(piece) }
-    for c in rest.chars {
-      if is_blank(c) { return c }
-    }
-  }
-
-  none
-}
-
-// Takes what follows a black flag, and drops its tags if they make that a whole flag.
-fn skip_flag_tags(text: Str) -> Str {
-  (tags, rest) = unicode.split_prefix_where(text, c => c is '\u{e0020}'..='\u{e007e}')
-  if tags.is_empty() { text } else { rest.strip_prefix(end_of_flag) else text }
-}
-
-// These show as a space or as nothing, but don't part two words.
-fn is_blank(c: Char) -> Bool {
-  is_filler = c is '\u{115f}' | '\u{1160}' | '\u{3164}' | '\u{ffa0}'
-  is_filler or is_tag(c) or c is '\u{2800}' | '\u{1d159}' | '\u{fff9}'..='\u{fffb}'
-}
-
-// Tags say which flag an emoji shows.
-fn is_tag(c: Char) -> Bool { c is '\u{e0020}'..='\u{e007f}' }
 
 fn is_line_break(c: Char) -> Bool { c is '\n'..='\r' | '\u{85}' | '\u{2028}' | '\u{2029}' }
 
@@ -151,31 +119,10 @@ fn set_once<T>(edit setting: T?, take value: T, line: Line) {
 
 fn parse_strip(line: Line) -> Strip {
   for symbol in line.values {
-    if symbol == "*" or symbol.has('|') { fail line.mistake(:reserved_symbol(symbol)) }
+    if is_reserved(symbol) { fail line.mistake(:reserved_symbol(symbol)) }
   }
 
   Strip.of(line.values) else fail line.mistake(:empty_reel)
-}
-
-// Refuses symbols that would change the odds in a way that the file's reader can't see.
-fn check_spellings(reel_lines: [Line]) {
-  var spellings = Map<Text, Text>()
-  for line in reel_lines {
-    for stop, symbol in line.values {
-      look = appearance(symbol)
-      if look.is_empty() { fail line.mistake(:invisible_symbol(stop + 1)) }
-      if spellings.get_or_insert(look, symbol) != symbol { fail line.mistake(:look_alikes(look)) }
-    }
-  }
-}
-
-fn appearance(symbol: Str) -> Text {
-  unicode.nfc(unicode.split_where(symbol, is_invisible).join(""))
-}
-
-// A symbol's tags are all in whole flags, where they can be seen.
-fn is_invisible(c: Char) -> Bool {
-  c.is_unsafe_to_print() or (unicode.is_default_ignorable(c) and not is_tag(c))
 }
 
 fn parse_prize(line: Line, strips: [Strip]) -> Prize {

@@ -12,7 +12,7 @@ import ./machine_file
 import ./odds { Odds }
 import ./odds_report
 import ./paytable { Paytable }
-import ./session { Plan, Session }
+import ./session { Plan }
 import ./session_report
 
 // Prints a token reel machine's exact odds, and then plays it on a simulated cabinet.
@@ -80,7 +80,8 @@ fn print_reports(machine: Machine, options: Options) -> u8 {
 
   if options.best { return print_best_play(machine, table, exact, plan) }
   if plan.spins == 0 { return 0 }
-  print_session(machine, exact, none, session.run(machine, plan))
+  played = session.run(machine, plan)
+  print_session(session_report.sections(machine, exact, played), played.cabinet)
 }
 
 fn print_best_play(machine: Machine, table: Paytable, exact: Odds, plan: Plan) -> u8 {
@@ -89,15 +90,15 @@ fn print_best_play(machine: Machine, table: Paytable, exact: Odds, plan: Plan) -
   best = best_odds.count(machine, table, player)
   io.write_stdout("\n{odds_report.best_play_text(table.prizes, best)}")
   if plan.spins == 0 { return 0 }
-  print_session(machine, exact, best.odds, session.run_best(machine, plan, player))
+  played = session.run_best(machine, plan, player)
+  sections = session_report.best_sections(machine, exact, best.odds, played)
+  print_session(sections, played.session.cabinet)
 }
 
-fn print_session(machine: Machine, exact: Odds, best: Odds?, played: Session) -> u8 {
-  for section in session_report.sections(machine, exact, best, played) {
-    io.write_stdout("\n{section}")
-  }
-
-  if played.cabinet.phase is :out_of_service {
+// Returns the exit code for the state that the cabinet was left in.
+fn print_session(sections: [Text], cabinet: Cabinet) -> u8 {
+  for section in sections { io.write_stdout("\n{section}") }
+  if cabinet.phase is :out_of_service {
     return io.report(exit_jammed, "reels: a reel jammed, so the cabinet is out of service")
   }
 

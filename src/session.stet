@@ -10,6 +10,7 @@ import ./inspector { Snapshot }
 import ./long_run
 import ./machine { Count, Machine, Positive }
 import ./misses { Misses, Wear }
+import ./paytable { Rank }
 import ./planner { Planner }
 import ./player { Player }
 import ./reel { Reel }
@@ -34,10 +35,10 @@ pub type Session {
   pub readonly cabinet: Cabinet,
   pub readonly samples: List<Game> = [],
   pub readonly score: Score,
-
-  // How often each prize was paid, by rank. It's only counted for the best player.
-  pub readonly best_wins: List<Int>? = none,
 }
+
+// The best player's session, and how often it was paid each prize, by rank.
+pub data BestSession { session: Session, wins: List<Int> }
 
 fn Session.new(machine: Machine, plan: Plan) -> Session {
   reels = build_reels(machine, plan)
@@ -55,38 +56,39 @@ pub fn run(machine: Machine, plan: Plan) -> Session {
   most_listed = min(plan.spins / 8, default_most_listed)
   player = Player(session.cabinet.table, machine.holds.most, machine.nudges.most, most_listed)
   var rng = random.stream(plan.seed, 0)
-  session.play_singly(player, plan, plan.samples, edit rng)
+  session.play_singly(player, plan, plan.samples, edit rng, _ => {})
   spins_left = plan.spins - session.cabinet.spins
   if spins_left >= plan.batch_size
       and session.cabinet.phase is :ready
       and planner.for_machine(machine, session.cabinet.table, player) is some(rules) {
-    Session { cabinet, score, samples, best_wins: _ } = take session
+    Session { cabinet, score, samples } = take session
     runner = long_run.play(Runner(rules, cabinet, score), spins_left, plan.batch_size, rng)
     (played, final_score) = runner.finish()
     return Session { cabinet: played, score: final_score, samples }
   }
 
-  session.play_singly(player, plan, plan.spins, edit rng)
+  session.play_singly(player, plan, plan.spins, edit rng, _ => {})
   session
 }
 
 // Does the same for the best player, with the same draws. Only the usual player's games are
 // batched.
-pub fn run_best(machine: Machine, plan: Plan, player: BestPlayer) -> Session {
+pub fn run_best(machine: Machine, plan: Plan, player: BestPlayer) -> BestSession {
   var session = Session(machine, plan), rng = random.stream(plan.seed, 0)
-  session.best_wins = List.filled(machine.prizes.size, 0)
-  session.play_singly(player, plan, plan.spins, edit rng)
-  session
+  var wins = List.filled(machine.prizes.size, 0)
+  session.play_singly(player, plan, plan.spins, edit rng, rank => { wins[rank] += 1 })
+  BestSession { session, wins }
 }
 
 // Plays one game at a time, and inspects the mechanism after each. It stops after this spin, or if
-// that's void, once its game is done.
+// that's void, once its game is done. `on_win` is told of each prize that's paid.
 fn Session.play_singly(
   edit self,
   player: any Strategy,
   plan: Plan,
   last_spin: Int,
   edit rng: random.Rng,
+  on_win: fn(Rank),
 ) {
   proved require @cabinet.is_done(plan.spins) or not @cabinet.held.has(true)
   claim if succeeds { @cabinet.is_done(plan.spins) or not @cabinet.held.has(true) }
@@ -108,6 +110,7 @@ fn Session.play_singly(
     if @cabinet.phase is :needs_service { @cabinet.service(played.holds) }
     if @cabinet.now > hardware.closing_time { fail OutOfTime {} }
     @tally(played)
+    if played.outcome is :won(rank) { on_win(rank) }
     if @samples.size < plan.samples { @samples.push(played) }
   }
 }
@@ -128,7 +131,6 @@ fn build_reels(machine: Machine, plan: Plan) -> List<Reel> {
 
 fn Session.tally(edit self, played: Game) {
   if played.outcome is :void { return }
-  if edit @best_wins is some(wins) and played.outcome is :won(rank) { wins[rank] += 1 }
   @score.add_nudges(played.nudges.size)
   if not played.holds.is_empty() {
     @score.add_held_spins(1)

@@ -107,7 +107,6 @@ fn expect_games_of_new_motors(plan: Plan, play: fn(Plan) -> Session fails OutOfT
   games = worn.cabinet.games()
   ideal = play(Plan { spins: games, seed: plan.seed })
   expect worn.score == ideal.score and worn.cabinet.tokens_won == ideal.cabinet.tokens_won
-  expect worn.best_wins == ideal.best_wins
 
   due = play(Plan { spins: plan.samples, seed: plan.seed, samples: plan.samples }).samples
   var next = 0
@@ -159,7 +158,10 @@ test "missed steps change none of the best player's games either" (
     samples: 60,
   }
 
-  expect_games_of_new_motors(plan, planned => run_best(machine, planned, player))
+  expect_games_of_new_motors(plan, planned => run_best(machine, planned, player).session)
+  worn = run_best(machine, plan, player)
+  ideal = run_best(machine, Plan { spins: worn.session.cabinet.games(), seed }, player)
+  expect worn.wins == ideal.wins
 }
 
 test "a cabinet that can't home its reels takes no token" {
@@ -262,12 +264,12 @@ test "the best player plays as its plain version does" (
     log_limit: 200,
   }
 
-  session = run_best(machine, plan, best_play.find(machine, Paytable(machine)))
+  best = run_best(machine, plan, best_play.find(machine, Paytable(machine)))
   (player, _) = plain_best.find(machine)
   plain =
     plain_session.run_with(player, machine, plan.spins, seed, wear.miss_one_in, plan.service_after)
-  expect_same_session(session, plain, plan)
-  expect session.best_wins == List.filled_by(machine.prizes.size, rank => {
+  expect_same_session(best.session, plain, plan)
+  expect best.wins == List.filled_by(machine.prizes.size, rank => {
     plain.games.count(played => played.outcome == :won(rank))
   })
 }
@@ -295,12 +297,8 @@ test "batches keep to the generator when it draws a number again" {
   var session = run(machine, Plan { spins: 0, seed: 1 }), rng = rng_giving(0)
   runner = Runner(helpers.planner_for(machine), session.cabinet, session.score)
   (batched, score) = long_run.play(runner, 50, 16, rng).finish()
-  session.play_singly(
-    Player(session.cabinet.table, 0, 0),
-    Plan { spins: 50, seed: 1 },
-    50,
-    edit rng,
-  )
+  player = Player(session.cabinet.table, 0, 0)
+  session.play_singly(player, Plan { spins: 50, seed: 1 }, 50, edit rng, _ => {})
   expect batched.now == session.cabinet.now and batched.stops == session.cabinet.stops
   expect score == session.score
 }

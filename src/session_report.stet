@@ -8,18 +8,24 @@ import ./hardware { Micros, Sensors }
 import ./machine { Machine, Prize, Strip }
 import ./odds { Odds }
 import ./odds_report
-import ./session { Session }
+import ./session { BestSession, Session }
 
-pub fn sections(machine: Machine, odds: Odds, best: Odds?, session: Session) -> List<Text> {
+pub fn sections(machine: Machine, odds: Odds, session: Session) -> List<Text> {
+  opening_sections(machine, odds, session) + [totals(session)]
+}
+
+pub fn best_sections(machine: Machine, odds: Odds, best: Odds, played: BestSession) -> List<Text> {
+  var texts = opening_sections(machine, odds, played.session)
+  if played.session.cabinet.games() > 0 { texts.push(best_play_check(best, played)) }
+  texts.push(totals(played.session))
+  texts
+}
+
+fn opening_sections(machine: Machine, odds: Odds, session: Session) -> List<Text> {
   var texts = List<Text>()
   if not session.samples.is_empty() { texts.push(sample_spins(machine, session)) }
   texts.push(fault_log_text(session.cabinet.log))
   if session.score.base_spins() > 0 { texts.push(odds_check(odds, session)) }
-  if best is some(expected) and session.cabinet.games() > 0 {
-    texts.push(best_play_check(expected, session))
-  }
-
-  texts.push(totals(session))
   texts
 }
 
@@ -105,11 +111,11 @@ fn odds_check(odds: Odds, session: Session) -> Text {
     + comparison(session.cabinet.table.prizes, odds, session.score.base_wins(), spins)
 }
 
-fn best_play_check(best: Odds, session: Session) -> Text {
-  games = session.cabinet.games()
-  seen = session.best_wins else panic("best play's odds are for the best player's session")
+fn best_play_check(best: Odds, played: BestSession) -> Text {
+  cabinet = played.session.cabinet
+  games = cabinet.games()
   "BEST PLAY CHECK, on {games.with_noun("game")}\n"
-    + comparison(session.cabinet.table.prizes, best, seen, games)
+    + comparison(cabinet.table.prizes, best, played.wins, games)
 }
 
 fn comparison(prizes: [Prize], odds: Odds, seen: [Int], spins: Int) -> Text {

@@ -1,28 +1,9 @@
 import ./machine_file
+import ./planted_misses { cabinet_missing }
 
-const design = """
-  reel a b c d e
-  reel a b c d e
-  reel a b c d e
-  prize 10 a a a
-  prize 2 b * *
-  hold 50% 2
-  nudge 50% 3
-  hopper 6
-  """
-
-// Turns on a cabinet whose reels each miss the given pulses, counting from the first spin.
-fn cabinet_missing(
-  first: List<Int> = [],
-  second: List<Int> = [],
-  third: List<Int> = [],
-  service_after: Positive? = none,
-) -> Cabinet {
-  machine = machine_file.parse(design) catch _ { panic("the design is valid") }
-
-  // Each reel begins one pulse short of its index.
-  reels = [first, second, third].map(pulses => Reel(5, 19, :at_pulses(pulses.map(n => n + 1))))
-  Cabinet(machine, reels, FaultLog(99), service_after)
+fn design() -> Machine {
+  reels = "reel a b c d e\n".repeat(3)
+  machine_file.parse(reels + "prize 10 a a a\nprize 2 b * *\nhold 50% 2\nnudge 50% 3\nhopper 6")
 }
 
 fn Cabinet.play(edit self, stops: List<Int>) -> Outcome {
@@ -44,8 +25,16 @@ fn Cabinet.events(self) -> List<Text> {
   })
 }
 
+// Loses a game with a, a and c showing, which earns holds. The reels take 80, 100 and 128 pulses.
+fn Cabinet.earn_holds(edit self) {
+  @spin(Draw { stops: [0, 0, 2], gives_holds: true })
+  expect @settle() == :lost
+}
+
+fn Cabinet.pulses(self) -> List<Int> { @reels.map(each => each.motor.pulses) }
+
 test "the reels land on the stops that were drawn, from left to right" {
-  var cabinet = cabinet_missing()
+  var cabinet = cabinet_missing(design(), [])
   _ = cabinet.play([4, 0, 2])
   stops: List<Int> = [each(0..5), each(0..5), each(0..5)]
   cabinet.spin(Draw { stops })
@@ -55,7 +44,7 @@ test "the reels land on the stops that were drawn, from left to right" {
 }
 
 test "a win is paid after the reels stop, and a loss pays nothing" {
-  var cabinet = cabinet_missing()
+  var cabinet = cabinet_missing(design(), [])
   expect cabinet.play([2, 0, 0]) == :lost and cabinet.hopper.paid_out == 0
   cabinet.spin(Draw { stops: [0, 0, 0] })
   stopped_at = cabinet.now
@@ -67,7 +56,7 @@ test "a win is paid after the reels stop, and a loss pays nothing" {
 
 // The last reel turns 30 symbols, which is 120 pulses.
 test "a missed step anywhere in a winning spin voids it, and returns one token" {
-  var cabinet = cabinet_missing(third: [each(1..=120)])
+  var cabinet = cabinet_missing(design(), [[], [], [each(1..=120)]])
   expect cabinet.play([0, 0, 0]) == :void
   expect cabinet.hopper.paid_out == 1 and cabinet.tokens_won == 0
   expect cabinet.events() == ["slipped 2", "homed 2", "refunded"]
@@ -77,29 +66,21 @@ test "a missed step anywhere in a winning spin voids it, and returns one token" 
 }
 
 test "slips on several reels at once still return just one token" {
-  var cabinet = cabinet_missing([50, 60], [10], [10, 11])
+  var cabinet = cabinet_missing(design(), [[50, 60], [10], [10, 11]])
   expect cabinet.play([0, 0, 0]) == :void and cabinet.hopper.paid_out == 1
   expect cabinet.events()
     == ["slipped 1", "slipped 2", "slipped 0", "homed 1", "homed 2", "homed 0", "refunded"]
 }
 
 test "a jammed reel puts the cabinet out of service, and the token still comes back" {
-  var cabinet = cabinet_missing(second: List.filled_by(999, n => n + 10))
+  var cabinet = cabinet_missing(design(), [[], List.filled_by(999, n => n + 10)])
   expect cabinet.play([0, 0, 0]) == :void and cabinet.hopper.paid_out == 1
   expect cabinet.phase is :out_of_service
   expect cabinet.events() == ["slipped 1", "jammed 1", "refunded"]
 }
 
-// Loses a game with a, a and c showing, which earns holds. The reels take 80, 100 and 128 pulses.
-fn Cabinet.earn_holds(edit self) {
-  @spin(Draw { stops: [0, 0, 2], gives_holds: true })
-  expect @settle() == :lost
-}
-
-fn Cabinet.pulses(self) -> List<Int> { @reels.map(each => each.motor.pulses) }
-
 test "held reels get no pulses, and count toward the prize" {
-  var cabinet = cabinet_missing()
+  var cabinet = cabinet_missing(design(), [])
   cabinet.earn_holds()
   before = cabinet.pulses()
   expect cabinet.hold(0) and cabinet.hold(1)
@@ -111,7 +92,7 @@ test "held reels get no pulses, and count toward the prize" {
 }
 
 test "a held reel stays put while a slipped one is homed" {
-  var cabinet = cabinet_missing(third: [140])
+  var cabinet = cabinet_missing(design(), [[], [], [140]])
   cabinet.earn_holds()
   before = cabinet.pulses()
   expect cabinet.hold(1)
@@ -120,7 +101,7 @@ test "a held reel stays put while a slipped one is homed" {
 }
 
 test "a void spin keeps its holds for the next try, and gives no more" {
-  var cabinet = cabinet_missing(third: [140, 300])
+  var cabinet = cabinet_missing(design(), [[], [], [140, 300]])
   cabinet.earn_holds()
   before = cabinet.pulses()
   expect cabinet.hold(1)
@@ -133,14 +114,14 @@ test "a void spin keeps its holds for the next try, and gives no more" {
 }
 
 test "no more reels can be held than were offered" {
-  var cabinet = cabinet_missing()
+  var cabinet = cabinet_missing(design(), [])
   expect not cabinet.hold(0)
   cabinet.earn_holds()
   expect cabinet.hold(0) and not cabinet.hold(0) and cabinet.hold(2) and not cabinet.hold(1)
 }
 
 test "holds that aren't used lapse" {
-  var cabinet = cabinet_missing()
+  var cabinet = cabinet_missing(design(), [])
   cabinet.earn_holds()
   cabinet.spin(Draw { stops: [2, 2, 2] })
   expect not cabinet.hold(0)
@@ -148,14 +129,14 @@ test "holds that aren't used lapse" {
 }
 
 test "a win or a void spin gives no holds or nudges" {
-  var cabinet = cabinet_missing(first: [each(5, 999)])
+  var cabinet = cabinet_missing(design(), [[each(5, 999)]])
   cabinet.spin(Draw { stops: [0, 0, 0], gives_nudges: true, gives_holds: true })
   expect not cabinet.nudge(1)
   expect cabinet.settle() != :lost and not cabinet.hold(1)
 }
 
 test "each nudge moves one reel by one symbol, and the last line is what pays" {
-  var cabinet = cabinet_missing()
+  var cabinet = cabinet_missing(design(), [])
   cabinet.spin(Draw { stops: [4, 0, 3], gives_nudges: true })
   before = cabinet.pulses()
   expect cabinet.nudge(0) and cabinet.positions() == [0, 0, 12]
@@ -167,7 +148,7 @@ test "each nudge moves one reel by one symbol, and the last line is what pays" {
 }
 
 test "a held reel can't be nudged, and nudges lapse when the game ends" {
-  var cabinet = cabinet_missing()
+  var cabinet = cabinet_missing(design(), [])
   cabinet.earn_holds()
   expect cabinet.hold(0)
   cabinet.spin(Draw { stops: [2, 2, 2], gives_nudges: true })
@@ -177,7 +158,7 @@ test "a held reel can't be nudged, and nudges lapse when the game ends" {
 
 // The first reel takes 96 pulses to land.
 test "a slip during a nudge voids the spin" {
-  var cabinet = cabinet_missing(first: [each(97..=100)])
+  var cabinet = cabinet_missing(design(), [[each(97..=100)]])
   cabinet.spin(Draw { stops: [4, 0, 0], gives_nudges: true })
   expect cabinet.nudge(0) and not cabinet.nudge(1)
   expect cabinet.settle() == :void and cabinet.hopper.paid_out == 1

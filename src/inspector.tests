@@ -1,16 +1,15 @@
 import ./cabinet { Draw }
-import ./fault_log { FaultLog }
 import ./machine_file
+import ./planted_misses { cabinet_missing }
 import ./player { Player }
-import ./reel { Reel }
 
 type Played { before: Snapshot, game: Game, cabinet: Cabinet }
 
-// Plays a game that lands on a and c, and is nudged to a and a, which wins 7.
+// Plays a game that lands on a and c, and is nudged to a and a, which wins 7. Its first reel misses
+// these pulses.
 fn nudged_win(missed_pulses: List<Int>) -> Played {
   machine = machine_file.parse("reel a b c\nreel a b c\nprize 7 a a\nnudge 50% 2")
-  reels: List<Reel> = [Reel(3, 11, :at_pulses(missed_pulses)), Reel(3, 11, :no_misses)]
-  var cabinet = Cabinet(machine, reels, FaultLog(0))
+  var cabinet = cabinet_missing(machine, [missed_pulses])
   before = Snapshot(cabinet)
   player = Player(cabinet.table, 0, 2)
   var played = Game { draw: Draw { stops: [0, 2], gives_nudges: true } }
@@ -25,14 +24,14 @@ test "a fair win and a fair void spin pass" {
   expect win.game.landing == [0, 2] and win.game.nudges == [1] and win.game.outcome == :won(0)
   expect win.breach() is none
 
-  slip = nudged_win([9])
+  slip = nudged_win([8])
   expect not slip.game.has_landed() and slip.game.nudges == [] and slip.game.outcome == :void
   expect slip.breach() is none
 }
 
 // The controller can't be made to break a rule, so these falsify the records instead.
 test "notices a held reel that moved" {
-  var played = nudged_win(each([], [9]))
+  var played = nudged_win(each([], [8]))
   played.game.holds.push(1)
   expect played.breach() == :held_reel_moved(1)
 }
@@ -56,7 +55,7 @@ test "notices a good spin that was voided" {
 }
 
 test "notices a token that came back twice" {
-  var played = nudged_win([9])
+  var played = nudged_win([8])
   played.before.paid_out -= 1
   expect played.breach() == :wrong_payment(2, 1)
 }

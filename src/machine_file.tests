@@ -1,3 +1,5 @@
+import ./sample_machines { orchard }
+
 test "reads every kind of line, in any order" {
   text = """
     prize 5 a|b *  # A comment.
@@ -54,10 +56,8 @@ test "holds and nudges need a chance and a count" {
   expect problem_with("{keyword} {values}") == :bad_feature(keyword)
 }
 
-const orchard: [u8] = embed "../machines/orchard.reels"
-
 test "a damaged file is read or refused, without a panic" (position: u16, new_byte: u8?) {
-  var bytes = copy orchard
+  var bytes = copy orchard.bytes
   index = Int(position) % bytes.size
   if new_byte is some(byte) { bytes[index] = byte } else { bytes.truncate(index) }
   _ = parse(bytes.utf8_lossy()) catch _ { return }
@@ -77,8 +77,7 @@ test "every kind of space and line break gives the same machine and line numbers
   )
 
   line_break = each("\n", "\r\n", "\r", "\u{b}", "\u{c}", "\u{85}", "\u{2028}", "\u{2029}")
-  text = orchard.utf8_lossy()
-  respaced = text.replace(" ", "{space}").replace("\n", line_break)
-  expect parse(respaced) == parse(text)
+  respaced = orchard.replace(" ", "{space}").replace("\n", line_break)
+  expect parse(respaced) == parse(orchard)
   expect parse(respaced + "reel") fails Mistake { line_number: 21, problem: :empty_reel }
 }

@@ -1,6 +1,7 @@
 // These tests run the real main on a simulated computer.
 import crc
 import server/scenarios { CommandResult, run_command }
+import ./sample_machines { orchard }
 
 // Runs the command, with `machine` in the file m.
 fn run(machine: Str, arguments: Str) -> CommandResult {
@@ -259,8 +260,6 @@ test "missed steps don't change the odds of a long reel" with scenarios {
   expect_report(machine, "m --miss 300 --spins 100000 --samples 0 --faults 0", report)
 }
 
-const orchard: [u8] = embed "../machines/orchard.reels"
-
 test "a worn Orchard counts only the spins that aren't void" with scenarios {
   report = """
     SAMPLE SPINS, with [held] reels and > nudges
@@ -311,7 +310,7 @@ test "a worn Orchard counts only the spins that aren't void" with scenarios {
 
     """
 
-  expect_report(orchard.utf8_lossy(), "m --miss 500 --spins 30000 --faults 0", report)
+  expect_report(orchard, "m --miss 500 --spins 30000 --faults 0", report)
 }
 
 test "a new Orchard plays those same games" with scenarios {
@@ -364,7 +363,7 @@ test "a new Orchard plays those same games" with scenarios {
 
     """
 
-  expect_report(orchard.utf8_lossy(), "m --spins 12585 --faults 0", report)
+  expect_report(orchard, "m --spins 12585 --faults 0", report)
 }
 
 const bars_and_bells = """
@@ -673,11 +672,11 @@ test "the best player plays the Orchard, and is checked against its odds" with s
 
     """
 
-  expect_report(orchard.utf8_lossy(), "m --best --spins 30000 --faults 0", report)
+  expect_report(orchard, "m --best --spins 30000 --faults 0", report)
 }
 
 test "the Orchard can be beaten if holds come more often" with scenarios {
-  machine = orchard.utf8_lossy().replace("hold   20%", "hold   35%")
+  machine = orchard.replace("hold   20%", "hold   35%")
   report = """
     BEST PLAY, with holds and nudges
     Prize                          Pays    One in     Return

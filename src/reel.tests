@@ -1,10 +1,11 @@
 import random
 import ./hardware { Sensors }
 import ./misses { Wear }
+import ./planted_misses { reel_missing }
 
 // Makes a reel of five symbols that's at its index, and that misses these pulses from now on.
-fn reel_missing(pulses: List<Int>) -> Reel {
-  var reel = Reel(5, 19, :at_pulses(pulses.map(pulse => pulse + 1)))
+fn homed_reel(pulses: List<Int>) -> Reel {
+  var reel = reel_missing(5, pulses)
   _ = reel.home()
   reel
 }
@@ -31,7 +32,7 @@ fn Reel.finish(edit self) -> List<Micros> {
 }
 
 test "the motor follows a move of any length, and lands where intended" {
-  var reel = reel_missing([])
+  var reel = homed_reel([])
   symbols = each(1..60)
   for moves in 1..=2 {
     _ = reel.turn(symbols)
@@ -41,7 +42,7 @@ test "the motor follows a move of any length, and lands where intended" {
 }
 
 test "a reel speeds up, cruises, and slows down the same way" {
-  var reel = reel_missing([])
+  var reel = homed_reel([])
   gaps = reel.turn(20)
   expect gaps.size == 80 and gaps == gaps.reversed()
   expect gaps[..4] == [20_000, 15_617, 13_245, 11_704]
@@ -50,7 +51,7 @@ test "a reel speeds up, cruises, and slows down the same way" {
 
 test "every pattern of missed steps in a move is detected" {
   pattern = each(1..1 << 8)
-  var reel = reel_missing(List.filled_by(8, n => n + 1).filter(n => (pattern >> (n - 1)) & 1 == 1))
+  var reel = homed_reel(List.filled_by(8, n => n + 1).filter(n => (pattern >> (n - 1)) & 1 == 1))
   _ = reel.turn(2)
   expect reel.driver.state is :slipped(_) and not reel.driver.has_passed()
 }
@@ -58,13 +59,13 @@ test "every pattern of missed steps in a move is detected" {
 test "losing a whole symbol or a whole turn is detected, though the reel ends up aligned" {
   lost = each(4, 20)
   first = each(1..9)
-  var reel = reel_missing(List.filled_by(lost, n => first + n))
+  var reel = homed_reel(List.filled_by(lost, n => first + n))
   _ = reel.turn(10)
   expect reel.motor.sensors().at_symbol and not reel.driver.has_passed()
 }
 
 test "a slip records the first reading that was wrong" {
-  var reel = reel_missing([6])
+  var reel = homed_reel([6])
   start = reel.motor.last_pulse
   gaps = reel.turn(4)
   expect reel.driver.state == :slipped(driver.Slip {
@@ -83,7 +84,7 @@ test "homing finds the index from anywhere, despite missed steps" {
 }
 
 test "homing mends a slip" {
-  var reel = reel_missing([each(1..=12)])
+  var reel = homed_reel([each(1..=12)])
   _ = reel.turn(3)
   _ = reel.home()
   _ = reel.turn(2)
@@ -125,7 +126,7 @@ test "a new motor starts where the old one stood, keeps its counts, and misses n
 }
 
 test "a restart leaves a reel where it is, but it has to be homed again" {
-  var reel = reel_missing([])
+  var reel = homed_reel([])
   _ = reel.turn(2)
   reel.restart()
   expect reel.motor.position == 8 and not reel.driver.has_passed()
@@ -143,7 +144,7 @@ fn run_by_ticks(edit reels: [Reel], edit now: Micros) {
 }
 
 test "jumping between pulses gives the same as ticking" {
-  var jumped = [reel_missing([]), reel_missing([each(1, 30)]), reel_missing([]), reel_missing([])]
+  var jumped = [homed_reel([]), homed_reel([each(1, 30)]), homed_reel([]), homed_reel([])]
   for index, symbols in [1, 14, each(2, 14)] { jumped[index].start(50_000 + 100 * index, symbols) }
   var ticked = copy jumped, jumped_time: Micros = 0, ticked_time: Micros = 0
   run(edit jumped, edit jumped_time)

@@ -9,23 +9,15 @@ import ./long_run
 import ./machine { Machine, Positive }
 import ./machine_file
 import ./misses { Wear }
+import ./planted_misses { cabinet_missing }
 import ./player { Player }
 import ./reel { Reel }
 
-// Each reel takes one pulse to home. One of them then misses the pulse that's this far on.
-fn cabinet_missing(
-  machine: Machine,
-  worn: Int,
-  pulse: Int,
-  service_after: Positive? = none,
-) -> Cabinet {
-  reels = List.filled_by(machine.strips.size, index => {
-    stop_count = machine.strips[index].size
-    pulses: List<Int> = if index == worn { [1 + pulse] } else { [] }
-    Reel(stop_count, steps_per_symbol * stop_count - 1, :at_pulses(pulses))
-  })
-
-  Cabinet(machine, reels, FaultLog(99), service_after)
+// Returns the pulses to miss on each reel, if only this one misses one.
+fn one_miss(worn: Int, pulse: Int) -> List<List<Int>> {
+  var pulses = List.filled(worn, List<Int>())
+  pulses.push([pulse])
+  pulses
 }
 
 fn meters(cabinet: Cabinet) -> List<Int> {
@@ -75,7 +67,7 @@ test "a step that's missed at any pulse of two batches voids just the game that 
   service_after: Positive? = each(none, 1)
   var voided = List<(Int, Game)>()
   for pulse in 1..1800 {
-    cabinet = cabinet_missing(machine, worn, pulse, service_after)
+    cabinet = cabinet_missing(machine, one_miss(worn, pulse), service_after)
     for index, played in expect_same_as_singly(machine, cabinet, 16) {
       if played.outcome is :void { voided.push((index, played)) }
     }
@@ -90,14 +82,14 @@ test "a step that's missed at any pulse of two batches voids just the game that 
 test "a step that's missed just as the packed room runs out voids one game" {
   machine = machine_file.parse(design)
   pulse = steps_per_symbol * (room.most_packed + each(-1, 0, 1, 40)) + each(0, 1)
-  games = expect_same_as_singly(machine, cabinet_missing(machine, 1, pulse), 3000)
+  games = expect_same_as_singly(machine, cabinet_missing(machine, one_miss(1, pulse)), 3000)
   expect games.count(played => played.outcome is :void) == 1
 }
 
 test "any of eight of the longest reels can slip among the most nudges" {
   strip = "reel a {"b ".repeat(255)}\n"
   machine = machine_file.parse(strip.repeat(8) + "prize 9 * * * * * * * a\nnudge 100% 127")
-  games = expect_same_as_singly(machine, cabinet_missing(machine, each(0..8), 9000), 40)
+  games = expect_same_as_singly(machine, cabinet_missing(machine, one_miss(each(0..8), 9000)), 40)
   expect games.count(played => played.outcome is :void) == 1
   expect games.any(played => played.nudges.size > 100)
 }
@@ -105,11 +97,11 @@ test "any of eight of the longest reels can slip among the most nudges" {
 // The second reel lands after as many pulses as a good one takes, and then never turns again.
 test "a reel that jams in a service ends the batch there" {
   machine = machine_file.parse("reel a b c\nreel a b c")
-  var good = cabinet_missing(machine, 0, 9999)
+  var good = cabinet_missing(machine, one_miss(0, 9999))
   good.spin(expect_same_as_singly(machine, good, 1)[0].draw)
-  dead = List.filled_by(99, n => good.reels[1].motor.pulses + 1 + n)
-  reels: List<Reel> = [Reel(3, 11, :at_pulses([9])), Reel(3, 11, :at_pulses(dead))]
-  expect expect_same_as_singly(machine, Cabinet(machine, reels, FaultLog(99), 1), 16).size == 1
+  dead = List.filled_by(99, n => good.reels[1].motor.pulses + n)
+  cabinet = cabinet_missing(machine, [[8], dead], service_after: 1)
+  expect expect_same_as_singly(machine, cabinet, 16).size == 1
 }
 
 test "a game that's always void ends the run at closing time" {

@@ -9,6 +9,7 @@ import ./odds
 import ./paytable { Paytable }
 import ./plain_best
 import ./plain_session
+import ./sample_machines { harbor, orchard }
 
 table Condition | miss_one_in: Positive? {
   new           | none
@@ -274,11 +275,8 @@ test "the best player plays as its plain version does" (
   })
 }
 
-const orchard: [u8] = embed "../machines/orchard.reels"
-const harbor: [u8] = embed "../machines/harbor.reels"
-
 test "the real machines play as the plain version does" {
-  machine = machine_file.parse(each(orchard, harbor).utf8_lossy())
+  machine = machine_file.parse(each(orchard, harbor))
   miss_one_in: Positive? = each(none, 20_000)
   plan = Plan {
     spins: 300,

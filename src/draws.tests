@@ -23,7 +23,7 @@ test "the lanes draw what one generator does" (seed: Int, share: u8) {
   expect_plain_draws(machine, share % 20, random.new(seed))
 }
 
-test "so they do for a number that's rejected, or is on the edge between two stops" {
+test "the lanes draw as one generator does if a number is rejected, or on a stop's edge" {
   number: u64 = each(0, 1, 0x5555_5555_5555_5555, 0x5555_5555_5555_5556, u64.max_value())
   var rng = rng_giving(number)
   expect_plain_draws(machine_file.parse("reel a b c"), 2, rng)

@@ -25,6 +25,25 @@ table Upkeep | service_after: Positive? {
   slow       | 4
 }
 
+const design = """
+  reel a b b c
+  reel a a b c c
+  prize 5 a a
+  prize 2 b b
+  prize 1 c *
+  hold 30% 1
+  nudge 50% 1
+  """
+
+fn plain_prize(machine: Machine, played: Game) -> Int {
+  var stops = copy played.landing
+  for index in played.nudges {
+    stops[index] = (stops[index] + 1) % machine.strips[index].size
+  }
+
+  plain_winner(machine, stops)?.tokens else 0
+}
+
 // `run` panics if the inspector finds a broken rule, so this tries those as well.
 test "the tokens add up on any machine, however worn" (seed: Int, wear: Condition, capacity: u8) {
   plain = random_machine(seed)
@@ -49,24 +68,10 @@ test "the tokens add up on any machine, however worn" (seed: Int, wear: Conditio
   }
 }
 
-fn plain_prize(machine: Machine, played: Game) -> Int {
-  var stops = copy played.landing
-  for index in played.nudges {
-    stops[index] = (stops[index] + 1) % machine.strips[index].size
-  }
-
-  plain_winner(machine, stops)?.tokens else 0
+test "a cabinet that can't home its reels takes no token" {
+  session = run(machine_file.parse(design), Plan { spins: 9, seed: 1, miss_one_in: 1 })
+  expect session.cabinet.phase is :out_of_service and session.cabinet.hopper.taken_in == 0
 }
-
-const design = """
-  reel a b b c
-  reel a a b c c
-  prize 5 a a
-  prize 2 b b
-  prize 1 c *
-  hold 30% 1
-  nudge 50% 1
-  """
 
 test "base spins win as often as the exact odds say" {
   session = run(machine_file.parse(design), Plan { spins: 5000, seed: 1 })
@@ -88,6 +93,17 @@ test "holds and nudges are offered as often as the file says" {
     expect (games.count(played => played.draw.gives_holds) - 10 * chance).abs() <= margin
     expect (games.count(played => not played.draw.gives_nudges) - 10 * chance).abs() <= margin
   }
+}
+
+test "batches keep to the generator when it draws a number again" {
+  machine = machine_file.parse("reel a b c\nreel a b\nprize 2 a a")
+  var session = run(machine, Plan { spins: 0, seed: 1 }), rng = rng_giving(0)
+  runner = Runner(helpers.planner_for(machine), session.cabinet, session.score)
+  (batched, score) = long_run.play(runner, 50, 16, rng).finish()
+  player = Player(session.cabinet.table, 0, 0)
+  session.play_singly(player, Plan { spins: 50, seed: 1 }, 50, edit rng, _ => {})
+  expect batched.now == session.cabinet.now and batched.stops == session.cabinet.stops
+  expect score == session.score
 }
 
 fn draws(seed: Int, miss_one_in: Positive?) -> List<cabinet.Draw> {
@@ -165,11 +181,6 @@ test "missed steps change none of the best player's games either" (
   expect worn.wins == ideal.wins
 }
 
-test "a cabinet that can't home its reels takes no token" {
-  session = run(machine_file.parse(design), Plan { spins: 9, seed: 1, miss_one_in: 1 })
-  expect session.cabinet.phase is :out_of_service and session.cabinet.hopper.taken_in == 0
-}
-
 fn expect_same_as_plain(machine: Machine, plan: Plan) {
   plain = plain_session.run(machine, plan.spins, plan.seed, plan.miss_one_in, plan.service_after)
   expect_same_session(run(machine, plan), plain, plan)
@@ -232,7 +243,7 @@ test "any machine plays as the plain version does" (
   })
 }
 
-test "so do the largest that can be batched, and the smallest that can't" (
+test "machines just inside and outside a batch's limits play as the plain version does" (
   seed: Int,
   wear: Condition,
   upkeep: Upkeep,
@@ -250,31 +261,6 @@ test "so do the largest that can be batched, and the smallest that can't" (
   expect_same_as_plain(helpers.random_cabinet(seed), plan)
 }
 
-test "the best player plays as its plain version does" (
-  seed: Int,
-  wear: Condition,
-  upkeep: Upkeep,
-) {
-  machine = Machine { ..tiny_machine(seed, [1, 10]), hopper_capacity: 30 }
-  plan = Plan {
-    spins: 40,
-    seed,
-    miss_one_in: wear.miss_one_in,
-    service_after: upkeep.service_after,
-    samples: 20,
-    log_limit: 200,
-  }
-
-  best = run_best(machine, plan, best_play.find(machine, Paytable(machine)))
-  (player, _) = plain_best.find(machine)
-  plain =
-    plain_session.run_with(player, machine, plan.spins, seed, wear.miss_one_in, plan.service_after)
-  expect_same_session(best.session, plain, plan)
-  expect best.wins == List.filled_by(machine.prizes.size, rank => {
-    plain.games.count(played => played.outcome == :won(rank))
-  })
-}
-
 test "the real machines play as the plain version does" {
   machine = machine_file.parse(each(orchard, harbor))
   miss_one_in: Positive? = each(none, 20_000)
@@ -290,18 +276,7 @@ test "the real machines play as the plain version does" {
   expect_same_as_plain(machine, plan)
 }
 
-test "batches keep to the generator when it draws a number again" {
-  machine = machine_file.parse("reel a b c\nreel a b\nprize 2 a a")
-  var session = run(machine, Plan { spins: 0, seed: 1 }), rng = rng_giving(0)
-  runner = Runner(helpers.planner_for(machine), session.cabinet, session.score)
-  (batched, score) = long_run.play(runner, 50, 16, rng).finish()
-  player = Player(session.cabinet.table, 0, 0)
-  session.play_singly(player, Plan { spins: 50, seed: 1 }, 50, edit rng, _ => {})
-  expect batched.now == session.cabinet.now and batched.stops == session.cabinet.stops
-  expect score == session.score
-}
-
-test "so do batches whose log is full, where most slips take a quicker path" (
+test "with a full log, a batch's quicker slips go as they do in the plain version" (
   seed: Int,
   rarity: u8,
   upkeep: Upkeep,
@@ -348,6 +323,31 @@ test "services among holds and quicker slips go as they do in the plain version"
   }
 
   expect services_with_holds > 0
+}
+
+test "the best player plays as its plain version does" (
+  seed: Int,
+  wear: Condition,
+  upkeep: Upkeep,
+) {
+  machine = Machine { ..tiny_machine(seed, [1, 10]), hopper_capacity: 30 }
+  plan = Plan {
+    spins: 40,
+    seed,
+    miss_one_in: wear.miss_one_in,
+    service_after: upkeep.service_after,
+    samples: 20,
+    log_limit: 200,
+  }
+
+  best = run_best(machine, plan, best_play.find(machine, Paytable(machine)))
+  (player, _) = plain_best.find(machine)
+  plain =
+    plain_session.run_with(player, machine, plan.spins, seed, wear.miss_one_in, plan.service_after)
+  expect_same_session(best.session, plain, plan)
+  expect best.wins == List.filled_by(machine.prizes.size, rank => {
+    plain.games.count(played => played.outcome == :won(rank))
+  })
 }
 
 // The size of a lone prize doesn't change how any game is played.
@@ -414,6 +414,6 @@ test "any prize is paid from any hopper, unless the run would pass 290,000 years
   expect_exact_or_out_of_time(seed, wear, upkeep, is_batched)
 }
 
-test "so is one that's in time only because its game's own token saves a refill" {
+test "a prize is paid if it's in time only because its game's own token saves a refill" {
   expect_exact_or_out_of_time(0, :bad, :neglected, true)
 }

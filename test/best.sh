@@ -1,29 +1,19 @@
 #!/bin/sh
 # Runs the built program, $PROGRAM, with --best at full size. It runs in an empty folder.
 set -eu
-
-expect_equal() { [ "$2" = "$3" ] || { echo "$1: expected $3, but got $2"; exit 1; }; }
+. "$(dirname "$0")/helpers.sh"
 
 # Prints the last word of the "Any prize" row under this heading of the file out.
 any_prize() { sed -n "/^$1/,/^\$/p" out | awk '/^Any prize/ { print $NF }'; }
 
-expect_check_to_agree() {
-  sed -n '/^BEST PLAY CHECK/,/^$/p' out | tail -n +3 | awk '
-    NF > 0 { rows += 1; if ($NF > 4 || $NF < -4) { print "far from the odds: " $0; exit 1 } }
-    END { if (rows == 0) { print "no odds were checked"; exit 1 } }'
-}
-
-orchard="$(dirname "$0")/../machines/orchard.reels"
-harbor="$(dirname "$0")/../machines/harbor.reels"
-
 timeout 60 "$PROGRAM" "$harbor" --best > out
 expect_equal "the Harbor's return" "$(any_prize 'BEST PLAY,')" 108.3798%
-expect_check_to_agree
+expect_check_to_agree 'BEST PLAY CHECK'
 
 # The spins that aren't void are the games that good motors play, on any number of cores.
 games() { sed -n '/^BEST PLAY/,/^$/p; /^Spins with a hold/,/^Return/p' out | tr -s ' '; }
 "$PROGRAM" "$orchard" --best --miss 2000 > out
-expect_check_to_agree
+expect_check_to_agree 'BEST PLAY CHECK'
 worn_games=$(games)
 spins=$(awk '/^Spins that landed/ { gsub(",", "", $NF); print $NF }' out)
 for cores in 1 7; do

@@ -1,20 +1,10 @@
 #!/bin/sh
 # Runs the built program, $PROGRAM, at full size. It runs in an empty folder.
 set -eu
+. "$(dirname "$0")/helpers.sh"
 
 # Prints the number at the end of the line of the file out that begins with these words.
 total() { grep "^$1" out | awk '{ gsub(",", "", $NF); print $NF }'; }
-
-expect_equal() { [ "$2" = "$3" ] || { echo "$1: expected $3, but got $2"; exit 1; }; }
-
-expect_odds_to_agree() {
-  sed -n '/^ODDS CHECK/,/^$/p' out | tail -n +3 | awk '
-    NF > 0 { rows += 1; if ($NF > 4 || $NF < -4) { print "far from the odds: " $0; exit 1 } }
-    END { if (rows == 0) { print "no odds were checked"; exit 1 } }'
-}
-
-orchard="$(dirname "$0")/../machines/orchard.reels"
-harbor="$(dirname "$0")/../machines/harbor.reels"
 
 # A million spins with good motors.
 "$PROGRAM" "$orchard" > out
@@ -22,7 +12,7 @@ expect_equal 'odds' "$(grep '^Tokens paid' out)" 'Tokens paid per token played: 
 expect_equal 'landings' "$(total 'Spins that landed')" 1000000
 expect_equal 'missed steps' "$(total 'Missed steps')" 0
 expect_equal 'paid out' "$(total 'Tokens out')" "$(total 'Tokens won')"
-expect_odds_to_agree
+expect_check_to_agree 'ODDS CHECK'
 
 # A million with worn ones, and the whole fault log.
 "$PROGRAM" "$orchard" --miss 20000 --faults 1000000 > out
@@ -31,7 +21,7 @@ void=$(total 'Void spins')
 expect_equal 'spins' $(($(total 'Spins that landed') + void)) 1000000
 expect_equal 'refunds in the log' "$(grep -c 'its token was returned' out)" "$void"
 expect_equal 'paid out' "$(total 'Tokens out')" $(($(total 'Tokens won') + void))
-expect_odds_to_agree
+expect_check_to_agree 'ODDS CHECK'
 
 # The spins that weren't void were the games that good motors play.
 games() { sed -n '/^ODDS CHECK/,/^$/p; /^Spins with a hold/,/^Return/p' out | tr -s ' '; }

@@ -5,9 +5,7 @@ part proofs/batch
 import masks
 import ./draws { Draws, gives_holds, gives_nudges }
 import ./moves { Group, Moves, are_moves_for }
-import ./packed {
-  Line, Presses, row_at, byte, byte_sum, holds_at_most, max_reels, unpacked, hold_count,
-}
+import ./packed { Line, Presses, row_at, byte, holds_at_most, max_reels, unpacked, hold_count }
 import ./planner { Planner }
 import ./prize_lookup { Result, is_result }
 import ./rules { Ending, Play, Rules }

@@ -5,17 +5,17 @@ import ./plain_session
 test "plans the games that good motors play" (seed: Int, size: u8) {
   machine = with_random_features(random_machine(seed), seed)
   plain = plain_session.run(machine, size, seed, none, none)
-  rules = planner_for(machine)
-  var batch = Batch(rules, size)
-  batch.draws.draw_one_by_one(rules, random.new(seed))
-  batch.plan(rules, size)
-  batch.follow(rules, Ending { line: 0, offers_holds: true })
-  batch.follow(rules, Ending { line: 0, offers_holds: false })
+  planner = planner_for(machine)
+  var batch = Batch(planner, size)
+  batch.draws.draw_one_by_one(planner, random.new(seed))
+  batch.plan(planner, size)
+  batch.follow(planner, Ending { line: 0, offers_holds: true })
+  batch.follow(planner, Ending { line: 0, offers_holds: false })
 
   for index, played in plain.games {
     expect batch.landing(index + 1) == packed.line_of(played.landing)
     expect Int(batch.results[index + 1])
-      == if played.outcome is :won(rank) { rank } else { Int(rules.prizes.loss) }
+      == if played.outcome is :won(rank) { rank } else { Int(planner.prizes.loss) }
   }
 
   for reel, each in plain.reels {

@@ -12,7 +12,7 @@ import ./best_player { BestPlayer }
 import ./grid { Cell, no_hold }
 import ./machine { Machine, Percent, Prize }
 import ./paytable { Paytable }
-import ./ranking { Ending, GoodHold, Ranking, Worth, worth_bits }
+import ./ranking { Payoff, GoodHold, Ranking, Worth, worth_bits }
 import ./sequels { Sequels }
 
 pub const max_reels = 6
@@ -35,9 +35,9 @@ pub fn find(machine: Machine, table: Paytable) -> BestPlayer {
   if holds == [no_hold] { return player }
 
   // Any repeat ends the search, in case rounding has two equally good rankings take turns.
-  var tried = List<(List<Ending>, List<u32>)>()
+  var tried = List<(List<Payoff>, List<u32>)>()
   loop {
-    order = (copy player.ranking.endings, copy player.ranking.tiers)
+    order = (copy player.ranking.payoffs, copy player.ranking.tiers)
     if tried.has(order) { return player }
     tried.push(order)
     good = good_holds(machine, table.prizes, player, holds)

@@ -28,7 +28,7 @@ pub fn BestPlayer.new(table: Paytable, nudges: Feature) -> BestPlayer {
 pub BestPlayer is Strategy {
   fn choose_holds(self, _table: Paytable, stops: [Int], edit holds: List<Int>) {
     holds.clear()
-    :loss(hold) = @ranking.endings[@ranking.place_of(@grid.line_at(stops))] else return
+    :loss(hold) = @ranking.payoffs[@ranking.place_of(@grid.line_at(stops))] else return
     for reel, axis in @grid.axes {
       if axis.is_held_in(hold) { holds.push(reel) }
     }

@@ -4,9 +4,9 @@ import ./machine_file
 import ./plain_session
 
 fn expect_plain_draws(machine: Machine, share: Size, first: Rng) {
-  rules = planner_for(machine)
+  planner = planner_for(machine)
   var drawn = Draws(lanes * share)
-  drawn.draw_side_by_side(rules, Generators(first, leap_over(rules, share)))
+  drawn.draw_side_by_side(planner, Generators(first, leap_over(planner, share)))
   var rng = first
   for game in 1..=lanes * share {
     draw = plain_session.plain_draw(machine, edit rng)

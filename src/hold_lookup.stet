@@ -1,6 +1,6 @@
 // The player's listed holds, laid out so that a vector tests 512 of them at once.
 import ./hold_list { HoldList }
-import ./packed { Line, stop_at, holds_at_most }
+import ./packed { Line, number_at, holds_at_most }
 import ./sieve
 
 const row_words = 8
@@ -43,7 +43,7 @@ pub inline fn HoldLookup.choose(self, line: Line) -> Line {
   for group, rows in @groups {
     var fitting = [u64.max_value(); row_words]
     for reel in 0..@reel_count {
-      row = rows[packed.slot(reel, stop_at(line, reel))]
+      row = rows[packed.slot(reel, number_at(line, reel))]
       for k in 0..row_words { fitting[k] &= row[k] }
     }
 

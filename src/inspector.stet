@@ -15,25 +15,25 @@ pub type Breach =
   | wrong_payment(paid: Int, owed: Int)
   | paid_while_moving
 
-type Shaft { pulses: Int, missed_steps: Int }
+type MotorCounts { pulses: Int, missed_steps: Int }
 
 // The mechanism before a game.
-pub type Snapshot { shafts: List<Shaft>, paid_out: Int }
+pub type Snapshot { motors: List<MotorCounts>, paid_out: Int }
 
 pub fn Snapshot.new(cabinet: Cabinet) -> Snapshot {
   Snapshot {
-    shafts: cabinet.reels.map(reel => Shaft(reel.motor)),
+    motors: cabinet.reels.map(reel => MotorCounts(reel.motor)),
     paid_out: cabinet.hopper.paid_out,
   }
 }
 
 pub fn Snapshot.retake(edit self, cabinet: Cabinet) {
-  for index, reel in cabinet.reels { @shafts[index] = Shaft(reel.motor) }
+  for index, reel in cabinet.reels { @motors[index] = MotorCounts(reel.motor) }
   @paid_out = cabinet.hopper.paid_out
 }
 
-fn Shaft.new(motor: Motor) -> Shaft {
-  Shaft { pulses: motor.pulses, missed_steps: motor.missed_steps }
+fn MotorCounts.new(motor: Motor) -> MotorCounts {
+  MotorCounts { pulses: motor.pulses, missed_steps: motor.missed_steps }
 }
 
 pub fn find_breach(before: Snapshot, game: Game, cabinet: Cabinet) -> Breach? {
@@ -43,11 +43,11 @@ pub fn find_breach(before: Snapshot, game: Game, cabinet: Cabinet) -> Breach? {
 fn reel_breach(before: Snapshot, game: Game, cabinet: Cabinet) -> Breach? {
   is_void = game.outcome is :void
   var has_missed = false
-  for index, shaft in before.shafts {
+  for index, counts in before.motors {
     motor = cabinet.reels[index].motor
-    if motor.missed_steps != shaft.missed_steps { has_missed = true }
+    if motor.missed_steps != counts.missed_steps { has_missed = true }
     if game.holds.has(index) {
-      if motor.pulses != shaft.pulses { return :held_reel_moved(index) }
+      if motor.pulses != counts.pulses { return :held_reel_moved(index) }
     } else if not is_void {
       symbols = game.draw.stops[index] + game.nudges.count(reel => reel == index)
       intended = symbols * steps_per_symbol % motor.steps_per_turn

@@ -44,7 +44,7 @@ test "notices a reel that's on the wrong symbol" {
 
 test "notices a missed step that didn't void the spin" {
   var played = nudged_win([])
-  played.before.shafts[0].missed_steps -= 1
+  played.before.motors[0].missed_steps -= 1
   expect played.breach() == :missed_step_ignored
 }
 

@@ -2,7 +2,7 @@
 part proofs/nudge_lookup
 
 import masks
-import ./packed { Line, ReelCount, max_reels, max_stops, slot, stop_at, byte, byte_sum, unpacked }
+import ./packed { Line, ReelCount, max_reels, max_stops, slot, number_at, byte, byte_sum, unpacked }
 import ./paytable { Paytable, Rank }
 import ./sieve { Sieve }
 
@@ -157,7 +157,7 @@ pub inline fn NudgeLookup.choose(self, line: Line, held: Line) -> Nudges? {
       invariant not is_line
         or every k in 0..row_prizes { needed[k] == cost(rows, k, line, held, reel) }
 
-      row = rows[slot(reel, stop_at(line, reel))]
+      row = rows[slot(reel, number_at(line, reel))]
       if_held = out_of_reach * u16(packed.byte_at(held, reel) & 1)
       prove if is_line {
         every k in 0..row_prizes { row[k] == entry(rows, k, line, reel) }
@@ -179,7 +179,7 @@ pub inline fn NudgeLookup.choose(self, line: Line, held: Line) -> Nudges? {
         byte(counts, each) == if each < reel { entry(rows, first, line, each) } else { 0 }
       }
 
-      counts = packed.with_byte(counts, reel, u8(rows[slot(reel, stop_at(line, reel))][first]))
+      counts = packed.with_byte(counts, reel, u8(rows[slot(reel, number_at(line, reel))][first]))
     }
 
     proof if is_line {

@@ -35,7 +35,8 @@ pub inline fn byte_at(line: Line, reel: ReelIndex) -> u64 {
   (line >> (8 * reel)) & 0xff
 }
 
-pub inline fn stop_at(line: Line, reel: ReelIndex) -> Int {
+// Returns a reel's byte as an Int, whether that's a stop or a count of nudges.
+pub inline fn number_at(line: Line, reel: ReelIndex) -> Int {
   claim result == byte(line, reel)
 
   Int(byte_at(line, reel))
@@ -73,12 +74,13 @@ pub inline fn blend(mask: Line, chosen: Line, other: Line) -> Line {
   (chosen & mask) | (other & ~mask)
 }
 
-pub fn with_stop(line: Line, reel: ReelIndex, stop: Int) -> Line {
+// Replaces a reel's byte, whatever it was.
+pub fn with_number(line: Line, reel: ReelIndex, number: Int) -> Line {
   claim every each in 0..max_reels {
-    byte(result, each) == if each == reel { stop } else { byte(line, each) }
+    byte(result, each) == if each == reel { number } else { byte(line, each) }
   }
 
-  blend(only(reel, 0xff), only(reel, u8(stop)), line)
+  blend(only(reel, 0xff), only(reel, u8(number)), line)
 }
 
 pub fn line_of(stops: [Int]) -> Line {
@@ -105,7 +107,7 @@ pub fn mask_of(reels: [Int]) -> Line {
     invariant holds_at_most(mask, done)
 
     spec before = mask
-    mask = with_stop(mask, reel, 0xff)
+    mask = with_number(mask, reel, 0xff)
     proof count_differs_at(
       range_list(0, max_reels),
       reel,
@@ -139,7 +141,7 @@ pub inline fn total(line: Line) -> Int {
 }
 
 expect total(u64.max_value()) == 8 * 255
-expect with_stop(line_of([1, 2, 3, 4, 5, 6, 7, 255]), 1, 9) == 0xff07_0605_0403_0901
+expect with_number(line_of([1, 2, 3, 4, 5, 6, 7, 255]), 1, 9) == 0xff07_0605_0403_0901
 
 // Returns where a stop of a reel is in a list that has an item for each.
 pub inline fn slot(reel: ReelIndex, stop: Int) -> Int { stop * max_reels + reel }

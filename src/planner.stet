@@ -90,7 +90,7 @@ pub inline fn Planner.choose_holds(self, line: Line) -> Line {
 fn Planner.choose_holds_unpacked(self, line: Line) -> Line {
   claim holds_at_most(result, @holds.most_holds())
 
-  stops = List.filled_by(@stop_counts.size, reel => packed.stop_at(line, reel))
+  stops = List.filled_by(@stop_counts.size, reel => packed.number_at(line, reel))
   var holds = List<Int>()
   @holds.choose(@table, stops, edit holds)
   packed.mask_of(holds)
@@ -112,7 +112,7 @@ pub inline fn Planner.after_nudges(self, line: Line, nudges: Line) -> Line {
         }
     }
 
-    stop = packed.stop_at(line, reel) + packed.stop_at(nudges, reel)
+    stop = packed.number_at(line, reel) + packed.number_at(nudges, reel)
     after = packed.with_byte(after, reel, u8(stop - stop_count * Int(stop >= stop_count)))
   }
 

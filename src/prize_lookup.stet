@@ -2,14 +2,15 @@
 part proofs/prize_lookup
 
 import cpu/simd
-import ./packed { Line, ReelCount, max_reels, max_stops, stop_at, byte, unpacked }
+import ./packed { Line, ReelCount, max_reels, max_stops, number_at, byte, unpacked }
 import ./paytable { Paytable }
 import ./sieve { Sieve }
 
 // A prize's rank, or the number of prizes for a loss.
 pub type Result = u8
 
-const word_bits = 32
+// A word here is one lane of a vector, so it's half the size of the sieve's.
+const lane_bits = 32
 const group_size = 16
 
 // One word of every mask, by reel and then by stop.
@@ -22,20 +23,20 @@ pub type PrizeLookup {
   pub readonly sieve: ProofOnly<Sieve>,
 }
   claim @loss == @sieve.rule_count and @reel_count == @sieve.stop_counts.size
-  claim @words.size == @loss / word_bits + 1
+  claim @words.size == @loss / lane_bits + 1
   claim every reel, stop_count in @sieve.stop_counts {
     every stop in 0..stop_count {
-      every rule in 0..@words.size * word_bits {
+      every rule in 0..@words.size * lane_bits {
         has_rule(@words, rule, reel, stop) == fits(@sieve, rule, reel, stop)
       }
     }
   }
 
 spec fn has_rule(words: [Words], rule: Int, reel: Int, stop: Int) -> Bool {
-  0 <= rule < words.size * word_bits
+  0 <= rule < words.size * lane_bits
     and 0 <= reel < max_reels
     and 0 <= stop < max_stops
-    and has_bit32(words[rule / word_bits][reel][stop], rule % word_bits)
+    and has_bit32(words[rule / lane_bits][reel][stop], rule % lane_bits)
 }
 
 // A loss is one more rule, after the prizes, which every line fits.
@@ -55,7 +56,7 @@ pub fn PrizeLookup.new(table: Paytable) -> PrizeLookup {
   claim result.sieve == table.sieve
 
   loss = table.prizes.size
-  words = List.filled_by(loss / word_bits + 1, index => lay_out(table, index * word_bits))
+  words = List.filled_by(loss / lane_bits + 1, index => lay_out(table, index * lane_bits))
 
   PrizeLookup {
     loss: u8(loss),
@@ -66,7 +67,7 @@ pub fn PrizeLookup.new(table: Paytable) -> PrizeLookup {
 }
 
 spec fn is_word_for(sieve: Sieve, first: Int, reel: Int, stop: Int, word: u32) -> Bool {
-  every bit in 0..word_bits { has_bit32(word, bit) == fits(sieve, first + bit, reel, stop) }
+  every bit in 0..lane_bits { has_bit32(word, bit) == fits(sieve, first + bit, reel, stop) }
 }
 
 // Returns the word of every mask that begins with this rule.
@@ -91,8 +92,8 @@ fn word_for(table: Paytable, first: Size, reel: Int, stop: Int) -> u32 {
 
   loss = table.prizes.size
   var word: u32 = 0
-  for bit in 0..min(word_bits, loss + 1 - first) {
-    invariant every k in 0..word_bits {
+  for bit in 0..min(lane_bits, loss + 1 - first) {
+    invariant every k in 0..lane_bits {
       has_bit32(word, k) == (k < bit and fits(table.sieve, first + k, reel, stop))
     }
 
@@ -113,10 +114,10 @@ pub inline fn PrizeLookup.result(self, line: Line) -> Result {
     for reel in 0..@reel_count {
       invariant word == common_bits(by_reel, line, reel)
 
-      word &= by_reel[reel][stop_at(line, reel)]
+      word &= by_reel[reel][number_at(line, reel)]
     }
 
-    if word != 0 { return u8(index * word_bits + word.trailing_zeros()) }
+    if word != 0 { return u8(index * lane_bits + word.trailing_zeros()) }
   }
 
   panic("every line fits the rule for a loss")
@@ -131,7 +132,7 @@ pub simd fn PrizeLookup.find_results(self, lines: [Line], edit results: [Result]
 
   // The words go from last to first, so that the best prize is the one that's left.
   for index, by_reel in reverse @words {
-    last_rule = u32(u8(index * word_bits + word_bits - 1))
+    last_rule = u32(u8(index * lane_bits + lane_bits - 1))
     for at in 0..grouped by group_size {
       invariant every i in 0..grouped {
         @is_best_from(if i < at { index } else { index + 1 }, lines[i], results[i])
@@ -163,9 +164,9 @@ pub simd fn PrizeLookup.find_results(self, lines: [Line], edit results: [Result]
 // Returns the rule of a word's lowest bit, given that of its highest. Vectors can only count zeros
 // from the top.
 inline fn lowest_rule(word: u32, last_rule: u32, if_none: u32) -> u32 {
-  proved require last_rule >= word_bits - 1
+  proved require last_rule >= lane_bits - 1
   claim result
-    == if word == 0 { Int(if_none) } else { last_rule - (word_bits - 1) + word.trailing_zeros() }
+    == if word == 0 { Int(if_none) } else { last_rule - (lane_bits - 1) + word.trailing_zeros() }
 
   lowest_bit = word & (u32(0) -% word)
   rule = last_rule -% u32(lowest_bit.leading_zeros())

@@ -8,10 +8,11 @@ import ./paytable { Rank }
 pub type Worth = i128
 pub const worth_bits = 56
 
-// A loss goes by the hold that the player takes after it, if holds are offered.
-pub type Ending = prize(Rank) | loss(hold: Cell)
+// What a game's last line gives the player. A loss goes by the hold that the player takes after it,
+// if holds are offered.
+pub type Payoff = prize(Rank) | loss(hold: Cell)
 
-// An ending's index in `Ranking.endings`.
+// A payoff's index in `Ranking.payoffs`.
 pub type Place = Int
 
 // A hold's worth is how much more it wins in the long run than holding nothing, times the chance
@@ -19,22 +20,22 @@ pub type Place = Int
 pub data GoodHold { hold: Cell, worth: Worth } where worth > 0
 
 pub type Ranking {
-  pub readonly endings: List<Ending>,  // The last is the loss with no hold.
-  pub readonly tiers: List<u32>,       // by place, and the same for endings of equal worth
+  pub readonly payoffs: List<Payoff>,  // The last is the loss with no hold.
+  pub readonly tiers: List<u32>,       // by place, and the same for payoffs of equal worth
   places: List<u32>,                   // by cell
 }
 
-type Entry { ending: Ending, worth: Worth }
+type Entry { payoff: Payoff, worth: Worth }
 
 // Of holds that gain equally, the player takes the one that's listed first.
 pub fn Ranking.new(grid: Grid, prizes: [Prize], holds: [GoodHold]) -> Ranking {
-  var entries = holds.map(good => Entry { ending: :loss(good.hold), worth: good.worth })
+  var entries = holds.map(good => Entry { payoff: :loss(good.hold), worth: good.worth })
   for rank, prize in prizes {
     worth = i128(prize.tokens) * (1 << worth_bits)
-    entries.push(Entry { ending: :prize(rank), worth })
+    entries.push(Entry { payoff: :prize(rank), worth })
   }
 
-  entries.push(Entry { ending: :loss(no_hold), worth: 0 })
+  entries.push(Entry { payoff: :loss(no_hold), worth: 0 })
   parallel.sort_by(edit entries, entry => -entry.worth)
 
   // A hold is never taken if a part of it does as well.
@@ -42,20 +43,20 @@ pub fn Ranking.new(grid: Grid, prizes: [Prize], holds: [GoodHold]) -> Ranking {
   place_best_holds(grid, entries, edit places)
   var kept = List<Entry>()
   for place, entry in entries {
-    if entry.ending is :loss(hold) and places[hold] != place { continue }
+    if entry.payoff is :loss(hold) and places[hold] != place { continue }
     kept.push(entry)
   }
 
   place_best_holds(grid, kept, edit places)
   place_prizes(grid, kept, prizes.size, edit places)
   grid.gather_from_lines(edit places)
-  Ranking { endings: kept.map(entry => entry.ending), tiers: tiers_of(kept), places }
+  Ranking { payoffs: kept.map(entry => entry.payoff), tiers: tiers_of(kept), places }
 }
 
 fn place_best_holds(grid: Grid, entries: [Entry], edit places: [u32]) {
   places.fill(u32.max_value())
   for place, entry in entries {
-    if entry.ending is :loss(hold) { places[hold] = u32(place) }
+    if entry.payoff is :loss(hold) { places[hold] = u32(place) }
   }
 
   grid.spread_from_holds(edit places)
@@ -64,7 +65,7 @@ fn place_best_holds(grid: Grid, entries: [Entry], edit places: [u32]) {
 fn place_prizes(grid: Grid, entries: [Entry], prize_count: Size, edit places: [u32]) {
   var by_rank = List.filled(prize_count, u32(0))
   for place, entry in entries {
-    if entry.ending is :prize(rank) { by_rank[rank] = u32(place) }
+    if entry.payoff is :prize(rank) { by_rank[rank] = u32(place) }
   }
 
   for cell, edit place in places {
@@ -82,12 +83,12 @@ fn tiers_of(entries: [Entry]) -> List<u32> {
   tiers
 }
 
-// Returns the place of a line's ending. If some reels are left to spin, it's the best of any line.
+// Returns the place of a line's payoff. If some reels are left to spin, it's the best of any line.
 pub fn Ranking.place_of(self, cell: Cell) -> Place { @places[cell] }
 
 pub fn Ranking.tier_of(self, cell: Cell) -> u32 { @tiers[@places[cell]] }
 
 // Lists the holds that the player may take, from the best down to no hold.
 pub fn Ranking.holds(self) -> List<Cell> {
-  @endings.filter_map(ending => if ending is :loss(hold) { hold } else { none })
+  @payoffs.filter_map(payoff => if payoff is :loss(hold) { hold } else { none })
 }

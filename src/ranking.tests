@@ -17,24 +17,24 @@ fn example(left_worth: Int, middle_worth: Int, both_worth: Int) -> Example {
   Example { ranking: Ranking(grid, table.prizes, holds), grid, left, middle }
 }
 
-fn Example.ending(self, stops: [Int]) -> Ending {
-  @ranking.endings[@ranking.place_of(@grid.line_at(stops))]
+fn Example.payoff(self, stops: [Int]) -> Payoff {
+  @ranking.payoffs[@ranking.place_of(@grid.line_at(stops))]
 }
 
 fn Example.tier(self, stops: [Int]) -> u32 { @ranking.tier_of(@grid.line_at(stops)) }
 
 test "a loss ends in its best hold, and a win in its prize even if that's worth less" {
   shown = example(5, 6, 7)
-  expect shown.ending([0, 0, 1]) == :loss(shown.left + shown.middle)
-  expect shown.ending([0, 1, 0]) == :loss(shown.left)
-  expect shown.ending([1, 1, 0]) == :loss(no_hold)
-  expect shown.ending([0, 1, 1]) == :prize(1) and shown.tier([0, 1, 1]) > shown.tier([0, 1, 0])
+  expect shown.payoff([0, 0, 1]) == :loss(shown.left + shown.middle)
+  expect shown.payoff([0, 1, 0]) == :loss(shown.left)
+  expect shown.payoff([1, 1, 0]) == :loss(no_hold)
+  expect shown.payoff([0, 1, 1]) == :prize(1) and shown.tier([0, 1, 1]) > shown.tier([0, 1, 0])
 }
 
 test "of equal holds the first is taken, and one that's no better than its part is dropped" {
   shown = example(5, 5, 5)
-  expect shown.ending([0, 0, 1]) == :loss(shown.left)
-  expect not shown.ranking.endings.has(:loss(shown.left + shown.middle))
+  expect shown.payoff([0, 0, 1]) == :loss(shown.left)
+  expect not shown.ranking.payoffs.has(:loss(shown.left + shown.middle))
 }
 
 test "a hold and a prize of equal worth share a tier" {

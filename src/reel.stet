@@ -1,6 +1,6 @@
 // A driver wired to its motor, and the clock that runs all the reels together.
 import ./driver { Driver }
-import ./hardware { Micros, PulseTrain, end_of_time, steps_per_symbol }
+import ./hardware { Micros, PulseTrain, steps_per_symbol }
 import ./misses { Misses }
 import ./motor { Motor }
 import ./ramp

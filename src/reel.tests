@@ -1,5 +1,5 @@
 import random
-import ./hardware { Sensors }
+import ./hardware { Sensors, end_of_time }
 import ./misses { Wear }
 import ./planted_misses { reel_missing }
 

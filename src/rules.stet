@@ -1,7 +1,7 @@
 // The rules that every game in a batch has to keep.
 import ./machine { Count }
 import ./prize_lookup { Result, is_result }
-import ./packed { Line, Presses, byte_sum, hold_count, is_held, unpacked, max_reels, byte }
+import ./packed { Line, Presses, byte_sum, hold_count, is_held, max_reels, byte }
 import ./sieve { Sieve }
 
 // All that the rules need to know about a machine. The sieve is its paytable's.

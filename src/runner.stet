@@ -236,7 +236,7 @@ inline fn Runner.play_lone_slip(edit self, edit batch: Batch, game: Size) -> Boo
   if batch.nudges(game) != 0 { return false }
 
   line = batch.lines[game]
-  stop = packed.stop_at(line, reel)
+  stop = packed.number_at(line, reel)
   duration = batch.moves.durations[game]
   if not @cabinet.play_lone_slip(reel, @owed(reel) + symbols.of(reel), stop, duration) {
     return false
@@ -244,7 +244,7 @@ inline fn Runner.play_lone_slip(edit self, edit batch: Batch, game: Size) -> Boo
 
   @room.near = after
   @room.set(reel, @cabinet.reels[reel].sure_symbols())
-  homed = packed.with_stop(line, reel, 0)
+  homed = packed.with_number(line, reel, 0)
   prove every each in 0..@cabinet.reels.size { @has_ended(old self, batch, game, each, homed, 0) }
   proof ended_reels_are_void(old self, self, batch, game, homed, 0)
   @line = homed
@@ -295,7 +295,7 @@ inline fn Runner.try_spin(edit self, batch: Batch, game: Size) -> Attempt {
       identical(@shaft(later), (old self).shaft(later)) and attempt.slipping[later] == 0
     }
 
-    symbols = batch.moves.symbols(game).of(reel) - packed.stop_at(nudges, reel)
+    symbols = batch.moves.symbols(game).of(reel) - packed.number_at(nudges, reel)
     if not @turn(reel, symbols, @line) {
       attempt.slipping[reel] = u16(symbols)
       attempt.has_slip = true
@@ -352,7 +352,7 @@ inline fn Runner.slip(
 
     if attempt.slipping[reel] == 0 { continue }
     @room.set(reel, @cabinet.reels[reel].sure_symbols())
-    line = packed.with_stop(line, reel, @cabinet.stops[reel])
+    line = packed.with_number(line, reel, @cabinet.stops[reel])
   }
 
   prove every reel in 0..@cabinet.reels.size {
@@ -421,7 +421,7 @@ fn Runner.catch_up(edit self, reel: ReelIndex, line: Line) {
   claim has_caught_up(@shaft(reel), (old self).shaft(reel))
 
   @cabinet.catch_up(reel, @owed(reel))
-  if @cabinet.reels[reel].motor.position != packed.stop_at(line, reel) * steps_per_symbol {
+  if @cabinet.reels[reel].motor.position != packed.number_at(line, reel) * steps_per_symbol {
     panic("reel {reel + 1} isn't where it should be after spin {@cabinet.spins}")
   }
 }

@@ -19,7 +19,7 @@ pub fn count(machine: Machine, player: BestPlayer, hold: Cell) -> Sequels {
   ends = prospects.count(player, machine.nudges.chance, hold)
   var sequels = Sequels { all_ways: 100 * ends.all_ways, ways_out: 100 * ends.all_ways }
   for place, ways in ends.ways {
-    match player.ranking.endings[place] {
+    match player.ranking.payoffs[place] {
       :prize(rank) => sequels.wins.push((rank, 100 * ways))
       :loss(next) if next == no_hold => {}
       :loss(next) if next == hold => sequels.ways_out -= machine.holds.chance * ways

@@ -11,7 +11,7 @@ import ./long_run
 import ./machine { Count, Machine, Positive }
 import ./misses { Misses, Wear }
 import ./paytable { Rank }
-import ./planner { Planner }
+import ./planner
 import ./player { Player }
 import ./reel { Reel }
 import ./runner { Runner }
@@ -60,9 +60,9 @@ pub fn run(machine: Machine, plan: Plan) -> Session {
   spins_left = plan.spins - session.cabinet.spins
   if spins_left >= plan.batch_size
       and session.cabinet.phase is :ready
-      and planner.for_machine(machine, session.cabinet.table, player) is some(rules) {
+      and planner.for_machine(machine, session.cabinet.table, player) is some(planner) {
     Session { cabinet, score, samples } = take session
-    runner = long_run.play(Runner(rules, cabinet, score), spins_left, plan.batch_size, rng)
+    runner = long_run.play(Runner(planner, cabinet, score), spins_left, plan.batch_size, rng)
     (played, final_score) = runner.finish()
     return Session { cabinet: played, score: final_score, samples }
   }

@@ -15,7 +15,7 @@ spec fn PrizeLookup.first_from(self, index: Int, line: Line) -> Int? {
   decreases max(@words.size - index, 0)
 
   word = common_bits(try @words.get(index), line, @reel_count)
-  if word == 0 { @first_from(index + 1, line) } else { index * word_bits + word.trailing_zeros() }
+  if word == 0 { @first_from(index + 1, line) } else { index * lane_bits + word.trailing_zeros() }
 }
 
 spec fn PrizeLookup.is_best_from(self, index: Int, line: Line, outcome: Result) -> Bool {
@@ -28,8 +28,8 @@ spec fn line_has_rule(words: [Words], rule: Int, line: Line, reels: Int) -> Bool
 
 proof fn common_bits_are_rules(words: [Words], index: Int, line: Line, reels: Int) {
   require 0 <= index < words.size, 0 <= reels <= max_reels
-  claim every rule in index * word_bits..(index + 1) * word_bits {
-    has_bit32(common_bits(words[index], line, reels), rule % word_bits)
+  claim every rule in index * lane_bits..(index + 1) * lane_bits {
+    has_bit32(common_bits(words[index], line, reels), rule % lane_bits)
       == line_has_rule(words, rule, line, reels)
   }
 
@@ -43,8 +43,8 @@ proof fn finds_first_rule(lookup: PrizeLookup, index: Int, line: Line) {
     rule >= 0 and line_has_rule(lookup.words, rule, line, lookup.reel_count)
   }
 
-  claim every rule in index * word_bits
-      ..(lookup.first_from(index, line) else (lookup.words.size * word_bits)) {
+  claim every rule in index * lane_bits
+      ..(lookup.first_from(index, line) else (lookup.words.size * lane_bits)) {
     not line_has_rule(lookup.words, rule, line, lookup.reel_count)
   }
 
